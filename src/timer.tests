@@ -1,0 +1,53 @@
+fn minute(n: Int) -> Moment { Moment.epoch() + 1m * n }
+
+// Follows an alarm whose readings may be up to 5 minutes apart.
+fn follow_minutes(hold: Duration, readings: [(Int, Signal)]) -> History {
+  samples = readings.map(((at, signal)) => Sample { time: minute(at), signal })
+  follow(samples, Timing { hold, max_gap: 5m })
+}
+
+test "an alarm with no hold time fires at once" {
+  expect follow_minutes(0s, [(0, :neither), (1, :met)]).state == :active(minute(1))
+}
+
+test "an alarm fires when its hold time is reached, and not before" {
+  expect follow_minutes(10m, [(0, :met), (5, :met), (9, :met)]).state == :pending(9m, minute(9))
+  expect follow_minutes(10m, [(0, :met), (5, :met), (10, :met)]).state == :active(minute(10))
+}
+
+test "a reading that doesn't meet the condition starts the timer again" {
+  history = follow_minutes(10m, [(0, :met), (5, :met), (6, each(:neither, :clearing)), (7, :met)])
+  expect history.state == :pending(0s, minute(7))
+}
+
+test "a gap keeps the time that was counted, and adds none" {
+  expect follow_minutes(10m, [(0, :met), (5, :met), (11, :met)]).state == :pending(5m, minute(11))
+  expect follow_minutes(10m, [(0, :met), (5, :met), (600, :met), (605, :met)]).state
+    == :active(minute(605))
+}
+
+test "the reading after a gap counts like any other" {
+  expect follow_minutes(10m, [(0, :met), (5, :met), (600, :neither)]).state == :idle
+  expect follow_minutes(0s, [(0, :neither), (600, :met), (1200, :clearing)]).episodes
+    == [Episode { fired: minute(600), cleared: minute(1200) }]
+}
+
+test "unknown readings don't bridge a gap" {
+  expect follow_minutes(10m, [(0, :met), (4, :unknown), (8, :met)]).state == :pending(0s, minute(8))
+  expect follow_minutes(10m, [(0, :met), (2, :unknown), (4, :met)]).state == :pending(4m, minute(4))
+}
+
+test "an active alarm stays on through gaps and its hysteresis band" {
+  history = follow_minutes(0s, [(0, :met), (1, :neither), (600, :unknown), (1200, :met)])
+  expect history == History { episodes: [], state: :active(minute(0)) }
+}
+
+test "an alarm that has cleared needs its whole hold time again" {
+  history = follow_minutes(5m, [(0, :met), (5, :met), (6, :clearing), (7, :met), (11, :met)])
+  expect history.episodes == [Episode { fired: minute(5), cleared: minute(6) }]
+  expect history.state == :pending(4m, minute(11))
+}
+
+test "with no readings, nothing happens" {
+  expect follow_minutes(0s, []) == History { episodes: [], state: :idle }
+}
