@@ -70,8 +70,43 @@ pub data History { episodes: List<Episode>, state: State }
 pub fn follow(samples: [Sample], timing: Timing) -> History {
   require every i in 1..samples.size { samples[i - 1].time < samples[i].time }
 
+  claim is_state_after(result.state, samples, timing)
+  claim result.episodes == episodes_in(samples, timing)
+
+  // Whatever the gaps are, no alarm fires before its hold time has passed on the clock.
+  claim if result.state is :active(fired) { is_late_enough(fired, samples, timing) }
+  claim every episode in result.episodes { is_late_enough(episode.fired, samples, timing) }
+
+  // An alarm clears after it fired, and is never on twice at once.
+  claim every episode in result.episodes { episode.fired < episode.cleared }
+  claim every i in 1..result.episodes.size {
+    result.episodes[i - 1].cleared < result.episodes[i].fired
+  }
+
   var episodes = List<Episode>(), state = State.idle
-  for sample in samples {
+  for at, sample in samples {
+    invariant is_state_after(state, samples[..at], timing)
+    invariant episodes == episodes_in(samples[..at], timing)
+    invariant if state is :pending(counted, last_met) {
+      at > 0 and last_met <= samples[at - 1].time and counted <= last_met - samples[0].time
+    }
+
+    invariant if state is :active(fired) {
+      at > 0 and fired <= samples[at - 1].time and is_late_enough(fired, samples, timing)
+    }
+
+    invariant every episode in episodes {
+      at > 0
+        and episode.fired < episode.cleared <= samples[at - 1].time
+        and is_late_enough(episode.fired, samples, timing)
+    }
+
+    invariant if state is :active(fired) {
+      every episode in episodes { episode.cleared < fired }
+    }
+
+    invariant every i in 1..episodes.size { episodes[i - 1].cleared < episodes[i].fired }
+
     next = step(state, sample, timing)
     if state is :active(fired) and next is not :active(_) {
       episodes.push(Episode { fired, cleared: sample.time })
@@ -81,4 +116,63 @@ pub fn follow(samples: [Sample], timing: Timing) -> History {
   }
 
   History { episodes, state }
+}
+
+// The rest of this file says what `follow` has to return. It looks back over the readings, and
+// shares no code with the timer.
+
+// The latest reading that said anything about the alarm.
+spec fn last_known(samples: [Sample]) -> Sample? {
+  last = try samples.last()
+  if last.signal is :unknown { last_known(samples[..samples.size - 1]) } else { last }
+}
+
+// How many microseconds the condition has lasted for since it was last false, leaving out gaps.
+spec fn lasted(samples: [Sample], max_gap: Duration) -> Int {
+  last = samples.last() else return 0
+  earlier = samples[..samples.size - 1]
+  if last.signal is :unknown { return lasted(earlier, max_gap) }
+  previous = last_known(earlier) else return 0
+  if last.signal is not :met or previous.signal is not :met { return 0 }
+
+  apart = last.time.micros() - previous.time.micros()
+  lasted(earlier, max_gap) + if apart > max_gap.micros() { 0 } else { apart }
+}
+
+// When the alarm fired, if it's on after these readings.
+spec fn on_since(samples: [Sample], timing: Timing) -> Moment? {
+  last = try samples.last()
+  if last.signal is :clearing { return none }
+  if on_since(samples[..samples.size - 1], timing) is some(fired) { return fired }
+
+  if last.signal is :met and lasted(samples, timing.max_gap) >= timing.hold.micros() {
+    last.time
+  } else {
+    none
+  }
+}
+
+spec fn episodes_in(samples: [Sample], timing: Timing) -> [Episode] {
+  last = samples.last() else return []
+  earlier = samples[..samples.size - 1]
+  if last.signal is :clearing and on_since(earlier, timing) is some(fired) {
+    episodes_in(earlier, timing) + [Episode { fired, cleared: last.time }]
+  } else {
+    episodes_in(earlier, timing)
+  }
+}
+
+spec fn is_state_after(state: State, samples: [Sample], timing: Timing) -> Bool {
+  if on_since(samples, timing) is some(fired) { return state == :active(fired) }
+  known = last_known(samples) else return state is :idle
+  if known.signal is not :met { return state is :idle }
+
+  state is :pending(counted, last_met)
+    and counted.micros() == lasted(samples, timing.max_gap)
+    and 0s <= counted < timing.hold
+    and last_met == known.time
+}
+
+spec fn is_late_enough(fired: Moment, samples: [Sample], timing: Timing) -> Bool {
+  samples.first() is some(first) and fired - first.time >= timing.hold
 }
