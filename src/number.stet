@@ -1,0 +1,166 @@
+// Exact fractions of any size. With floats, 230.3 - 230.1 would be above 0.2, and a reading that's
+// exactly on a threshold could fire an alarm.
+import big { Integer }
+
+// A Number is always in lowest terms, and is only large if it can't be small. So `==` compares
+// values, and ordinary readings need no allocation.
+pub type Number { form: Form }
+
+type Form = small(Numerator, Denominator) | large(Box<Fraction>)
+type Numerator = Int where it > Int.min_value()
+type Denominator = Int where it > 0
+type Fraction { numerator: Integer, denominator: Integer }
+
+pub fn whole(n: i32) -> Number { Number { form: :small(n, 1) } }
+
+const digits = ascii_set("0123456789")
+const max_exponent_digits = 3  // That covers every float, and keeps a short text a short number.
+
+// Reads a decimal such as 12, -0.5 or 1.2e-05.
+pub fn parse(text: Str) -> Number? {
+  (mantissa, exponent) = try split_exponent(text)
+  (is_negative, unsigned) = split_sign(mantissa)
+  (before_point, after_point) = unsigned.cut('.')
+  places = after_point else ""
+  all_digits = "{before_point}{places}"
+  if all_digits.is_empty() or not all_digits.bytes.all(byte => digits.has(byte)) { return none }
+
+  magnitude = scaled(all_digits, exponent - places.size)
+  if is_negative { magnitude.negated() } else { magnitude }
+}
+
+fn split_sign(text: Str) -> (Bool, Str) {
+  if text.strip_prefix("-") is some(rest) { (true, rest) } else { (false, text.trim_prefix("+")) }
+}
+
+fn split_exponent(text: Str) -> (Str, Int)? {
+  at = text.find('e') else text.find('E') else return (text, 0)
+  (is_negative, unsigned) = split_sign(text[at + 1..])
+  if unsigned.size > max_exponent_digits { return none }
+  exponent = try unsigned.parse_digits(10)
+  (text[..at], if is_negative { -exponent } else { exponent })
+}
+
+// Returns the number with these digits, times ten to the power `exponent`.
+fn scaled(all_digits: Str, exponent: Int) -> Number {
+  if -18 <= exponent <= 0 and all_digits.parse_digits(10) is some(units) {
+    return of_wide(units, Int(10).pow(-exponent))
+  }
+
+  big_units = Integer.parse_decimal(all_digits, all_digits.size) else panic("those are digits")
+  ten = Integer.from_int(10)
+  of_big(big_units.mul(ten.pow(max(exponent, 0))), ten.pow(max(-exponent, 0)))
+}
+
+fn of_wide(numerator: i128, denominator: i128) -> Number {
+  require denominator > 0
+
+  if Int.of(numerator) is some(top)
+      and top > Int.min_value()
+      and Int.of(denominator) is some(bottom) {
+    common = top.gcd(bottom)
+    return Number { form: :small(top / common, bottom / common) }
+  }
+
+  of_big(Integer.from_i128(numerator), Integer.from_i128(denominator))
+}
+
+fn of_big(numerator: Integer, denominator: Integer) -> Number {
+  common = Integer.from_sign_and_magnitude(
+    denominator.negative,
+    numerator.magnitude.gcd(denominator.magnitude),
+  )
+  top = divided_exactly(numerator, common)
+  bottom = divided_exactly(denominator, common)
+  if top.to_int() is some(a) and a > Int.min_value() and bottom.to_int() is some(b) {
+    return Number { form: :small(a, b) }
+  }
+
+  Number { form: :large(Box.of(Fraction { numerator: top, denominator: bottom })) }
+}
+
+fn divided_exactly(multiple: Integer, factor: Integer) -> Integer {
+  (multiple.div_rem_truncated(factor) else panic("a factor is never zero")).quotient
+}
+
+fn Number.fraction(self) -> Fraction {
+  match @form {
+    :small(a, b) => Fraction { numerator: Integer.from_int(a), denominator: Integer.from_int(b) }
+    :large(fraction) => fraction.value
+  }
+}
+
+// Returns -1, 0 or 1.
+pub fn Number.sign(self) -> Int {
+  match @form {
+    :small(numerator, _) => numerator.sign()
+    :large(fraction) => fraction.numerator.sign()
+  }
+}
+
+// Returns -1, 0 or 1, as this number is less than, equal to or greater than the other.
+pub fn Number.compare(self, other: Number) -> Int {
+  if @form is :small(a, b) and other.form is :small(c, d) {
+    (left, right) = (i128(a) * d, i128(c) * b)
+    return if left < right { -1 } else if left == right { 0 } else { 1 }
+  }
+
+  (x, y) = (@fraction(), other.fraction())
+  x.numerator.mul(y.denominator).compare(y.numerator.mul(x.denominator))
+}
+
+pub fn Number.negated(self) -> Number { @times(whole(-1)) }
+
+pub fn Number.abs(self) -> Number {
+  if @sign() < 0 { @negated() } else { self }
+}
+
+pub fn Number.plus(self, other: Number) -> Number {
+  if @form is :small(a, b) and other.form is :small(c, d) {
+    return of_wide(i128(a) * d + i128(c) * b, i128(b) * d)
+  }
+
+  (x, y) = (@fraction(), other.fraction())
+  of_big(
+    x.numerator.mul(y.denominator).add(y.numerator.mul(x.denominator)),
+    x.denominator.mul(y.denominator),
+  )
+}
+
+pub fn Number.minus(self, other: Number) -> Number { @plus(other.negated()) }
+
+pub fn Number.times(self, other: Number) -> Number {
+  if @form is :small(a, b) and other.form is :small(c, d) {
+    return of_wide(i128(a) * c, i128(b) * d)
+  }
+
+  (x, y) = (@fraction(), other.fraction())
+  of_big(x.numerator.mul(y.numerator), x.denominator.mul(y.denominator))
+}
+
+// Returns none if the divisor is zero.
+pub fn Number.divided_by(self, divisor: Number) -> Number? {
+  if divisor.sign() == 0 { return none }
+  if @form is :small(a, b) and divisor.form is :small(c, d) {
+    return of_wide(i128(a) * d * c.sign(), i128(b) * c.abs())
+  }
+
+  (x, y) = (@fraction(), divisor.fraction())
+  of_big(x.numerator.mul(y.denominator), x.denominator.mul(y.numerator))
+}
+
+// A number is shown as a decimal if it has one, and otherwise as a fraction, such as 1/3.
+pub Number is Shown {
+  fn text(self) -> Text {
+    fraction = @fraction()
+    places = fraction.denominator.magnitude.bit_length()  // It has fewer twos or fives than bits.
+    shifted = fraction.numerator.abs().mul(Integer.from_int(10).pow(places))
+    division = shifted.div_rem_truncated(fraction.denominator) else panic("it's never zero")
+    if not division.remainder.is_zero() { return "{fraction.numerator}/{fraction.denominator}" }
+
+    padded = division.quotient.decimal().pad_start(places + 1, '0')
+    point = padded.size - places
+    decimal = "{padded[..point]}.{padded[point..]}".without_trailing_zeros()
+    if @sign() < 0 { "-{decimal}" } else { decimal }
+  }
+}
