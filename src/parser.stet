@@ -1,6 +1,7 @@
 // Parses the conditions of a rule file, and the words around them. From loosest to tightest:
 // `or`, `and`, `not`, comparisons, + and -, * and /, and a leading minus.
 import scan { ParseError, Scanner }
+import time
 import ./condition { Condition, Operator, Quantity, Relation }
 import ./number
 
@@ -30,10 +31,16 @@ pub fn Parser.offset(edit self) -> Size {
   @input.offset()
 }
 
+// Returns the word that comes next, if any, without consuming it.
+fn Parser.next_word(self) -> Text {
+  var ahead = copy @input
+  ahead.eat_word(word_bytes)
+}
+
 // Returns an error at the next token, which says what should have been there.
 pub fn Parser.expected(edit self, what: Str) -> ParseError {
   start = @offset()
-  word = @input.rest[..@input.rest.skip(0, word_bytes)]
+  word = @next_word()
   found = match @input.peek() {
     none => "the end of the file"
     some(char) => if word.is_empty() { "`{char}`" } else { "`{word}`" }
@@ -46,17 +53,28 @@ pub fn Parser.eat_keyword(edit self, keyword: Str) -> Bool {
   @input.eat_keyword(keyword, word_bytes)
 }
 
+pub fn Parser.expect_keyword(edit self, keyword: Str) {
+  if not @eat_keyword(keyword) { fail @expected("`{keyword}`") }
+}
+
 pub fn Parser.eat_symbol(edit self, symbol: Str) -> Bool { @input.eat_token(symbol) }
 
 // `what` describes the name, for the error.
 pub fn Parser.name(edit self, what: Str) -> Name {
   offset = @offset()
-  word = @input.rest[..@input.rest.skip(0, word_bytes)]
+  word = @next_word()
   if word.is_empty() or word[0].is_digit() or word[0] == '.' or keywords.any(each => each == word) {
     fail @expected(what)
   }
 
   Name { text: @input.eat_word(word_bytes), offset }
+}
+
+pub fn Parser.duration(edit self) -> Duration {
+  duration = time.parse_duration(@next_word())
+    else fail @expected("a length of time such as 30s, 10m or 1h30m")
+  _ = @input.eat_word(word_bytes)
+  duration
 }
 
 pub fn Parser.condition(edit self) -> Condition {
@@ -88,7 +106,7 @@ fn Parser.as_quantity(self, take term: Term) -> Quantity {
 fn Parser.alternatives(edit self) -> Term {
   offset = @offset()
   first = @conjunction()
-  if not @is_at_keyword("or") { return first }
+  if @next_word() != "or" { return first }
 
   var parts: List<Condition> = [@as_condition(first)]
   while @eat_keyword("or") { parts.push(@as_condition(@conjunction())) }
@@ -98,16 +116,11 @@ fn Parser.alternatives(edit self) -> Term {
 fn Parser.conjunction(edit self) -> Term {
   offset = @offset()
   first = @negation()
-  if not @is_at_keyword("and") { return first }
+  if @next_word() != "and" { return first }
 
   var parts: List<Condition> = [@as_condition(first)]
   while @eat_keyword("and") { parts.push(@as_condition(@negation())) }
   :condition(Condition { offset, form: :all(parts) })
-}
-
-fn Parser.is_at_keyword(self, keyword: Str) -> Bool {
-  var ahead = copy @input
-  ahead.eat_keyword(keyword, word_bytes)
 }
 
 fn Parser.negation(edit self) -> Term {

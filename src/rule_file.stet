@@ -1,0 +1,51 @@
+// A rule file as it was written, before anything but its syntax has been checked.
+import ./condition { Condition }
+import ./parser { Name, Parser }
+
+pub data RuleFile {
+  declared: List<Name>,
+  used: List<Text>,      // The conditions' measurements are indexes into this list.
+  mentions: List<Name>,  // Every place where a condition uses a measurement.
+  max_gaps: List<MaxGap>,
+  alarms: List<Alarm>,
+}
+
+pub data MaxGap { length: Duration, offset: Size }
+
+// With no `clear`, an alarm clears as soon as `when` is false.
+pub data Alarm { name: Name, when: Condition, hold: Duration, clear: Condition? }
+
+// Fails with a scan.ParseError at the first mistake.
+pub fn parse(source: Str) -> RuleFile {
+  var input = Parser(source)
+  var declared = List<Name>(), max_gaps = List<MaxGap>(), alarms = List<Alarm>()
+  while input.offset() < source.size {
+    if input.eat_keyword("measurements") {
+      loop {
+        declared.push(input.name("a measurement's name"))
+        if not input.eat_symbol(",") { break }
+      }
+    } else if input.eat_keyword("max") {
+      input.expect_keyword("gap")
+      offset = input.offset()
+      max_gaps.push(MaxGap { length: input.duration(), offset })
+    } else if input.eat_keyword("alarm") {
+      alarms.push(parse_alarm(edit input))
+    } else {
+      fail input.expected("`alarm`, `measurements` or `max gap`")
+    }
+  }
+
+  RuleFile { declared, used: input.used, mentions: input.mentions, max_gaps, alarms }
+}
+
+fn parse_alarm(edit input: Parser) -> Alarm {
+  name = input.name("the alarm's name")
+  input.expect_keyword("when")
+  when = input.condition()
+  hold = if input.eat_keyword("for") { input.duration() } else { 0s }
+  if not input.eat_keyword("clear") { return Alarm { name, when, hold, clear: none } }
+
+  input.expect_keyword("when")
+  Alarm { name, when, hold, clear: input.condition() }
+}
