@@ -1,0 +1,126 @@
+// Linear expressions, such as 2x - y + 5, and a solver for inequalities between them.
+import ./number { Number, whole }
+
+// Variables are numbered from 0. No coefficient is zero, so `==` compares meanings.
+pub type Linear { coefficients: Map<Size, Number>, constant: Number }
+
+pub fn constant(value: Number) -> Linear { Linear { coefficients: Map(), constant: value } }
+
+pub fn variable(index: Size) -> Linear {
+  Linear { coefficients: Map.of_pairs([(index, whole(1))]), constant: whole(0) }
+}
+
+// Returns none if the expression has a variable.
+pub fn Linear.as_constant(self) -> Number? {
+  if @coefficients.is_empty() { @constant } else { none }
+}
+
+pub fn Linear.scaled(self, factor: Number) -> Linear { constant(whole(0)).plus(self, factor) }
+
+// Adds `factor` times the other expression.
+pub fn Linear.plus(take self, other: Linear, factor: Number) -> Linear {
+  for index, coefficient in other.coefficients {
+    total = @coefficient(index).plus(coefficient.times(factor))
+    if total.sign() == 0 {
+      _ = @coefficients.swap_remove(index)
+    } else {
+      @coefficients[index] = total
+    }
+  }
+
+  @constant = @constant.plus(other.constant.times(factor))
+  self
+}
+
+fn Linear.coefficient(self, index: Size) -> Number { @coefficients.get(index) else whole(0) }
+
+pub fn Linear.value(self, point: [Number]) -> Number {
+  var total = @constant
+  for index, coefficient in @coefficients { total = total.plus(coefficient.times(point[index])) }
+  total
+}
+
+// This says that the expression is at least 0, or if it's strict, more than 0.
+pub data Inequality { expression: Linear, is_strict: Bool }
+
+pub fn Inequality.holds(self, point: [Number]) -> Bool {
+  @expression.value(point).sign() >= if @is_strict { 1 } else { 0 }
+}
+
+// Returns a value for each variable that meets all the inequalities, or none if there isn't one.
+//
+// This is the simplex method. Each inequality gets a slack variable, which equals its expression
+// and mustn't be negative. A strict one first has a margin taken off, which stands for a positive
+// number that's as small as it needs to be. Each row defines one variable in terms of those with no
+// row, which are all 0, apart from the margin. Always choosing the lowest variable keeps it from
+// cycling.
+pub fn solve(inequalities: [Inequality], variable_count: Size) -> List<Number>? {
+  margin = variable_count  // The slack variables come after it.
+  var rows = List<Row>()
+  for at, inequality in inequalities {
+    equals =
+      inequality.expression.plus(variable(margin), whole(if inequality.is_strict { -1 } else { 0 }))
+    rows.push(Row { defines: margin + 1 + at, equals })
+  }
+
+  while lowest_broken(rows, margin) is some(at) {
+    // A slack variable can only rise from 0, but the caller's variables can move either way.
+    helpers = rows[at].equals.coefficients.filter_map((index, coefficient) => {
+      if index < margin or (index > margin and coefficient.sign() > 0) { some(index) } else { none }
+    })
+
+    pivot(edit rows, at, try helpers.min())
+  }
+
+  size = margin_that_fits(rows, margin)
+  var point = List.filled(variable_count, whole(0))
+  for row in rows {
+    if row.defines < margin {
+      point[row.defines] = row.equals.constant.plus(row.equals.coefficient(margin).times(size))
+    }
+  }
+
+  point
+}
+
+type Row { defines: Size, equals: Linear }
+
+// Returns the position of the row for the lowest slack variable that's negative.
+fn lowest_broken(rows: [Row], margin: Size) -> Size? {
+  var lowest: Size? = none
+  for at, row in rows {
+    is_negative = (row.equals.constant.sign(), row.equals.coefficient(margin).sign()) < (0, 0)
+    if row.defines < margin or not is_negative { continue }
+    if lowest is some(other) and rows[other].defines < row.defines { continue }
+    lowest = at
+  }
+
+  lowest
+}
+
+// Makes a row define `entering`, and takes that variable out of all the other rows.
+fn pivot(edit rows: List<Row>, at: Size, entering: Size) {
+  factor = whole(-1).divided_by(rows[at].equals.coefficient(entering))
+    else panic("the variable is in the row")
+
+  // This always equals 0, and has -1 as the coefficient of `entering`.
+  zero = rows[at].equals.plus(variable(rows[at].defines), whole(-1)).scaled(factor)
+  rows[at] = Row { defines: entering, equals: variable(entering) }
+  for edit row in rows {
+    coefficient = row.equals.coefficient(entering)
+    if coefficient.sign() != 0 { row.equals = row.equals.plus(zero, coefficient) }
+  }
+}
+
+// Returns the largest margin, up to 1, that leaves no slack variable negative.
+fn margin_that_fits(rows: [Row], margin: Size) -> Number {
+  var size = whole(1)
+  for row in rows {
+    cost = row.equals.coefficient(margin).negated()
+    if row.defines < margin or cost.sign() <= 0 { continue }
+    most = row.equals.constant.divided_by(cost) else panic("the cost is positive")
+    if most.compare(size) < 0 { size = most }
+  }
+
+  size
+}

@@ -1,0 +1,72 @@
+// ax + by + cz + d > 0, or >= 0.
+type Plain { terms: [Int; 4], is_strict: Bool }
+
+fn as_inequality(plain: Plain) -> Inequality {
+  var expression = constant(whole(i32(plain.terms[3])))
+  for index in 0..3 {
+    expression = expression.plus(variable(index), whole(i32(plain.terms[index])))
+  }
+
+  Inequality { expression, is_strict: plain.is_strict }
+}
+
+fn positive(terms: [Int; 4]) -> Inequality { as_inequality(Plain { terms, is_strict: true }) }
+
+fn not_negative(terms: [Int; 4]) -> Inequality { as_inequality(Plain { terms, is_strict: false }) }
+
+test "bounds that touch leave room only if neither is strict" {
+  expect solve([not_negative([1, 0, 0, -80]), not_negative([-1, 0, 0, 80])], 1) == [whole(80)]
+  expect solve([positive([1, 0, 0, -80]), not_negative([-1, 0, 0, 80])], 1) is none
+}
+
+test "a narrow opening is found" {
+  point =
+    solve([positive([1000, 0, 0, -1]), positive([-1000, 0, 0, 2])], 1) else panic("it has one")
+  expect "{point[0]}" == "0.0015"
+}
+
+test "a cycle of differences has no solution" {
+  expect solve(
+    [positive([1, -1, 0, 0]), not_negative([0, 1, -1, 0]), not_negative([-1, 0, 1, 0])],
+    3,
+  ) is none
+}
+
+test "terms that cancel leave a constant" {
+  expect variable(0).plus(variable(0), whole(-1)) == constant(whole(0))
+}
+
+// Fourier-Motzkin elimination, which is slow but plain: pair each lower bound with each upper one.
+fn is_solvable(plains: [Plain]) -> Bool {
+  var left = copy plains
+  for index in 0..3 {
+    var next = left.filter(plain => plain.terms[index] == 0)
+    for low in left.filter(plain => plain.terms[index] > 0) {
+      for high in left.filter(plain => plain.terms[index] < 0) {
+        var terms = [0; 4]
+        for at in 0..4 {
+          terms[at] = low.terms[at] * -high.terms[index] + high.terms[at] * low.terms[index]
+        }
+
+        next.push(Plain { terms, is_strict: low.is_strict or high.is_strict })
+      }
+    }
+
+    left = next
+  }
+
+  left.all(plain => if plain.is_strict { plain.terms[3] > 0 } else { plain.terms[3] >= 0 })
+}
+
+type Term = Int where -3 <= it <= 3
+type System = List<(Term, Term, Term, Term, Bool)> where it.size <= 8
+
+test "the solver agrees with elimination, and its solutions are real" (system: System) {
+  plains = system.map(((a, b, c, d, is_strict)) => Plain { terms: [a, b, c, d], is_strict })
+  inequalities = plains.map(as_inequality)
+  solution = solve(inequalities, 3)
+  expect (solution is not none) == is_solvable(plains)
+  if solution is some(point) {
+    expect inequalities.all(inequality => inequality.holds(point))
+  }
+}
