@@ -32,6 +32,13 @@ pub fn Linear.plus(take self, other: Linear, factor: Number) -> Linear {
   self
 }
 
+// Splits off a factor, so that all the multiples of an expression leave the same one behind.
+pub fn Linear.factored(self) -> (Number, Linear) {
+  first = @coefficients.keys().min() else return (@constant, constant(whole(1)))
+  factor = @coefficient(first)
+  (factor, @scaled(whole(1).divided_by(factor) else panic("no coefficient is zero")))
+}
+
 fn Linear.coefficient(self, index: Size) -> Number { @coefficients.get(index) else whole(0) }
 
 pub fn Linear.value(self, point: [Number]) -> Number {

@@ -1,0 +1,171 @@
+// Searches for a reading that meets some conditions, or shows that there can't be one.
+import ./condition { Condition, Operator, Quantity }
+import ./linear { Inequality, Linear }
+import ./number { Number, whole }
+
+// The answer can only be :unsure if a measurement is multiplied or divided by another.
+pub type Answer = impossible | example(values: List<Number>) | unsure
+
+pub fn reading_that_meets(conditions: [Condition], measurement_count: Size) -> Answer {
+  var translator = Translator { measurement_count }, goal = Goal {}
+  for each in conditions { goal.add(translator.formula(each, is_negated: false)) }
+  for definition in translator.definitions { goal.add(definition) }
+
+  point = goal.solution(measurement_count + translator.terms.size) else return :impossible
+
+  // The solver's value for a product needn't be the product of its values, so try the reading.
+  values: List<Number?> = point[..measurement_count].map(value => some(value))
+  if conditions.all(each => each.truth(values) is :yes) {
+    :example(copy point[..measurement_count])
+  } else {
+    :unsure
+  }
+}
+
+type Formula = inequality(Inequality) | all(List<Formula>) | any(List<Formula>)
+
+fn Formula.holds(self, point: [Number]) -> Bool {
+  match self {
+    :inequality(inequality) => inequality.holds(point)
+    :all(parts) => parts.all(part => part.holds(point))
+    :any(parts) => parts.any(part => part.holds(point))
+  }
+}
+
+fn above_zero(expression: Linear) -> Formula {
+  :inequality(Inequality { expression, is_strict: true })
+}
+
+fn at_least_zero(expression: Linear) -> Formula {
+  :inequality(Inequality { expression, is_strict: false })
+}
+
+fn is_zero(expression: Linear) -> Formula {
+  :all([at_least_zero(expression), at_least_zero(expression.scaled(whole(-1)))])
+}
+
+// A part of a quantity that isn't linear. Each has a variable, which comes after the measurements'.
+type Term = product(Linear, Linear) | quotient(Linear, Linear) | abs(Linear)
+
+// Turns conditions into formulas, which are true of every reading that meets them.
+type Translator { measurement_count: Size, terms: List<Term> = [], definitions: List<Formula> = [] }
+
+fn Translator.formula(edit self, written: Condition, is_negated: Bool) -> Formula {
+  match written.form {
+    :negation(inner) => @formula(inner, not is_negated)
+    :all(parts) | :any(parts) => {
+      formulas = parts.map(part => @formula(part, is_negated))
+      if (written.form is :all(_)) != is_negated { :all(formulas) } else { :any(formulas) }
+    }
+    :comparison(left, relation, right) => {
+      // A comparison that always divides by zero is never true, and nor is its negation.
+      a = @expression(left) else return :any([])
+      b = @expression(right) else return :any([])
+      (excess, shortfall) = (a.plus(b, whole(-1)), b.plus(a, whole(-1)))
+      allows_equal = relation.if_equal != is_negated
+      match (relation.if_less != is_negated, relation.if_greater != is_negated) {
+        (true, true) => :any([above_zero(excess), above_zero(shortfall)])
+        (false, false) => is_zero(excess)
+        (true, false) => if allows_equal { at_least_zero(shortfall) } else { above_zero(shortfall) }
+        (false, true) => if allows_equal { at_least_zero(excess) } else { above_zero(excess) }
+      }
+    }
+  }
+}
+
+// Returns none if the quantity always divides by zero.
+fn Translator.expression(edit self, quantity: Quantity) -> Linear? {
+  match quantity {
+    :constant(value) => linear.constant(value)
+    :measurement(index) => linear.variable(index)
+    :abs(inner) => @absolute(try @expression(inner))
+    :chain(first, rest) => {
+      var total = try @expression(first)
+      for (operator, operand) in rest {
+        total = try @combined(total, operator, try @expression(operand))
+      }
+
+      total
+    }
+  }
+}
+
+fn Translator.combined(edit self, left: Linear, operator: Operator, right: Linear) -> Linear? {
+  match operator {
+    :plus => left.plus(right, whole(1))
+    :minus => left.plus(right, whole(-1))
+    :times => {
+      if left.as_constant() is some(factor) { return right.scaled(factor) }
+      if right.as_constant() is some(factor) { return left.scaled(factor) }
+      ((p, x), (q, y)) = (left.factored(), right.factored())
+      term: Term = if @terms.has(:product(y, x)) { :product(y, x) } else { :product(x, y) }
+      @variable_for(term).scaled(p.times(q))
+    }
+    :divided_by => {
+      if right.as_constant() is some(divisor) {
+        return left.scaled(try whole(1).divided_by(divisor))
+      }
+
+      ((p, x), (q, y)) = (left.factored(), right.factored())
+      @variable_for(:quotient(x, y)).scaled(try p.divided_by(q))
+    }
+  }
+}
+
+fn Translator.absolute(edit self, inner: Linear) -> Linear {
+  if inner.as_constant() is some(value) { return linear.constant(value.abs()) }
+
+  (factor, x) = inner.factored()
+  is_new = not @terms.has(:abs(x))
+  size = @variable_for(:abs(x))
+  if is_new {
+    // |x| is at least x and at least -x, and is no more than one of them.
+    margins = [size.plus(x, whole(-1)), size.plus(x, whole(1))]
+    @definitions.push(:all(margins.map(at_least_zero)))
+    @definitions.push(:any(margins.map(margin => at_least_zero(margin.scaled(whole(-1))))))
+  }
+
+  size.scaled(factor.abs())
+}
+
+fn Translator.variable_for(edit self, term: Term) -> Linear {
+  @terms.push_unique(term)
+  linear.variable(@measurement_count + (@terms.find(term) else panic("it was just added")))
+}
+
+// A solution has to meet all of the inequalities, and one option from each choice.
+type Goal { inequalities: List<Inequality> = [], choices: List<List<Formula>> = [] }
+
+fn Goal.add(edit self, formula: Formula) {
+  match formula {
+    :inequality(inequality) => @inequalities.push(inequality)
+    :all(parts) => for part in parts { @add(part) }
+    :any(options) => @choices.push(options)
+  }
+}
+
+// Trying every combination would take too long for a rule about 24 strings of panels. So this only
+// branches on a choice that its current point breaks, widest first, and stops at a hopeless one.
+fn Goal.solution(take self, variable_count: Size) -> List<Number>? {
+  point = try linear.solve(@inequalities, variable_count)
+  broken = @choices.filter(options => not options.any(option => option.holds(point)))
+  widest = broken.max_by(options => options.size) else return point
+  if broken.any(options => not options.any(option => @has_room_for(option, variable_count))) {
+    return none
+  }
+
+  @choices.retain(options => options != widest)
+  for option in widest {
+    var narrower = self
+    narrower.add(option)
+    if narrower.solution(variable_count) is some(found) { return found }
+  }
+
+  none
+}
+
+fn Goal.has_room_for(self, option: Formula, variable_count: Size) -> Bool {
+  var narrower = Goal { inequalities: @inequalities }
+  narrower.add(option)
+  linear.solve(narrower.inequalities, variable_count) is not none
+}
