@@ -98,3 +98,21 @@ fn joined_truth(parts: [Condition], values: [Number?], decisive: Truth) -> Truth
 
   answer
 }
+
+pub fn Condition.uses_measurement(self, index: Size) -> Bool {
+  match @form {
+    :comparison(left, _, right) => left.uses_measurement(index) or right.uses_measurement(index)
+    :negation(inner) => inner.uses_measurement(index)
+    :all(parts) | :any(parts) => parts.any(part => part.uses_measurement(index))
+  }
+}
+
+fn Quantity.uses_measurement(self, index: Size) -> Bool {
+  match self {
+    :constant(_) => false
+    :measurement(used) => used == index
+    :abs(inner) => inner.uses_measurement(index)
+    :chain(first, rest) =>
+      first.uses_measurement(index) or rest.any(((_, operand)) => operand.uses_measurement(index))
+  }
+}

@@ -1,7 +1,10 @@
 // Checks a rule file. Only this module can make a Rules, so nothing runs on rules that it rejected.
 import scan
+import ./condition { Condition }
+import ./number { Number }
 import ./parser { Name }
 import ./rule_file { Alarm, MaxGap, RuleFile }
+import ./search
 
 pub type Rules {
   // The ones that alarms use, in the order of a reading's values.
@@ -32,6 +35,12 @@ fn checked(take file: RuleFile) -> Rules {
   }
 
   var problems = unknown_measurements(file.mentions, file.declared)
+
+  // A misspelled name would make its thresholds look unrelated to the others.
+  if problems.is_empty() {
+    problems = file.alarms.flat_map(alarm => contradictions(alarm, file.used))
+  }
+
   problems.append(reserved_measurements(file.declared))
   problems.append(repeated_names(file.declared, "measurement"))
   problems.append(repeated_names(file.alarms.map(alarm => alarm.name), "alarm"))
@@ -101,4 +110,65 @@ fn max_gap_problems(max_gaps: [MaxGap]) -> List<Problem> {
     [only] => [Problem { offset: only.offset, message: "`max gap` has to be more than 0s" }]
     else => [Problem { offset: max_gaps[1].offset, message: "`max gap` is given twice" }]
   }
+}
+
+fn contradictions(alarm: Alarm, measurements: [Text]) -> List<Problem> {
+  var dead_parts = never_true(alarm.when, measurements.size)
+  if alarm.clear is some(clear) { dead_parts.append(never_true(clear, measurements.size)) }
+  if not dead_parts.is_empty() {
+    return dead_parts.map(offset => problem_in(alarm, offset, "this condition can never be true"))
+  }
+
+  clear = alarm.clear else {
+    opposite = Condition { ..alarm.when, form: :negation(alarm.when) }
+    if search.reading_that_meets([opposite], measurements.size) is not :impossible { return [] }
+    return [
+      problem_in(
+        alarm,
+        alarm.when.offset,
+        "this condition is always true, so it would never clear",
+      ),
+    ]
+  }
+
+  message = match search.reading_that_meets([alarm.when, clear], measurements.size) {
+    :impossible => return []
+    :example(values) =>
+      "it would both fire and clear {describe(values, [alarm.when, clear], measurements)}"
+    :unsure => "one reading might both fire and clear it. Compare the same product or ratio in both conditions, with thresholds that don't overlap"
+  }
+
+  [problem_in(alarm, clear.offset, message)]
+}
+
+fn problem_in(alarm: Alarm, offset: Size, message: Str) -> Problem {
+  Problem { offset, message: "alarm `{alarm.name.text}` contradicts itself: {message}" }
+}
+
+// Returns where the smallest parts that can't be true start. One side of an `or` counts, since the
+// alarm would quietly miss what that side was meant to catch.
+fn never_true(whole: Condition, measurement_count: Size) -> List<Size> {
+  inside: List<Size> = match whole.form {
+    :comparison(..) => []
+    :negation(inner) => never_true(inner, measurement_count)
+    :all(parts) | :any(parts) => parts.flat_map(part => never_true(part, measurement_count))
+  }
+
+  if inside.is_empty() and search.reading_that_meets([whole], measurement_count) is :impossible {
+    [whole.offset]
+  } else {
+    inside
+  }
+}
+
+// Describes a reading by the values that these conditions use.
+fn describe(values: [Number], conditions: [Condition], measurements: [Text]) -> Text {
+  var shown = List<Text>()
+  for index, name in measurements {
+    if conditions.any(each => each.uses_measurement(index)) {
+      shown.push("{name} is {values[index]}")
+    }
+  }
+
+  if shown.is_empty() { "on every reading" } else { "when {shown.join(" and ")}" }
 }

@@ -47,3 +47,53 @@ test "a file needs an alarm, and one max gap that's above zero" {
   expect problems_in("{start}max gap 0s") == ["2:9: `max gap` has to be more than 0s"]
   expect problems_in("{start}max gap 1m max gap 1m") == ["2:20: `max gap` is given twice"]
 }
+
+fn problems_in_alarm(clauses: Str) -> List<Text> {
+  problems_in(
+    "measurements t, v, i, other max gap 5m alarm first when other > 0 alarm a\n{clauses}"
+  ).map(problem => problem.replace(" alarm `a` contradicts itself:", ""))
+}
+
+test "thresholds that leave a band, or just touch, are accepted" {
+  clauses = each(
+    "when t > 80 clear when t < 75",
+    "when t > 80 clear when t <= 80",
+    "when v < 200 clear when v > 210",
+    "when t > 80 and v > 10 clear when t < 75",
+    "when t > 80 or v > 10 clear when t < 75 and v < 9",
+    "when abs(v - 230) > 20 clear when 220 < v < 240",
+    "when v * i > 5000 clear when i * v / 1000 < 4.5",
+    "when v * i > 5000 clear when t < 40 and not v * i > 5000",
+  )
+  expect problems_in_alarm(clauses) == []
+}
+
+test "a clearing threshold on the wrong side is rejected, with an example" {
+  expect problems_in_alarm("when t > 80 clear when t < 85")
+    == ["2:24: it would both fire and clear when t is 81"]
+  expect problems_in_alarm("when t >= 80 clear when t <= 80")
+    == ["2:25: it would both fire and clear when t is 80"]
+  expect problems_in_alarm("when t > 80 or v > 10 clear when t < 75")
+    == ["2:34: it would both fire and clear when t is 0 and v is 11"]
+  expect problems_in_alarm("when 1 > 0 clear when 2 > 0")
+    == ["2:23: it would both fire and clear on every reading"]
+}
+
+test "products that can't be kept apart are rejected" {
+  expect problems_in_alarm("when v * i > 5000 clear when {each("v * i < 6000", "i < 1")}")
+      is [problem]
+    and problem.starts_with("2:30: one reading might both fire and clear it.")
+}
+
+test "a condition, or a part of one, that can never be true is rejected" {
+  expect problems_in_alarm("when t > 80 and t < 70") == ["2:6: this condition can never be true"]
+  expect problems_in_alarm("when v > 1 or 80 < t < 70")
+    == ["2:15: this condition can never be true"]
+  expect problems_in_alarm("when t > 80 clear when t < 70 and t > 75")
+    == ["2:24: this condition can never be true"]
+}
+
+test "an alarm that could never clear is rejected" {
+  expect problems_in_alarm("when t > 70 or t < 80")
+    == ["2:6: this condition is always true, so it would never clear"]
+}

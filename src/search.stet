@@ -156,7 +156,7 @@ fn Goal.solution(take self, variable_count: Size) -> List<Number>? {
 
   @choices.retain(options => options != widest)
   for option in widest {
-    var narrower = self
+    var narrower = copy self
     narrower.add(option)
     if narrower.solution(variable_count) is some(found) { return found }
   }
