@@ -1,0 +1,145 @@
+// Reads a CSV file of readings, a line at a time, and puts each inverter's in order of time.
+import csv
+import time
+import ./number { Number }
+
+// `values` has an entry for each measurement that was asked for, which is none for an empty cell.
+pub data Reading { time: Moment, values: List<Number?>, line: Int }
+
+pub data Inverter { name: Text, readings: List<Reading> }
+
+pub data BadReadings { line: Int, message: Text }
+
+// Where each cell that we need is, in rows that have `count` cells.
+type Columns { count: Size, time: Size, inverter: Size, measurements: List<Size> }
+
+pub type Collector {
+  measurements: List<Text>,
+  rows: csv.LineReader,
+  columns: Columns? = none,  // This is none until the header has been read.
+  by_inverter: Map<Text, List<Reading>> = Map(),
+}
+
+pub fn Collector.new(measurements: [Text]) -> Collector {
+  Collector { measurements: copy measurements, rows: csv.line_reader(',') }
+}
+
+pub fn Collector.add_line(edit self, line: [u8]) { @handle(@rows.add_line(line)) }
+
+// Returns the inverters in order of their names.
+pub fn Collector.finish(take self) -> List<Inverter> {
+  @handle(@rows.end())
+  if @columns is none {
+    fail BadReadings { line: 1, message: "there's no header row" }
+  }
+
+  var inverters = List<Inverter>()
+  for name, readings in take @by_inverter {
+    inverters.push(Inverter { name, readings: in_order(readings, @measurements) })
+  }
+
+  inverters.sort_by(inverter => inverter.name[..])
+  inverters
+}
+
+fn Collector.handle(edit self, outcome: csv.LineResult) {
+  match outcome {
+    :need_input => {}
+    :invalid(kind) => fail BadReadings { line: @rows.error_line(), message: "{kind.message()}" }
+    :row => {
+      columns = @columns else {
+        @columns = find_columns(@rows.row, @measurements, @rows.line)
+        return
+      }
+
+      (inverter, reading) = parse_row(@rows.row, columns, @measurements, @rows.line)
+      @by_inverter.get_or_insert(inverter, []).push(reading)
+    }
+  }
+}
+
+fn find_columns(header: [Text], measurements: [Text], line: Int) -> Columns {
+  Columns {
+    count: header.size,
+    time: find_column(header, "time", line),
+    inverter: find_column(header, "inverter", line),
+    measurements: measurements.map(name => find_column(header, name, line)),
+  }
+}
+
+fn find_column(header: [Text], name: Str, line: Int) -> Size {
+  if header.count(cell => cell.trim() == name) > 1 {
+    fail BadReadings { line, message: "more than one column is named `{name}`" }
+  }
+
+  header.find_where(cell => cell.trim() == name)
+    else fail BadReadings { line, message: "no column is named `{name}`" }
+}
+
+// Returns the inverter's name and its reading.
+fn parse_row(cells: [Text], columns: Columns, measurements: [Text], line: Int) -> (Str, Reading) {
+  from cells
+
+  if cells.size != columns.count {
+    fail BadReadings { line, message: "expected {columns.count} cells, but found {cells.size}" }
+  }
+
+  inverter = cells[columns.inverter].trim()
+  if inverter.is_empty() {
+    fail BadReadings { line, message: "the inverter has no name" }
+  }
+
+  written = cells[columns.time].trim()
+  moment = time.parse(written) else fail BadReadings {
+    line,
+    message: "`{written}` isn't a time with a zone, such as 2027-06-01T12:00:00Z or 2027-06-01 14:00:00+02:00",
+  }
+
+  var values = List<Number?>()
+  values.reserve(measurements.size)
+  for index, column in columns.measurements {
+    values.push(parse_value(cells[column].trim(), measurements[index], line))
+  }
+
+  (inverter, Reading { time: moment, values, line })
+}
+
+fn parse_value(cell: Str, measurement: Str, line: Int) -> Number? {
+  if cell.is_empty() { return none }
+  value = number.parse(cell) else fail BadReadings {
+    line,
+    message: "`{cell}` isn't a number. If {measurement} is missing, leave its cell empty",
+  }
+
+  value
+}
+
+// Sorts one inverter's readings, and makes one reading of those that have the same time.
+fn in_order(take readings: List<Reading>, measurements: [Text]) -> List<Reading> {
+  readings.sort_by_int(reading => reading.time.micros())
+  var merged = List<Reading>()
+  for reading in take readings {
+    if edit merged.last() is some(previous) and previous.time == reading.time {
+      fill_in(edit previous.values, reading, measurements)
+    } else {
+      merged.push(reading)
+    }
+  }
+
+  merged
+}
+
+// If two rows disagree, choosing either would make the answer depend on the order of the rows.
+fn fill_in(edit values: List<Number?>, repeat: Reading, measurements: [Text]) {
+  for index, cell in repeat.values {
+    value = cell else continue
+    if values[index] is some(earlier) and earlier != value {
+      fail BadReadings {
+        line: repeat.line,
+        message: "{measurements[index]} is {value}, but an earlier row for the same inverter and time says {earlier}",
+      }
+    }
+
+    values[index] = value
+  }
+}

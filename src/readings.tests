@@ -1,0 +1,64 @@
+// Reads the measurements t and v, and returns "INVERTER MINUTE T V" for each reading, or the error.
+fn collected(text: Str) -> List<Text> {
+  var collector = Collector(["t", "v"])
+  inverters = {
+    for line in text.lines() { collector.add_line(line) }
+    collector.finish()
+  } catch e {
+    return ["{e.line}: {e.message}"]
+  }
+
+  inverters.flat_map(inverter => inverter.readings.map(reading => {
+    cells = reading.values.map(cell => cell.map(value => "{value}") else "-")
+    "{inverter.name} {time.time_of_day(reading.time).minute} {cells.join(" ")}"
+  }))
+}
+
+fn rows(lines: [Str]) -> List<Text> { collected("time,inverter,t,v\n{lines.join("\n")}") }
+
+test "columns are found by name, and the others are ignored" {
+  text =
+    "v, note ,inverter , t,time,note\n\n 2.50,\"a,\n\nb\",\"West, 1\",-1,2027-06-01T12:07:00Z,x\n"
+  expect collected(text) == ["West, 1 7 -1 2.5"]
+}
+
+test "readings are sorted by inverter and then by instant, whatever their zone" {
+  expect rows([
+    "2027-06-01T12:03:00Z,b,1,",
+    "2027-06-01T12:02:00Z,a,2,",
+    "2027-06-01 14:01:00+02:00,a,,3",
+  ]) == ["a 1 - 3", "a 2 2 -", "b 3 1 -"]
+}
+
+test "rows for one inverter and time are one reading" {
+  expect rows([
+    "2027-06-01T12:00:00Z,a,1,", "2027-06-01T12:00:00Z,a,,2", "2027-06-01T13:00:00+01:00,a,1.0,",
+  ]) == ["a 0 1 2"]
+}
+
+test "rows for one inverter and time can't disagree" {
+  expect rows([
+    "2027-06-01T12:00:00Z,a,1,2", "2027-06-01T12:05:00Z,a,1,2", "2027-06-01T12:00:00Z,a,1,3",
+  ]) == ["4: v is 3, but an earlier row for the same inverter and time says 2"]
+}
+
+test "the header needs each column once" {
+  expect collected("") == ["1: there's no header row"]
+  expect collected("time,inverter,t,v") == []
+  expect collected("time,inverter,t") == ["1: no column is named `v`"]
+  expect collected("\ninverter,t,v") == ["2: no column is named `time`"]
+  expect collected("time,inverter,t,v,t") == ["1: more than one column is named `t`"]
+}
+
+test "a bad row is refused, with its line" {
+  expect rows(["2027-06-01T12:00:00Z,a,1"]) == ["2: expected 4 cells, but found 3"]
+  expect rows(["2027-06-01T12:00:00Z,a,1,2,5"]) == ["2: expected 4 cells, but found 5"]
+  expect rows(["", "2027-06-01T12:00:00Z, ,1,2"]) == ["3: the inverter has no name"]
+  expect rows(["2027-06-01T12:00:00Z,a,1,NaN"])
+    == ["2: `NaN` isn't a number. If v is missing, leave its cell empty"]
+  expect rows(["2027-06-01T12:00:00Z,\"a,1,2", "x"])
+    == ["2: {csv.ErrorKind.unclosed_quote.message()}"]
+
+  written = each("2027-06-01T12:00:00", "2027-02-30T12:00:00Z", "1811851200", "")
+  expect rows(["{written},a,1,2"])[0].starts_with("2: `{written}` isn't a time with a zone")
+}
