@@ -81,7 +81,7 @@ pub fn Condition.truth(self, values: [Number?]) -> Truth {
   }
 }
 
-table opposite(truth: Truth) -> Truth {
+pub table opposite(truth: Truth) -> Truth {
   :yes     => :no
   :no      => :yes
   :unknown => :unknown

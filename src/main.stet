@@ -1,27 +1,40 @@
 // The command line, the files and the exit codes.
 import cli
 import io
+import printf
 import scan
+import ./readings { BadReadings, Inverter }
+import ./report
 import ./rules { Rules }
 
-// Checks alarm rules for solar inverters.
+// Checks alarm rules for solar inverters, and runs them over readings.
 type Command =
-  | check(rules: cli.File)  // check a rule file
+  | check(rules: cli.File)                                      // check a rule file
+  | run(rules: cli.File, readings: cli.FileOrDash, RunOptions)  // report the alarms in a CSV file
+
+data RunOptions {
+  max_gap: MaxGap?,  // how far apart readings may be, in place of the rule file's `max gap`
+}
+
+type MaxGap = Duration where it > 0s, "has to be more than 0s"
 
 Command is cli.Cli
+RunOptions is cli.Cli
 
-table Cause  | exit_code: u8 {
-  bad_rules  | 1
-  unreadable | 2
+table Cause    | exit_code: u8 {
+  bad_rules    | 1
+  unreadable   | 2
+  bad_readings | 3
 }
 
 data Failure { cause: Cause, message: Text }
 
-fn load_rules(file: cli.File) -> Rules {
-  text = io.read_text(file.path()) catch e {
-    fail Failure { cause: :unreadable, message: "alarms: {e}" }
-  }
+fn unreadable(error: io.Error) -> Failure {
+  Failure { cause: :unreadable, message: "alarms: {error}" }
+}
 
+fn load_rules(file: cli.File) -> Rules {
+  text = io.read_text(file.path()) catch e { fail unreadable(e) }
   source = text.trim_prefix("\u{feff}")  // Some editors start a file with a byte-order mark.
   rules.load(source) catch rejected {
     lines = scan.LineIndex.new(source)
@@ -34,15 +47,41 @@ fn load_rules(file: cli.File) -> Rules {
   }
 }
 
+fn load_readings(file: cli.FileOrDash, measurements: [Text]) -> List<Inverter> {
+  var collector = readings.Collector(measurements)
+  {
+    io.reader_or_stdin(file.path()).each_line(line => collector.add_line(line))
+    collector.finish()
+  } catch e {
+    fail match e {
+      io.Error(error) => unreadable(error)
+      BadReadings(bad) => Failure {
+        cause: :bad_readings,
+        message: "{file.text()}:{bad.line}: {printf.replace_control_chars(bad.message)}",
+      }
+    }
+  }
+}
+
 fn check(file: cli.File) {
   count = load_rules(file).alarms.size
   Console.print("{count.with_noun("alarm", "alarms")}, and no problems.")
+}
+
+fn run(rules_file: cli.File, readings_file: cli.FileOrDash, options: RunOptions) {
+  // No reading is looked at unless the rules were accepted.
+  claim before load_readings(_, _) { rules.load returned _ }
+
+  checked = load_rules(rules_file)
+  inverters = load_readings(readings_file, checked.measurements)
+  Console.print(report.write(checked, inverters, options.max_gap else checked.max_gap))
 }
 
 fn main() -> u8 {
   command = cli.read<Command>("alarms") catch e { return cli.report(e) }
   match command {
     :check(file) => check(file)
+    :run(rules_file, readings_file, options) => run(rules_file, readings_file, options)
   } catch failure {
     io.print_error(failure.message)
     return failure.cause.exit_code

@@ -1,5 +1,5 @@
 // These tests run the real main on a simulated machine.
-import server/scenarios { CommandResult, run_command }
+import server/scenarios { CommandResult, run_command, write_file }
 
 const hot_rules: Str = """
   measurements temperature, voltage
@@ -40,5 +40,94 @@ test "a missing file or a wrong command line exits with 2" with scenarios {
       == CommandResult { exit_code: 2, stderr: "alarms: \"x\": no such file or folder\n" }
     expect run_command(each("", "check", "rules")).exit_code == 2
     expect run_command("--help").stdout.contains("usage")
+  })
+}
+
+// Each row is the minutes and seconds past noon, and then the other cells.
+fn readings_csv(rows: [Str]) -> Text {
+  lines = rows.map(row => "2027-06-01T12:{row.replace(" ", "Z,")}\n")
+  "time,inverter,temperature,voltage\n{lines.join("")}"
+}
+
+// A is hot before and after a gap, and then hovers. B is only hot for 9m30s.
+const hot_rows: [Str] = [
+  "00:00 A,81,", "00:00 B,90,", "05:00 A,82,", "05:00 B,90,", "09:30 B,90,", "30:00 A,83,",
+  "35:00 A,81,", "36:00 A,79,", "37:00 A,81,", "38:00 A,75,", "39:00 A,74.9,",
+]
+
+test "run reports when alarms fired and cleared, from a file or standard input" with scenarios {
+  expected = CommandResult {
+    stdout: """
+      INVERTER  ALARM  FIRED                 CLEARED
+      A         hot    2027-06-01T12:35:00Z  2027-06-01T12:39:00Z
+
+      hot is pending on B, with 9m30s of 10m counted.
+      11 readings from 2 inverters, with 1 gap of more than 5m.
+
+      """,
+  }
+
+  with_rules(hot_rules, () => {
+    write_file("readings", "\u{feff}{readings_csv(hot_rows).replace("\n", "\r\n")}")
+    expect run_command("run rules readings") == expected
+    expect run_command("run rules -", input: readings_csv(hot_rows.reversed())) == expected
+  })
+}
+
+test "--max-gap replaces the rule file's limit" with scenarios {
+  with_rules(hot_rules, () => {
+    stdout = run_command("run rules - --max-gap 1h", input: readings_csv(hot_rows)).stdout
+    expect stdout.contains("hot    2027-06-01T12:30:00Z")
+      and stdout.ends_with("0 gaps of more than 1h.\n")
+    expect run_command("run rules - --max-gap 0s").exit_code == 2
+  })
+}
+
+test "alarms are listed by inverter and time, and skipped readings are counted" with scenarios {
+  with_rules(
+    "{hot_rules} alarm weak when 100 / voltage > 1 alarm warm when temperature > 50",
+    () => {
+      input =
+        readings_csv(["00:00 B,60,200", "01:00 B,60,50", "02:00 B,,0", "00:00.25 A\u{1b},,50"])
+      expect run_command("run rules -", input: input).stdout == """
+        INVERTER  ALARM  FIRED                    CLEARED
+        A\u{fffd}        weak   2027-06-01T12:00:00.25Z  still active
+        B         warm   2027-06-01T12:00:00Z     still active
+        B         weak   2027-06-01T12:01:00Z     still active
+
+        hot skipped 2 readings, for an empty cell or a division by zero.
+        weak skipped 1 reading, for an empty cell or a division by zero.
+        warm skipped 2 readings, for an empty cell or a division by zero.
+        4 readings from 2 inverters, with 0 gaps of more than 5m.
+
+        """
+    },
+  )
+}
+
+test "a header alone is a run with no alarms, and needs no unused measurement" with scenarios {
+  with_rules(hot_rules, () => {
+    expect run_command("run rules -", input: "time,inverter,temperature").stdout
+      == "No alarms fired.\n\n0 readings from 0 inverters, with 0 gaps of more than 5m.\n"
+  })
+}
+
+test "nothing runs on contradictory rules" with scenarios {
+  with_rules(hot_rules.replace("75", "85"), () => {
+    expect run_command("run rules -", input: readings_csv(hot_rows)) == CommandResult {
+      exit_code: 1,
+      stderr: "rules:6:14: alarm `hot` contradicts itself: it would both fire and clear when temperature is 81\n",
+    }
+  })
+}
+
+test "nothing is reported from readings that have a mistake" with scenarios {
+  with_rules(hot_rules, () => {
+    expect run_command("run rules -", input: "time,inverter,voltage\n")
+      == CommandResult { exit_code: 3, stderr: "-:1: no column is named `temperature`\n" }
+    expect run_command("run rules -", input: "{readings_csv(hot_rows)}oops")
+      == CommandResult { exit_code: 3, stderr: "-:13: expected 4 cells, but found 1\n" }
+    expect run_command("run rules x")
+      == CommandResult { exit_code: 2, stderr: "alarms: \"x\": no such file or folder\n" }
   })
 }
