@@ -26,6 +26,16 @@ pub fn count_gaps(series: [Reading], max_gap: Duration) -> Int {
 }
 
 fn signal_from(alarm: Alarm, reading: Reading) -> Signal {
+  // Only the clearing condition clears an alarm, and only its own condition counts toward firing.
+  claim (result is :clearing) == match alarm.clear {
+    some(clear) => clear.truth(reading.values) is :yes
+    none => alarm.when.truth(reading.values) is :no
+  }
+
+  claim (result is :met) == (alarm.when.truth(reading.values) is :yes and result is not :clearing)
+  claim (result is :unknown)
+    == (alarm.when.truth(reading.values) is :unknown and result is not :clearing)
+
   when = alarm.when.truth(reading.values)
   signal(when, alarm.clear?.truth(reading.values) else condition.opposite(when))
 }

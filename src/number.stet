@@ -90,6 +90,20 @@ fn Number.fraction(self) -> Fraction {
   }
 }
 
+spec fn Number.top(self) -> Int {
+  match @form {
+    :small(numerator, _) => numerator
+    :large(fraction) => fraction.numerator.value()
+  }
+}
+
+spec fn Number.bottom(self) -> Int {
+  match @form {
+    :small(_, denominator) => denominator
+    :large(fraction) => fraction.denominator.value()
+  }
+}
+
 // Returns -1, 0 or 1.
 pub fn Number.sign(self) -> Int {
   match @form {
@@ -100,6 +114,9 @@ pub fn Number.sign(self) -> Int {
 
 // Returns -1, 0 or 1, as this number is less than, equal to or greater than the other.
 pub fn Number.compare(self, other: Number) -> Int {
+  spec difference = @top() * other.bottom() - other.top() * @bottom()
+  claim result == if difference < 0 { -1 } else if difference == 0 { 0 } else { 1 }
+
   if @form is :small(a, b) and other.form is :small(c, d) {
     (left, right) = (i128(a) * d, i128(c) * b)
     return if left < right { -1 } else if left == right { 0 } else { 1 }

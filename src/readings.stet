@@ -116,6 +116,19 @@ fn parse_value(cell: Str, measurement: Str, line: Int) -> Number? {
 
 // Sorts one inverter's readings, and makes one reading of those that have the same time.
 fn in_order(take readings: List<Reading>, measurements: [Text]) -> List<Reading> {
+  claim if succeeds {
+    every i in 1..result.size { result[i - 1].time < result[i].time }
+  }
+
+  // No time is lost, and none is made up.
+  claim if succeeds {
+    every given in old readings { result.any(kept => kept.time == given.time) }
+  }
+
+  claim if succeeds {
+    every kept in result { (old readings).any(given => given.time == kept.time) }
+  }
+
   readings.sort_by_int(reading => reading.time.micros())
   var merged = List<Reading>()
   for reading in take readings {
