@@ -204,3 +204,27 @@ test "two inverters' shuffled and repeated rows give what a model does for each 
     expect ran.exit_code == 0 and listed.map(line => line.words().list().join(" ")) == expected
   })
 }
+
+const farm_rules: [u8] = embed "../examples/farm.rules"
+const farm_readings: [u8] = embed "../examples/readings.csv"
+
+test "the example in the README" with scenarios {
+  with_rules("", () => {
+    write_file("rules", farm_rules)
+    write_file("readings", farm_readings)
+    expect run_command("check rules") == CommandResult { stdout: "3 alarms, and no problems.\n" }
+    expect run_command("run rules readings") == CommandResult {
+      stdout: """
+        INVERTER  ALARM           FIRED                 CLEARED
+        INV-01    overheating     2027-06-01T12:45:00Z  2027-06-01T13:00:00Z
+        INV-02    grid_frequency  2027-06-01T12:45:00Z  2027-06-01T12:50:00Z
+        INV-02    low_efficiency  2027-06-01T12:50:00Z  still active
+
+        overheating is pending on INV-02, with 5m of 10m counted.
+        grid_frequency skipped 1 reading, for an empty cell or a division by zero.
+        12 readings from 2 inverters, with 1 gap of more than 5m.
+
+        """,
+    }
+  })
+}
