@@ -11,7 +11,9 @@ pub fn reading_that_meets(conditions: [Condition], measurement_count: Size) -> A
   for each in conditions { goal.add(translator.formula(each, is_negated: false)) }
   for definition in translator.definitions { goal.add(definition) }
 
-  point = goal.solution(measurement_count + translator.terms.size) else return :impossible
+  var culprit: List<Formula>? = none
+  point =
+    goal.solution(measurement_count + translator.terms.size, edit culprit) else return :impossible
 
   // The solver's value for a product needn't be the product of its values, so try the reading.
   values: List<Number?> = point[..measurement_count].map(value => some(value))
@@ -146,7 +148,9 @@ fn Goal.add(edit self, formula: Formula) {
 
 // Trying every combination would take too long for a rule about 24 strings of panels. So this only
 // branches on a choice that its current point breaks, widest first, and stops at a hopeless one.
-fn Goal.solution(take self, variable_count: Size) -> List<Number>? {
+// After a dead end, the choice that caused it is the `culprit`, and goes first. If it still fails,
+// the choices that had nothing to do with it are never retried.
+fn Goal.solution(take self, variable_count: Size, edit culprit: List<Formula>?) -> List<Number>? {
   point = try linear.solve(@inequalities, variable_count)
   broken = @choices.filter(options => not options.any(option => option.holds(point)))
   widest = broken.max_by(options => options.size) else return point
@@ -154,13 +158,16 @@ fn Goal.solution(take self, variable_count: Size) -> List<Number>? {
     return none
   }
 
-  @choices.retain(options => options != widest)
-  for option in widest {
+  if culprit is some(options) and not broken.has(options) { culprit = none }
+  chosen = culprit else widest
+  @choices.retain(options => options != chosen)
+  for option in chosen {
     var narrower = copy self
     narrower.add(option)
-    if narrower.solution(variable_count) is some(found) { return found }
+    if narrower.solution(variable_count, edit culprit) is some(found) { return found }
   }
 
+  if culprit is none { culprit = copy chosen }
   none
 }
 

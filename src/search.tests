@@ -56,6 +56,16 @@ test "rules about many strings of panels are quick" {
   expect answer_for("({any_fails}) and {all_healthy}") == :impossible
 }
 
+test "choices that have nothing to do with a contradiction don't slow the search" {
+  unrelated = List.filled_by(40, n => "i{n} != 0").join(" and ")
+  contradiction = each(
+    "(t > 80 or v > 1000) and (t < 75 and v < 900 or t < 60 and v < 950)",
+    "(a > 1 or b > 1) and (a < 0 or b > 1) and (a > 1 or b < 0) and (a < 0 or b < 0)",
+    "abs(a - b) > 10 and (abs(a) < 1 and abs(b) < 1 or abs(a - 9) < 1 and abs(b - 9) < 1)",
+  )
+  expect answer_for("{unrelated} and {contradiction}") == :impossible
+}
+
 table Subject | text: Str {
   x           | "x"
   y           | "y"
