@@ -13,3 +13,16 @@
 5. Nothing runs if a rule has an unknown measurement or contradictory thresholds.
 6. One inverter's readings never change another's alarms, and the order of the rows changes nothing.
 7. A value that's exactly on a threshold is treated as exactly on it. Nothing is rounded.
+
+## Other rules
+- Every rule file needs an alarm, and exactly one `max gap`, which is more than 0s. There's no default.
+- Statements may come in any order, and line breaks and indentation mean nothing. An alarm's clauses go in the order `when`, `for`, `clear when`.
+- A name has ASCII letters, digits, `_` and `.`, starts with a letter or `_`, and is case-sensitive. It can't be a keyword or be declared twice, and a measurement can't be `time` or `inverter`.
+- `check` stops at the first syntax error. It looks for contradictions only once every measurement is known.
+- The reading after a gap counts like any other: it can reset a timer, clear an alarm, or fire one that has no hold time.
+- Clearing has no hold time, and an alarm that has cleared needs its whole hold time again.
+- Each run starts with every alarm off. Nothing is carried over from an earlier run.
+- Spaces around a cell are ignored. `NaN` and the like are bad rows, and not missing values.
+- Times are kept to the microsecond.
+- The report is ordered by the bytes of the inverter's name, and then by firing time. Its count of gaps is of those between an inverter's rows, whatever cells they have.
+- To keep a damaged file from using up the stack or memory, conditions nest at most 100 deep, an exponent has at most three digits, and a CSV row has at most 1 MiB.
