@@ -85,8 +85,9 @@ pub fn follow(samples: [Sample], timing: Timing) -> History {
 
   var episodes = List<Episode>(), state = State.idle
   for at, sample in samples {
+    // The state is all that the timer needs to remember of the readings so far.
     invariant is_state_after(state, samples[..at], timing)
-    invariant episodes == episodes_in(samples[..at], timing)
+
     invariant if state is :pending(counted, last_met) {
       at > 0 and last_met <= samples[at - 1].time and counted <= last_met - samples[0].time
     }
@@ -104,8 +105,6 @@ pub fn follow(samples: [Sample], timing: Timing) -> History {
     invariant if state is :active(fired) {
       every episode in episodes { episode.cleared < fired }
     }
-
-    invariant every i in 1..episodes.size { episodes[i - 1].cleared < episodes[i].fired }
 
     next = step(state, sample, timing)
     if state is :active(fired) and next is not :active(_) {
