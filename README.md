@@ -58,7 +58,7 @@ The timer starts at the first reading that meets the condition. It adds the time
 
 If two readings are more than `max gap` apart, the time between them isn't added, and what was counted is kept. Above, INV-01 is hot from 12:00 to 12:05, is silent until 12:40, and so reaches its ten minutes at 12:45.
 
-If a condition can't be decided, because of an empty cell or a division by zero, that alarm skips the reading. `a > 1 or b > 1` is still true if a is 2 and b is empty.
+An empty cell or a division by zero can leave a condition undecided, though `a > 1 or b > 1` is still true if a is 2 and b is empty. An undecided `clear when` doesn't clear. If `when` is undecided and the reading doesn't clear the alarm, the alarm skips that reading, as if it had never arrived.
 
 ## What's proved and what's tested
 
