@@ -33,6 +33,13 @@ fn unreadable(error: io.Error) -> Failure {
   Failure { cause: :unreadable, message: "alarms: {error}" }
 }
 
+fn bad_readings(file: cli.FileOrDash, bad: BadReadings) -> Failure {
+  Failure {
+    cause: :bad_readings,
+    message: "{file.text()}:{bad.line}: {printf.replace_control_chars(bad.message)}",
+  }
+}
+
 fn load_rules(file: cli.File) -> Rules {
   text = io.read_text(file.path()) catch e { fail unreadable(e) }
   source = text.trim_prefix("\u{feff}")  // Some editors start a file with a byte-order mark.
@@ -50,15 +57,17 @@ fn load_rules(file: cli.File) -> Rules {
 fn load_readings(file: cli.FileOrDash, measurements: [Text]) -> List<Inverter> {
   var collector = readings.Collector(measurements)
   {
-    io.reader_or_stdin(file.path()).each_line(line => collector.add_line(line))
+    io.reader_or_stdin(file.path())
+      .each_line(readings.max_line_bytes, line => collector.add_line(line))
     collector.finish()
   } catch e {
     fail match e {
-      io.Error(error) => unreadable(error)
-      BadReadings(bad) => Failure {
-        cause: :bad_readings,
-        message: "{file.text()}:{bad.line}: {printf.replace_control_chars(bad.message)}",
+      io.Error(error) => if error.reason is :too_large {
+        bad_readings(file, readings.too_long(error.line_number))
+      } else {
+        unreadable(error)
       }
+      BadReadings(bad) => bad_readings(file, bad)
     }
   }
 }

@@ -10,6 +10,14 @@ pub data Inverter { name: Text, readings: List<Reading> }
 
 pub data BadReadings { line: Int, message: Text }
 
+// The CSV reader refuses a row of more than 1 MiB, but only once it has been given a whole line. So
+// whoever reads the lines has to stop here, which leaves room for a byte-order mark and a CR LF.
+pub const max_line_bytes = (1 << 20) + 5
+
+pub fn too_long(line: Int) -> BadReadings {
+  BadReadings { line, message: "{csv.ErrorKind.row_too_long.message()}" }
+}
+
 // Where each cell that we need is, in rows that have `count` cells.
 type Columns { count: Size, time: Size, inverter: Size, measurements: List<Size> }
 
