@@ -85,12 +85,42 @@ test "products that can't be kept apart are rejected" {
     and problem.starts_with("2:30: one reading might both fire and clear it.")
 }
 
+test "a factor in a divisor moves the threshold the right way" {
+  expect problems_in_alarm("when i / (2 * v) < 1 clear when i / v > 1.5") is [problem]
+    and problem.starts_with("2:33: one reading might both fire and clear it.")
+  expect problems_in_alarm("when i / (2 * v) < 1 clear when i / v >= 2") == []
+  expect problems_in_alarm("when i / (2 * v) > 1 clear when i / v < 1.5") == []
+}
+
+test "an example names each measurement that the alarm uses, and no other" {
+  expect problems_in_alarm("when not abs(t) != 0 clear when 1 == 1 + v and i - 1 == 0")
+    == ["2:33: it would both fire and clear when t is 0 and v is 0 and i is 1"]
+}
+
+test "each alarm is checked, wherever it is in the file" {
+  bad = each(0..3)
+  alarms =
+    [0, 1, 2].map(n => "alarm a{n} when t > 80 clear when t < {if n == bad { 85 } else { 75 }}")
+  expect problems_in("{alarms.join("\n")} measurements t max gap 5m") == [
+    "{bad + 1}:33: alarm `a{bad}` contradicts itself: it would both fire and clear when t is 81",
+  ]
+}
+
+test "a syntax error is a rejection too" {
+  expect problems_in("measurements t max gap 5m alarm a when t > 1\nalarm b when x >")
+    == ["2:17: expected a measurement or a number, but found the end of the file"]
+}
+
 test "a condition, or a part of one, that can never be true is rejected" {
   expect problems_in_alarm("when t > 80 and t < 70") == ["2:6: this condition can never be true"]
   expect problems_in_alarm("when v > 1 or 80 < t < 70")
     == ["2:15: this condition can never be true"]
   expect problems_in_alarm("when t > 80 clear when t < 70 and t > 75")
     == ["2:24: this condition can never be true"]
+  expect problems_in_alarm("when v > 1 and not (t > 80 and t < 70)")
+    == ["2:21: this condition can never be true"]
+  expect problems_in_alarm("when t > 80 clear when t < 70 or 2 < v < 1")
+    == ["2:34: this condition can never be true"]
 }
 
 test "an alarm that could never clear is rejected" {

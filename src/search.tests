@@ -23,6 +23,8 @@ test "conditions that no reading meets" {
     "abs(f - 50) > 0.5 and 49.5 <= f <= 50.5",
     "abs(2 * b - 2 * a) > 20 and abs(a - b) < 5",
     "t / 0 > 1",
+    "1 > t / 0",
+    "abs(-2) < 2",
     "not t / (t - t) > 1",
     "v * i / 1000 > 5 and i * v < 4000",
     "100 * ac / dc < 90 and ac / dc > 0.95",
@@ -104,4 +106,69 @@ test "the search agrees with trying a grid of readings" (clauses: Clauses) {
   }
 
   if is_met { expect answer != :impossible }
+}
+
+// A factor has to come out of a product or a ratio just as it would in arithmetic. Then `==` can be
+// met, and `!=` can't.
+test "a product or a ratio is the same one, however its sides are scaled" {
+  (p, q) = (each("1", "2", "-3", "0.5"), each("1", "2", "-3", "0.5"))
+  (written, plain) = each(
+    ("({p} * x) * ({q} * y)", "{p} * {q} * (y * x)"),
+    ("({p} * x) / ({q} * y)", "{p} / {q} * (x / y)"),
+    ("{p} / ({q} * y)", "{p} / {q} * (1 / y)"),
+    ("({p} * x + {p}) / (y / {q} - 1)", "{p} * {q} * ((x + 1) / (y - {q}))"),
+    ("abs({p} * x - {p} * y) / {q}", "abs({p}) / {q} * abs(y - x)"),
+  )
+  expect answer_for("{written} != {plain}") == :impossible
+  expect answer_for("{written} == {plain} and {plain} != 0") != :impossible
+}
+
+test "a ratio isn't confused with its inverse, or with the product" {
+  expect answer_for("x / y > 2 and {each("y / x", "x * y", "x / z", "abs(x)")} < 1") != :impossible
+}
+
+type Small = Int where -3 <= it <= 3
+type Earlier { pick: u8, factor: Small }
+type Step = joined(Earlier, Operator, Earlier) | distance(Earlier, Earlier)
+type Steps = List<Step> where it.size <= 5
+
+// Each step makes a quantity from earlier ones, both with and without factors. The condition says
+// just what each of them comes to on one reading, so that reading meets it.
+test "the search never rules out a reading that exists" (
+  steps: Steps,
+  x: Small,
+  y: Small,
+  is_negated: Bool,
+) {
+  var quantities: List<Text> = ["x", "y", "2"]
+  for step in steps {
+    (left, right) = match step {
+      :joined(left, _, right) | :distance(left, right) => (left, right)
+    }
+
+    (a, b) = (quantities[left.pick % quantities.size], quantities[right.pick % quantities.size])
+    for (p, q) in [(left.factor, right.factor), (1, 1)] {
+      quantities.push(match step {
+        :joined(_, operator, _) => "(({p} * {a}) {operator.symbol} ({q} * {b}))"
+        :distance(..) => "abs({p} * {a} - {q} * {b})"
+      })
+    }
+  }
+
+  reading: List<Number?> = [whole(i32(x)), whole(i32(y)).divided_by(whole(2))]
+  var facts = List<Text>()
+  for quantity in quantities {
+    var input = Parser("x + y > {quantity}")
+    :comparison(_, _, parsed) = input.condition().form else panic("that's a comparison")
+    value = parsed.value(reading) else continue
+    facts.push(
+      if is_negated {
+        "not ({quantity} < {value} or {value} < {quantity})"
+      } else {
+        "{quantity} == {value}"
+      }
+    )
+  }
+
+  expect answer_for(facts.join(" and ")) != :impossible
 }
