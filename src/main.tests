@@ -1,5 +1,6 @@
 // These tests run the real main on a simulated machine.
 import server/scenarios { CommandResult, run_command, write_file }
+import ./farm_model { Farm }
 
 const hot_rules: Str = """
   measurements temperature, voltage
@@ -202,6 +203,36 @@ test "two inverters' shuffled and repeated rows give what a model does for each 
     ran = run_command("run rules -", input: input)
     listed = ran.stdout.lines().filter(line => line.starts_with("A ") or line.starts_with("B "))
     expect ran.exit_code == 0 and listed.map(line => line.words().list().join(" ")) == expected
+  })
+}
+
+test "a farm's whole report is what a model gives" (farm: Farm) with scenarios {
+  with_rules(farm.rules(), () => {
+    ran = run_command("run rules - {farm.options()}", input: farm.csv())
+    expect ran.stderr == "" and ran.exit_code == 0
+    expect farm_model.normalized(ran.stdout) == farm.report()
+  })
+}
+
+test "a hold time of days is kept to the microsecond" with scenarios {
+  with_rules("measurements t max gap 2d alarm hot when t > 80 for 3d", () => {
+    times = ["01T00:00:00", "03T00:00:00", "03T23:59:59.999999", "04T00:00:00"]
+    input = "time,inverter,t\n{times.map(time => "2027-06-{time}Z,A,81\n").join("")}"
+    expect run_command("run rules -", input: input).stdout.contains("2027-06-04T00:00:00Z  still")
+  })
+}
+
+test "a limit of seconds is kept to the microsecond, from the file or the option" with scenarios {
+  (limit, option) = each(("10s", ""), ("1h", "--max-gap 10s"), ("1s", "--max-gap 10s"))
+  with_rules(hot_rules.replace("5m", limit), () => {
+    input = readings_csv(["00:00 A,81,", "00:10 A,81,", "00:20.000001 A,81,"])
+    expect run_command("run rules - {option}", input: input).stdout == """
+      No alarms fired.
+
+      hot is pending on A, with 10s of 10m counted.
+      3 readings from 1 inverter, with 1 gap of more than 10s.
+
+      """
   })
 }
 

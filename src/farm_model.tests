@@ -1,0 +1,243 @@
+// A drawn farm: its rule file, its readings, and the report that README.md promises for them. This
+// shares no code with the program.
+import time
+
+// The model has each kind's conditions again, in `verdict`.
+table Kind | when: Str         | clear: Str {
+  plain    | "t > 2"           | ""
+  banded   | "t > 2"           | "clear when t < 2"
+  latched  | "t > 2"           | "clear when v > 1 and t <= 2"
+  either   | "v > 2 or t > 2"  | "clear when t < 2 and v < 2"
+  both     | "t > 2 and v > 0" | "clear when v == 0"
+  ratio    | "not t / v < 1.5" | ""
+  distance | "abs(v - t) > 1"  | "clear when t == v"
+}
+
+// Every length of time in a run is a few of one of these.
+table Unit | symbol: Str | length: Duration {
+  minute   | "m"         | 1m
+  second   | "s"         | 1s
+  hour     | "h"         | 1h
+  day      | "d"         | 24h
+  milli    | "ms"        | 1ms
+}
+
+table Zone | suffix: Str | offset: Duration {
+  utc      | "Z"         | 0s
+  east     | "+05:30"    | 330m
+  west     | "-08:00"    | -8h
+}
+
+// Their order by bytes isn't their order in a dictionary, or as numbers.
+table Inverter | label: Str {
+  ten          | "B10"
+  nine         | "B9"
+  small        | "a"
+}
+
+type Few = Int where 0 <= it <= 4
+type Units = Int where 1 <= it <= 4
+type Nudge = on_time | late | early  // A reading may be a microsecond off.
+type Alarm { kind: Kind, hold: Few }
+type Line { zone: Zone, place_in_file: u8 }
+
+// A reading's cells are on one row, on a row each, or on one row and then partly on another.
+type Layout = whole | split(Line) | repeated(Line)
+
+type Reading {
+  inverter: Inverter,
+  wait: Units,
+  nudge: Nudge,
+  t: Few?,
+  v: Few?,
+  line: Line,
+  layout: Layout,
+}
+
+type Readings = List<Reading> where it.size <= 200
+type Alarms = List<Alarm> where it.size <= 3
+
+pub type Farm {
+  first_alarm: Alarm,
+  other_alarms: Alarms,
+  readings: Readings,
+  unit: Unit,
+  max_gap: Units,
+  max_gap_option: Units?,
+}
+
+// The names go against the order of the file.
+fn Farm.alarms(self) -> List<(Text, Alarm)> {
+  alarms = [@first_alarm] + @other_alarms
+  List.filled_by(alarms.size, at => ("alarm_{alarms.size - at}", alarms[at]))
+}
+
+pub fn Farm.rules(self) -> Text {
+  alarms = @alarms().map(((name, alarm)) => {
+    "alarm {name} when {alarm.kind.when} for {alarm.hold}{@unit.symbol} {alarm.kind.clear}"
+  })
+
+  "measurements unused, t, v\nmax gap {@max_gap}{@unit.symbol}\n{alarms.join("\n")}"
+}
+
+pub fn Farm.options(self) -> Text {
+  @max_gap_option.map(units => "--max-gap {units}{@unit.symbol}") else ""
+}
+
+// All the inverters start together, just before a new year, so they often share a time.
+fn Farm.series(self, inverter: Inverter) -> List<(Moment, Reading)> {
+  var now = time.parse("2027-12-31T23:59:50Z") else panic("that's a time")
+  @readings.filter(reading => reading.inverter == inverter).map(reading => {
+    now += @unit.length * reading.wait
+    nudge = match reading.nudge {
+      :on_time => 0us
+      :late => 1us
+      :early => -1us
+    }
+
+    (now + nudge, reading)
+  })
+}
+
+pub fn Farm.csv(self) -> Text {
+  var rows = List<(u8, Text)>()
+  for inverter in Inverter.all {
+    for (moment, reading) in @series(inverter) {
+      parts: List<(Line, Few?, Few?)> = match reading.layout {
+        :whole => [(reading.line, reading.t, reading.v)]
+        :split(other) => [(reading.line, reading.t, none), (other, none, reading.v)]
+        :repeated(other) => [(reading.line, reading.t, reading.v), (other, reading.t, none)]
+      }
+
+      for (line, t, v) in parts {
+        local = show_time(moment + line.zone.offset).replace("Z", line.zone.suffix)
+        rows.push((line.place_in_file, "{cell(v)},{inverter.label},{local},{cell(t)}\n"))
+      }
+    }
+  }
+
+  "v,inverter,time,t\n{rows.sorted_by(row => row.0).map(row => row.1).join("")}"
+}
+
+fn cell(value: Few?) -> Text { value.map(n => "{n}") else "" }
+
+fn show_time(moment: Moment) -> Text { "{time.Timestamp.of(moment)}" }
+
+// Returns whether `when` is true, which is none if it's undecided, and whether the alarm clears.
+fn verdict(kind: Kind, t: Few?, v: Few?) -> (Bool?, Bool) {
+  is_hot = t.map(n => n > 2)
+  match kind {
+    :plain => (is_hot, is_hot == false)
+    :banded => (is_hot, t is some(0 | 1))
+    :latched => (is_hot, is_hot == false and v is some(2..=4))
+    :either => {
+      if is_hot == true or v is some(3..=4) { return (true, false) }
+      if t is none or v is none { return (none, false) }
+      (false, t is some(0 | 1) and v is some(0 | 1))
+    }
+    :both => {
+      if is_hot == false or v == 0 { return (false, v == 0) }
+      if t is none or v is none { (none, false) } else { (true, false) }
+    }
+    :ratio => {
+      (some(top), some(bottom)) = (t, v) else return (none, false)
+      if bottom == 0 { (none, false) } else { (2 * top >= 3 * bottom, 2 * top < 3 * bottom) }
+    }
+    :distance => {
+      (some(a), some(b)) = (t, v) else return (none, false)
+      (a > b + 1 or b > a + 1, a == b)
+    }
+  }
+}
+
+type Heard { time: Moment, is_met: Bool }
+
+// There's no timer here. This walks back from the last reading, to add up how long it has lasted.
+fn lasted(heard: [Heard], max_gap: Duration) -> Duration {
+  var total = 0s, back = heard.size - 1
+  while back > 0 and heard[back - 1].is_met {
+    apart = heard[back].time - heard[back - 1].time
+    if apart <= max_gap { total += apart }
+    back -= 1
+  }
+
+  total
+}
+
+// Returns the report's lines, in the form that `normalized` gives.
+pub fn Farm.report(self) -> List<Text> {
+  max_gap = @unit.length * (@max_gap_option else @max_gap)
+  var rows = List<(Int, Moment, Text)>(), notes = List<Text>()
+  for (name, alarm) in @alarms() {
+    hold = @unit.length * alarm.hold
+    var skipped = 0
+    for inverter in Inverter.all {
+      var heard = List<Heard>(), fired: Moment? = none
+      for (now, reading) in @series(inverter) {
+        (when, clears) = verdict(alarm.kind, reading.t, reading.v)
+        if when is none and not clears {
+          skipped += 1
+          continue
+        }
+
+        heard.push(Heard { time: now, is_met: when == true })
+        if fired is some(since) {
+          if not clears { continue }
+          rows.push((Int(inverter), since, row(inverter, name, since, show_time(now))))
+          fired = none
+        } else if when == true and lasted(heard, max_gap) >= hold {
+          fired = now
+        }
+      }
+
+      if fired is some(since) {
+        rows.push((Int(inverter), since, row(inverter, name, since, "still active")))
+      } else if heard.last() is some(last) and last.is_met {
+        counted = "{lasted(heard, max_gap).micros()}us of {hold.micros()}us"
+        notes.push("{name} is pending on {inverter.label}, with {counted} counted")
+      }
+    }
+
+    if skipped > 0 {
+      count = skipped.with_noun("reading", "readings")
+      notes.push("{name} skipped {count}, for an empty cell or a division by zero")
+    }
+  }
+
+  heading = if rows.is_empty() { "No alarms fired" } else { "INVERTER ALARM FIRED CLEARED" }
+  listed = rows.sorted_by(each => (each.0, each.1)).map(each => each.2)
+  [heading] + listed + [""] + notes + [@summary(max_gap)]
+}
+
+fn row(inverter: Inverter, alarm: Str, fired: Moment, cleared: Str) -> Text {
+  "{inverter.label} {alarm} {show_time(fired)} {cleared}"
+}
+
+fn Farm.summary(self, max_gap: Duration) -> Text {
+  var inverter_count = 0, gap_count = 0
+  for inverter in Inverter.all {
+    times = @series(inverter).map(each => each.0)
+    if not times.is_empty() { inverter_count += 1 }
+    for at in 1..times.size {
+      if times[at] > times[at - 1] + max_gap { gap_count += 1 }
+    }
+  }
+
+  readings = @readings.size.with_noun("reading", "readings")
+  inverters = inverter_count.with_noun("inverter", "inverters")
+  gaps = gap_count.with_noun("gap", "gaps")
+  "{readings} from {inverters}, with {gaps} of more than {max_gap.micros()}us"
+}
+
+// Takes the padding and the periods out of a report, and puts its lengths of time in microseconds.
+pub fn normalized(report: Str) -> List<Text> {
+  report.lines().map(line => line.trim_suffix(".").words().map(in_microseconds).join(" "))
+}
+
+fn in_microseconds(word: Str) -> Text {
+  if word != "0" and time.parse_duration(word) is some(length) {
+    "{length.micros()}us"
+  } else {
+    word
+  }
+}
