@@ -1,6 +1,7 @@
 // Exact fractions of any size. With floats, 230.3 - 230.1 would be above 0.2, and a reading that's
 // exactly on a threshold could fire an alarm.
 import big { Integer }
+import ./rational { Rational, integer }
 
 // A Number is always in lowest terms, and is only large if it can't be small. So `==` compares
 // values, and ordinary readings need no allocation.
@@ -9,9 +10,22 @@ pub type Number { form: Form }
 type Form = small(Numerator, Denominator) | large(Box<Fraction>)
 type Numerator = Int where it > Int.min_value()
 type Denominator = Int where it > 0
-type Fraction { numerator: Integer, denominator: Integer }
 
-pub fn whole(n: i32) -> Number { Number { form: :small(n, 1) } }
+type Fraction { numerator: Integer, denominator: Integer }
+  claim @denominator.value() > 0
+
+// The rational number that this stands for.
+pub spec fn Number.exact(self) -> Rational {
+  opaque
+  rational.fraction(@top(), @bottom())
+}
+
+pub fn whole(n: i32) -> Number {
+  claim result.exact() == integer(n)
+
+  proof rational.own_fraction(integer(n))
+  Number { form: :small(n, 1) }
+}
 
 const digits = ascii_set("0123456789")
 const max_exponent_digits = 3  // That covers every float, and keeps a short text a short number.
@@ -54,11 +68,13 @@ fn scaled(all_digits: Str, exponent: Int) -> Number {
 
 fn of_wide(numerator: i128, denominator: i128) -> Number {
   require denominator > 0
+  claim result.exact() == rational.fraction(numerator, denominator)
 
   if Int.of(numerator) is some(top)
       and top > Int.min_value()
       and Int.of(denominator) is some(bottom) {
     common = top.gcd(bottom)
+    proof cancel(top / common, bottom / common, common, top, bottom)
     return Number { form: :small(top / common, bottom / common) }
   }
 
@@ -66,12 +82,26 @@ fn of_wide(numerator: i128, denominator: i128) -> Number {
 }
 
 fn of_big(numerator: Integer, denominator: Integer) -> Number {
+  proved require denominator.value() != 0
+  claim result.exact()
+    == if denominator.value() > 0 {
+      rational.fraction(numerator.value(), denominator.value())
+    } else {
+      rational.fraction(-numerator.value(), -denominator.value())
+    }
+
   common = Integer.from_sign_and_magnitude(
     denominator.negative,
     numerator.magnitude.gcd(denominator.magnitude),
   )
   top = divided_exactly(numerator, common)
   bottom = divided_exactly(denominator, common)
+  proof if denominator.negative {
+    cancel(top.value(), bottom.value(), -common.value(), -numerator.value(), -denominator.value())
+  } else {
+    cancel(top.value(), bottom.value(), common.value(), numerator.value(), denominator.value())
+  }
+
   if top.to_int() is some(a) and a > Int.min_value() and bottom.to_int() is some(b) {
     return Number { form: :small(a, b) }
   }
@@ -79,11 +109,25 @@ fn of_big(numerator: Integer, denominator: Integer) -> Number {
   Number { form: :large(Box.of(Fraction { numerator: top, denominator: bottom })) }
 }
 
+// big's `gcd` isn't proved, so this checks that it gave a factor.
 fn divided_exactly(multiple: Integer, factor: Integer) -> Integer {
-  (multiple.div_rem_truncated(factor) else panic("a factor is never zero")).quotient
+  claim result.value() * factor.value() == multiple.value()
+
+  division = multiple.div_rem_truncated(factor) else panic("a factor is never zero")
+  if not division.remainder.is_zero() { panic("a factor leaves no remainder") }
+  division.quotient
+}
+
+proof fn cancel(a: Int, b: Int, common: Int, top: Int, bottom: Int) {
+  require common >= 0, bottom > 0, a * common == top, b * common == bottom
+  claim b > 0 and rational.fraction(a, b) == rational.fraction(top, bottom)
+
+  rational.same_fraction(a, b, top, bottom)
 }
 
 fn Number.fraction(self) -> Fraction {
+  claim result.numerator.value() == @top() and result.denominator.value() == @bottom()
+
   match @form {
     :small(a, b) => Fraction { numerator: Integer.from_int(a), denominator: Integer.from_int(b) }
     :large(fraction) => fraction.value
@@ -98,6 +142,8 @@ spec fn Number.top(self) -> Int {
 }
 
 spec fn Number.bottom(self) -> Int {
+  claim result > 0
+
   match @form {
     :small(_, denominator) => denominator
     :large(fraction) => fraction.denominator.value()
@@ -106,6 +152,9 @@ spec fn Number.bottom(self) -> Int {
 
 // Returns -1, 0 or 1.
 pub fn Number.sign(self) -> Int {
+  claim result == @exact().sign()
+
+  proof rational.sign_of_fraction(@top(), @bottom())
   match @form {
     :small(numerator, _) => numerator.sign()
     :large(fraction) => fraction.numerator.sign()
@@ -116,6 +165,14 @@ pub fn Number.sign(self) -> Int {
 pub fn Number.compare(self, other: Number) -> Int {
   spec difference = @top() * other.bottom() - other.top() * @bottom()
   claim result == if difference < 0 { -1 } else if difference == 0 { 0 } else { 1 }
+  claim result == @exact().minus(other.exact()).sign()
+
+  proof {
+    rational.own_fraction(integer(-1))
+    rational.product_of_fractions(other.top(), other.bottom(), -1, 1)
+    rational.sum_of_fractions(@top(), @bottom(), -other.top(), other.bottom())
+    rational.sign_of_fraction(difference, @bottom() * other.bottom())
+  }
 
   if @form is :small(a, b) and other.form is :small(c, d) {
     (left, right) = (i128(a) * d, i128(c) * b)
@@ -126,13 +183,22 @@ pub fn Number.compare(self, other: Number) -> Int {
   x.numerator.mul(y.denominator).compare(y.numerator.mul(x.denominator))
 }
 
-pub fn Number.negated(self) -> Number { @times(whole(-1)) }
+pub fn Number.negated(self) -> Number {
+  claim result.exact() == @exact().negated()
+
+  @times(whole(-1))
+}
 
 pub fn Number.abs(self) -> Number {
+  claim result.exact() == @exact().abs()
+
   if @sign() < 0 { @negated() } else { self }
 }
 
 pub fn Number.plus(self, other: Number) -> Number {
+  claim result.exact() == @exact().plus(other.exact())
+
+  proof rational.sum_of_fractions(@top(), @bottom(), other.top(), other.bottom())
   if @form is :small(a, b) and other.form is :small(c, d) {
     return of_wide(i128(a) * d + i128(c) * b, i128(b) * d)
   }
@@ -144,9 +210,16 @@ pub fn Number.plus(self, other: Number) -> Number {
   )
 }
 
-pub fn Number.minus(self, other: Number) -> Number { @plus(other.negated()) }
+pub fn Number.minus(self, other: Number) -> Number {
+  claim result.exact() == @exact().minus(other.exact())
+
+  @plus(other.negated())
+}
 
 pub fn Number.times(self, other: Number) -> Number {
+  claim result.exact() == @exact().times(other.exact())
+
+  proof rational.product_of_fractions(@top(), @bottom(), other.top(), other.bottom())
   if @form is :small(a, b) and other.form is :small(c, d) {
     return of_wide(i128(a) * c, i128(b) * d)
   }
@@ -157,7 +230,14 @@ pub fn Number.times(self, other: Number) -> Number {
 
 // Returns none if the divisor is zero.
 pub fn Number.divided_by(self, divisor: Number) -> Number? {
+  claim (result is none) == (divisor.exact().sign() == 0)
+  claim if result is some(quotient) {
+    quotient.exact() == @exact().times(divisor.exact().inverse())
+  }
+
+  proof rational.sign_of_fraction(divisor.top(), divisor.bottom())
   if divisor.sign() == 0 { return none }
+  proof rational.quotient_of_fractions(@top(), @bottom(), divisor.top(), divisor.bottom())
   if @form is :small(a, b) and divisor.form is :small(c, d) {
     return of_wide(i128(a) * d * c.sign(), i128(b) * c.abs())
   }

@@ -1,0 +1,160 @@
+// The rational numbers of mathematics, which claims use to say what a Number stands for. None of
+// this is built into the program.
+
+// It's in lowest terms, so `==` compares values.
+pub spec type Rational { pub readonly top: Int, pub readonly bottom: Int }
+  claim @bottom > 0 and smaller_bottom(@top, @bottom, @bottom) is none
+
+// Looks below `limit` for another bottom with which the same fraction can be written.
+spec fn smaller_bottom(top: Int, bottom: Int, limit: Int) -> Int? {
+  opaque
+
+  require bottom > 0
+  decreases max(limit, 0)
+  claim if result is some(other) { 0 < other < limit and top * other % bottom == 0 }
+
+  if limit <= 1 { return none }
+  if top * (limit - 1) % bottom == 0 { limit - 1 } else { smaller_bottom(top, bottom, limit - 1) }
+}
+
+pub spec fn fraction(top: Int, bottom: Int) -> Rational {
+  opaque
+
+  require bottom > 0
+  decreases bottom
+  claim result.top * bottom == top * result.bottom
+
+  other = smaller_bottom(top, bottom, bottom) else return Rational { top, bottom }
+  prove top * other / bottom * bottom == top * other
+  reduced = fraction(top * other / bottom, other)
+  proof crosswise(reduced.top, reduced.bottom, top * other / bottom, other, top, bottom)
+  reduced
+}
+
+pub spec fn integer(n: Int) -> Rational {
+  claim result.top == n and result.bottom == 1
+
+  Rational { top: n, bottom: 1 }
+}
+
+pub spec fn Rational.plus(self, other: Rational) -> Rational {
+  opaque
+  fraction(@top * other.bottom + other.top * @bottom, @bottom * other.bottom)
+}
+
+pub spec fn Rational.times(self, other: Rational) -> Rational {
+  opaque
+  fraction(@top * other.top, @bottom * other.bottom)
+}
+
+pub spec fn Rational.inverse(self) -> Rational {
+  opaque
+
+  require @top != 0
+
+  if @top > 0 { fraction(@bottom, @top) } else { fraction(-@bottom, -@top) }
+}
+
+pub spec fn Rational.negated(self) -> Rational { @times(integer(-1)) }
+
+pub spec fn Rational.minus(self, other: Rational) -> Rational { @plus(other.negated()) }
+
+pub spec fn Rational.abs(self) -> Rational {
+  if @top < 0 { @negated() } else { self }
+}
+
+pub spec fn Rational.sign(self) -> Int {
+  if @top < 0 { -1 } else if @top == 0 { 0 } else { 1 }
+}
+
+proof fn crosswise(a: Int, b: Int, c: Int, d: Int, e: Int, f: Int) {
+  require d > 0, a * d == c * b, c * f == e * d
+  claim a * f == e * b
+
+  prove (a * f - e * b) * d == 0
+}
+
+proof fn none_smaller(top: Int, bottom: Int, limit: Int, other: Int) {
+  require bottom > 0, 0 < other < limit, top * other % bottom == 0
+  decreases limit
+  claim smaller_bottom(top, bottom, limit) is not none
+
+  unfold smaller_bottom(top, bottom, limit)
+  if other < limit - 1 { none_smaller(top, bottom, limit - 1, other) }
+}
+
+proof fn is_unique(a: Rational, b: Rational) {
+  require a.top * b.bottom == b.top * a.bottom
+  claim a == b
+
+  if a.bottom < b.bottom { none_smaller(b.top, b.bottom, b.bottom, a.bottom) }
+  if b.bottom < a.bottom { none_smaller(a.top, a.bottom, a.bottom, b.bottom) }
+  prove a.bottom == b.bottom
+}
+
+pub proof fn same_fraction(a: Int, b: Int, c: Int, d: Int) {
+  require b > 0, d > 0, a * d == c * b
+  claim fraction(a, b) == fraction(c, d)
+
+  (x, y) = (fraction(a, b), fraction(c, d))
+  crosswise(x.top, x.bottom, a, b, c, d)
+  crosswise(x.top, x.bottom, c, d, y.top, y.bottom)
+  is_unique(x, y)
+}
+
+pub proof fn own_fraction(a: Rational) {
+  claim fraction(a.top, a.bottom) == a
+
+  is_unique(fraction(a.top, a.bottom), a)
+}
+
+pub proof fn sign_of_fraction(a: Int, b: Int) {
+  require b > 0
+  claim (fraction(a, b).top > 0) == (a > 0), (fraction(a, b).top < 0) == (a < 0)
+}
+
+pub proof fn sum_of_fractions(a: Int, b: Int, c: Int, d: Int) {
+  require b > 0, d > 0
+  claim fraction(a, b).plus(fraction(c, d)) == fraction(a * d + c * b, b * d)
+
+  (x, y) = (fraction(a, b), fraction(c, d))
+  unfold x.plus(y)
+  prove x.top * b * (y.bottom * d) == a * x.bottom * (y.bottom * d)
+  prove y.top * d * (x.bottom * b) == c * y.bottom * (x.bottom * b)
+  same_fraction(x.top * y.bottom + y.top * x.bottom, x.bottom * y.bottom, a * d + c * b, b * d)
+}
+
+pub proof fn product_of_fractions(a: Int, b: Int, c: Int, d: Int) {
+  require b > 0, d > 0
+  claim fraction(a, b).times(fraction(c, d)) == fraction(a * c, b * d)
+
+  (x, y) = (fraction(a, b), fraction(c, d))
+  unfold x.times(y)
+  prove x.top * b * (y.top * d) == a * x.bottom * (c * y.bottom)
+  same_fraction(x.top * y.top, x.bottom * y.bottom, a * c, b * d)
+}
+
+proof fn inverse_of_fraction(a: Int, b: Int) {
+  require a != 0, b > 0
+  claim fraction(a, b).top != 0
+  claim fraction(a, b).inverse() == if a > 0 { fraction(b, a) } else { fraction(-b, -a) }
+
+  x = fraction(a, b)
+  sign_of_fraction(a, b)
+  unfold x.inverse()
+  if a > 0 {
+    same_fraction(x.bottom, x.top, b, a)
+  } else {
+    same_fraction(-x.bottom, -x.top, -b, -a)
+  }
+}
+
+pub proof fn quotient_of_fractions(a: Int, b: Int, c: Int, d: Int) {
+  require b > 0, c != 0, d > 0
+  claim fraction(c, d).top != 0
+  claim fraction(a, b).times(fraction(c, d).inverse())
+    == if c > 0 { fraction(a * d, b * c) } else { fraction(-(a * d), -(b * c)) }
+
+  inverse_of_fraction(c, d)
+  if c > 0 { product_of_fractions(a, b, d, c) } else { product_of_fractions(a, b, -d, -c) }
+}
