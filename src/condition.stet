@@ -1,5 +1,6 @@
 // The conditions of the language, and whether a reading meets one.
 import ./number { Number }
+import ./rational { Rational }
 
 pub type Quantity =
   | constant(Number)
@@ -37,13 +38,17 @@ pub type Truth = yes | no | unknown
 
 // Returns none if the quantity needs a value that's missing, or divides by zero.
 pub fn Quantity.value(self, values: [Number?]) -> Number? {
+  claim result?.exact() == @meaning(values)
+
   match self {
     :constant(constant) => constant
     :measurement(index) => values[index]
     :abs(inner) => (try inner.value(values)).abs()
     :chain(first, rest) => {
       var total = try first.value(values)
-      for (operator, operand) in rest {
+      for at, (operator, operand) in rest {
+        invariant chain_meaning(total.exact(), rest, at, values) == @meaning(values)
+
         total = try operator.apply(total, try operand.value(values))
       }
 
@@ -53,6 +58,8 @@ pub fn Quantity.value(self, values: [Number?]) -> Number? {
 }
 
 fn Operator.apply(self, left: Number, right: Number) -> Number? {
+  claim result?.exact() == @meaning(left.exact(), right.exact())
+
   match self {
     :plus => left.plus(right)
     :minus => left.minus(right)
@@ -62,6 +69,8 @@ fn Operator.apply(self, left: Number, right: Number) -> Number? {
 }
 
 fn Relation.holds(self, left: Number, right: Number) -> Bool {
+  claim result == @meaning(left.exact(), right.exact())
+
   order = left.compare(right)
   if order < 0 { @if_less } else if order == 0 { @if_equal } else { @if_greater }
 }
@@ -69,6 +78,9 @@ fn Relation.holds(self, left: Number, right: Number) -> Bool {
 // A comparison with no value is unknown, but the other side of an `and` or an `or` can still
 // decide.
 pub fn Condition.truth(self, values: [Number?]) -> Truth {
+  claim (result is :yes) == @is_surely(true, values)
+  claim (result is :no) == @is_surely(false, values)
+
   match @form {
     :comparison(left, relation, right) => {
       a = left.value(values) else return :unknown
@@ -89,6 +101,11 @@ pub table opposite(truth: Truth) -> Truth {
 
 // One part that has the `decisive` answer settles the whole.
 fn joined_truth(parts: [Condition], values: [Number?], decisive: Truth) -> Truth {
+  proved require decisive is not :unknown
+  claim (result == decisive) == any part in parts { part.is_surely(decisive is :yes, values) }
+  claim (result == opposite(decisive))
+    == every part in parts { part.is_surely(decisive is :no, values) }
+
   var answer = opposite(decisive)
   for part in parts {
     truth = part.truth(values)
@@ -114,5 +131,70 @@ fn Quantity.uses_measurement(self, index: Size) -> Bool {
     :abs(inner) => inner.uses_measurement(index)
     :chain(first, rest) =>
       first.uses_measurement(index) or rest.any(((_, operand)) => operand.uses_measurement(index))
+  }
+}
+
+// The rest of this file says what a condition means, in rational numbers. It shares no code with
+// the evaluation above.
+
+// Says whether a reading settles that this condition is `answer`.
+pub spec fn Condition.is_surely(self, answer: Bool, values: [Number?]) -> Bool {
+  match @form {
+    :comparison(left, relation, right) => left.meaning(values) is some(a)
+      and right.meaning(values) is some(b)
+      and relation.meaning(a, b) == answer
+    :negation(inner) => inner.is_surely(not answer, values)
+    :all(parts) => if answer {
+      every part in parts { part.is_surely(true, values) }
+    } else {
+      any part in parts { part.is_surely(false, values) }
+    }
+    :any(parts) => if answer {
+      any part in parts { part.is_surely(true, values) }
+    } else {
+      every part in parts { part.is_surely(false, values) }
+    }
+  }
+}
+
+pub spec fn Relation.meaning(self, left: Rational, right: Rational) -> Bool {
+  excess = left.minus(right).sign()
+  match self {
+    :at_most => excess <= 0
+    :below => excess < 0
+    :at_least => excess >= 0
+    :above => excess > 0
+    :equal => excess == 0
+    :unequal => excess != 0
+  }
+}
+
+pub spec fn Quantity.meaning(self, values: [Number?]) -> Rational? {
+  match self {
+    :constant(constant) => constant.exact()
+    :measurement(index) => (try values.get(index))?.exact()
+    :abs(inner) => inner.meaning(values)?.abs()
+    :chain(first, rest) => chain_meaning(try first.meaning(values), rest, 0, values)
+  }
+}
+
+// What a chain comes to, if the steps before `at` came to `total`.
+pub spec fn chain_meaning(
+  total: Rational,
+  steps: [(Operator, Quantity)],
+  at: Int,
+  values: [Number?],
+) -> Rational? {
+  if not 0 <= at < steps.size { return total }
+  (operator, operand) = steps[at]
+  chain_meaning(try operator.meaning(total, try operand.meaning(values)), steps, at + 1, values)
+}
+
+pub spec fn Operator.meaning(self, left: Rational, right: Rational) -> Rational? {
+  match self {
+    :plus => left.plus(right)
+    :minus => left.minus(right)
+    :times => left.times(right)
+    :divided_by => if right.sign() == 0 { none } else { left.times(right.inverse()) }
   }
 }
