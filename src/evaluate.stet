@@ -8,8 +8,15 @@ import ./timer { History, Sample, Signal, Timing }
 pub data Outcome { history: History, undecided: Size }
 
 pub fn outcome(alarm: Alarm, series: [Reading], max_gap: Duration) -> Outcome {
+  // The timer goes by this alarm's own conditions and hold time, and by the limit that's given.
+  spec timing = Timing { hold: alarm.hold, max_gap }
+  claim result.history.episodes == timer.episodes_in(samples_in(alarm, series), timing)
+  claim timer.is_state_after(result.history.state, samples_in(alarm, series), timing)
+  claim result.undecided == undecided_in(alarm, series)
+
   samples =
     series.map(reading => Sample { time: reading.time, signal: signal_from(alarm, reading) })
+  prove samples == samples_in(alarm, series)
   Outcome {
     history: timer.follow(samples, Timing { hold: alarm.hold, max_gap }),
     undecided: samples.count(sample => sample.signal is :unknown),
@@ -17,6 +24,8 @@ pub fn outcome(alarm: Alarm, series: [Reading], max_gap: Duration) -> Outcome {
 }
 
 pub fn count_gaps(series: [Reading], max_gap: Duration) -> Int {
+  claim result == gaps_in(series, max_gap)
+
   var count = 0
   for at in 1..series.size {
     if timer.is_gap(series[at - 1].time, series[at].time, max_gap) { count += 1 }
@@ -26,15 +35,7 @@ pub fn count_gaps(series: [Reading], max_gap: Duration) -> Int {
 }
 
 fn signal_from(alarm: Alarm, reading: Reading) -> Signal {
-  // Only the clearing condition clears an alarm, and only its own condition counts toward firing.
-  claim (result is :clearing) == match alarm.clear {
-    some(clear) => clear.truth(reading.values) is :yes
-    none => alarm.when.truth(reading.values) is :no
-  }
-
-  claim (result is :met) == (alarm.when.truth(reading.values) is :yes and result is not :clearing)
-  claim (result is :unknown)
-    == (alarm.when.truth(reading.values) is :unknown and result is not :clearing)
+  claim result == signal_in(alarm, reading)
 
   when = alarm.when.truth(reading.values)
   signal(when, alarm.clear?.truth(reading.values) else condition.opposite(when))
@@ -46,4 +47,25 @@ table signal(when: Truth, clear: Truth) -> Signal {
   :yes     | _    => :met
   :no      | _    => :neither
   :unknown | _    => :unknown
+}
+
+// The rest of this file says what the functions above have to return.
+
+// Only the clearing condition clears an alarm, and only its own condition counts toward firing.
+spec fn signal_in(alarm: Alarm, reading: Reading) -> Signal {
+  if alarm.is_cleared_by(reading.values) { return :clearing }
+  if alarm.is_met_by(reading.values) { return :met }
+  if alarm.when.is_surely(false, reading.values) { :neither } else { :unknown }
+}
+
+pub spec fn samples_in(alarm: Alarm, series: [Reading]) -> [Sample] {
+  series.map(reading => Sample { time: reading.time, signal: signal_in(alarm, reading) })
+}
+
+pub spec fn undecided_in(alarm: Alarm, series: [Reading]) -> Int {
+  samples_in(alarm, series).count(sample => sample.signal is :unknown)
+}
+
+pub spec fn gaps_in(series: [Reading], max_gap: Duration) -> Int {
+  range_list(1, series.size).count(at => series[at].time - series[at - 1].time > max_gap)
 }

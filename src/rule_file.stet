@@ -1,5 +1,6 @@
 // A rule file as it was written, before anything but its syntax has been checked.
 import ./condition { Condition }
+import ./number { Number }
 import ./parser { Name, Parser }
 
 pub data RuleFile {
@@ -14,6 +15,15 @@ pub data MaxGap { length: Duration, offset: Size }
 
 // With no `clear`, an alarm clears as soon as `when` is false.
 pub data Alarm { name: Name, when: Condition, hold: Duration, clear: Condition? }
+
+pub spec fn Alarm.is_met_by(self, values: [Number?]) -> Bool { @when.is_surely(true, values) }
+
+pub spec fn Alarm.is_cleared_by(self, values: [Number?]) -> Bool {
+  match @clear {
+    some(clear) => clear.is_surely(true, values)
+    none => @when.is_surely(false, values)
+  }
+}
 
 // Fails with a scan.ParseError at the first mistake.
 pub fn parse(source: Str) -> RuleFile {

@@ -127,7 +127,7 @@ spec fn last_known(samples: [Sample]) -> Sample? {
 }
 
 // How many microseconds the condition has lasted for since it was last false, leaving out gaps.
-spec fn lasted(samples: [Sample], max_gap: Duration) -> Int {
+pub spec fn lasted(samples: [Sample], max_gap: Duration) -> Int {
   last = samples.last() else return 0
   earlier = samples[..samples.size - 1]
   if last.signal is :unknown { return lasted(earlier, max_gap) }
@@ -139,7 +139,7 @@ spec fn lasted(samples: [Sample], max_gap: Duration) -> Int {
 }
 
 // When the alarm fired, if it's on after these readings.
-spec fn on_since(samples: [Sample], timing: Timing) -> Moment? {
+pub spec fn on_since(samples: [Sample], timing: Timing) -> Moment? {
   last = try samples.last()
   if last.signal is :clearing { return none }
   if on_since(samples[..samples.size - 1], timing) is some(fired) { return fired }
@@ -151,7 +151,7 @@ spec fn on_since(samples: [Sample], timing: Timing) -> Moment? {
   }
 }
 
-spec fn episodes_in(samples: [Sample], timing: Timing) -> [Episode] {
+pub spec fn episodes_in(samples: [Sample], timing: Timing) -> [Episode] {
   last = samples.last() else return []
   earlier = samples[..samples.size - 1]
   if last.signal is :clearing and on_since(earlier, timing) is some(fired) {
@@ -161,7 +161,7 @@ spec fn episodes_in(samples: [Sample], timing: Timing) -> [Episode] {
   }
 }
 
-spec fn is_state_after(state: State, samples: [Sample], timing: Timing) -> Bool {
+pub spec fn is_state_after(state: State, samples: [Sample], timing: Timing) -> Bool {
   if on_since(samples, timing) is some(fired) { return state == :active(fired) }
   known = last_known(samples) else return state is :idle
   if known.signal is not :met { return state is :idle }
