@@ -81,6 +81,22 @@ fn run(rules_file: cli.File, readings_file: cli.FileOrDash, options: RunOptions)
   // No reading is looked at unless the rules were accepted.
   claim before load_readings(_, _) { rules.load returned _ }
 
+  // What's printed is the report on those rules and readings, with the limit that the user chose.
+  claim before load_readings(_, wanted) {
+    last rules.load returned accepted and wanted == accepted.measurements
+  }
+
+  claim before report.write(used, inverters, max_gap) {
+    last rules.load returned accepted
+      and used == accepted
+      and last load_readings returned loaded
+      and inverters == loaded
+      and max_gap == (options.max_gap else accepted.max_gap)
+  }
+
+  claim before Console.print(text) { last report.write returned written and text == written }
+  claim if succeeds { Console.print.calls.size == 1 }
+
   checked = load_rules(rules_file)
   inverters = load_readings(readings_file, checked.measurements)
   Console.print(report.write(checked, inverters, options.max_gap else checked.max_gap))

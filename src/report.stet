@@ -6,44 +6,80 @@ import ./evaluate
 import ./readings { Inverter }
 import ./rule_file { Alarm }
 import ./rules { Rules }
+import ./timer { History, Timing }
 
 // One time that an alarm was on. `cleared` is none if it still is.
 data Firing { inverter: Text, alarm: Text, fired: Moment, cleared: Moment? }
 
+type Note =
+  | pending(inverter: Text, alarm: Text, counted: Duration, hold: Duration)
+  | skipped(alarm: Text, readings: Int)
+
+data Findings { firings: List<Firing>, notes: List<Note> }
+
 pub fn write(checked: Rules, inverters: [Inverter], max_gap: Duration) -> Text {
-  var firings = List<Firing>(), notes = List<Text>()
-  for alarm in checked.alarms {
+  // What's laid out is what the timers found, with these alarms and this limit.
+  claim any lay_out(found, counted, limit) returned text {
+    result == text
+      and are_findings_of(found, checked.alarms, inverters, max_gap)
+      and counted == inverters
+      and limit == max_gap
+  }
+
+  lay_out(findings(checked.alarms, inverters, max_gap), inverters, max_gap)
+}
+
+fn findings(alarms: [Alarm], inverters: [Inverter], max_gap: Duration) -> Findings {
+  claim are_findings_of(result, alarms, inverters, max_gap)
+
+  var firings = List<Firing>(), notes = List<Note>()
+  for done, alarm in alarms {
+    invariant firings == alarms[..done].flat_map(each => all_firings_of(each, inverters, max_gap))
+    invariant notes == alarms[..done].flat_map(each => notes_on(each, inverters, max_gap))
+
+    spec (earlier_firings, earlier_notes) = (firings, notes)
     var undecided = 0
-    for inverter in inverters {
+    for at, inverter in inverters {
+      invariant firings == earlier_firings + all_firings_of(alarm, inverters[..at], max_gap)
+      invariant notes
+        == earlier_notes + inverters[..at].flat_map(each => pending_on(alarm, each, max_gap))
+      invariant undecided
+        == inverters[..at].sum(each => evaluate.undecided_in(alarm, each.readings))
+
       outcome = evaluate.outcome(alarm, inverter.readings, max_gap)
       undecided += outcome.undecided
-      for episode in outcome.history.episodes {
-        firings.push(Firing {
-          inverter: inverter.name,
-          alarm: alarm.name.text,
-          fired: episode.fired,
-          cleared: episode.cleared,
-        })
-      }
-
-      match outcome.history.state {
-        :idle => {}
-        :active(fired) => firings.push(Firing {
-          inverter: inverter.name,
-          alarm: alarm.name.text,
-          fired,
-          cleared: none,
-        })
-        :pending(counted, _) => notes.push(pending_note(alarm, inverter, counted))
+      firings.append(firings_in(outcome.history, inverter.name, alarm.name.text))
+      if outcome.history.state is :pending(counted, _) {
+        notes.push(:pending(inverter.name, alarm.name.text, counted, alarm.hold))
       }
     }
 
-    if undecided > 0 { notes.push(undecided_note(alarm, undecided)) }
+    if undecided > 0 { notes.push(:skipped(alarm.name.text, undecided)) }
   }
 
   firings.sort_by(firing => (firing.inverter[..], firing.fired))
-  notes.push(summary(inverters, max_gap))
-  "{firings_table(firings)}\n{notes.join("\n")}"
+  Findings { firings, notes }
+}
+
+fn firings_in(history: History, inverter: Str, alarm: Str) -> List<Firing> {
+  var firings = history.episodes.map(episode => Firing {
+    inverter,
+    alarm,
+    fired: episode.fired,
+    cleared: episode.cleared,
+  })
+
+  if history.state is :active(fired) {
+    firings.push(Firing { inverter, alarm, fired, cleared: none })
+  }
+
+  firings
+}
+
+fn lay_out(found: Findings, inverters: [Inverter], max_gap: Duration) -> Text {
+  var lines = found.notes.map(show_note)
+  lines.push(summary(inverters, max_gap))
+  "{firings_table(found.firings)}\n{lines.join("\n")}"
 }
 
 fn firings_table(firings: [Firing]) -> Text {
@@ -58,14 +94,17 @@ fn firings_table(firings: [Firing]) -> Text {
   unicode.format_table(rows, [])
 }
 
-fn pending_note(alarm: Alarm, inverter: Inverter, counted: Duration) -> Text {
-  name = printf.replace_control_chars(inverter.name)
-  "{alarm.name.text} is pending on {name}, with {show_duration(counted)} of {show_duration(alarm.hold)} counted."
-}
-
-fn undecided_note(alarm: Alarm, count: Int) -> Text {
-  skipped = count.with_noun("reading", "readings")
-  "{alarm.name.text} skipped {skipped}, for an empty cell or a division by zero."
+fn show_note(note: Note) -> Text {
+  match note {
+    :pending(inverter, alarm, counted, hold) => {
+      name = printf.replace_control_chars(inverter)
+      "{alarm} is pending on {name}, with {show_duration(counted)} of {show_duration(hold)} counted."
+    }
+    :skipped(alarm, count) => {
+      skipped = count.with_noun("reading", "readings")
+      "{alarm} skipped {skipped}, for an empty cell or a division by zero."
+    }
+  }
 }
 
 // The count of gaps shows whether the limit is so short that the timers hardly ever run.
@@ -83,4 +122,54 @@ fn show_time(moment: Moment) -> Text { "{time.Timestamp.of(moment)}" }
 // Shows 1h rather than 1h0m0s, as a rule would have it.
 fn show_duration(duration: Duration) -> Text {
   time.format_duration(duration).replace("m0s", "m").replace("h0m", "h")
+}
+
+// The rest of this file says what `findings` has to return.
+
+// Each time that an alarm was on is listed once, by inverter and then by time, and nothing else is.
+spec fn are_findings_of(
+  found: Findings,
+  alarms: [Alarm],
+  inverters: [Inverter],
+  max_gap: Duration,
+) -> Bool {
+  is_permutation(found.firings, alarms.flat_map(alarm => all_firings_of(alarm, inverters, max_gap)))
+    and every i in 1..found.firings.size { is_in_order(found.firings[i - 1], found.firings[i]) }
+    and found.notes == alarms.flat_map(alarm => notes_on(alarm, inverters, max_gap))
+}
+
+spec fn is_in_order(a: Firing, b: Firing) -> Bool {
+  a.inverter < b.inverter or (a.inverter == b.inverter and a.fired <= b.fired)
+}
+
+spec fn all_firings_of(alarm: Alarm, inverters: [Inverter], max_gap: Duration) -> [Firing] {
+  inverters.flat_map(inverter => firings_of(alarm, inverter, max_gap))
+}
+
+// These depend on no other alarm, and on no other inverter's readings.
+spec fn firings_of(alarm: Alarm, inverter: Inverter, max_gap: Duration) -> [Firing] {
+  samples = evaluate.samples_in(alarm, inverter.readings)
+  timing = Timing { hold: alarm.hold, max_gap }
+  ended = timer.episodes_in(samples, timing).map(episode => Firing {
+    inverter: inverter.name,
+    alarm: alarm.name.text,
+    fired: episode.fired,
+    cleared: episode.cleared,
+  })
+
+  fired = timer.on_since(samples, timing) else return ended
+  ended + [Firing { inverter: inverter.name, alarm: alarm.name.text, fired, cleared: none }]
+}
+
+spec fn notes_on(alarm: Alarm, inverters: [Inverter], max_gap: Duration) -> [Note] {
+  pending = inverters.flat_map(inverter => pending_on(alarm, inverter, max_gap))
+  skipped = Int.of(inverters.sum(inverter => evaluate.undecided_in(alarm, inverter.readings)))
+    else return pending
+  if skipped > 0 { pending + [Note.skipped(alarm.name.text, skipped)] } else { pending }
+}
+
+spec fn pending_on(alarm: Alarm, inverter: Inverter, max_gap: Duration) -> [Note] {
+  samples = evaluate.samples_in(alarm, inverter.readings)
+  counted = timer.pending_for(samples, Timing { hold: alarm.hold, max_gap }) else return []
+  [Note.pending(inverter.name, alarm.name.text, counted, alarm.hold)]
 }

@@ -127,7 +127,7 @@ spec fn last_known(samples: [Sample]) -> Sample? {
 }
 
 // How many microseconds the condition has lasted for since it was last false, leaving out gaps.
-pub spec fn lasted(samples: [Sample], max_gap: Duration) -> Int {
+spec fn lasted(samples: [Sample], max_gap: Duration) -> Int {
   last = samples.last() else return 0
   earlier = samples[..samples.size - 1]
   if last.signal is :unknown { return lasted(earlier, max_gap) }
@@ -149,6 +149,15 @@ pub spec fn on_since(samples: [Sample], timing: Timing) -> Moment? {
   } else {
     none
   }
+}
+
+// How much of the hold time has been counted, if the alarm is waiting for the rest.
+pub spec fn pending_for(samples: [Sample], timing: Timing) -> Duration? {
+  if on_since(samples, timing) is not none or (try last_known(samples)).signal is not :met {
+    return none
+  }
+
+  Duration.checked_from_micros(try Int.of(lasted(samples, timing.max_gap)))
 }
 
 pub spec fn episodes_in(samples: [Sample], timing: Timing) -> [Episode] {
