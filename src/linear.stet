@@ -1,26 +1,103 @@
 // Linear expressions, such as 2x - y + 5, and a solver for inequalities between them.
+part proofs/linear
+
 import ./number { Number, whole }
+import ./rational { Rational, integer }
 
 // Variables are numbered from 0. No coefficient is zero, so `==` compares meanings.
 pub type Linear { coefficients: Map<Size, Number>, constant: Number }
 
-pub fn constant(value: Number) -> Linear { Linear { coefficients: Map(), constant: value } }
+// A value for each variable, for claims.
+pub spec data Point { values: [Rational] }
+
+// What the expression comes to. Any variable that the point has no value for is left out.
+pub spec fn Linear.at(self, point: Point) -> Rational {
+  opaque
+  @sum_below(point.values.size, point)
+}
+
+spec fn Linear.sum_below(self, count: Int, point: Point) -> Rational {
+  if not 0 < count <= point.values.size { return @constant.exact() }
+  @sum_below(count - 1, point).plus(@weight(count - 1).times(point.values[count - 1]))
+}
+
+spec fn Linear.weight(self, index: Int) -> Rational {
+  @coefficients.get(index)?.exact() else integer(0)
+}
+
+// Every variable in the expression is below this one.
+pub spec fn Linear.width(self) -> Int {
+  opaque
+
+  claim result >= 0 and every index, _ in @coefficients { index < result }
+  claim result == 0 or @coefficients.has(result - 1)
+
+  last = @coefficients.entry_list().map(entry => Int(entry.key)).max() else return 0
+  last + 1
+}
+
+pub fn constant(value: Number) -> Linear {
+  claim result.width() == 0
+  claim every point: Point { result.at(point) == value.exact() } by { constant_at(result, point) }
+
+  Linear { coefficients: Map(), constant: value }
+}
 
 pub fn variable(index: Size) -> Linear {
+  claim result.width() == index + 1
+  claim every point: Point {
+    if index < point.values.size { result.at(point) == point.values[index] }
+  } by {
+    variable_below(result, index, point.values.size, point)
+  }
+
   Linear { coefficients: Map.of_pairs([(index, whole(1))]), constant: whole(0) }
 }
 
 // Returns none if the expression has a variable.
 pub fn Linear.as_constant(self) -> Number? {
+  claim every point: Point {
+    if result is some(value) { @at(point) == value.exact() }
+  } by {
+    constant_at(self, point)
+  }
+
   if @coefficients.is_empty() { @constant } else { none }
 }
 
-pub fn Linear.scaled(self, factor: Number) -> Linear { constant(whole(0)).plus(self, factor) }
+pub fn Linear.scaled(self, factor: Number) -> Linear {
+  claim result.width() <= @width()
+  claim every point: Point { result.at(point) == @at(point).times(factor.exact()) }
+
+  constant(whole(0)).plus(self, factor)
+}
 
 // Adds `factor` times the other expression.
 pub fn Linear.plus(take self, other: Linear, factor: Number) -> Linear {
+  claim result.width() <= max(@width(), other.width())
+  claim every point: Point {
+    result.at(point) == @at(point).plus(other.at(point).times(factor.exact()))
+  } by {
+    sum_adds_up(result, self, other, factor.exact(), point.values.size, point)
+  }
+
   for index, coefficient in other.coefficients {
+    invariant @constant == old @constant
+    invariant every each, _ in @coefficients {
+      (old @coefficients).has(each) or other.coefficients.has(each)
+    }
+
+    invariant every each: Size {
+      @weight(each)
+        == if _rest.has(each) {
+          (old self).weight(each)
+        } else {
+          (old self).weight(each).plus(other.weight(each).times(factor.exact()))
+        }
+    }
+
     total = @coefficient(index).plus(coefficient.times(factor))
+    proof rational.only_zero(total.exact())
     if total.sign() == 0 {
       _ = @coefficients.swap_remove(index)
     } else {
@@ -34,6 +111,15 @@ pub fn Linear.plus(take self, other: Linear, factor: Number) -> Linear {
 
 // Splits off a factor, so that all the multiples of an expression leave the same one behind.
 pub fn Linear.factored(self) -> (Number, Linear) {
+  claim result.1.width() <= @width()
+  claim every point: Point { @at(point) == result.1.at(point).times(result.0.exact()) } by {
+    if @coefficients.is_empty() {
+      constant_at(self, point)
+    } else {
+      rational.regroup_product(@at(point), result.0.exact().inverse(), result.0.exact())
+    }
+  }
+
   first = @coefficients.keys().min() else return (@constant, constant(whole(1)))
   factor = @coefficient(first)
   (factor, @scaled(whole(1).divided_by(factor) else panic("no coefficient is zero")))

@@ -158,3 +158,125 @@ pub proof fn quotient_of_fractions(a: Int, b: Int, c: Int, d: Int) {
   inverse_of_fraction(c, d)
   if c > 0 { product_of_fractions(a, b, d, c) } else { product_of_fractions(a, b, -d, -c) }
 }
+
+// The laws of arithmetic. The prover uses those that have an `about` by itself.
+
+proof fn laws_of_sums(a: Rational, b: Rational) {
+  about a.plus(b)
+  claim a.plus(b) == b.plus(a)
+  claim if b.top == 0 { a.plus(b) == a }
+  claim if a.top >= 0 and b.top >= 0 {
+    a.plus(b).top >= 0 and (a.plus(b).top == 0) == (a.top == 0 and b.top == 0)
+  }
+
+  claim if a.top <= 0 and b.top <= 0 {
+    a.plus(b).top <= 0 and (a.plus(b).top == 0) == (a.top == 0 and b.top == 0)
+  }
+
+  unfold a.plus(b)
+  unfold b.plus(a)
+  sign_of_fraction(a.top * b.bottom + b.top * a.bottom, a.bottom * b.bottom)
+  if b.top == 0 { is_unique(a.plus(b), a) }
+}
+
+proof fn laws_of_products(a: Rational, b: Rational) {
+  about a.times(b)
+  claim a.times(b) == b.times(a)
+  claim if b == integer(1) { a.times(b) == a }
+  claim if b.top == 0 { a.times(b) == integer(0) }
+  claim (a.times(b).top > 0) == ((a.top > 0 and b.top > 0) or (a.top < 0 and b.top < 0))
+  claim (a.times(b).top == 0) == (a.top == 0 or b.top == 0)
+
+  unfold a.times(b)
+  unfold b.times(a)
+  sign_of_fraction(a.top * b.top, a.bottom * b.bottom)
+  own_fraction(a)
+  if b.top == 0 { is_unique(a.times(b), integer(0)) }
+}
+
+proof fn laws_of_inverses(a: Rational) {
+  require a.top != 0
+
+  about a.inverse()
+  claim a.times(a.inverse()) == integer(1)
+
+  own_fraction(a)
+  own_fraction(integer(1))
+  quotient_of_fractions(a.top, a.bottom, a.top, a.bottom)
+  same_fraction(a.top.abs() * a.bottom, a.bottom * a.top.abs(), 1, 1)
+}
+
+pub proof fn only_zero(a: Rational) {
+  claim (a.top == 0) == (a == integer(0))
+
+  if a.top == 0 { is_unique(a, integer(0)) }
+}
+
+pub proof fn regroup_sum(a: Rational, b: Rational, c: Rational) {
+  claim a.plus(b).plus(c) == a.plus(b.plus(c))
+
+  own_fraction(a)
+  own_fraction(c)
+  unfold a.plus(b)
+  unfold b.plus(c)
+  sum_of_fractions(a.top * b.bottom + b.top * a.bottom, a.bottom * b.bottom, c.top, c.bottom)
+  sum_of_fractions(a.top, a.bottom, b.top * c.bottom + c.top * b.bottom, b.bottom * c.bottom)
+}
+
+pub proof fn regroup_product(a: Rational, b: Rational, c: Rational) {
+  claim a.times(b).times(c) == a.times(b.times(c))
+
+  own_fraction(a)
+  own_fraction(c)
+  unfold a.times(b)
+  unfold b.times(c)
+  product_of_fractions(a.top * b.top, a.bottom * b.bottom, c.top, c.bottom)
+  product_of_fractions(a.top, a.bottom, b.top * c.top, b.bottom * c.bottom)
+}
+
+pub proof fn distribute(a: Rational, b: Rational, c: Rational) {
+  claim a.plus(b).times(c) == a.times(c).plus(b.times(c))
+
+  own_fraction(c)
+  unfold a.plus(b)
+  unfold a.times(c)
+  unfold b.times(c)
+  sum = a.top * b.bottom + b.top * a.bottom
+  product_of_fractions(sum, a.bottom * b.bottom, c.top, c.bottom)
+  sum_of_fractions(a.top * c.top, a.bottom * c.bottom, b.top * c.top, b.bottom * c.bottom)
+  same_fraction(
+    sum * c.top,
+    a.bottom * b.bottom * c.bottom,
+    a.top * c.top * (b.bottom * c.bottom) + b.top * c.top * (a.bottom * c.bottom),
+    a.bottom * c.bottom * (b.bottom * c.bottom),
+  )
+}
+
+// A difference has the sign that multiplying crosswise gives.
+pub proof fn sign_of_difference(a: Rational, b: Rational) {
+  claim (a.minus(b).top > 0) == (a.top * b.bottom > b.top * a.bottom)
+  claim (a.minus(b).top < 0) == (a.top * b.bottom < b.top * a.bottom)
+
+  own_fraction(a)
+  unfold b.times(integer(-1))
+  sum_of_fractions(a.top, a.bottom, -b.top, b.bottom)
+  sign_of_fraction(a.top * b.bottom - b.top * a.bottom, a.bottom * b.bottom)
+}
+
+pub proof fn swap_sums(a: Rational, b: Rational, c: Rational, d: Rational) {
+  claim a.plus(b).plus(c.plus(d)) == a.plus(c).plus(b.plus(d))
+
+  regroup_sum(a, b, c.plus(d))
+  regroup_sum(b, c, d)
+  regroup_sum(c, b, d)
+  regroup_sum(a, c, b.plus(d))
+}
+
+pub proof fn swap_products(a: Rational, b: Rational, c: Rational, d: Rational) {
+  claim a.times(b).times(c.times(d)) == a.times(c).times(b.times(d))
+
+  regroup_product(a, b, c.times(d))
+  regroup_product(b, c, d)
+  regroup_product(c, b, d)
+  regroup_product(a, c, b.times(d))
+}
