@@ -140,6 +140,15 @@ pub fn Inequality.holds(self, point: [Number]) -> Bool {
   @expression.value(point).sign() >= if @is_strict { 1 } else { 0 }
 }
 
+pub spec fn Inequality.is_true_at(self, point: Point) -> Bool {
+  @expression.width() <= point.values.size
+    and if @is_strict {
+      @expression.at(point).sign() > 0
+    } else {
+      @expression.at(point).sign() >= 0
+    }
+}
+
 // Returns a value for each variable that meets all the inequalities, or none if there isn't one.
 //
 // This is the simplex method. Each inequality gets a slack variable, which equals its expression
@@ -148,20 +157,32 @@ pub fn Inequality.holds(self, point: [Number]) -> Bool {
 // row, which are all 0, apart from the margin. Always choosing the lowest variable keeps it from
 // cycling.
 pub fn solve(inequalities: [Inequality], variable_count: Size) -> List<Number>? {
+  // It never misses a solution. That the one it returns is right is only tested.
+  claim every point: Point {
+    if point.values.size == variable_count and inequalities.all(each => each.is_true_at(point)) {
+      result is not none
+    }
+  }
+
   margin = variable_count  // The slack variables come after it.
   var rows = List<Row>()
   for at, inequality in inequalities {
+    invariant follow_from(rows, inequalities, margin)
+
     equals =
       inequality.expression.plus(variable(margin), whole(if inequality.is_strict { -1 } else { 0 }))
     rows.push(Row { defines: margin + 1 + at, equals })
   }
 
   while lowest_broken(rows, margin) is some(at) {
+    invariant follow_from(rows, inequalities, margin)
+
     // A slack variable can only rise from 0, but the caller's variables can move either way.
     helpers = rows[at].equals.coefficients.filter_map((index, coefficient) => {
       if index < margin or (index > margin and coefficient.sign() > 0) { some(index) } else { none }
     })
 
+    proof if helpers.is_empty() { dead_end(rows[at], inequalities, margin) }
     pivot(edit rows, at, try helpers.min())
   }
 
@@ -180,6 +201,8 @@ type Row { defines: Size, equals: Linear }
 
 // Returns the position of the row for the lowest slack variable that's negative.
 fn lowest_broken(rows: [Row], margin: Size) -> Size? {
+  claim if result is some(at) { at < rows.size and rows[at].is_broken(margin) }
+
   var lowest: Size? = none
   for at, row in rows {
     is_negative = (row.equals.constant.sign(), row.equals.coefficient(margin).sign()) < (0, 0)
@@ -193,13 +216,31 @@ fn lowest_broken(rows: [Row], margin: Size) -> Size? {
 
 // Makes a row define `entering`, and takes that variable out of all the other rows.
 fn pivot(edit rows: List<Row>, at: Size, entering: Size) {
+  claim every point: Point {
+    if all_hold(old rows, point) { all_hold(rows, point) }
+  }
+
   factor = whole(-1).divided_by(rows[at].equals.coefficient(entering))
     else panic("the variable is in the row")
 
   // This always equals 0, and has -1 as the coefficient of `entering`.
   zero = rows[at].equals.plus(variable(rows[at].defines), whole(-1)).scaled(factor)
+  prove every point: Point {
+    if all_hold(rows, point) {
+      zero.at(point) == integer(0)
+        and zero.width() <= point.values.size
+        and entering < point.values.size
+    }
+  } by {
+    rational.sign_of_difference(rows[at].equals.at(point), rows[at].equals.at(point))
+  }
+
   rows[at] = Row { defines: entering, equals: variable(entering) }
   for edit row in rows {
+    invariant every point: Point {
+      if all_hold(old rows, point) { all_hold(rows, point) }
+    }
+
     coefficient = row.equals.coefficient(entering)
     if coefficient.sign() != 0 { row.equals = row.equals.plus(zero, coefficient) }
   }

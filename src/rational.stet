@@ -280,3 +280,49 @@ pub proof fn swap_products(a: Rational, b: Rational, c: Rational, d: Rational) {
   regroup_product(c, b, d)
   regroup_product(a, c, b.times(d))
 }
+
+pub proof fn in_order(a: Rational, b: Rational, c: Rational) {
+  require b.minus(a).top >= 0, c.minus(b).top >= 0
+  claim c.minus(a).top >= 0
+
+  sign_of_difference(b, a)
+  sign_of_difference(c, b)
+  sign_of_difference(c, a)
+  prove b.top * a.bottom * c.bottom >= a.top * b.bottom * c.bottom
+  prove c.top * b.bottom * a.bottom >= b.top * c.bottom * a.bottom
+  prove (c.top * a.bottom - a.top * c.bottom) * b.bottom >= 0
+}
+
+// Half of the size at which start + rate * size would reach 0.
+pub spec fn half_way(start: Rational, rate: Rational) -> Rational {
+  require start.top < 0, rate.top > 0
+  claim result.top > 0
+
+  proof sign_of_fraction(-start.top * rate.bottom, 2 * start.bottom * rate.top)
+
+  fraction(-start.top * rate.bottom, 2 * start.bottom * rate.top)
+}
+
+pub proof fn stays_negative(start: Rational, rate: Rational, size: Rational) {
+  require start.top < 0 or (start.top == 0 and rate.top < 0), size.top > 0
+  require rate.top <= 0 or half_way(start, rate).minus(size).top >= 0
+  claim start.plus(rate.times(size)).top < 0
+
+  if rate.top <= 0 { return }
+  most = half_way(start, rate)
+  sign_of_difference(most, size)
+  prove most.top * (2 * start.bottom * rate.top) == -start.top * rate.bottom * most.bottom
+  prove most.top * size.bottom * (2 * start.bottom * rate.top)
+    >= size.top * most.bottom * (2 * start.bottom * rate.top)
+  prove (-start.top * rate.bottom * size.bottom - size.top * 2 * start.bottom * rate.top)
+      * most.bottom
+    >= 0
+  prove -start.top * rate.bottom * size.bottom >= size.top * 2 * start.bottom * rate.top
+  own_fraction(start)
+  unfold rate.times(size)
+  sum_of_fractions(start.top, start.bottom, rate.top * size.top, rate.bottom * size.bottom)
+  sign_of_fraction(
+    start.top * (rate.bottom * size.bottom) + rate.top * size.top * start.bottom,
+    start.bottom * (rate.bottom * size.bottom),
+  )
+}

@@ -64,3 +64,142 @@ proof fn sum_adds_up(
     )
   }
 }
+
+// Variables that an expression doesn't use make no difference to it.
+pub proof fn more_variables(line: Linear, point: Point, longer: Point) {
+  require line.width() <= point.values.size, point.values.is_prefix_of(longer.values)
+  claim line.at(longer) == line.at(point)
+
+  unfold line.at(point)
+  unfold line.at(longer)
+  same_sums(line, longer.values.size, point, longer)
+}
+
+proof fn same_sums(line: Linear, count: Int, point: Point, longer: Point) {
+  require line.width() <= point.values.size, point.values.is_prefix_of(longer.values)
+  require 0 <= count <= longer.values.size
+  claim line.sum_below(count, longer) == line.sum_below(min(count, point.values.size), point)
+
+  if count > 0 { same_sums(line, count - 1, point, longer) }
+}
+
+// What a slack variable equals.
+spec fn slack(inequality: Inequality, point: Point, margin: Rational) -> Rational {
+  inequality.expression.at(point)
+    .plus(margin.times(integer(if inequality.is_strict { -1 } else { 0 })))
+}
+
+// Says whether a point has the caller's variables, then the margin, and then the slack variables.
+spec fn has_slack(full: Point, inequalities: [Inequality], margin: Size) -> Bool {
+  full.values.size == margin + 1 + inequalities.size and every at, each in inequalities {
+    each.expression.width() <= margin
+      and full.values[margin + 1 + at] == slack(each, full, full.values[margin])
+  }
+}
+
+spec fn Row.holds(self, full: Point) -> Bool {
+  @defines < full.values.size
+    and @equals.width() <= full.values.size
+    and full.values[@defines] == @equals.at(full)
+}
+
+spec fn all_hold(rows: [Row], full: Point) -> Bool {
+  every row in rows { row.holds(full) }
+}
+
+// The rows only ever say what follows from the meanings of the slack variables.
+spec fn follow_from(rows: [Row], inequalities: [Inequality], margin: Size) -> Bool {
+  every full: Point {
+    if has_slack(full, inequalities, margin) { all_hold(rows, full) }
+  }
+}
+
+spec fn Row.is_broken(self, margin: Size) -> Bool {
+  sign = @equals.constant.exact().sign()
+  @defines >= margin and (sign < 0 or (sign == 0 and @equals.weight(margin).sign() < 0))
+}
+
+// Says whether no variable could make this row's slack variable any larger.
+spec fn Row.is_stuck(self, margin: Size) -> Bool {
+  every index, coefficient in @equals.coefficients {
+    index == margin or (index > margin and coefficient.exact().sign() <= 0)
+  }
+}
+
+// If there were a solution, a small enough margin would leave no slack variable negative. But this
+// row says that its own is.
+proof fn dead_end(row: Row, inequalities: [Inequality], margin: Size) {
+  require row.is_broken(margin), row.is_stuck(margin)
+  require every full: Point {
+    if has_slack(full, inequalities, margin) { row.holds(full) }
+  }
+
+  claim every point: Point {
+    if point.values.size == margin { not inequalities.all(each => each.is_true_at(point)) }
+  } by {
+    not_a_solution(point, row, inequalities, margin)
+  }
+}
+
+proof fn not_a_solution(point: Point, row: Row, inequalities: [Inequality], margin: Size) {
+  require row.is_broken(margin), row.is_stuck(margin), point.values.size == margin
+  require every full: Point {
+    if has_slack(full, inequalities, margin) { row.holds(full) }
+  }
+
+  claim not inequalities.all(each => each.is_true_at(point))
+
+  if not inequalities.all(each => each.is_true_at(point)) { return }
+  (start, rate) = (row.equals.constant.exact(), row.equals.weight(margin))
+  most = if rate.top > 0 { rational.half_way(start, rate) } else { integer(1) }
+  size = small_margin(inequalities, point, most)
+  rational.stays_negative(start, rate, size)
+  full = Point {
+    values: point.values + [size] + inequalities.map(each => slack(each, point, size)),
+  }
+
+  prove every each in inequalities { each.expression.at(full) == each.expression.at(point) } by {
+    more_variables(each.expression, point, full)
+  }
+
+  prove has_slack(full, inequalities, margin)
+  prove every index in margin..full.values.size { full.values[index].top >= 0 }
+  stuck_sum(row, margin, full.values.size, full)
+  unfold row.equals.at(full)
+}
+
+spec fn small_margin(inequalities: [Inequality], point: Point, most: Rational) -> Rational {
+  require most.top > 0, every each in inequalities { each.is_true_at(point) }
+  claim result.top > 0 and most.minus(result).top >= 0
+  claim every each in inequalities { slack(each, point, result).top >= 0 }
+
+  proof rational.sign_of_difference(most, most)
+
+  if inequalities.is_empty() { return most }
+  room = inequalities[0].expression.at(point)
+  limit = if inequalities[0].is_strict and most.minus(room).top > 0 { room } else { most }
+  size = small_margin(inequalities[1..], point, limit)
+  proof {
+    rational.sign_of_difference(most, room)
+    rational.sign_of_difference(room, most)
+    rational.sign_of_difference(room, room)
+    rational.in_order(size, limit, most)
+    if inequalities[0].is_strict { rational.in_order(size, limit, room) }
+  }
+
+  size
+}
+
+proof fn stuck_sum(row: Row, margin: Size, count: Int, full: Point) {
+  require row.is_stuck(margin), margin < count <= full.values.size
+  require every index in margin..full.values.size { full.values[index].top >= 0 }
+  require row.equals.constant.exact().plus(row.equals.weight(margin).times(full.values[margin])).top
+    < 0
+  claim row.equals.sum_below(count, full).top < 0
+
+  if count - 1 > margin {
+    stuck_sum(row, margin, count - 1, full)
+  } else {
+    no_weights(row.equals, margin, full)
+  }
+}
