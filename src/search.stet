@@ -1,6 +1,8 @@
 // Searches for a reading that meets some conditions, or shows that there can't be one.
+part proofs/search
+
 import ./condition { Condition, Operator, Quantity }
-import ./linear { Inequality, Linear }
+import ./linear { Inequality, Linear, Point }
 import ./number { Number, whole }
 
 // The answer can only be :unsure if a measurement is multiplied or divided by another.
@@ -139,9 +141,19 @@ fn Translator.variable_for(edit self, term: Term) -> Linear {
 type Goal { inequalities: List<Inequality> = [], choices: List<List<Formula>> = [] }
 
 fn Goal.add(edit self, formula: Formula) {
+  claim every point: Point {
+    if (old self).is_true_at(point) and formula.is_true_at(point) { @is_true_at(point) }
+  }
+
   match formula {
     :inequality(inequality) => @inequalities.push(inequality)
-    :all(parts) => for part in parts { @add(part) }
+    :all(parts) => for part in parts {
+      invariant every point: Point {
+        if (old self).is_true_at(point) and formula.is_true_at(point) { @is_true_at(point) }
+      }
+
+      @add(part)
+    }
     :any(options) => @choices.push(options)
   }
 }
@@ -151,6 +163,11 @@ fn Goal.add(edit self, formula: Formula) {
 // After a dead end, the choice that caused it is the `culprit`, and goes first. If it still fails,
 // the choices that had nothing to do with it are never retried.
 fn Goal.solution(take self, variable_count: Size, edit culprit: List<Formula>?) -> List<Number>? {
+  // None of those shortcuts loses a solution.
+  claim every any_point: Point {
+    if any_point.values.size == variable_count and @is_true_at(any_point) { result is not none }
+  }
+
   point = try linear.solve(@inequalities, variable_count)
   broken = @choices.filter(options => not options.any(option => option.holds(point)))
   widest = broken.max_by(options => options.size) else return point
@@ -158,10 +175,22 @@ fn Goal.solution(take self, variable_count: Size, edit culprit: List<Formula>?) 
     return none
   }
 
-  if culprit is some(options) and not broken.has(options) { culprit = none }
+  if culprit is some(options) { culprit = broken.first_where(each => each == options) }
   chosen = culprit else widest
+  prove every any_point: Point {
+    if @is_true_at(any_point) {
+      any option in chosen { option.is_true_at(any_point) }
+    }
+  }
+
   @choices.retain(options => options != chosen)
-  for option in chosen {
+  for at, option in chosen {
+    invariant every any_point: Point {
+      if any_point.values.size == variable_count and @is_true_at(any_point) {
+        every tried in chosen[..at] { not tried.is_true_at(any_point) }
+      }
+    }
+
     var narrower = copy self
     narrower.add(option)
     if narrower.solution(variable_count, edit culprit) is some(found) { return found }
@@ -172,6 +201,12 @@ fn Goal.solution(take self, variable_count: Size, edit culprit: List<Formula>?) 
 }
 
 fn Goal.has_room_for(self, option: Formula, variable_count: Size) -> Bool {
+  claim every point: Point {
+    if point.values.size == variable_count and @is_true_at(point) and option.is_true_at(point) {
+      result
+    }
+  }
+
   var narrower = Goal { inequalities: @inequalities }
   narrower.add(option)
   linear.solve(narrower.inequalities, variable_count) is not none
