@@ -326,3 +326,25 @@ pub proof fn stays_negative(start: Rational, rate: Rational, size: Rational) {
     start.bottom * (rate.bottom * size.bottom),
   )
 }
+
+pub proof fn swap_quotients(a: Rational, b: Rational, c: Rational, d: Rational) {
+  claim if c.times(d).top != 0 {
+    a.times(b).times(c.times(d).inverse()) == a.times(c.inverse()).times(b.times(d.inverse()))
+  }
+
+  if c.times(d).top == 0 { return }
+  swap_products(c, d, c.inverse(), d.inverse())
+  regroup_product(c.times(d).inverse(), c.times(d), c.inverse().times(d.inverse()))
+  swap_products(a, b, c.inverse(), d.inverse())
+}
+
+pub proof fn size_of_product(a: Rational, b: Rational) {
+  claim a.times(b).abs() == a.abs().times(b.abs())
+
+  minus_one = integer(-1)
+  own_fraction(integer(1))
+  unfold minus_one.times(minus_one)
+  swap_products(a, minus_one, b, minus_one)
+  regroup_product(a, b, minus_one)
+  regroup_product(b, a, minus_one)
+}

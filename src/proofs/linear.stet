@@ -83,6 +83,23 @@ proof fn same_sums(line: Linear, count: Int, point: Point, longer: Point) {
   if count > 0 { same_sums(line, count - 1, point, longer) }
 }
 
+// The order of an expression's variables makes no difference to it.
+pub proof fn equal_expressions(a: Linear, b: Linear, point: Point) {
+  require a == b
+  claim a.at(point) == b.at(point) and a.width() == b.width()
+
+  unfold a.at(point)
+  unfold b.at(point)
+  equal_sums(a, b, point.values.size, point)
+}
+
+proof fn equal_sums(a: Linear, b: Linear, count: Int, point: Point) {
+  require a == b
+  claim a.sum_below(count, point) == b.sum_below(count, point)
+
+  if count > 0 { equal_sums(a, b, count - 1, point) }
+}
+
 // What a slack variable equals.
 spec fn slack(inequality: Inequality, point: Point, margin: Rational) -> Rational {
   inequality.expression.at(point)
