@@ -157,6 +157,23 @@ pub spec fn Condition.is_surely(self, answer: Bool, values: [Number?]) -> Bool {
   }
 }
 
+pub proof fn has_one_answer(whole: Condition) {
+  claim every values: List<Number?> {
+    not (whole.is_surely(true, values) and whole.is_surely(false, values))
+  }
+
+  if whole.form is :negation(inner) { has_one_answer(inner) }
+  if whole.form is :all(parts) | :any(parts) {
+    prove every part in parts {
+      every values: List<Number?> {
+        not (part.is_surely(true, values) and part.is_surely(false, values))
+      }
+    } by {
+      has_one_answer(part)
+    }
+  }
+}
+
 pub spec fn Relation.meaning(self, left: Rational, right: Rational) -> Bool {
   excess = left.minus(right).sign()
   match self {

@@ -14,6 +14,7 @@ pub type Parser {
   // Every place where one was used.
   pub readonly mentions: List<Name> = [],
 }
+  claim every name in @used { @mentions.any(mention => mention.text == name) }
 
 const word_bytes = ascii_set_where(c => c is 'a'..='z' | 'A'..='Z' | '0'..='9' | '_' | '.')
 

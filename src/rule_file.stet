@@ -27,6 +27,10 @@ pub spec fn Alarm.is_cleared_by(self, values: [Number?]) -> Bool {
 
 // Fails with a scan.ParseError at the first mistake.
 pub fn parse(source: Str) -> RuleFile {
+  claim if succeeds {
+    every name in result.used { result.mentions.any(mention => mention.text == name) }
+  }
+
   var input = Parser(source)
   var declared = List<Name>(), max_gaps = List<MaxGap>(), alarms = List<Alarm>()
   while input.offset() < source.size {

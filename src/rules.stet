@@ -12,6 +12,8 @@ pub type Rules {
   pub readonly max_gap: Duration,
   pub readonly alarms: List<Alarm>,
 }
+  claim @max_gap > 0s
+  claim every alarm in @alarms { never_fires_and_clears(alarm) }
 
 // `offset` is a position in the rule file, in bytes.
 pub data Problem { offset: Size, message: Text }
@@ -20,6 +22,14 @@ pub data Problem { offset: Size, message: Text }
 pub data Rejected { problems: List<Problem> }
 
 pub fn load(source: Str) -> Rules {
+  claim if succeeds {
+    any rule_file.parse(text) returned file {
+      text == source
+        and result.are_those_in(file)
+        and every used in result.measurements { file.declared.any(name => name.text == used) }
+    }
+  }
+
   file = rule_file.parse(source) catch scan.ParseError(e) {
     fail Rejected { problems: [Problem { offset: e.offset, message: e.message }] }
   }
@@ -31,6 +41,15 @@ fn checked(take file: RuleFile) -> Rules {
   claim if succeeds {
     every mention in (old file).mentions {
       (old file).declared.any(name => name.text == mention.text)
+    }
+  }
+
+  claim if succeeds { result.are_those_in(old file) }
+  claim if succeeds {
+    every alarm in result.alarms {
+      every needed in must_be_possible(alarm) {
+        search.reading_that_meets([needed], result.measurements.size) is not :impossible
+      }
     }
   }
 
@@ -113,6 +132,13 @@ fn max_gap_problems(max_gaps: [MaxGap]) -> List<Problem> {
 }
 
 fn contradictions(alarm: Alarm, measurements: [Text]) -> List<Problem> {
+  claim if result.is_empty() { never_fires_and_clears(alarm) }
+  claim if result.is_empty() {
+    every needed in must_be_possible(alarm) {
+      search.reading_that_meets([needed], measurements.size) is not :impossible
+    }
+  }
+
   var dead_parts = never_true(alarm.when, measurements.size)
   if alarm.clear is some(clear) { dead_parts.append(never_true(clear, measurements.size)) }
   if not dead_parts.is_empty() {
@@ -120,6 +146,7 @@ fn contradictions(alarm: Alarm, measurements: [Text]) -> List<Problem> {
   }
 
   clear = alarm.clear else {
+    proof condition.has_one_answer(alarm.when)
     opposite = Condition { ..alarm.when, form: :negation(alarm.when) }
     if search.reading_that_meets([opposite], measurements.size) is not :impossible { return [] }
     return [
@@ -148,10 +175,24 @@ fn problem_in(alarm: Alarm, offset: Size, message: Str) -> Problem {
 // Returns where the smallest parts that can't be true start. One side of an `or` counts, since the
 // alarm would quietly miss what that side was meant to catch.
 fn never_true(whole: Condition, measurement_count: Size) -> List<Size> {
+  claim if result.is_empty() {
+    every part in parts_of(whole) {
+      search.reading_that_meets([part], measurement_count) is not :impossible
+    }
+  }
+
   inside: List<Size> = match whole.form {
     :comparison(..) => []
     :negation(inner) => never_true(inner, measurement_count)
     :all(parts) | :any(parts) => parts.flat_map(part => never_true(part, measurement_count))
+  }
+
+  prove if inside.is_empty() and whole.form is :all(parts) | :any(parts) {
+    every part in parts {
+      every each in parts_of(part) {
+        search.reading_that_meets([each], measurement_count) is not :impossible
+      }
+    }
   }
 
   if inside.is_empty() and search.reading_that_meets([whole], measurement_count) is :impossible {
@@ -171,4 +212,36 @@ fn describe(values: [Number], conditions: [Condition], measurements: [Text]) -> 
   }
 
   if shown.is_empty() { "on every reading" } else { "when {shown.join(" and ")}" }
+}
+
+// The rest of this file has the terms that its claims use.
+
+// Steady readings could switch such an alarm on and off. This covers missing values too.
+spec fn never_fires_and_clears(alarm: Alarm) -> Bool {
+  every reading: List<Number?> {
+    not (alarm.is_met_by(reading) and alarm.is_cleared_by(reading))
+  }
+}
+
+// Every part of an alarm has to be able to be true, and so does whatever clears it.
+spec fn must_be_possible(alarm: Alarm) -> [Condition] {
+  parts_of(alarm.when) + match alarm.clear {
+    some(clear) => parts_of(clear)
+    none => [Condition { ..alarm.when, form: :negation(alarm.when) }]
+  }
+}
+
+spec fn parts_of(whole: Condition) -> [Condition] {
+  match whole.form {
+    :comparison(..) => [whole]
+    :negation(inner) => [whole] + parts_of(inner)
+    :all(parts) | :any(parts) => [whole] + parts.flat_map(part => parts_of(part))
+  }
+}
+
+spec fn Rules.are_those_in(self, file: RuleFile) -> Bool {
+  @alarms == file.alarms
+    and @measurements == file.used
+    and file.max_gaps is [only]
+    and @max_gap == only.length
 }

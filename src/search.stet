@@ -15,6 +15,11 @@ pub fn reading_that_meets(conditions: [Condition], measurement_count: Size) -> A
     if conditions.all(each => each.is_surely(true, reading)) { result is not :impossible }
   }
 
+  // An example is a real one, because it's tried before it's returned.
+  claim if result is :example(values) {
+    conditions.all(each => each.is_surely(true, values.map(value => some(value))))
+  }
+
   var translator = Translator { measurement_count }, goal = Goal {}
   for each in conditions {
     invariant translator.measurement_count == measurement_count
