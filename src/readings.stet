@@ -41,9 +41,30 @@ pub fn Collector.finish(take self) -> List<Inverter> {
     fail BadReadings { line: 1, message: "there's no header row" }
   }
 
+  inverters_in(take @by_inverter, @measurements)
+}
+
+fn inverters_in(
+  take by_inverter: Map<Text, List<Reading>>,
+  measurements: [Text],
+) -> List<Inverter> {
+  // Each inverter is listed once, with readings that are made from its own rows alone.
+  claim if succeeds {
+    is_permutation(
+      result.map(inverter => inverter.name),
+      by_inverter.entry_list().map(entry => entry.key),
+    )
+  }
+
+  claim if succeeds {
+    every inverter in result {
+      by_inverter.get(inverter.name) is some(rows) and are_made_from(inverter.readings, rows)
+    }
+  }
+
   var inverters = List<Inverter>()
-  for name, readings in take @by_inverter {
-    inverters.push(Inverter { name, readings: in_order(readings, @measurements) })
+  for name, readings in take by_inverter {
+    inverters.push(Inverter { name, readings: in_order(readings, measurements) })
   }
 
   inverters.sort_by(inverter => inverter.name[..])
@@ -51,6 +72,17 @@ pub fn Collector.finish(take self) -> List<Inverter> {
 }
 
 fn Collector.handle(edit self, outcome: csv.LineResult) {
+  // A row is added to its own inverter's, and to no other's.
+  claim if succeeds and outcome is :row and old @columns is not none {
+    any parse_row(cells, _, _, _) returned parsed {
+      cells == old @rows.row and every name: Text {
+        @rows_of(name) == (old self).rows_of(name) + if name == parsed.0 { [parsed.1] } else { [] }
+      }
+    }
+  }
+
+  claim if outcome is not :row or old @columns is none { identical(@by_inverter, old @by_inverter) }
+
   match outcome {
     :need_input => {}
     :invalid(kind) => fail BadReadings { line: @rows.error_line(), message: "{kind.message()}" }
@@ -124,22 +156,18 @@ fn parse_value(cell: Str, measurement: Str, line: Int) -> Number? {
 
 // Sorts one inverter's readings, and makes one reading of those that have the same time.
 fn in_order(take readings: List<Reading>, measurements: [Text]) -> List<Reading> {
-  claim if succeeds {
-    every i in 1..result.size { result[i - 1].time < result[i].time }
-  }
-
-  // No time is lost, and none is made up.
-  claim if succeeds {
-    every given in old readings { result.any(kept => kept.time == given.time) }
-  }
-
-  claim if succeeds {
-    every kept in result { (old readings).any(given => given.time == kept.time) }
+  claim if succeeds { are_made_from(result, old readings) }
+  claim fails == any a in old readings {
+    any b in old readings { a.time == b.time and disagree(a.values, b.values) }
   }
 
   readings.sort_by_int(reading => reading.time.micros())
   var merged = List<Reading>()
-  for reading in take readings {
+  spec sorted = readings
+  for at, reading in take readings {
+    invariant are_made_from(merged, sorted[..at])
+    invariant at == 0 or merged.last()?.time == sorted[at - 1].time
+
     if edit merged.last() is some(previous) and previous.time == reading.time {
       fill_in(edit previous.values, reading, measurements)
     } else {
@@ -147,11 +175,25 @@ fn in_order(take readings: List<Reading>, measurements: [Text]) -> List<Reading>
     }
   }
 
+  // Rows that all made it into the readings can't have disagreed.
+  prove every a in old readings {
+    every b in old readings { not (a.time == b.time and disagree(a.values, b.values)) }
+  } by {
+    all_agree(merged, old readings)
+  }
+
   merged
 }
 
 // If two rows disagree, choosing either would make the answer depend on the order of the rows.
 fn fill_in(edit values: List<Number?>, repeat: Reading, measurements: [Text]) {
+  claim fails == disagree(old values, repeat.values)
+  claim if succeeds {
+    every index: Size {
+      value_in(values, index) == (value_in(repeat.values, index) else value_in(old values, index))
+    }
+  }
+
   for index, cell in repeat.values {
     value = cell else continue
     if values[index] is some(earlier) and earlier != value {
@@ -162,5 +204,57 @@ fn fill_in(edit values: List<Number?>, repeat: Reading, measurements: [Text]) {
     }
 
     values[index] = value
+  }
+}
+
+// The rest of this file has the terms that its claims use.
+
+spec fn Collector.rows_of(self, name: Text) -> [Reading] { @by_inverter.get(name) else [] }
+
+// There's one reading for each time that a row has, in order, with just the values of those rows.
+// None of this depends on the order of the rows.
+spec fn are_made_from(readings: [Reading], rows: [Reading]) -> Bool {
+  (every i in 1..readings.size { readings[i - 1].time < readings[i].time })
+    and (every row in rows {
+      any reading in readings { reading.time == row.time and has_values_of(reading, row) }
+    })
+    and (every reading in readings {
+      any row in rows { row.time == reading.time }
+    })
+    and every reading in readings {
+      every index: Size {
+        if value_in(reading.values, index) is some(value) {
+          any row in rows {
+            row.time == reading.time and value_in(row.values, index) == value
+          }
+        }
+      }
+    }
+}
+
+spec fn has_values_of(reading: Reading, row: Reading) -> Bool {
+  every index: Size {
+    if value_in(row.values, index) is some(value) { value_in(reading.values, index) == value }
+  }
+}
+
+spec fn disagree(a: [Number?], b: [Number?]) -> Bool {
+  any index: Size {
+    value_in(a, index) is some(x) and value_in(b, index) is some(y) and x != y
+  }
+}
+
+spec fn value_in(values: [Number?], index: Size) -> Number? {
+  if index < values.size { values[index] } else { none }
+}
+
+proof fn all_agree(readings: [Reading], rows: [Reading]) {
+  require are_made_from(readings, rows)
+  claim every a in rows {
+    every b in rows { not (a.time == b.time and disagree(a.values, b.values)) }
+  }
+
+  prove every j in 0..readings.size {
+    every i in 0..j { readings[i].time < readings[j].time }
   }
 }
