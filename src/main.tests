@@ -206,6 +206,24 @@ test "two inverters' shuffled and repeated rows give what a model does for each 
   })
 }
 
+test "the first and last times that there are, and the longest lengths" with scenarios {
+  with_rules("measurements t max gap 10000y alarm hot when t > 80 for 9999y", () => {
+    input = "time,inverter,t\n9999-12-31T23:59:59.999999Z,A,81\n0000-01-01T00:00:00Z,A,81\n"
+    expect run_command("run rules - --max-gap 30000y", input: input).stdout
+      .contains("9999-12-31T23:59:59.999999Z  still active")
+    expect run_command("run rules -", input: input).stdout.contains("is pending on A, with 0s of")
+  })
+}
+
+test "text from the readings can't put control characters on the terminal" with scenarios {
+  with_rules(hot_rules, () => {
+    expect run_command("run rules -", input: readings_csv(["00:00 A\u{1b},81,"])).stdout
+      .contains("hot is pending on A\u{fffd}, with")
+    expect run_command("run rules -", input: readings_csv(["00:00 A,\"8\n1\","])).stderr
+      .starts_with("-:2: `8\u{fffd}1` isn't a number.")
+  })
+}
+
 test "a farm's whole report is what a model gives" (farm: Farm) with scenarios {
   with_rules(farm.rules(), () => {
     ran = run_command("run rules - {farm.options()}", input: farm.csv())

@@ -1,4 +1,5 @@
 import ./condition { Truth }
+import ./number { Number }
 
 // Evaluates a condition on a reading in which a is 2, b is 3 and everything else is missing.
 fn truth_of(source: Str) -> Truth {
@@ -69,4 +70,147 @@ test "deep nesting is refused, but a long condition isn't" {
   expect error_in(each("(", "-", "not ", "abs(").repeat(10_000))
     == "1: this condition is nested too deeply"
   expect truth_of("a{" + a".repeat(9_999)} == 20000{" and b == 3".repeat(10_000)}") == :yes
+}
+
+test "a condition may be 100 levels deep, counting itself" {
+  (open, inner, close, rest) = each(
+    ("(", "a > 1", ")", ""),
+    ("not ", "a > 1", "", ""),
+    ("-", "a", "", " > 1"),
+    ("abs(", "a", ")", " > 1"),
+  )
+  expect error_in("{open.repeat(99)}{inner}{close.repeat(99)}{rest}") == "no error"
+  expect error_in("{open.repeat(100)}{inner}{close.repeat(100)}{rest}")
+    == "1: this condition is nested too deeply"
+}
+
+test "an exponent may have a sign, which isn't taken for a sum" {
+  expect truth_of(each("a * 1e+3 == 2000", "a * 1E-3 == 0.002", "1e1+a == 12", "1e1-a == 8"))
+    == :yes
+}
+
+test "a name is taken whole, and its case matters" {
+  var parser = Parser("_dc.string_2 > A + a - A")
+  _ = parser.condition()
+  expect parser.used == ["_dc.string_2", "A", "a"]
+  expect parser.mentions.map(name => name.offset) == [0, 15, 19, 23]
+}
+
+test "a keyword isn't a name, and nor is a word that starts like a number" {
+  word = each(
+    "abs",
+    "alarm",
+    "and",
+    "clear",
+    "for",
+    "max",
+    "measurements",
+    "not",
+    "or",
+    "when",
+    "2a",
+    ".a",
+    "é",
+  )
+  var parser = Parser(word)
+  expect parser.name("a name") fails ParseError { .. }
+}
+
+// Some text, and what it comes to. It needs parentheses inside anything that binds more tightly.
+type Written<T> { text: Text, binding: Int, value: T }
+
+fn Written.inside(self, binding: Int) -> Text {
+  if @binding < binding { "({@text})" } else { @text }
+}
+
+type Leaf = a | b | missing | zero | half
+type Sum = leaf(Leaf) | minus(Sum) | size(Sum) | joined(Sum, Operator, Sum)
+
+fn written_sum(sum: Sum) -> Written<Number?> {
+  match sum {
+    :leaf(leaf) => {
+      (text, value): (Text, Text) = match leaf {
+        :a => ("a", "2")
+        :b => ("b", "3")
+        :missing => ("c", "")
+        :zero => ("0", "0")
+        :half => ("0.5", "0.5")
+      }
+
+      Written { text, binding: 2, value: number.parse(value) }
+    }
+    :minus(inner) => {
+      part = written_sum(inner)
+      Written { text: "-{part.inside(2)}", binding: 2, value: part.value?.negated() }
+    }
+    :size(inner) => {
+      part = written_sum(inner)
+      Written { text: "abs({part.text})", binding: 2, value: part.value?.abs() }
+    }
+    :joined(first, operator, second) => {
+      (left, right) = (written_sum(first), written_sum(second))
+      (symbol, binding) = match operator {
+        :plus => ("+", 0)
+        :minus => ("-", 0)
+        :times => ("*", 1)
+        :divided_by => ("/", 1)
+      }
+
+      text = "{left.inside(binding)}{symbol}{right.inside(binding + 1)}"
+      (some(x), some(y)) = (left.value, right.value)
+        else return Written { text, binding, value: none }
+      value: Number? = match operator {
+        :plus => x.plus(y)
+        :minus => x.minus(y)
+        :times => x.times(y)
+        :divided_by => x.divided_by(y)
+      }
+
+      Written { text, binding, value }
+    }
+  }
+}
+
+test "any arithmetic, with as few parentheses as it needs, has its value" (sum: Sum) {
+  written = written_sum(sum)
+  match written.value {
+    some(value) => expect truth_of("{written.text} == {value}") == :yes
+    none => expect truth_of("0 == {written.text}") == :unknown
+  }
+}
+
+type Logic = plain(Truth) | negated(Logic) | both(Logic, Logic) | either(Logic, Logic)
+
+// The value is 0 for no, 1 for unknown and 2 for yes.
+fn written_logic(logic: Logic) -> Written<Int> {
+  match logic {
+    :plain(:no) => Written { text: "0 < b < a", binding: 2, value: 0 }
+    :plain(:unknown) => Written { text: "(a) < c", binding: 2, value: 1 }
+    :plain(:yes) => Written { text: "a < b <= 3", binding: 2, value: 2 }
+    :negated(inner) => {
+      part = written_logic(inner)
+      Written { text: "not {part.inside(2)}", binding: 2, value: 2 - part.value }
+    }
+    :both(first, second) => {
+      (left, right) = (written_logic(first), written_logic(second))
+      Written {
+        text: "{left.inside(1)} and {right.inside(1)}",
+        binding: 1,
+        value: min(left.value, right.value),
+      }
+    }
+    :either(first, second) => {
+      (left, right) = (written_logic(first), written_logic(second))
+      Written {
+        text: "{left.text} or {right.text}",
+        binding: 0,
+        value: max(left.value, right.value),
+      }
+    }
+  }
+}
+
+test "any logic, with as few parentheses as it needs, has its truth" (logic: Logic) {
+  written = written_logic(logic)
+  expect truth_of(written.text) == [Truth.no, Truth.unknown, Truth.yes][written.value]
 }

@@ -62,3 +62,26 @@ test "a bad row is refused, with its line" {
   written = each("2027-06-01T12:00:00", "2027-02-30T12:00:00Z", "1811851200", "")
   expect rows(["{written},a,1,2"])[0].starts_with("2: `{written}` isn't a time with a zone")
 }
+
+test "spaces around any cell are ignored, and one that's only spaces is empty" {
+  expect rows([" 2027-06-01T12:00:00Z , a ,  , 2 ", "2027-06-01T12:01:00Z,a,1,"])
+    == ["a 0 - 2", "a 1 1 -"]
+}
+
+test "inverters are told apart by case, and ordered by their bytes" {
+  names = ["inv-2", "INV-2", "INV-10", "é"]
+  lines = names.map(name => "2027-06-01T12:00:00Z,{name},{name.size},")
+  expect rows([lines.join("\n")]) == ["INV-10 0 6 -", "INV-2 0 5 -", "inv-2 0 5 -", "é 0 2 -"]
+}
+
+test "rows disagree by the least amount, even with an empty cell between them" {
+  lines = ["1", "", "1.0000000000000000000001"].map(t => "2027-06-01T12:00:00Z,a,{t},")
+  expect rows([lines.join("\n")]) == [
+    "4: t is 1.0000000000000000000001, but an earlier row for the same inverter and time says 1",
+  ]
+}
+
+test "times that differ by less than a microsecond are the same" {
+  expect rows(["2027-06-01T12:00:00.0000001Z,a,1,", "2027-06-01T12:00:00.0000009Z,a,,2"])
+    == ["a 0 1 2"]
+}

@@ -28,6 +28,11 @@ test "every use of an unknown measurement is reported" {
     == ["2:14: unknown measurement `t`: no `measurements` line declares any"]
 }
 
+test "contradictions aren't looked for until every measurement is known" {
+  expect problems_in("measurements t max gap 5m\nalarm a when t > 80 clear when T < 75")
+    == ["2:32: unknown measurement `T`: the measurements are t"]
+}
+
 test "names can't be repeated, or be those of the fixed columns" {
   expect problems_in("max gap 5m\nalarm a when t > 1\nalarm a when t > 2\nmeasurements t, t, time")
     == [
@@ -35,6 +40,8 @@ test "names can't be repeated, or be those of the fixed columns" {
       "4:17: measurement `t` is declared twice",
       "4:20: `time` is a column of every reading, so it can't be a measurement",
     ]
+  expect problems_in("max gap 5m alarm a when inverter > 1\nmeasurements inverter")
+    == ["2:14: `inverter` is a column of every reading, so it can't be a measurement"]
 }
 
 test "a file needs an alarm, and one max gap that's above zero" {
