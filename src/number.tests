@@ -64,3 +64,32 @@ test "arithmetic agrees with school fractions, on both sides of an Int's limits"
     none => expect y == 0
   }
 }
+
+type Digit = Int where 0 <= it <= 9
+type Zeros = Int where 0 <= it <= 60
+type Runs = List<(Zeros, Digit)> where it.size <= 4
+type Exponent = Int where -999 <= it <= 999
+
+fn digits_in(runs: [(Zeros, Digit)]) -> Text {
+  runs.map(((zeros, digit)) => "{"0".repeat(zeros)}{digit}").join("")
+}
+
+// The model goes a digit at a time, and uses only the arithmetic that's proved.
+test "a decimal of any length is read exactly" (
+  before: Runs,
+  after: Runs,
+  exponent: Exponent,
+  is_negative: Bool,
+) {
+  (units, places) = ("0{digits_in(before)}", digits_in(after))
+  var expected = whole(0)
+  for byte in "{units}{places}".bytes {
+    expected = expected.times(whole(10)).plus(whole(i32(byte - '0')))
+  }
+
+  shift = exponent - places.size
+  var power = whole(if is_negative { -1 } else { 1 })
+  for _ in 0..shift.abs() { power = power.times(whole(10)) }
+  expect parse("{if is_negative { "-" } else { "" }}{units}.{places}e{exponent}")
+    == if shift < 0 { expected.divided_by(power) } else { expected.times(power) }
+}

@@ -85,3 +85,13 @@ test "times that differ by less than a microsecond are the same" {
   expect rows(["2027-06-01T12:00:00.0000001Z,a,1,", "2027-06-01T12:00:00.0000009Z,a,,2"])
     == ["a 0 1 2"]
 }
+
+test "long names that differ at only one end are different inverters" {
+  site = "north-field/".repeat(100)
+  expect rows(
+    ["a{site}1", "a{site}2", "b{site}1"]
+      .map(name => "2027-06-01T12:00:00Z,{name},1,")
+      .join("\n")
+      .lines()
+  ) == ["a{site}1 0 1 -", "a{site}2 0 1 -", "b{site}1 0 1 -"]
+}
