@@ -175,8 +175,6 @@ pub fn solve(inequalities: [Inequality], variable_count: Size) -> List<Number>? 
   }
 
   while lowest_broken(rows, margin) is some(at) {
-    invariant follow_from(rows, inequalities, margin)
-
     // A slack variable can only rise from 0, but the caller's variables can move either way.
     helpers = rows[at].equals.coefficients.filter_map((index, coefficient) => {
       if index < margin or (index > margin and coefficient.sign() > 0) { some(index) } else { none }
@@ -237,10 +235,6 @@ fn pivot(edit rows: List<Row>, at: Size, entering: Size) {
 
   rows[at] = Row { defines: entering, equals: variable(entering) }
   for edit row in rows {
-    invariant every point: Point {
-      if all_hold(old rows, point) { all_hold(rows, point) }
-    }
-
     coefficient = row.equals.coefficient(entering)
     if coefficient.sign() != 0 { row.equals = row.equals.plus(zero, coefficient) }
   }

@@ -23,7 +23,6 @@ pub spec fn Number.exact(self) -> Rational {
 pub fn whole(n: i32) -> Number {
   claim result.exact() == integer(n)
 
-  proof rational.own_fraction(integer(n))
   Number { form: :small(n, 1) }
 }
 
@@ -168,7 +167,6 @@ pub fn Number.compare(self, other: Number) -> Int {
   claim result == @exact().minus(other.exact()).sign()
 
   proof {
-    rational.own_fraction(integer(-1))
     rational.product_of_fractions(other.top(), other.bottom(), -1, 1)
     rational.sum_of_fractions(@top(), @bottom(), -other.top(), other.bottom())
     rational.sign_of_fraction(difference, @bottom() * other.bottom())
@@ -235,7 +233,6 @@ pub fn Number.divided_by(self, divisor: Number) -> Number? {
     quotient.exact() == @exact().times(divisor.exact().inverse())
   }
 
-  proof rational.sign_of_fraction(divisor.top(), divisor.bottom())
   if divisor.sign() == 0 { return none }
   proof rational.quotient_of_fractions(@top(), @bottom(), divisor.top(), divisor.bottom())
   if @form is :small(a, b) and divisor.form is :small(c, d) {

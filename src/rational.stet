@@ -70,8 +70,6 @@ pub spec fn Rational.sign(self) -> Int {
 proof fn crosswise(a: Int, b: Int, c: Int, d: Int, e: Int, f: Int) {
   require d > 0, a * d == c * b, c * f == e * d
   claim a * f == e * b
-
-  prove (a * f - e * b) * d == 0
 }
 
 proof fn none_smaller(top: Int, bottom: Int, limit: Int, other: Int) {
@@ -79,7 +77,6 @@ proof fn none_smaller(top: Int, bottom: Int, limit: Int, other: Int) {
   decreases limit
   claim smaller_bottom(top, bottom, limit) is not none
 
-  unfold smaller_bottom(top, bottom, limit)
   if other < limit - 1 { none_smaller(top, bottom, limit - 1, other) }
 }
 
@@ -89,7 +86,6 @@ proof fn is_unique(a: Rational, b: Rational) {
 
   if a.bottom < b.bottom { none_smaller(b.top, b.bottom, b.bottom, a.bottom) }
   if b.bottom < a.bottom { none_smaller(a.top, a.bottom, a.bottom, b.bottom) }
-  prove a.bottom == b.bottom
 }
 
 pub proof fn same_fraction(a: Int, b: Int, c: Int, d: Int) {
@@ -97,16 +93,10 @@ pub proof fn same_fraction(a: Int, b: Int, c: Int, d: Int) {
   claim fraction(a, b) == fraction(c, d)
 
   (x, y) = (fraction(a, b), fraction(c, d))
-  crosswise(x.top, x.bottom, a, b, c, d)
-  crosswise(x.top, x.bottom, c, d, y.top, y.bottom)
   is_unique(x, y)
 }
 
-pub proof fn own_fraction(a: Rational) {
-  claim fraction(a.top, a.bottom) == a
-
-  is_unique(fraction(a.top, a.bottom), a)
-}
+pub proof fn own_fraction(a: Rational) { claim fraction(a.top, a.bottom) == a }
 
 pub proof fn sign_of_fraction(a: Int, b: Int) {
   require b > 0
@@ -118,9 +108,6 @@ pub proof fn sum_of_fractions(a: Int, b: Int, c: Int, d: Int) {
   claim fraction(a, b).plus(fraction(c, d)) == fraction(a * d + c * b, b * d)
 
   (x, y) = (fraction(a, b), fraction(c, d))
-  unfold x.plus(y)
-  prove x.top * b * (y.bottom * d) == a * x.bottom * (y.bottom * d)
-  prove y.top * d * (x.bottom * b) == c * y.bottom * (x.bottom * b)
   same_fraction(x.top * y.bottom + y.top * x.bottom, x.bottom * y.bottom, a * d + c * b, b * d)
 }
 
@@ -129,8 +116,6 @@ pub proof fn product_of_fractions(a: Int, b: Int, c: Int, d: Int) {
   claim fraction(a, b).times(fraction(c, d)) == fraction(a * c, b * d)
 
   (x, y) = (fraction(a, b), fraction(c, d))
-  unfold x.times(y)
-  prove x.top * b * (y.top * d) == a * x.bottom * (c * y.bottom)
   same_fraction(x.top * y.top, x.bottom * y.bottom, a * c, b * d)
 }
 
@@ -140,8 +125,6 @@ proof fn inverse_of_fraction(a: Int, b: Int) {
   claim fraction(a, b).inverse() == if a > 0 { fraction(b, a) } else { fraction(-b, -a) }
 
   x = fraction(a, b)
-  sign_of_fraction(a, b)
-  unfold x.inverse()
   if a > 0 {
     same_fraction(x.bottom, x.top, b, a)
   } else {
@@ -172,11 +155,6 @@ proof fn laws_of_sums(a: Rational, b: Rational) {
   claim if a.top <= 0 and b.top <= 0 {
     a.plus(b).top <= 0 and (a.plus(b).top == 0) == (a.top == 0 and b.top == 0)
   }
-
-  unfold a.plus(b)
-  unfold b.plus(a)
-  sign_of_fraction(a.top * b.bottom + b.top * a.bottom, a.bottom * b.bottom)
-  if b.top == 0 { is_unique(a.plus(b), a) }
 }
 
 proof fn laws_of_products(a: Rational, b: Rational) {
@@ -186,12 +164,6 @@ proof fn laws_of_products(a: Rational, b: Rational) {
   claim if b.top == 0 { a.times(b) == integer(0) }
   claim (a.times(b).top > 0) == ((a.top > 0 and b.top > 0) or (a.top < 0 and b.top < 0))
   claim (a.times(b).top == 0) == (a.top == 0 or b.top == 0)
-
-  unfold a.times(b)
-  unfold b.times(a)
-  sign_of_fraction(a.top * b.top, a.bottom * b.bottom)
-  own_fraction(a)
-  if b.top == 0 { is_unique(a.times(b), integer(0)) }
 }
 
 proof fn laws_of_inverses(a: Rational) {
@@ -201,24 +173,16 @@ proof fn laws_of_inverses(a: Rational) {
   claim a.times(a.inverse()) == integer(1)
 
   own_fraction(a)
-  own_fraction(integer(1))
   quotient_of_fractions(a.top, a.bottom, a.top, a.bottom)
   same_fraction(a.top.abs() * a.bottom, a.bottom * a.top.abs(), 1, 1)
 }
 
-pub proof fn only_zero(a: Rational) {
-  claim (a.top == 0) == (a == integer(0))
-
-  if a.top == 0 { is_unique(a, integer(0)) }
-}
+pub proof fn only_zero(a: Rational) { claim (a.top == 0) == (a == integer(0)) }
 
 pub proof fn regroup_sum(a: Rational, b: Rational, c: Rational) {
   claim a.plus(b).plus(c) == a.plus(b.plus(c))
 
   own_fraction(a)
-  own_fraction(c)
-  unfold a.plus(b)
-  unfold b.plus(c)
   sum_of_fractions(a.top * b.bottom + b.top * a.bottom, a.bottom * b.bottom, c.top, c.bottom)
   sum_of_fractions(a.top, a.bottom, b.top * c.bottom + c.top * b.bottom, b.bottom * c.bottom)
 }
@@ -227,9 +191,6 @@ pub proof fn regroup_product(a: Rational, b: Rational, c: Rational) {
   claim a.times(b).times(c) == a.times(b.times(c))
 
   own_fraction(a)
-  own_fraction(c)
-  unfold a.times(b)
-  unfold b.times(c)
   product_of_fractions(a.top * b.top, a.bottom * b.bottom, c.top, c.bottom)
   product_of_fractions(a.top, a.bottom, b.top * c.top, b.bottom * c.bottom)
 }
@@ -238,9 +199,6 @@ pub proof fn distribute(a: Rational, b: Rational, c: Rational) {
   claim a.plus(b).times(c) == a.times(c).plus(b.times(c))
 
   own_fraction(c)
-  unfold a.plus(b)
-  unfold a.times(c)
-  unfold b.times(c)
   sum = a.top * b.bottom + b.top * a.bottom
   product_of_fractions(sum, a.bottom * b.bottom, c.top, c.bottom)
   sum_of_fractions(a.top * c.top, a.bottom * c.bottom, b.top * c.top, b.bottom * c.bottom)
@@ -258,7 +216,6 @@ pub proof fn sign_of_difference(a: Rational, b: Rational) {
   claim (a.minus(b).top < 0) == (a.top * b.bottom < b.top * a.bottom)
 
   own_fraction(a)
-  unfold b.times(integer(-1))
   sum_of_fractions(a.top, a.bottom, -b.top, b.bottom)
   sign_of_fraction(a.top * b.bottom - b.top * a.bottom, a.bottom * b.bottom)
 }
@@ -266,19 +223,14 @@ pub proof fn sign_of_difference(a: Rational, b: Rational) {
 pub proof fn swap_sums(a: Rational, b: Rational, c: Rational, d: Rational) {
   claim a.plus(b).plus(c.plus(d)) == a.plus(c).plus(b.plus(d))
 
-  regroup_sum(a, b, c.plus(d))
   regroup_sum(b, c, d)
   regroup_sum(c, b, d)
-  regroup_sum(a, c, b.plus(d))
 }
 
 pub proof fn swap_products(a: Rational, b: Rational, c: Rational, d: Rational) {
   claim a.times(b).times(c.times(d)) == a.times(c).times(b.times(d))
 
-  regroup_product(a, b, c.times(d))
-  regroup_product(b, c, d)
   regroup_product(c, b, d)
-  regroup_product(a, c, b.times(d))
 }
 
 pub proof fn in_order(a: Rational, b: Rational, c: Rational) {
@@ -288,9 +240,6 @@ pub proof fn in_order(a: Rational, b: Rational, c: Rational) {
   sign_of_difference(b, a)
   sign_of_difference(c, b)
   sign_of_difference(c, a)
-  prove b.top * a.bottom * c.bottom >= a.top * b.bottom * c.bottom
-  prove c.top * b.bottom * a.bottom >= b.top * c.bottom * a.bottom
-  prove (c.top * a.bottom - a.top * c.bottom) * b.bottom >= 0
 }
 
 // Half of the size at which start + rate * size would reach 0.
@@ -314,12 +263,8 @@ pub proof fn stays_negative(start: Rational, rate: Rational, size: Rational) {
   prove most.top * (2 * start.bottom * rate.top) == -start.top * rate.bottom * most.bottom
   prove most.top * size.bottom * (2 * start.bottom * rate.top)
     >= size.top * most.bottom * (2 * start.bottom * rate.top)
-  prove (-start.top * rate.bottom * size.bottom - size.top * 2 * start.bottom * rate.top)
-      * most.bottom
-    >= 0
   prove -start.top * rate.bottom * size.bottom >= size.top * 2 * start.bottom * rate.top
   own_fraction(start)
-  unfold rate.times(size)
   sum_of_fractions(start.top, start.bottom, rate.top * size.top, rate.bottom * size.bottom)
   sign_of_fraction(
     start.top * (rate.bottom * size.bottom) + rate.top * size.top * start.bottom,
@@ -342,9 +287,6 @@ pub proof fn size_of_product(a: Rational, b: Rational) {
   claim a.times(b).abs() == a.abs().times(b.abs())
 
   minus_one = integer(-1)
-  own_fraction(integer(1))
-  unfold minus_one.times(minus_one)
   swap_products(a, minus_one, b, minus_one)
-  regroup_product(a, b, minus_one)
   regroup_product(b, a, minus_one)
 }

@@ -22,17 +22,12 @@ pub fn reading_that_meets(conditions: [Condition], measurement_count: Size) -> A
 
   var translator = Translator { measurement_count }, goal = Goal {}
   for each in conditions {
-    invariant translator.measurement_count == measurement_count
     invariant translator.leads_to(goal, conditions)
 
     goal.add(translator.formula(each, is_negated: false))
   }
 
-  for definition in translator.definitions {
-    invariant translator.leads_to(goal, conditions)
-
-    goal.add(definition)
-  }
+  for definition in translator.definitions { goal.add(definition) }
 
   prove every reading: List<Number?> {
     if conditions.all(each => each.is_surely(true, reading)) {
@@ -163,7 +158,6 @@ fn Translator.expression(edit self, quantity: Quantity) -> Linear? {
     :chain(first, rest) => {
       var total = try @expression(first)
       for at, (operator, operand) in rest {
-        invariant @extends(old self) and @covers(total)
         invariant every reading: List<Number?> {
           every point: Point {
             if @describes(point, reading) and quantity.meaning(reading) is some(value) {
@@ -293,13 +287,7 @@ fn Goal.add(edit self, formula: Formula) {
 
   match formula {
     :inequality(inequality) => @inequalities.push(inequality)
-    :all(parts) => for part in parts {
-      invariant every point: Point {
-        if (old self).is_true_at(point) and formula.is_true_at(point) { @is_true_at(point) }
-      }
-
-      @add(part)
-    }
+    :all(parts) => for part in parts { @add(part) }
     :any(options) => @choices.push(options)
   }
 }

@@ -5,7 +5,6 @@ proof fn constant_at(line: Linear, point: Point) {
   require line.coefficients.is_empty()
   claim line.at(point) == line.constant.exact()
 
-  unfold line.at(point)
   no_weights(line, point.values.size, point)
 }
 
@@ -70,8 +69,6 @@ pub proof fn more_variables(line: Linear, point: Point, longer: Point) {
   require line.width() <= point.values.size, point.values.is_prefix_of(longer.values)
   claim line.at(longer) == line.at(point)
 
-  unfold line.at(point)
-  unfold line.at(longer)
   same_sums(line, longer.values.size, point, longer)
 }
 
@@ -88,8 +85,6 @@ pub proof fn equal_expressions(a: Linear, b: Linear, point: Point) {
   require a == b
   claim a.at(point) == b.at(point) and a.width() == b.width()
 
-  unfold a.at(point)
-  unfold b.at(point)
   equal_sums(a, b, point.values.size, point)
 }
 
@@ -180,9 +175,10 @@ proof fn not_a_solution(point: Point, row: Row, inequalities: [Inequality], marg
   }
 
   prove has_slack(full, inequalities, margin)
+
+  // No slack variable is negative here, and yet the row for one of them adds up to less than 0.
   prove every index in margin..full.values.size { full.values[index].top >= 0 }
   stuck_sum(row, margin, full.values.size, full)
-  unfold row.equals.at(full)
 }
 
 spec fn small_margin(inequalities: [Inequality], point: Point, most: Rational) -> Rational {

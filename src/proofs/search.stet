@@ -114,9 +114,5 @@ proof fn equal_terms(a: Term, b: Term) {
   require a == b
   claim every point: Point { a.at(point) == b.at(point) } by {
     if a is :abs(x) and b is :abs(y) { linear.equal_expressions(x, y, point) }
-    if a is :product(x, y) | :quotient(x, y) and b is :product(z, w) | :quotient(z, w) {
-      linear.equal_expressions(x, z, point)
-      linear.equal_expressions(y, w, point)
-    }
   }
 }
