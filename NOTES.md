@@ -23,6 +23,6 @@
 - Clearing has no hold time, and an alarm that has cleared needs its whole hold time again.
 - Each run starts with every alarm off. Nothing is carried over from an earlier run.
 - Spaces around a cell are ignored. `NaN` and the like are bad rows, and not missing values.
-- Times are kept to the microsecond.
+- Times and lengths of time are kept to the microsecond, and anything finer is dropped.
 - The report is ordered by the bytes of the inverter's name, and then by firing time. Its count of gaps is of those between an inverter's rows, whatever cells they have.
-- To keep a damaged file from using up the stack or memory, conditions nest at most 100 deep, an exponent has at most three digits, and a CSV row has at most 1 MiB.
+- To keep a damaged file from using up the stack or memory, conditions nest at most 100 deep, counting the outermost, an exponent has at most three digits, and a CSV row has at most 1 MiB. A longer line is refused before the rest of it is read.

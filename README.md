@@ -62,12 +62,30 @@ An empty cell or a division by zero can leave a condition undecided, though `a >
 
 ## What's proved and what's tested
 
-Proved:
-- Given what each reading says about an alarm, the timer fires and clears it exactly as described above, for any number of readings and gaps. It never fires before the hold time has passed since the first reading, and is never on twice at once.
-- A reading clears an alarm only if the clearing condition evaluates to true, and counts toward firing only if `when` does. Evaluating conditions is only tested.
-- Sorting an inverter's readings leaves one for each time that was given, in order. Merging their values is only tested.
-- Rules are accepted only if every measurement that the parser found is declared, and no reading is read until they have been accepted.
+The proofs start once the rule file and the rows have been parsed, and stop before the report is turned into text. They're about calls that return, so they don't rule out a crash or a slow run.
 
-Only tested: parsing, arithmetic, finding contradictions, reading CSV, keeping inverters apart, and the report. Arithmetic, the search for contradictions and whole runs are each compared with a plain model on generated inputs.
+Proved:
+- **Arithmetic is exact.** `+ - * /`, `abs` and comparisons give what they do in mathematics, at any size. A condition is true, false or undecided just as described above.
+- **No reading can both fire and clear an accepted alarm,** even with products, ratios or empty cells.
+- **The rest of the check is always made.** Rules are accepted only if every measurement that the parser found is declared, `max gap` is given once and is more than 0s, and the search didn't find a part that's never true, or an alarm that could never clear. That the search does find those is only tested, and it can miss one that has a product or a ratio.
+- **No reading is read until the rules have been accepted.**
+- **The timer** fires and clears an alarm exactly as described above, for any number of readings and gaps. It never fires before the hold time has passed since the first reading, and is never on twice at once.
+- **A run uses the right numbers:** each alarm's own conditions and hold time, and `--max-gap` if it's given, or else the rule file's limit.
+- **The report is made from just what the timers found.** Each time that an alarm was on is there once, by inverter and then by time, and so are the pending timers and the counts of skipped readings. What's found for an inverter depends on no other inverter's readings.
+- **Merging loses nothing.** A parsed row is filed under its own inverter. An inverter's rows, in any order, become one reading for each time, in order, with just those rows' values. They're refused exactly when two with the same time have different values. That a number is the same value however it's spelled is only tested.
+
+Checked on every call, so that a bug stops the run and doesn't change its answer:
+- The timer is given readings in order of time.
+- A condition only refers to measurements that the parser listed.
+- Reducing a large fraction leaves no remainder.
+
+The reading in "it would both fire and clear when …" is tried before it's shown, too.
+
+Only tested:
+- Parsing rules, numbers, times and CSV, the limits on their size, and passing a file's lines and rows from one step to the next.
+- That good rules are accepted, and that repeated or reserved names aren't.
+- The report's text and its last line, the messages and the exit codes.
+
+Most of that is compared with a plain model on generated inputs: expressions, decimals, the search for contradictions, and whole reports. A generated run has up to four alarms on three inverters, with rows that are split, repeated and shuffled, in three time zones.
 
 All the readings are held in memory. A month of five measurements a minute from 100 inverters (4.3 million rows) took 5 seconds and 820 MB.
