@@ -134,3 +134,27 @@ test "an alarm that could never clear is rejected" {
   expect problems_in_alarm("when t > 70 or t < 80")
     == ["2:6: this condition is always true, so it would never clear"]
 }
+
+// Writes a pattern out for each of 24 strings of panels, with the string's number in place of #.
+fn for_each_string(pattern: Str, separator: Str) -> Text {
+  List.filled_by(24, n => pattern.replace("#", "{n}")).join(separator)
+}
+
+fn problems_with_strings(when: Str, clear: Str) -> List<Text> {
+  measurements = for_each_string("i#", ", ")
+  problems_in("measurements {measurements} max gap 5m\nalarm a when {when} clear when {clear}")
+}
+
+test "an alarm for every string being out of range, which clears when one is back, is accepted" {
+  expect problems_with_strings(
+    for_each_string("(i# < 7 or i# > 9)", " and "),
+    for_each_string("abs(i# - 8) < 0.5", " or "),
+  ) == []
+}
+
+test "an alarm on the strings' total deviation, which clears when all are in range, is accepted" {
+  expect problems_with_strings(
+    "{for_each_string("abs(i# - 8)", " + ")} > 24",
+    for_each_string("7.5 < i# < 8.5", " and "),
+  ) == []
+}
