@@ -172,3 +172,39 @@ test "the search never rules out a reading that exists" (
 
   expect answer_for(facts.join(" and ")) != :impossible
 }
+
+// Ways to say that string # is more than 1 away from 8, and that it's less than WIDTH away.
+const failing_spellings: [Str] = ["abs(i# - 8) > 1", "(i# < 7 or i# > 9)"]
+const healthy_spellings: [Str] = ["abs(i# - 8) < WIDTH", "8 - WIDTH < i# < 8 + WIDTH"]
+
+type Shape = any_fails | all_fail | neighbors_fail | total_deviation | total_of_two_levels
+
+// Whatever the shape, the two conditions overlap just when a string can be failing and healthy at
+// once. The work on them mustn't double with each string, or this would take days.
+test "a rule about 24 strings is settled as it would be for a few, however it's written" {
+  strings = List.filled_by(24, n => n)
+  width = each("0.5", "1.5")
+  written = each(healthy_spellings).replace("WIDTH", width)
+  healthy = strings.map(n => written.replace("#", "{n}"))
+  spelling = each(failing_spellings)
+  failing = strings.map(n => spelling.replace("#", "{n}"))
+
+  (when, clear) = match each(Shape.all) {
+    :any_fails => (failing.join(" or "), healthy.join(" and "))
+    :all_fail => (failing.join(" and "), healthy.join(" or "))
+    :neighbors_fail => (
+      strings[1..].map(n => "{failing[n - 1]} and {failing[n]}").join(" or "),
+      strings[1..].map(n => "({healthy[n - 1]} or {healthy[n]})").join(" and "),
+    )
+    :total_deviation =>
+      ("{strings.map(n => "abs(i{n} - 8)").join(" + ")} > 24", healthy.join(" and "))
+    :total_of_two_levels => (
+      "{strings.map(n => "i{n}").join(" + ")} > 24 * 9",
+      strings.map(n => "(i{n} == 0 or i{n} == 8 + {width})").join(" and "),
+    )
+  }
+
+  answer =
+    answer_for(each("({when}) and ({clear})", "(sun < 100 or {clear}) and sun > 200 and ({when})"))
+  expect if width == "0.5" { answer == :impossible } else { answer is :example(_) }
+}
