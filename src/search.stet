@@ -292,8 +292,9 @@ fn Goal.add(edit self, formula: Formula) {
   }
 }
 
-// Trying every combination would take too long for a rule about 24 strings of panels. So this only
-// branches on a choice that its current point breaks, widest first, and stops at a hopeless one.
+// Trying every combination would take too long for a rule about 24 strings of panels. So this stops
+// once its current point breaks no choice, or breaks a hopeless one. It branches on the widest
+// choice, even one that the point meets, since that's the one that ties the strings together.
 // After a dead end, the choice that caused it is the `culprit`, and goes first. If it still fails,
 // the choices that had nothing to do with it are never retried.
 fn Goal.solution(take self, variable_count: Size, edit culprit: List<Formula>?) -> List<Number>? {
@@ -304,12 +305,14 @@ fn Goal.solution(take self, variable_count: Size, edit culprit: List<Formula>?) 
 
   point = try linear.solve(@inequalities, variable_count)
   broken = @choices.filter(options => not options.any(option => option.holds(point)))
-  widest = broken.max_by(options => options.size) else return point
+  if broken.is_empty() { return point }
   if broken.any(options => not options.any(option => @has_room_for(option, variable_count))) {
     return none
   }
 
   if culprit is some(options) { culprit = broken.first_where(each => each == options) }
+  widest = @choices.max_by(options => (options.size, options.all(each => not each.holds(point))))
+    else panic("one of them is broken")
   chosen = culprit else widest
   prove every any_point: Point {
     if @is_true_at(any_point) {
