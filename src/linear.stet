@@ -127,6 +127,8 @@ pub fn Linear.factored(self) -> (Number, Linear) {
 
 fn Linear.coefficient(self, index: Size) -> Number { @coefficients.get(index) else whole(0) }
 
+pub fn Linear.last_variable(self) -> Size? { @coefficients.keys().max() }
+
 pub fn Linear.value(self, point: [Number]) -> Number {
   var total = @constant
   for index, coefficient in @coefficients { total = total.plus(coefficient.times(point[index])) }
@@ -140,6 +142,14 @@ pub fn Inequality.holds(self, point: [Number]) -> Bool {
   @expression.value(point).sign() >= if @is_strict { 1 } else { 0 }
 }
 
+pub fn Inequality.opposite(self) -> Inequality {
+  claim every point: Point {
+    if @expression.width() <= point.values.size { result.is_true_at(point) != @is_true_at(point) }
+  }
+
+  Inequality { expression: @expression.scaled(whole(-1)), is_strict: not @is_strict }
+}
+
 pub spec fn Inequality.is_true_at(self, point: Point) -> Bool {
   @expression.width() <= point.values.size
     and if @is_strict {
@@ -150,14 +160,72 @@ pub spec fn Inequality.is_true_at(self, point: Point) -> Bool {
 }
 
 // Returns a value for each variable that meets all the inequalities, or none if there isn't one.
-//
+pub fn solve(inequalities: [Inequality], variable_count: Size) -> List<Number>? {
+  claim if result is some(values) { values.size == variable_count }
+
+  // It never misses a solution. That the one it returns is right is only tested.
+  claim every point: Point {
+    if point.values.size == variable_count and inequalities.all(each => each.is_true_at(point)) {
+      result is not none
+    }
+  }
+
+  rows = try solved_rows(inequalities, variable_count)
+  margin = variable_count
+  size = margin_that_fits(rows, margin)
+  var point = List.filled(variable_count, whole(0))
+  for row in rows {
+    if row.defines < margin {
+      point[row.defines] = row.equals.constant.plus(row.equals.coefficient(margin).times(size))
+    }
+  }
+
+  point
+}
+
+pub type Ceiling = no_solution | unlimited | at(Number)
+
+// Returns the highest that a variable times `sign` gets in any solution. A strict inequality may
+// keep it from quite getting there.
+pub fn ceiling(
+  index: Size,
+  sign: Number,
+  inequalities: [Inequality],
+  variable_count: Size,
+) -> Ceiling {
+  var rows = solved_rows(inequalities, variable_count) else return :no_solution
+  margin = variable_count
+  loop {
+    height =
+      (rows.first_where(row => row.defines == index)?.equals else variable(index)).scaled(sign)
+    entering = height.helpers(margin).min() else return :at(height.constant)
+
+    // That variable can move until the first slack variable runs out.
+    is_rising = height.coefficient(entering).sign() > 0
+    var first: (Size, Number)? = none
+    for at, row in rows {
+      rate = row.equals.coefficient(entering)
+      if row.defines < margin or rate.sign() != if is_rising { -1 } else { 1 } { continue }
+      room = row.equals.constant.divided_by(rate.abs()) else panic("the rate isn't zero")
+      if first is some((other, least))
+          and (least.compare(room), rows[other].defines) < (0, row.defines) {
+        continue
+      }
+
+      first = (at, room)
+    }
+
+    (at, _) = first else return :unlimited
+    pivot(edit rows, at, entering)
+  }
+}
+
 // This is the simplex method. Each inequality gets a slack variable, which equals its expression
 // and mustn't be negative. A strict one first has a margin taken off, which stands for a positive
 // number that's as small as it needs to be. Each row defines one variable in terms of those with no
 // row, which are all 0, apart from the margin. Always choosing the lowest variable keeps it from
 // cycling.
-pub fn solve(inequalities: [Inequality], variable_count: Size) -> List<Number>? {
-  // It never misses a solution. That the one it returns is right is only tested.
+fn solved_rows(inequalities: [Inequality], variable_count: Size) -> List<Row>? {
   claim every point: Point {
     if point.values.size == variable_count and inequalities.all(each => each.is_true_at(point)) {
       result is not none
@@ -175,27 +243,23 @@ pub fn solve(inequalities: [Inequality], variable_count: Size) -> List<Number>? 
   }
 
   while lowest_broken(rows, margin) is some(at) {
-    // A slack variable can only rise from 0, but the caller's variables can move either way.
-    helpers = rows[at].equals.coefficients.filter_map((index, coefficient) => {
-      if index < margin or (index > margin and coefficient.sign() > 0) { some(index) } else { none }
-    })
-
+    helpers = rows[at].equals.helpers(margin)
     proof if helpers.is_empty() { dead_end(rows[at], inequalities, margin) }
     pivot(edit rows, at, try helpers.min())
   }
 
-  size = margin_that_fits(rows, margin)
-  var point = List.filled(variable_count, whole(0))
-  for row in rows {
-    if row.defines < margin {
-      point[row.defines] = row.equals.constant.plus(row.equals.coefficient(margin).times(size))
-    }
-  }
-
-  point
+  rows
 }
 
 type Row { defines: Size, equals: Linear }
+
+// Returns the variables that could raise this expression. A slack variable can only rise from 0,
+// but the caller's variables can move either way.
+fn Linear.helpers(self, margin: Size) -> List<Size> {
+  @coefficients.filter_map((index, coefficient) => {
+    if index < margin or (index > margin and coefficient.sign() > 0) { some(index) } else { none }
+  })
+}
 
 // Returns the position of the row for the lowest slack variable that's negative.
 fn lowest_broken(rows: [Row], margin: Size) -> Size? {

@@ -70,3 +70,34 @@ test "the solver agrees with elimination, and its solutions are real" (system: S
     expect inequalities.all(inequality => inequality.holds(point))
   }
 }
+
+type Index = Int where 0 <= it <= 2
+
+test "no solution goes past a ceiling, and some come as close to it as you like" (
+  system: System,
+  index: Index,
+  is_up: Bool,
+) {
+  inequalities =
+    system.map(((a, b, c, d, is_strict)) => as_inequality(Plain { terms: [a, b, c, d], is_strict }))
+  sign = whole(if is_up { 1 } else { -1 })
+  million = whole(1_000_000)
+  top = match ceiling(index, sign, inequalities, 3) {
+    :no_solution => {
+      expect solve(inequalities, 3) is none
+      return
+    }
+    :unlimited => million
+    :at(top) => {
+      expect solve(inequalities + [beyond(top, index, sign)], 3) is none
+      top
+    }
+  }
+
+  nearly = top.minus(whole(1).divided_by(million) else panic("that isn't zero"))
+  expect solve(inequalities + [beyond(nearly, index, sign)], 3) is not none
+}
+
+fn beyond(top: Number, index: Size, sign: Number) -> Inequality {
+  Inequality { expression: constant(top.negated()).plus(variable(index), sign), is_strict: true }
+}

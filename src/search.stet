@@ -58,6 +58,15 @@ fn Formula.holds(self, point: [Number]) -> Bool {
   }
 }
 
+fn last_variable_in(formulas: [Formula]) -> Size? {
+  formulas
+    .filter_map(formula => match formula {
+      :inequality(inequality) => inequality.expression.last_variable()
+      :all(parts) | :any(parts) => last_variable_in(parts)
+    })
+    .max()
+}
+
 fn above_zero(expression: Linear) -> Formula {
   :inequality(Inequality { expression, is_strict: true })
 }
@@ -278,7 +287,11 @@ fn Translator.variable_for(edit self, term: Term) -> Linear {
 }
 
 // A solution has to meet all of the inequalities, and one option from each choice.
-type Goal { inequalities: List<Inequality> = [], choices: List<List<Formula>> = [] }
+type Goal {
+  inequalities: List<Inequality> = [],
+  choices: List<List<Formula>> = [],
+  bounded: Set<Size> = Set(),  // Each variable gets just one bound, or they could tighten forever.
+}
 
 fn Goal.add(edit self, formula: Formula) {
   claim every point: Point {
@@ -308,6 +321,13 @@ fn Goal.solution(take self, variable_count: Size, edit culprit: List<Formula>?) 
   if broken.is_empty() { return point }
   if broken.any(options => not options.any(option => @has_room_for(option, variable_count))) {
     return none
+  }
+
+  // A sum over the strings can only be ruled out once each of its terms has a bound.
+  if @next_bound(broken, point) is some((index, bound)) {
+    @bounded.add(index)
+    @inequalities.push(bound)
+    return @solution(variable_count, edit culprit)
   }
 
   if culprit is some(options) { culprit = broken.first_where(each => each == options) }
@@ -344,7 +364,92 @@ fn Goal.has_room_for(self, option: Formula, variable_count: Size) -> Bool {
     }
   }
 
+  linear.solve(@inequalities_with(option), variable_count) is not none
+}
+
+// This leaves out any choices that the option has.
+fn Goal.inequalities_with(self, option: Formula) -> List<Inequality> {
   var narrower = Goal { inequalities: @inequalities }
   narrower.add(option)
-  linear.solve(narrower.inequalities, variable_count) is not none
+  narrower.inequalities
+}
+
+// A choice's last variable is the one that it's about, such as the value of an `abs`.
+fn Goal.next_bound(self, broken: [List<Formula>], point: [Number]) -> (Size, Inequality)? {
+  claim every any_point: Point {
+    if result is some((_, bound))
+        and any_point.values.size == point.size
+        and @is_true_at(any_point)
+        and every options in broken {
+          any option in options { option.is_true_at(any_point) }
+        } {
+      bound.is_true_at(any_point)
+    }
+  }
+
+  for options in broken {
+    index = last_variable_in(options) else continue
+    if @bounded.has(index) { continue }
+    if @bound_on(index, options, point) is some(bound) { return (index, bound) }
+  }
+
+  none
+}
+
+// Looks for a bound on a variable that `point` breaks, and that holds whichever option is taken.
+fn Goal.bound_on(self, index: Size, options: [Formula], point: [Number]) -> Inequality? {
+  require index < point.size
+
+  // The ceiling isn't trusted: the solver has to show that no option goes past it.
+  claim every any_point: Point {
+    if result is some(bound) and any_point.values.size == point.size and @is_true_at(any_point) {
+      every option in options {
+        if option.is_true_at(any_point) { bound.is_true_at(any_point) }
+      }
+    }
+  }
+
+  for sign in [whole(1), whole(-1)] {
+    top = @ceiling_of(index, sign, options, point) else continue
+    for is_strict in [true, false] {
+      bound = Inequality {
+        expression: linear.constant(top).plus(linear.variable(index), sign.negated()),
+        is_strict,
+      }
+
+      if bound.holds(point) { continue }
+      if options.all(
+        option => not @has_room_for(:all([option, :inequality(bound.opposite())]), point.size)
+      ) {
+        return bound
+      }
+    }
+  }
+
+  none
+}
+
+// Returns the highest that any option lets a variable times `sign` get, or none if that's higher
+// than it is at `point`.
+fn Goal.ceiling_of(
+  self,
+  index: Size,
+  sign: Number,
+  options: [Formula],
+  point: [Number],
+) -> Number? {
+  var top: Number? = none
+  for option in options {
+    match linear.ceiling(index, sign, @inequalities_with(option), point.size) {
+      :no_solution => {}
+      :unlimited => return none
+      :at(height) => {
+        if height.compare(point[index].times(sign)) > 0 { return none }
+        if top is some(higher) and higher.compare(height) > 0 { continue }
+        top = height
+      }
+    }
+  }
+
+  top
 }
