@@ -158,3 +158,11 @@ test "an alarm on the strings' total deviation, which clears when all are in ran
     for_each_string("7.5 < i# < 8.5", " and "),
   ) == []
 }
+
+test "an alarm on a list of 600 status codes is accepted, in either order" {
+  codes = List.filled_by(600, n => n)
+  listed = each(codes, codes.reversed())
+  is_one = listed.map(code => "t == {code}").join(" or ")
+  is_none = listed.map(code => "t != {code}").join(" and ")
+  expect problems_in_alarm(each("when {is_one}", "when {is_none} clear when {is_one}")) == []
+}
