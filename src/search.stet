@@ -299,7 +299,8 @@ fn Goal.add(edit self, formula: Formula) {
   }
 
   match formula {
-    :inequality(inequality) => @inequalities.push(inequality)
+    // The newest is usually the tightest, and the solver starts at the front.
+    :inequality(inequality) => @inequalities.insert(0, inequality)
     :all(parts) => for part in parts { @add(part) }
     :any(options) => @choices.push(options)
   }
@@ -326,7 +327,7 @@ fn Goal.solution(take self, variable_count: Size, edit culprit: List<Formula>?) 
   // A sum over the strings can only be ruled out once each of its terms has a bound.
   if @next_bound(broken, point) is some((index, bound)) {
     @bounded.add(index)
-    @inequalities.push(bound)
+    @add(:inequality(bound))
     return @solution(variable_count, edit culprit)
   }
 
