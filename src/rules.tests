@@ -141,7 +141,7 @@ fn for_each_string(pattern: Str, separator: Str) -> Text {
 }
 
 fn problems_with_strings(when: Str, clear: Str) -> List<Text> {
-  measurements = for_each_string("i#", ", ")
+  measurements = "t, v, {for_each_string("i#", ", ")}"
   problems_in("measurements {measurements} max gap 5m\nalarm a when {when} clear when {clear}")
 }
 
@@ -165,4 +165,13 @@ test "an alarm on a list of 600 status codes is accepted, in either order" {
   is_one = listed.map(code => "t == {code}").join(" or ")
   is_none = listed.map(code => "t != {code}").join(" and ")
   expect problems_in_alarm(each("when {is_one}", "when {is_none} clear when {is_one}")) == []
+}
+
+test "an alarm that also asks for each string to be in one of three modes is accepted" {
+  modes = for_each_string("(i# == 1 or i# == 2 or i# == 5)", " and ")
+  expect problems_with_strings(
+    "{modes} and (v > 1 and t < 5 or abs(t) == 1) and (abs(t - v) == 4 or abs(v) < 2)"
+      + " and abs(t - 1) == 4 and (t > 2 or abs(t - v) > 3)",
+    "v > 2 or v - t == 2",
+  ) == []
 }
