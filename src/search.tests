@@ -208,3 +208,22 @@ test "a rule about 24 strings is settled as it would be for a few, however it's 
     answer_for(each("({when}) and ({clear})", "(sun < 100 or {clear}) and sun > 200 and ({when})"))
   expect if width == "0.5" { answer == :impossible } else { answer is :example(_) }
 }
+
+// Each clause rules out one way for some measurements to be high or low, so it takes all of them to
+// make a contradiction, and no one choice is to blame.
+test "choices about 24 other strings neither stall a case split nor change its answer" {
+  count = each(1..=3)
+  (high, low) = each(("x# > 1", "x# < 0"), ("abs(x# - 8) > 2", "abs(x# - 8) + abs(y) < 1"))
+  clauses = List.filled_by(1 << count, bits => {
+    options = List.filled_by(
+      count,
+      n => (if ((bits >> n) & 1) == 1 { high } else { low }).replace("#", "{n}"),
+    )
+    "({options.join(" or ")})"
+  })
+
+  other = each("i# != 0", "(i# == 1 or i# == 2 or i# == 5)")
+  others = List.filled_by(24, n => other.replace("#", "{n}"))
+  expect answer_for((others + clauses).join(" and ")) == :impossible
+  expect answer_for((others + clauses[1..]).join(" and ")) is :example(_)
+}
