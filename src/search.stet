@@ -35,9 +35,9 @@ pub fn reading_that_meets(conditions: [Condition], measurement_count: Size) -> A
     }
   }
 
-  var culprit: List<Formula>? = none
-  point =
-    goal.solution(measurement_count + translator.terms.size, edit culprit) else return :impossible
+  var culprits = List<List<Formula>>()
+  point = goal.solution(measurement_count + translator.terms.size, [], edit culprits)
+    else return :impossible
 
   // The solver's value for a product needn't be the product of its values, so try the reading.
   values: List<Number?> = point[..measurement_count].map(value => some(value))
@@ -309,18 +309,33 @@ fn Goal.add(edit self, formula: Formula) {
 // Trying every combination would take too long for a rule about 24 strings of panels. So this stops
 // once its current point breaks no choice, or breaks a hopeless one. It branches on the widest
 // choice, even one that the point meets, since that's the one that ties the strings together.
-// After a dead end, the choice that caused it is the `culprit`, and goes first. If it still fails,
-// the choices that had nothing to do with it are never retried.
-fn Goal.solution(take self, variable_count: Size, edit culprit: List<Formula>?) -> List<Number>? {
+//
+// At a dead end, the `latest` choice to be made and any hopeless one become `culprits`. Those go
+// first, newest first, so the choices that had nothing to do with it are soon left out.
+fn Goal.solution(
+  take self,
+  variable_count: Size,
+  latest: [Formula],
+  edit culprits: List<List<Formula>>,
+) -> List<Number>? {
   // None of those shortcuts loses a solution.
   claim every any_point: Point {
     if any_point.values.size == variable_count and @is_true_at(any_point) { result is not none }
   }
 
-  point = try linear.solve(@inequalities, variable_count)
+  point = linear.solve(@inequalities, variable_count) else {
+    blame(edit culprits, latest)
+    return none
+  }
+
   broken = @choices.filter(options => not options.any(option => option.holds(point)))
   if broken.is_empty() { return point }
-  if broken.any(options => not options.any(option => @has_room_for(option, variable_count))) {
+
+  hopeless =
+    broken.first_where(options => not options.any(option => @has_room_for(option, variable_count)))
+  if hopeless is some(options) {
+    blame(edit culprits, latest)
+    blame(edit culprits, options)
     return none
   }
 
@@ -328,13 +343,14 @@ fn Goal.solution(take self, variable_count: Size, edit culprit: List<Formula>?) 
   if @next_bound(broken, point) is some((index, bound)) {
     @bounded.add(index)
     @add(:inequality(bound))
-    return @solution(variable_count, edit culprit)
+    return @solution(variable_count, latest, edit culprits)
   }
 
-  if culprit is some(options) { culprit = broken.first_where(each => each == options) }
-  widest = @choices.max_by(options => (options.size, options.all(each => not each.holds(point))))
-    else panic("one of them is broken")
-  chosen = culprit else widest
+  chosen = @choices.max_by(options => {
+    is_broken = not options.any(option => option.holds(point))
+    (culprits.find(options) else -1, options.size, is_broken)
+  }) else panic("one of them is broken")
+
   prove every any_point: Point {
     if @is_true_at(any_point) {
       any option in chosen { option.is_true_at(any_point) }
@@ -351,11 +367,15 @@ fn Goal.solution(take self, variable_count: Size, edit culprit: List<Formula>?) 
 
     var narrower = copy self
     narrower.add(option)
-    if narrower.solution(variable_count, edit culprit) is some(found) { return found }
+    if narrower.solution(variable_count, chosen, edit culprits) is some(found) { return found }
   }
 
-  if culprit is none { culprit = copy chosen }
   none
+}
+
+fn blame(edit culprits: List<List<Formula>>, choice: [Formula]) {
+  culprits.retain(each => each != choice)
+  culprits.push(choice)
 }
 
 fn Goal.has_room_for(self, option: Formula, variable_count: Size) -> Bool {
