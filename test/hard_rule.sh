@@ -16,19 +16,32 @@ for_each_string() {
 # With every string in range, each can be nearly 1 from the average, but the total is under 12.
 average="($(for_each_string 'i#' ' + ')) / 24"
 deviation=$(for_each_string "abs(i# - $average)" ' + ')
-cat > rules <<END
-measurements $(for_each_string 'i#' ', ')
-max gap 5m
-alarm uneven
-  when $deviation > 14
-  clear when $(for_each_string '7.5 < i# < 8.5' ' and ')
-END
+in_range=$(for_each_string '7.5 < i# < 8.5' ' and ')
 
-code=0
-timeout 240 "$PROGRAM" check rules 2> err || code=$?
-[ "$code" = 1 ] || { echo "expected exit code 1, but got $code"; exit 1; }
-grep -q '^rules:5:14: alarm `uneven` is too complicated to check' err || { cat err; exit 1; }
+# Writes a rule file with the given name, `when` condition and last line.
+write_rules() {
+  printf 'measurements %s\nmax gap 5m\nalarm uneven\n  when %s\n  %s\n' \
+    "$(for_each_string 'i#' ', ')" "$2" "$3" > "$1"
+}
+
+expect_given_up() {
+  code=0
+  timeout 240 "$PROGRAM" check "$1" 2> "$1.err" || code=$?
+  [ "$code" = 1 ] || { echo "$1: expected exit code 1, but got $code"; exit 1; }
+  grep -q "^$1:$2: alarm .uneven. is too complicated to check" "$1.err" || { cat "$1.err"; exit 1; }
+}
+
+# The check asks three questions. Giving up on any of them mustn't pass for a good answer.
+write_rules overlap "$deviation > 14" "clear when $in_range"
+write_rules never_true "$deviation > 14 and $in_range" ''
+write_rules always_true "$deviation <= 14 or not ($in_range)" ''
+expect_given_up overlap 5:14 & first=$!
+expect_given_up never_true 4:8 & second=$!
+expect_given_up always_true 4:8 & third=$!
+failed=0
+for job in $first $second $third; do wait "$job" || failed=1; done
+[ "$failed" = 0 ]
 
 # The message's advice works.
-echo "    and $deviation < 12" >> rules
-"$PROGRAM" check rules | grep -q 'no problems'
+write_rules advised "$deviation > 14" "clear when $in_range and $deviation < 12"
+"$PROGRAM" check advised | grep -q 'no problems'
