@@ -19,6 +19,7 @@
 - Statements may come in any order, and line breaks and indentation mean nothing. An alarm's clauses go in the order `when`, `for`, `clear when`.
 - A name has ASCII letters, digits, `_` and `.`, starts with a letter or `_`, and is case-sensitive. It can't be a keyword or be declared twice, and a measurement can't be `time` or `inverter`.
 - `check` stops at the first syntax error. It looks for contradictions only once every measurement is known.
+- Each search for a contradiction may do a fixed amount of work, which is the same on every machine. If one runs out, the rules are rejected. A list of 2,000 codes fits.
 - The reading after a gap counts like any other: it can reset a timer, clear an alarm, or fire one that has no hold time.
 - Clearing has no hold time, and an alarm that has cleared needs its whole hold time again.
 - Each run starts with every alarm off. Nothing is carried over from an earlier run.

@@ -46,6 +46,8 @@ A rule file is rejected, with the line and column, if it uses a measurement that
 
 If you multiply or divide one measurement by another, the check treats the result as a value of its own. So it misses that `v * v < 0` is never true, and it rejects an alarm unless it can see that the two conditions are apart. Use the same product or ratio in both.
 
+A few alarms have too many cases to check, such as one that fires on the total distance of 24 strings from their average, and clears when each is in a range. The check gives up on one after about 20 seconds, and rejects it as too complicated. Compare the same total in both conditions, or split the alarm up.
+
 ## Readings
 
 Readings are a CSV file whose header has `time`, `inverter` and each measurement that an alarm uses. Other columns are ignored. A time needs a zone, as in `2027-06-01T12:00:00Z` or `2027-06-01 14:00:00+02:00`, and is reported in UTC.

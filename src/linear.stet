@@ -159,18 +159,35 @@ pub spec fn Inequality.is_true_at(self, point: Point) -> Bool {
     }
 }
 
+// How much more work the solver may do. That's counted in terms that it writes, and not in seconds,
+// so that rules get the same answer on every machine.
+pub data Budget { left: Int }
+
+pub data OverBudget {}
+
+pub fn Budget.spend(edit self, work: Int) {
+  if work > @left { fail OverBudget {} }
+  @left -= work
+}
+
 // Returns a value for each variable that meets all the inequalities, or none if there isn't one.
-pub fn solve(inequalities: [Inequality], variable_count: Size) -> List<Number>? {
-  claim if result is some(values) { values.size == variable_count }
+pub fn solve(
+  inequalities: [Inequality],
+  variable_count: Size,
+  edit budget: Budget,
+) -> List<Number>? {
+  claim if succeeds and result is some(values) { values.size == variable_count }
 
   // It never misses a solution. That the one it returns is right is only tested.
   claim every point: Point {
-    if point.values.size == variable_count and inequalities.all(each => each.is_true_at(point)) {
+    if succeeds
+        and point.values.size == variable_count
+        and inequalities.all(each => each.is_true_at(point)) {
       result is not none
     }
   }
 
-  rows = try solved_rows(inequalities, variable_count)
+  rows = try solved_rows(inequalities, variable_count, edit budget)
   margin = variable_count
   size = margin_that_fits(rows, margin)
   var point = List.filled(variable_count, whole(0))
@@ -192,8 +209,9 @@ pub fn ceiling(
   sign: Number,
   inequalities: [Inequality],
   variable_count: Size,
+  edit budget: Budget,
 ) -> Ceiling {
-  var rows = solved_rows(inequalities, variable_count) else return :no_solution
+  var rows = solved_rows(inequalities, variable_count, edit budget) else return :no_solution
   margin = variable_count
   loop {
     height =
@@ -216,6 +234,7 @@ pub fn ceiling(
     }
 
     (at, _) = first else return :unlimited
+    budget.spend(pivot_cost(rows, at, entering))
     pivot(edit rows, at, entering)
   }
 }
@@ -225,9 +244,15 @@ pub fn ceiling(
 // number that's as small as it needs to be. Each row defines one variable in terms of those with no
 // row, which are all 0, apart from the margin. Always choosing the lowest variable keeps it from
 // cycling.
-fn solved_rows(inequalities: [Inequality], variable_count: Size) -> List<Row>? {
+fn solved_rows(
+  inequalities: [Inequality],
+  variable_count: Size,
+  edit budget: Budget,
+) -> List<Row>? {
   claim every point: Point {
-    if point.values.size == variable_count and inequalities.all(each => each.is_true_at(point)) {
+    if succeeds
+        and point.values.size == variable_count
+        and inequalities.all(each => each.is_true_at(point)) {
       result is not none
     }
   }
@@ -239,17 +264,22 @@ fn solved_rows(inequalities: [Inequality], variable_count: Size) -> List<Row>? {
 
     equals =
       inequality.expression.plus(variable(margin), whole(if inequality.is_strict { -1 } else { 0 }))
+    budget.spend(row_cost + equals.coefficients.size)
     rows.push(Row { defines: margin + 1 + at, equals })
   }
 
   while lowest_broken(rows, margin) is some(at) {
     helpers = rows[at].equals.helpers(margin)
     proof if helpers.is_empty() { dead_end(rows[at], inequalities, margin) }
-    pivot(edit rows, at, try helpers.min())
+    entering = try helpers.min()
+    budget.spend(pivot_cost(rows, at, entering))
+    pivot(edit rows, at, entering)
   }
 
   rows
 }
+
+const row_cost = 10  // Making a row takes about as long as writing this many terms.
 
 type Row { defines: Size, equals: Linear }
 
@@ -274,6 +304,11 @@ fn lowest_broken(rows: [Row], margin: Size) -> Size? {
   }
 
   lowest
+}
+
+fn pivot_cost(rows: [Row], at: Size, entering: Size) -> Int {
+  changed = rows.count(row => row.equals.coefficients.has(entering))
+  rows.size + changed * rows[at].equals.coefficients.size
 }
 
 // Makes a row define `entering`, and takes that variable out of all the other rows.

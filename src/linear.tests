@@ -14,19 +14,24 @@ fn positive(terms: [Int; 4]) -> Inequality { as_inequality(Plain { terms, is_str
 
 fn not_negative(terms: [Int; 4]) -> Inequality { as_inequality(Plain { terms, is_strict: false }) }
 
+fn solution(inequalities: [Inequality], variable_count: Size) -> List<Number>? {
+  var budget = Budget { left: Int.max_value() }
+  solve(inequalities, variable_count, edit budget)
+}
+
 test "bounds that touch leave room only if neither is strict" {
-  expect solve([not_negative([1, 0, 0, -80]), not_negative([-1, 0, 0, 80])], 1) == [whole(80)]
-  expect solve([positive([1, 0, 0, -80]), not_negative([-1, 0, 0, 80])], 1) is none
+  expect solution([not_negative([1, 0, 0, -80]), not_negative([-1, 0, 0, 80])], 1) == [whole(80)]
+  expect solution([positive([1, 0, 0, -80]), not_negative([-1, 0, 0, 80])], 1) is none
 }
 
 test "a narrow opening is found" {
   point =
-    solve([positive([1000, 0, 0, -1]), positive([-1000, 0, 0, 2])], 1) else panic("it has one")
+    solution([positive([1000, 0, 0, -1]), positive([-1000, 0, 0, 2])], 1) else panic("it has one")
   expect "{point[0]}" == "0.0015"
 }
 
 test "a cycle of differences has no solution" {
-  expect solve(
+  expect solution(
     [positive([1, -1, 0, 0]), not_negative([0, 1, -1, 0]), not_negative([-1, 0, 1, 0])],
     3,
   ) is none
@@ -64,9 +69,9 @@ type System = List<(Term, Term, Term, Term, Bool)> where it.size <= 8
 test "the solver agrees with elimination, and its solutions are real" (system: System) {
   plains = system.map(((a, b, c, d, is_strict)) => Plain { terms: [a, b, c, d], is_strict })
   inequalities = plains.map(as_inequality)
-  solution = solve(inequalities, 3)
-  expect (solution is not none) == is_solvable(plains)
-  if solution is some(point) {
+  found = solution(inequalities, 3)
+  expect (found is not none) == is_solvable(plains)
+  if found is some(point) {
     expect inequalities.all(inequality => inequality.holds(point))
   }
 }
@@ -82,20 +87,21 @@ test "no solution goes past a ceiling, and some come as close to it as you like"
     system.map(((a, b, c, d, is_strict)) => as_inequality(Plain { terms: [a, b, c, d], is_strict }))
   sign = whole(if is_up { 1 } else { -1 })
   million = whole(1_000_000)
-  top = match ceiling(index, sign, inequalities, 3) {
+  var budget = Budget { left: Int.max_value() }
+  top = match ceiling(index, sign, inequalities, 3, edit budget) {
     :no_solution => {
-      expect solve(inequalities, 3) is none
+      expect solution(inequalities, 3) is none
       return
     }
     :unlimited => million
     :at(top) => {
-      expect solve(inequalities + [beyond(top, index, sign)], 3) is none
+      expect solution(inequalities + [beyond(top, index, sign)], 3) is none
       top
     }
   }
 
   nearly = top.minus(whole(1).divided_by(million) else panic("that isn't zero"))
-  expect solve(inequalities + [beyond(nearly, index, sign)], 3) is not none
+  expect solution(inequalities + [beyond(nearly, index, sign)], 3) is not none
 }
 
 fn beyond(top: Number, index: Size, sign: Number) -> Inequality {

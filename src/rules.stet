@@ -48,7 +48,7 @@ fn checked(take file: RuleFile) -> Rules {
   claim if succeeds {
     every alarm in result.alarms {
       every needed in must_be_possible(alarm) {
-        search.reading_that_meets([needed], result.measurements.size) is not :impossible
+        search.reading_that_meets([needed], result.measurements.size) is :example(_) | :unsure
       }
     }
   }
@@ -135,31 +135,31 @@ fn contradictions(alarm: Alarm, measurements: [Text]) -> List<Problem> {
   claim if result.is_empty() { never_fires_and_clears(alarm) }
   claim if result.is_empty() {
     every needed in must_be_possible(alarm) {
-      search.reading_that_meets([needed], measurements.size) is not :impossible
+      search.reading_that_meets([needed], measurements.size) is :example(_) | :unsure
     }
   }
 
-  var dead_parts = never_true(alarm.when, measurements.size)
-  if alarm.clear is some(clear) { dead_parts.append(never_true(clear, measurements.size)) }
-  if not dead_parts.is_empty() {
-    return dead_parts.map(offset => problem_in(alarm, offset, "this condition can never be true"))
+  var dead_parts = never_true(alarm, alarm.when, measurements.size)
+  if alarm.clear is some(clear) {
+    dead_parts.append(never_true(alarm, clear, measurements.size))
   }
+
+  if not dead_parts.is_empty() { return dead_parts }
 
   clear = alarm.clear else {
     proof condition.has_one_answer(alarm.when)
     opposite = Condition { ..alarm.when, form: :negation(alarm.when) }
-    if search.reading_that_meets([opposite], measurements.size) is not :impossible { return [] }
-    return [
-      problem_in(
-        alarm,
-        alarm.when.offset,
-        "this condition is always true, so it would never clear",
-      ),
-    ]
+    return if_impossible(
+      alarm,
+      opposite,
+      measurements.size,
+      "this condition is always true, so it would never clear",
+    )
   }
 
   message = match search.reading_that_meets([alarm.when, clear], measurements.size) {
     :impossible => return []
+    :too_hard => return [too_hard(alarm, clear.offset)]
     :example(values) =>
       "it would both fire and clear {describe(values, [alarm.when, clear], measurements)}"
     :unsure => "one reading might both fire and clear it. Compare the same product or ratio in both conditions, with thresholds that don't overlap"
@@ -172,34 +172,52 @@ fn problem_in(alarm: Alarm, offset: Size, message: Str) -> Problem {
   Problem { offset, message: "alarm `{alarm.name.text}` contradicts itself: {message}" }
 }
 
-// Returns where the smallest parts that can't be true start. One side of an `or` counts, since the
-// alarm would quietly miss what that side was meant to catch.
-fn never_true(whole: Condition, measurement_count: Size) -> List<Size> {
+fn too_hard(alarm: Alarm, offset: Size) -> Problem {
+  Problem {
+    offset,
+    message: "alarm `{alarm.name.text}` is too complicated to check for contradictions. Split it into smaller alarms, or compare the same quantity in `when` and `clear when`",
+  }
+}
+
+// Returns a problem with this message if the condition can't be true.
+fn if_impossible(
+  alarm: Alarm,
+  needed: Condition,
+  measurement_count: Size,
+  message: Str,
+) -> List<Problem> {
+  match search.reading_that_meets([needed], measurement_count) {
+    :example(_) | :unsure => []
+    :impossible => [problem_in(alarm, needed.offset, message)]
+    :too_hard => [too_hard(alarm, needed.offset)]
+  }
+}
+
+// Reports the smallest parts that can't be true. One side of an `or` counts, since the alarm would
+// quietly miss what that side was meant to catch.
+fn never_true(alarm: Alarm, whole: Condition, measurement_count: Size) -> List<Problem> {
   claim if result.is_empty() {
     every part in parts_of(whole) {
-      search.reading_that_meets([part], measurement_count) is not :impossible
+      search.reading_that_meets([part], measurement_count) is :example(_) | :unsure
     }
   }
 
-  inside: List<Size> = match whole.form {
+  inside: List<Problem> = match whole.form {
     :comparison(..) => []
-    :negation(inner) => never_true(inner, measurement_count)
-    :all(parts) | :any(parts) => parts.flat_map(part => never_true(part, measurement_count))
+    :negation(inner) => never_true(alarm, inner, measurement_count)
+    :all(parts) | :any(parts) => parts.flat_map(part => never_true(alarm, part, measurement_count))
   }
 
   prove if inside.is_empty() and whole.form is :all(parts) | :any(parts) {
     every part in parts {
       every each in parts_of(part) {
-        search.reading_that_meets([each], measurement_count) is not :impossible
+        search.reading_that_meets([each], measurement_count) is :example(_) | :unsure
       }
     }
   }
 
-  if inside.is_empty() and search.reading_that_meets([whole], measurement_count) is :impossible {
-    [whole.offset]
-  } else {
-    inside
-  }
+  if not inside.is_empty() { return inside }
+  if_impossible(alarm, whole, measurement_count, "this condition can never be true")
 }
 
 // Describes a reading by the values that these conditions use.

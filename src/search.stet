@@ -2,14 +2,25 @@
 part proofs/search
 
 import ./condition { Condition, Operator, Quantity }
-import ./linear { Inequality, Linear, Point }
+import ./linear { Budget, Inequality, Linear, Point }
 import ./number { Number, whole }
 import ./rational { Rational, integer }
 
-// The answer can only be :unsure if a measurement is multiplied or divided by another.
-pub type Answer = impossible | example(values: List<Number>) | unsure
+// The answer can only be :unsure if a measurement is multiplied or divided by another. It's
+// :too_hard if the search gave up.
+pub type Answer = impossible | example(values: List<Number>) | unsure | too_hard
 
-pub fn reading_that_meets(conditions: [Condition], measurement_count: Size) -> Answer {
+// Some conditions would take years. This is several times what any rule in the tests needs.
+const max_work = 400_000_000
+
+// A goal is copied for each option that's tried, and that memory is held while it's searched.
+const choice_cost = 100
+
+pub fn reading_that_meets(
+  conditions: [Condition],
+  measurement_count: Size,
+  work_limit: Int = max_work,
+) -> Answer {
   // It never rules out a reading that exists, even one with missing values.
   claim every reading: List<Number?> {
     if conditions.all(each => each.is_surely(true, reading)) { result is not :impossible }
@@ -35,9 +46,17 @@ pub fn reading_that_meets(conditions: [Condition], measurement_count: Size) -> A
     }
   }
 
-  var culprits = List<List<Formula>>()
-  point = goal.solution(measurement_count + translator.terms.size, [], edit culprits)
-    else return :impossible
+  var culprits = List<List<Formula>>(), budget = Budget { left: work_limit }
+  found = goal.solution(
+    measurement_count + translator.terms.size,
+    [],
+    edit culprits,
+    edit budget,
+  ) catch linear.OverBudget(_) {
+    return :too_hard
+  }
+
+  point = found else return :impossible
 
   // The solver's value for a product needn't be the product of its values, so try the reading.
   values: List<Number?> = point[..measurement_count].map(value => some(value))
@@ -317,13 +336,16 @@ fn Goal.solution(
   variable_count: Size,
   latest: [Formula],
   edit culprits: List<List<Formula>>,
+  edit budget: Budget,
 ) -> List<Number>? {
   // None of those shortcuts loses a solution.
   claim every any_point: Point {
-    if any_point.values.size == variable_count and @is_true_at(any_point) { result is not none }
+    if succeeds and any_point.values.size == variable_count and @is_true_at(any_point) {
+      result is not none
+    }
   }
 
-  point = linear.solve(@inequalities, variable_count) else {
+  point = linear.solve(@inequalities, variable_count, edit budget) else {
     blame(edit culprits, latest)
     return none
   }
@@ -331,19 +353,18 @@ fn Goal.solution(
   broken = @choices.filter(options => not options.any(option => option.holds(point)))
   if broken.is_empty() { return point }
 
-  hopeless =
-    broken.first_where(options => not options.any(option => @has_room_for(option, variable_count)))
-  if hopeless is some(options) {
+  for options in broken {
+    if @has_room_for(options, variable_count, edit budget) { continue }
     blame(edit culprits, latest)
     blame(edit culprits, options)
     return none
   }
 
   // A sum over the strings can only be ruled out once each of its terms has a bound.
-  if @next_bound(broken, point) is some((index, bound)) {
+  if @next_bound(broken, point, edit budget) is some((index, bound)) {
     @bounded.add(index)
     @add(:inequality(bound))
-    return @solution(variable_count, latest, edit culprits)
+    return @solution(variable_count, latest, edit culprits, edit budget)
   }
 
   chosen = @choices.max_by(options => {
@@ -365,9 +386,12 @@ fn Goal.solution(
       }
     }
 
+    budget.spend(choice_cost * @choices.size)
     var narrower = copy self
     narrower.add(option)
-    if narrower.solution(variable_count, chosen, edit culprits) is some(found) { return found }
+    if narrower.solution(variable_count, chosen, edit culprits, edit budget) is some(found) {
+      return found
+    }
   }
 
   none
@@ -378,14 +402,27 @@ fn blame(edit culprits: List<List<Formula>>, choice: [Formula]) {
   culprits.push(choice)
 }
 
-fn Goal.has_room_for(self, option: Formula, variable_count: Size) -> Bool {
+// Returns false if the inequalities rule out all of these options.
+fn Goal.has_room_for(self, options: [Formula], variable_count: Size, edit budget: Budget) -> Bool {
   claim every point: Point {
-    if point.values.size == variable_count and @is_true_at(point) and option.is_true_at(point) {
-      result
+    if succeeds and not result and point.values.size == variable_count and @is_true_at(point) {
+      every option in options { not option.is_true_at(point) }
     }
   }
 
-  linear.solve(@inequalities_with(option), variable_count) is not none
+  for at, option in options {
+    invariant every point: Point {
+      if point.values.size == variable_count and @is_true_at(point) {
+        every tried in options[..at] { not tried.is_true_at(point) }
+      }
+    }
+
+    if linear.solve(@inequalities_with(option), variable_count, edit budget) is not none {
+      return true
+    }
+  }
+
+  false
 }
 
 // This leaves out any choices that the option has.
@@ -396,9 +433,15 @@ fn Goal.inequalities_with(self, option: Formula) -> List<Inequality> {
 }
 
 // A choice's last variable is the one that it's about, such as the value of an `abs`.
-fn Goal.next_bound(self, broken: [List<Formula>], point: [Number]) -> (Size, Inequality)? {
+fn Goal.next_bound(
+  self,
+  broken: [List<Formula>],
+  point: [Number],
+  edit budget: Budget,
+) -> (Size, Inequality)? {
   claim every any_point: Point {
-    if result is some((_, bound))
+    if succeeds
+        and result is some((_, bound))
         and any_point.values.size == point.size
         and @is_true_at(any_point)
         and every options in broken {
@@ -411,19 +454,28 @@ fn Goal.next_bound(self, broken: [List<Formula>], point: [Number]) -> (Size, Ine
   for options in broken {
     index = last_variable_in(options) else continue
     if @bounded.has(index) { continue }
-    if @bound_on(index, options, point) is some(bound) { return (index, bound) }
+    if @bound_on(index, options, point, edit budget) is some(bound) { return (index, bound) }
   }
 
   none
 }
 
 // Looks for a bound on a variable that `point` breaks, and that holds whichever option is taken.
-fn Goal.bound_on(self, index: Size, options: [Formula], point: [Number]) -> Inequality? {
+fn Goal.bound_on(
+  self,
+  index: Size,
+  options: [Formula],
+  point: [Number],
+  edit budget: Budget,
+) -> Inequality? {
   require index < point.size
 
   // The ceiling isn't trusted: the solver has to show that no option goes past it.
   claim every any_point: Point {
-    if result is some(bound) and any_point.values.size == point.size and @is_true_at(any_point) {
+    if succeeds
+        and result is some(bound)
+        and any_point.values.size == point.size
+        and @is_true_at(any_point) {
       every option in options {
         if option.is_true_at(any_point) { bound.is_true_at(any_point) }
       }
@@ -431,7 +483,7 @@ fn Goal.bound_on(self, index: Size, options: [Formula], point: [Number]) -> Ineq
   }
 
   for sign in [whole(1), whole(-1)] {
-    top = @ceiling_of(index, sign, options, point) else continue
+    top = @ceiling_of(index, sign, options, point, edit budget) else continue
     for is_strict in [true, false] {
       bound = Inequality {
         expression: linear.constant(top).plus(linear.variable(index), sign.negated()),
@@ -439,11 +491,9 @@ fn Goal.bound_on(self, index: Size, options: [Formula], point: [Number]) -> Ineq
       }
 
       if bound.holds(point) { continue }
-      if options.all(
-        option => not @has_room_for(:all([option, :inequality(bound.opposite())]), point.size)
-      ) {
-        return bound
-      }
+
+      beyond = Goal { inequalities: [bound.opposite()] + copy @inequalities }
+      if not beyond.has_room_for(options, point.size, edit budget) { return bound }
     }
   }
 
@@ -458,10 +508,11 @@ fn Goal.ceiling_of(
   sign: Number,
   options: [Formula],
   point: [Number],
+  edit budget: Budget,
 ) -> Number? {
   var top: Number? = none
   for option in options {
-    match linear.ceiling(index, sign, @inequalities_with(option), point.size) {
+    match linear.ceiling(index, sign, @inequalities_with(option), point.size, edit budget) {
       :no_solution => {}
       :unlimited => return none
       :at(height) => {

@@ -227,3 +227,17 @@ test "choices about 24 other strings neither stall a case split nor change its a
   expect answer_for((others + clauses).join(" and ")) == :impossible
   expect answer_for((others + clauses[1..]).join(" and ")) is :example(_)
 }
+
+test "a search that runs out of work says so, wherever it was, and never guesses" {
+  var input = Parser(
+    each(
+      "abs(a) + abs(b) > 2 and -1 < a < 1 and -1 < b < 1",
+      "abs(a) + abs(b) > 2 and -1 < a < 1 and -1 < b < 2 and a != 0",
+    )
+  )
+  parsed = input.condition()
+  answer = reading_that_meets([parsed], 2)
+  var limit = 0
+  while reading_that_meets([parsed], 2, limit) == :too_hard { limit += 5 }
+  expect limit > 0 and reading_that_meets([parsed], 2, limit) == answer
+}

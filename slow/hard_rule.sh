@@ -1,5 +1,6 @@
 #!/bin/sh
-# No search is quick for every rule, so the built program has to give up on one that it can't settle.
+# No search is quick for every rule, so the program has to give up on one that it can't settle.
+# Run this in an empty folder, with the program's path in PROGRAM.
 set -eu
 
 # Prints a pattern for each of 24 strings, with a separator between them.
