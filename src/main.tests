@@ -277,3 +277,12 @@ test "the example in the README" with scenarios {
     }
   })
 }
+
+test "a comment ends at a lone CR, and doesn't hide the alarms after it" with scenarios {
+  with_rules(
+    "{hot_rules}\n# The worst case\nalarm fire when temperature > 120".replace("\n", "\r"),
+    () => {
+      expect run_command("check rules") == CommandResult { stdout: "2 alarms, and no problems.\n" }
+    },
+  )
+}
