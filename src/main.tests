@@ -286,3 +286,29 @@ test "a comment ends at a lone CR, and doesn't hide the alarms after it" with sc
     },
   )
 }
+
+table LineEnd | text: Str {
+  lf          | "\n"
+  cr_lf       | "\r\n"
+  cr          | "\r"
+}
+
+test "line ends and comments change neither the rules nor the line of a problem" (
+  endings: [(LineEnd, Bool); 7],
+  has_mistake: Bool,
+) with scenarios {
+  last_line = "alarm fire when {if has_mistake { "heat" } else { "temperature" }} > 89"
+  var plain = "", drawn = ""
+  for at, line in "{hot_rules}\n{last_line}".lines() {
+    (ending, has_comment) = endings[at]
+    plain.add("{line}\n")
+    drawn.add("{line}{if has_comment { " # for 1h" } else { "" }}{ending.text}")
+  }
+
+  with_rules(plain, () => {
+    expected = run_command("run rules -", input: readings_csv(hot_rows))
+    expect expected.exit_code == if has_mistake { 1 } else { 0 }
+    write_file("rules", drawn)
+    expect run_command("run rules -", input: readings_csv(hot_rows)) == expected
+  })
+}
