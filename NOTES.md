@@ -16,7 +16,7 @@
 
 ## Other rules
 - Every rule file needs an alarm, and exactly one `max gap`, which is more than 0s. There's no default.
-- Statements may come in any order, and line breaks and indentation mean nothing. An alarm's clauses go in the order `when`, `for`, `clear when`.
+- Statements may come in any order, and line breaks and indentation mean nothing, except that a comment runs to the end of its line. In a rule file, that's an LF, a CR LF or a lone CR. An alarm's clauses go in the order `when`, `for`, `clear when`.
 - A name has ASCII letters, digits, `_` and `.`, starts with a letter or `_`, and is case-sensitive. It can't be a keyword or be declared twice, and a measurement can't be `time` or `inverter`.
 - `check` stops at the first syntax error. It looks for contradictions only once every measurement is known.
 - Each search for a contradiction may do a fixed amount of work, which is the same on every machine. If one runs out, the rules are rejected. A list of 2,000 codes fits.

@@ -42,7 +42,9 @@ fn bad_readings(file: cli.FileOrDash, bad: BadReadings) -> Failure {
 
 fn load_rules(file: cli.File) -> Rules {
   text = io.read_text(file.path()) catch e { fail unreadable(e) }
-  source = text.trim_prefix("\u{feff}")  // Some editors start a file with a byte-order mark.
+
+  // Some editors start a file with a byte-order mark, and some end its lines with just a CR.
+  source = text.trim_prefix("\u{feff}").replace("\r\n", "\n").replace("\r", "\n")
   rules.load(source) catch rejected {
     lines = scan.LineIndex.new(source)
     messages = rejected.problems.map(problem => {
