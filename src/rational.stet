@@ -260,6 +260,8 @@ pub proof fn stays_negative(start: Rational, rate: Rational, size: Rational) {
   if rate.top <= 0 { return }
   most = half_way(start, rate)
   sign_of_difference(most, size)
+
+  // This is what `half_way` is, multiplied out.
   prove most.top * (2 * start.bottom * rate.top) == -start.top * rate.bottom * most.bottom
   prove most.top * size.bottom * (2 * start.bottom * rate.top)
     >= size.top * most.bottom * (2 * start.bottom * rate.top)

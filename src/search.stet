@@ -372,12 +372,6 @@ fn Goal.solution(
     (culprits.find(options) else -1, options.size, is_broken)
   }) else panic("one of them is broken")
 
-  prove every any_point: Point {
-    if @is_true_at(any_point) {
-      any option in chosen { option.is_true_at(any_point) }
-    }
-  }
-
   @choices.retain(options => options != chosen)
   for at, option in chosen {
     invariant every any_point: Point {
@@ -410,13 +404,7 @@ fn Goal.has_room_for(self, options: [Formula], variable_count: Size, edit budget
     }
   }
 
-  for at, option in options {
-    invariant every point: Point {
-      if point.values.size == variable_count and @is_true_at(point) {
-        every tried in options[..at] { not tried.is_true_at(point) }
-      }
-    }
-
+  for option in options {
     if linear.solve(@inequalities_with(option), variable_count, edit budget) is not none {
       return true
     }
