@@ -4,6 +4,12 @@
 - **What makes a measurement known?** The spec has no list, and inverters differ. So the rule file declares its measurements, and a run also refuses readings that have no column for one that a rule uses.
 - **Is it contradictory if an alarm's two conditions can be true at once?** We say yes, even when they're about different measurements, since steady readings would switch that alarm on and off.
 - **Is an empty cell silence?** We say yes, but only for an alarm that can't be decided without it. To that alarm, it's as if the reading had never arrived.
+- **How far does "contradictory" go?** These are accepted today, though they could be refused:
+  - `v > 900 and i > 10 and v * i < 100`, which never fires. Seeing that takes reasoning about products.
+  - `t > 80 and (t < 70 or v > 900)`, whose `t < 70` can never matter. Each part is only checked on its own.
+- **Is it right to reject a rule that the check can't clear?** We say yes, since it might switch on and off. That refuses some sound rules, such as `when v * i > 5000 clear when v * i < 4000 or i == 0`, and any that are too complicated. They could be run with a warning instead.
+- **Should a last row with no line ending be trusted?** We say yes, as CSV does. But in a file that's cut short or still being written, 90 can be read as 9, and clear an alarm. That row could be refused instead.
+- **May a quoted cell run over several lines?** We say yes, as CSV does. But two lone `"` marks in a column of notes then hide the rows between them, with no warning. Such cells could be refused instead.
 
 ## Rules that must always hold
 1. An alarm fires at the first reading by which its condition has lasted for its hold time, and never earlier.
@@ -23,7 +29,8 @@
 - The reading after a gap counts like any other: it can reset a timer, clear an alarm, or fire one that has no hold time.
 - Clearing has no hold time, and an alarm that has cleared needs its whole hold time again.
 - Each run starts with every alarm off. Nothing is carried over from an earlier run.
-- Spaces around a cell are ignored. `NaN` and the like are bad rows, and not missing values.
+- Spaces and tabs around a cell's text are ignored, but one outside its quotes makes a bad row. `NaN` and the like are bad rows, and not missing values.
+- Both files have to be UTF-8, even in comments and in columns that aren't used.
 - Times and lengths of time are kept to the microsecond, and anything finer is dropped.
 - The report is ordered by the bytes of the inverter's name, and then by firing time. Its count of gaps is of those between an inverter's rows, whatever cells they have.
 - To keep a damaged file from using up the stack or memory, conditions nest at most 100 deep, counting the outermost, an exponent has at most three digits, and a CSV row has at most 1 MiB. A longer line is refused before the rest of it is read.

@@ -17,7 +17,7 @@ grid_frequency skipped 1 reading, for an empty cell or a division by zero.
 12 readings from 2 inverters, with 1 gap of more than 5m.
 ```
 
-Give `-` as the readings to use standard input, and `--max-gap 15m` to replace the rule file's limit for one run. The exit code is 0 whether or not alarms fired, 1 for rejected rules, 2 for a wrong command line or a file that can't be read, and 3 for rejected readings.
+Give `-` as the readings to use standard input, and `--max-gap 15m` to replace the rule file's limit for one run. The exit code is 0 whether or not alarms fired, 1 for rejected rules, 2 for a wrong command line or a file that can't be read, 3 for rejected readings, and 101 if the report couldn't be written.
 
 ## Rules
 
@@ -41,10 +41,10 @@ A rule file is rejected, with the line and column, if it uses a measurement that
 |-|-|
 | `when t > 80 clear when t < 85` | At 81, it would both fire and clear. |
 | `when t > 80 or v > 900 clear when t < 75` | The same, when t is low and v is high. Add `and v < 850`. |
-| `when t > 80 and t < 70` | This can never be true. That goes for any part of either condition. |
+| `when t > 80 and t < 70` | This can never be true. That goes for any part of either condition, taken on its own. |
 | `when t > 70 or t < 80` | This is always true, so it would never clear. |
 
-If you multiply or divide one measurement by another, the check treats the result as a value of its own. So it misses that `v * v < 0` is never true, and it rejects an alarm unless it can see that the two conditions are apart. Use the same product or ratio in both.
+If you multiply or divide one measurement by another, the check treats the result as a value of its own. So it misses that `v > 900 and i > 10 and v * i < 100` is never true, and it rejects an alarm unless it can see that the two conditions are apart. Use the same product or ratio in both.
 
 A few alarms have too many cases to check, such as one that fires on the total distance of 24 strings from their average, and clears when each is in a range. The check gives up on one after about 20 seconds, and rejects it as too complicated. Compare the same total in both conditions, or split the alarm up.
 
@@ -69,7 +69,7 @@ The proofs start once the rule file and the rows have been parsed, and stop befo
 Proved:
 - **Arithmetic is exact.** `+ - * /`, `abs` and comparisons give what they do in mathematics, at any size. A condition is true, false or undecided just as described above.
 - **No reading can both fire and clear an accepted alarm,** even with products, ratios or empty cells.
-- **The rest of the check is always made.** Rules are accepted only if every measurement that the parser found is declared, `max gap` is given once and is more than 0s, and the search didn't find a part that's never true, or an alarm that could never clear. That the search does find those is only tested, and it can miss one that has a product or a ratio.
+- **The rest of the check is always made.** Rules are accepted only if every measurement that the parser found is declared, `max gap` is given once and is more than 0s, and the search finished without finding a part that's never true, or an alarm that could never clear. That the search does find those is only tested, and it can miss one that has a product or a ratio.
 - **No reading is read until the rules have been accepted.**
 - **The timer** fires and clears an alarm exactly as described above, for any number of readings and gaps. It never fires before the hold time has passed since the first reading, and is never on twice at once.
 - **A run uses the right numbers:** each alarm's own conditions and hold time, and `--max-gap` if it's given, or else the rule file's limit.
@@ -86,6 +86,7 @@ The reading in "it would both fire and clear when …" is tried before it's show
 Only tested:
 - Parsing rules, numbers, times and CSV, the limits on their size, and passing a file's lines and rows from one step to the next.
 - That good rules are accepted, and that repeated or reserved names aren't.
+- That the check is quick for common rules about 24 strings, and gives up on a hard one. slow/hard_rule.sh tries the real limit, and is run by hand.
 - The report's text and its last line, the messages and the exit codes.
 
 Most of that is compared with a plain model on generated inputs: expressions, decimals, the search for contradictions, and whole reports. A generated run has up to four alarms on three inverters, with rows that are split, repeated and shuffled, in three time zones.
