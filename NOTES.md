@@ -1,13 +1,6 @@
 # Notes
 
 ## Open questions about the spec
-- **What makes a measurement known?** The spec has no list, and inverters differ. So the rule file declares its measurements, and a run also refuses readings that have no column for one that a rule uses.
-- **Is it contradictory if an alarm's two conditions can be true at once?** We say yes, even when they're about different measurements, since steady readings would switch that alarm on and off.
-- **Is an empty cell silence?** We say yes, but only for an alarm that can't be decided without it. To that alarm, it's as if the reading had never arrived.
-- **How far does "contradictory" go?** These are accepted today, though they could be refused:
-  - `v > 900 and i > 10 and v * i < 100`, which never fires. Seeing that takes reasoning about products.
-  - `t > 80 and (t < 70 or v > 900)`, whose `t < 70` can never matter. Each part is only checked on its own.
-- **Is it right to reject a rule that the check can't clear?** We say yes, since it might switch on and off. That refuses some sound rules, such as `when v * i > 5000 clear when v * i < 4000 or i == 0`, and any that are too complicated. They could be run with a warning instead.
 - **Should a last row with no line ending be trusted?** We say yes, as CSV does. But in a file that's cut short or still being written, 90 can be read as 9, and clear an alarm. That row could be refused instead.
 - **May a quoted cell run over several lines?** We say yes, as CSV does. But two lone `"` marks in a column of notes then hide the rows between them, with no warning. Such cells could be refused instead.
 
@@ -21,6 +14,11 @@
 7. A value that's exactly on a threshold is treated as exactly on it. Nothing is rounded.
 
 ## Other rules
+- A measurement is known if the rule file declares it. A run also refuses readings that have no column for one that a rule uses.
+- An alarm whose two conditions can be true at once is a contradiction, even when they're about different measurements.
+- An empty cell is silence, to an alarm that can't be decided without it.
+- The check needn't reason about products, or about a part that can never matter beside the others. README.md gives those limits.
+- An alarm that the check can't show to be sound is rejected, and is never run with a warning. That refuses some sound ones, such as `when v * i > 5000 clear when v * i < 4000 or i == 0`.
 - Every rule file needs an alarm, and exactly one `max gap`, which is more than 0s. There's no default.
 - Statements may come in any order, and line breaks and indentation mean nothing, except that a comment runs to the end of its line. In a rule file, that's an LF, a CR LF or a lone CR. An alarm's clauses go in the order `when`, `for`, `clear when`.
 - A name has ASCII letters, digits, `_` and `.`, starts with a letter or `_`, and is case-sensitive. It can't be a keyword or be declared twice, and a measurement can't be `time` or `inverter`.

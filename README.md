@@ -44,6 +44,8 @@ A rule file is rejected, with the line and column, if it uses a measurement that
 | `when t > 80 and t < 70` | This can never be true. That goes for any part of either condition, taken on its own. |
 | `when t > 70 or t < 80` | This is always true, so it would never clear. |
 
+The check doesn't look for a part that can never matter beside the others. So it accepts `t > 80 and (t < 70 or v > 900)`, whose `t < 70` does nothing.
+
 If you multiply or divide one measurement by another, the check treats the result as a value of its own. So it misses that `v > 900 and i > 10 and v * i < 100` is never true, and it rejects an alarm unless it can see that the two conditions are apart. Use the same product or ratio in both.
 
 A few alarms have too many cases to check, such as one that fires on the total distance of 24 strings from their average, and clears when each is in a range. The check gives up on one after about 20 seconds, and rejects it as too complicated. Compare the same total in both conditions, or split the alarm up.
