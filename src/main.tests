@@ -312,3 +312,59 @@ test "line ends and comments change neither the rules nor the line of a problem"
     expect run_command("run rules -", input: readings_csv(hot_rows)) == expected
   })
 }
+
+const instant_rules: Str = "measurements t\nmax gap 5m\nalarm hot when t > 80 clear when t < 75\n"
+
+// Expects the same of these readings in a file, and on standard input.
+fn expect_run(input: Str, expected: CommandResult, rules_text: Str = instant_rules) {
+  with_rules(rules_text, () => {
+    write_file("readings.csv", input)
+    expect run_command("run rules readings.csv") == expected
+    expect run_command("run rules -", input: input)
+      == CommandResult { ..expected, stderr: expected.stderr.replace("readings.csv", "-") }
+  })
+}
+
+fn refusal(line: Int, message: Str) -> CommandResult {
+  CommandResult { exit_code: 3, stderr: "readings.csv:{line}: {message}\n" }
+}
+
+test "two stray quotes don't hide the rows between them" with scenarios {
+  input = """
+    time,inverter,t,note
+    2027-06-01T12:00:00Z,A,60,"
+    2027-06-01T12:05:00Z,A,90,x
+    2027-06-01T12:10:00Z,A,90,"
+
+    """
+  expect_run(input, refusal(2, "a quote isn't closed"))
+}
+
+test "a quote has to close on its own line, in a row or in the header" with scenarios {
+  (input, line) = each(
+    (
+      "time,inverter,t,note\r\n2027-06-01T12:00:00Z,A,60,ok\r\n\r\n2027-06-01T12:05:00Z,A,90,\"fan is noisy\r\nsee the log\"\r\n",
+      4,
+    ),
+    ("time,inverter,t,\"field\nnotes\"\n2027-06-01T12:00:00Z,A,90,x\n", 1),
+  )
+  expect_run(input, refusal(line, "a quote isn't closed"))
+}
+
+test "a quoted cell may hold commas and doubled quotes" with scenarios {
+  lines = [
+    "time,inverter,t,note",
+    `2027-06-01T12:00:00Z,"A, east",90,"fan ""B"", noisy"`,
+    `2027-06-01T12:05:00Z,"A, east","9",""""`,
+  ]
+
+  expect_run("{lines.join("\r\n")}\r\n", CommandResult {
+    stdout: """
+      INVERTER  ALARM  FIRED                 CLEARED
+      A, east   hot    2027-06-01T12:00:00Z  2027-06-01T12:05:00Z
+
+      2 readings from 1 inverter, with 0 gaps of more than 5m.
+
+      """,
+  })
+}
