@@ -368,3 +368,57 @@ test "a quoted cell may hold commas and doubled quotes" with scenarios {
       """,
   })
 }
+
+table Remark | cell: Str {
+  empty      | ""
+  word       | "x"
+  commas     | `"a, b,"`
+  quotes     | `"""a"" b"""`
+}
+
+type Blanks = Int where 0 <= it <= 2
+type Column = Int where 0 <= it <= 3
+type DrawnLine { blanks_before: Blanks, has_cr: Bool, remark: Remark }
+type DrawnLog = List<DrawnLine> where 1 <= it.size <= 6
+
+// Line 0 is the header. Each row fires or clears the alarm, so none can be lost unseen. A stray
+// quote opens the cell in its column, and nothing on the line closes it.
+fn DrawnLine.text(self, at: Int, stray_quote: Column? = none) -> Text {
+  var cells: List<Text> = if at == 0 {
+    ["time", "inverter", "t", @remark.cell]
+  } else {
+    [clock_text(at), "A", if at % 2 == 1 { "90" } else { "60" }, @remark.cell]
+  }
+
+  if stray_quote is some(column) {
+    cells[3] = cells[3].replace(`"`, `""`)
+    cells[column] = "\"{cells[column]}"
+  }
+
+  ending = if @has_cr { "\r\n" } else { "\n" }
+  "{ending.repeat(@blanks_before)}{cells.join(",")}{ending}"
+}
+
+fn log_text(log: DrawnLog) -> Text { List.filled_by(log.size, at => log[at].text(at)).join("") }
+
+test "each line under the header that isn't blank is a row of its own" (log: DrawnLog)
+    with scenarios {
+  with_rules(instant_rules, () => {
+    stdout = run_command("run rules -", input: log_text(log)).stdout
+    for at in 1..log.size { expect stdout.contains(clock_text(at)) }
+    expect stdout.contains("\n{(log.size - 1).with_noun("reading", "readings")} from")
+  })
+}
+
+test "the first line with an open quote stops the run, whatever comes after it" (
+  log: DrawnLog,
+  stray_quotes: [Column?; 6],
+) with scenarios {
+  var input = "", first_open: Int? = none
+  for at, line in log {
+    input.add(line.text(at, stray_quotes[at]))
+    if first_open is none and stray_quotes[at] is not none { first_open = input.count("\n") }
+  }
+
+  if first_open is some(line) { expect_run(input, refusal(line, "a quote isn't closed")) }
+}

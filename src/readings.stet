@@ -32,7 +32,12 @@ pub fn Collector.new(measurements: [Text]) -> Collector {
   Collector { measurements: copy measurements, rows: csv.line_reader(',') }
 }
 
-pub fn Collector.add_line(edit self, line: [u8]) { @handle(@rows.add_line(line)) }
+pub fn Collector.add_line(edit self, line: [u8]) {
+  // No row goes on into the next line.
+  claim if succeeds { not @rows.is_mid_row() }
+
+  @handle(@rows.add_line(line))
+}
 
 // Returns the inverters in order of their names.
 pub fn Collector.finish(take self) -> List<Inverter> {
