@@ -54,6 +54,8 @@ A few alarms have too many cases to check, such as one that fires on the total d
 
 Readings are a CSV file whose header has `time`, `inverter` and each measurement that an alarm uses. Other columns are ignored. A time needs a zone, as in `2027-06-01T12:00:00Z` or `2027-06-01 14:00:00+02:00`, and is reported in UTC.
 
+A row is one line, and so is the header. A quoted cell may hold commas and doubled quotes, but a line that ends with one still open is a bad row, whichever column it's in.
+
 Rows may come in any order. Rows with the same inverter and time are one reading, and mustn't disagree. Any bad row stops the run, with its line number.
 
 ## Timers and gaps
@@ -73,6 +75,7 @@ Proved:
 - **No reading can both fire and clear an accepted alarm,** even with products, ratios or empty cells.
 - **The rest of the check is always made.** Rules are accepted only if every measurement that the parser found is declared, `max gap` is given once and is more than 0s, and the search finished without finding a part that's never true, or an alarm that could never clear. That the search does find those is only tested, and it can miss one that has a product or a ratio.
 - **No reading is read until the rules have been accepted.**
+- **No row runs over two lines.** A line is accepted only if the CSV reader isn't left in the middle of a row. That each line that isn't blank then becomes a row is only tested.
 - **The timer** fires and clears an alarm exactly as described above, for any number of readings and gaps. It never fires before the hold time has passed since the first reading, and is never on twice at once.
 - **A run uses the right numbers:** each alarm's own conditions and hold time, and `--max-gap` if it's given, or else the rule file's limit.
 - **The report is made from just what the timers found.** Each time that an alarm was on is there once, by inverter and then by time, and so are the pending timers and the counts of skipped readings. What's found for an inverter depends on no other inverter's readings.

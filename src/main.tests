@@ -219,7 +219,7 @@ test "text from the readings can't put control characters on the terminal" with 
   with_rules(hot_rules, () => {
     expect run_command("run rules -", input: readings_csv(["00:00 A\u{1b},81,"])).stdout
       .contains("hot is pending on A\u{fffd}, with")
-    expect run_command("run rules -", input: readings_csv(["00:00 A,\"8\n1\","])).stderr
+    expect run_command("run rules -", input: readings_csv(["00:00 A,\"8\r1\","])).stderr
       .starts_with("-:2: `8\u{fffd}1` isn't a number.")
   })
 }

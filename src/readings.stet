@@ -36,12 +36,16 @@ pub fn Collector.add_line(edit self, line: [u8]) {
   // No row goes on into the next line.
   claim if succeeds { not @rows.is_mid_row() }
 
-  @handle(@rows.add_line(line))
+  outcome = @rows.add_line(line)
+  if @rows.is_mid_row() {
+    fail BadReadings { line: @rows.line, message: "{csv.ErrorKind.unclosed_quote.message()}" }
+  }
+
+  @handle(outcome)
 }
 
 // Returns the inverters in order of their names.
 pub fn Collector.finish(take self) -> List<Inverter> {
-  @handle(@rows.end())
   if @columns is none {
     fail BadReadings { line: 1, message: "there's no header row" }
   }

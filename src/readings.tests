@@ -17,8 +17,7 @@ fn collected(text: Str) -> List<Text> {
 fn rows(lines: [Str]) -> List<Text> { collected("time,inverter,t,v\n{lines.join("\n")}") }
 
 test "columns are found by name, and the others are ignored" {
-  text =
-    "v, note ,inverter , t,time,note\n\n 2.50,\"a,\n\nb\",\"West, 1\",-1,2027-06-01T12:07:00Z,x\n"
+  text = "v, note ,inverter , t,time,note\n\n 2.50,\"a, b\",\"West, 1\",-1,2027-06-01T12:07:00Z,x\n"
   expect collected(text) == ["West, 1 7 -1 2.5"]
 }
 
