@@ -422,3 +422,51 @@ test "the first line with an open quote stops the run, whatever comes after it" 
 
   if first_open is some(line) { expect_run(input, refusal(line, "a quote isn't closed")) }
 }
+
+test "a last row with no line ending is used, and the report says so" with scenarios {
+  input = "time,inverter,t\n2027-06-01T12:00:00Z,A,90\n2027-06-01T12:05:00Z,A,9"
+  expect_run(input, CommandResult {
+    stdout: """
+      INVERTER  ALARM  FIRED                 CLEARED
+      A         hot    2027-06-01T12:00:00Z  2027-06-01T12:05:00Z
+
+      The last row, on line 3, has no line ending, so it may have been cut short.
+      2 readings from 1 inverter, with 0 gaps of more than 5m.
+
+      """,
+  })
+}
+
+test "the note on the last row comes after the others, and counts blank lines" with scenarios {
+  input = "time,inverter,t\n2027-06-01T12:00:00Z,A,90\n\n2027-06-01T12:05:00Z,A,90\n2027-06-01T12:10:00Z,A,"
+  expected = CommandResult {
+    stdout: """
+      No alarms fired.
+
+      hot is pending on A, with 5m of 10m counted.
+      hot skipped 1 reading, for an empty cell or a division by zero.
+      The last row, on line 5, has no line ending, so it may have been cut short.
+      3 readings from 1 inverter, with 0 gaps of more than 5m.
+
+      """,
+  }
+
+  expect_run(input, expected, instant_rules.replace("80", "80 for 10m"))
+}
+
+test "a header with no line ending gets no note" with scenarios {
+  expect_run("{each("", "\n", "\u{feff}")}time,inverter,t", CommandResult {
+    stdout: "No alarms fired.\n\n0 readings from 0 inverters, with 0 gaps of more than 5m.\n",
+  })
+}
+
+test "a cut that leaves a bad row stops the run" with scenarios {
+  (rest, message) = each(
+    ("", "expected 3 cells, but found 2"),
+    (`,"9`, "a quote isn't closed"),
+    (",90\r", "a CR isn't followed by an LF"),
+  )
+
+  input = "time,inverter,t\n2027-06-01T12:00:00Z,A,90\n2027-06-01T12:05:00Z,A{rest}"
+  expect_run(input, refusal(3, message))
+}
