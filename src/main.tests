@@ -470,3 +470,35 @@ test "a cut that leaves a bad row stops the run" with scenarios {
   input = "time,inverter,t\n2027-06-01T12:00:00Z,A,90\n2027-06-01T12:05:00Z,A{rest}"
   expect_run(input, refusal(3, message))
 }
+
+test "a log that's cut anywhere near its end gets the note exactly if it used an unended row" (
+  log: DrawnLog,
+  blanks_after: Blanks,
+) with scenarios {
+  whole = "{log_text(log)}{"\r\n".repeat(blanks_after)}"
+  with_rules(instant_rules, () => {
+    for cut in 0..=12 {
+      input = whole.first_bytes(whole.size - cut)
+      ran = run_command("run rules -", input: input)
+      if input.ends_with("\r") {
+        expect ran.exit_code == 3 and ran.stdout == ""
+        continue
+      }
+
+      // But for the note, it's as if the last line had been ended.
+      ended = run_command("run rules -", input: "{input}\n")
+      expect not ended.stdout.contains("cut short")
+      has_rows = input.lines().count(line => line != "") > 1
+      if ended.exit_code != 0 or input.ends_with("\n") or not has_rows {
+        expect ran == ended
+        continue
+      }
+
+      line = input.count("\n") + 1
+      note = "The last row, on line {line}, has no line ending, so it may have been cut short."
+      var lines = ended.stdout.lines()
+      lines.insert(lines.size - 1, note)
+      expect ran == CommandResult { stdout: "{lines.join("\n")}\n" }
+    }
+  })
+}
