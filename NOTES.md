@@ -1,7 +1,7 @@
 # Notes
 
 ## Open questions about the spec
-- **Should a last row with no line ending be trusted?** We say yes, as CSV does. But in a file that's cut short or still being written, 90 can be read as 9, and clear an alarm. That row could be refused instead.
+None.
 
 ## Rules that must always hold
 1. An alarm fires at the first reading by which its condition has lasted for its hold time, and never earlier.
@@ -12,6 +12,7 @@
 6. One inverter's readings never change another's alarms, and the order of the rows changes nothing.
 7. A value that's exactly on a threshold is treated as exactly on it. Nothing is rounded.
 8. If a run prints a report, every line under the header that isn't blank was read as a row of its own.
+9. A report that used a row with no line ending always says so, and no other report does.
 
 ## Other rules
 - A measurement is known if the rule file declares it. A run also refuses readings that have no column for one that a rule uses.
@@ -27,7 +28,7 @@
 - The reading after a gap counts like any other: it can reset a timer, clear an alarm, or fire one that has no hold time.
 - Clearing has no hold time, and an alarm that has cleared needs its whole hold time again.
 - Each run starts with every alarm off. Nothing is carried over from an earlier run.
-- A line of readings ends at an LF or a CR LF, and is blank only if there's nothing else on it. A lone CR is text inside a quoted cell, and makes a bad row anywhere else.
+- A line of readings ends at an LF or a CR LF, and is blank only if there's nothing else on it. A lone CR is text inside a quoted cell, and makes a bad row anywhere else, as in a file that's cut between a CR and its LF.
 - Spaces and tabs around a cell's text are ignored, but one outside its quotes makes a bad row. `NaN` and the like are bad rows, and not missing values.
 - Both files have to be UTF-8, even in comments and in columns that aren't used.
 - Times and lengths of time are kept to the microsecond, and anything finer is dropped.

@@ -58,6 +58,12 @@ A row is one line, and so is the header. A quoted cell may hold commas and doubl
 
 Rows may come in any order. Rows with the same inverter and time are one reading, and mustn't disagree. Any bad row stops the run, with its line number.
 
+If you copy a log while it's being written, its last row may be cut short. The program can't tell a cut number from a whole one, so it reads a 90 that was cut after the 9 as 9. Instead, whenever the last row has no line ending, it uses the row and adds this note, just before the report's last line:
+
+    The last row, on line 3, has no line ending, so it may have been cut short.
+
+Line numbers count blank lines. A header with no rows gets no note, and a cut that leaves a bad row stops the run.
+
 ## Timers and gaps
 
 The timer starts at the first reading that meets the condition. It adds the time between two readings that both meet it, and is reset by one that doesn't. The alarm fires at the reading that brings the timer to the hold time, and stays on until a reading meets its clearing condition.
@@ -76,9 +82,10 @@ Proved:
 - **The rest of the check is always made.** Rules are accepted only if every measurement that the parser found is declared, `max gap` is given once and is more than 0s, and the search finished without finding a part that's never true, or an alarm that could never clear. That the search does find those is only tested, and it can miss one that has a product or a ratio.
 - **No reading is read until the rules have been accepted.**
 - **No row runs over two lines.** A line is accepted only if the CSV reader isn't left in the middle of a row. That each line that isn't blank then becomes a row is only tested.
+- **A line is marked as perhaps cut short** exactly if it added a row and was passed in as having no line ending. Seeing the ending, the line's number, and printing the note are only tested.
 - **The timer** fires and clears an alarm exactly as described above, for any number of readings and gaps. It never fires before the hold time has passed since the first reading, and is never on twice at once.
 - **A run uses the right numbers:** each alarm's own conditions and hold time, and `--max-gap` if it's given, or else the rule file's limit.
-- **The report is made from just what the timers found.** Each time that an alarm was on is there once, by inverter and then by time, and so are the pending timers and the counts of skipped readings. What's found for an inverter depends on no other inverter's readings.
+- **The report's alarms are just what the timers found.** Each time that an alarm was on is there once, by inverter and then by time, and so are the pending timers and the counts of skipped readings. What's found for an inverter depends on no other inverter's readings.
 - **Merging loses nothing.** A parsed row is filed under its own inverter. An inverter's rows, in any order, become one reading for each time, in order, with just those rows' values. They're refused exactly when two with the same time have different values. That a number is the same value however it's spelled is only tested.
 
 Checked on every call, so that a bug stops the run and doesn't change its answer:
@@ -94,6 +101,6 @@ Only tested:
 - That the check is quick for common rules about 24 strings, and gives up on a hard one. slow/hard_rule.sh tries the real limit, and is run by hand.
 - The report's text and its last line, the messages and the exit codes.
 
-Most of that is compared with a plain model on generated inputs: expressions, decimals, the search for contradictions, and whole reports. A generated run has up to four alarms on three inverters, with rows that are split, repeated and shuffled, in three time zones.
+Most of that is compared with a plain model on generated inputs: expressions, decimals, the search for contradictions, and whole reports. A generated run has up to four alarms on three inverters, with rows that are split, repeated and shuffled, in three time zones. Generated logs also get stray quotes in any column, and are cut at each of their last bytes.
 
 All the readings are held in memory. A month of five measurements a minute from 100 inverters (4.3 million rows) took 5 seconds and 820 MB.

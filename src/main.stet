@@ -3,7 +3,8 @@ import cli
 import io
 import printf
 import scan
-import ./readings { BadReadings, Inverter }
+import streams
+import ./readings { BadReadings, Readings }
 import ./report
 import ./rules { Rules }
 
@@ -56,19 +57,23 @@ fn load_rules(file: cli.File) -> Rules {
   }
 }
 
-fn load_readings(file: cli.FileOrDash, measurements: [Text]) -> List<Inverter> {
+fn load_readings(file: cli.FileOrDash, measurements: [Text]) -> Readings {
   var collector = readings.Collector(measurements)
   {
-    io.reader_or_stdin(file.path())
-      .each_line(readings.max_line_bytes, line => collector.add_line(line))
+    var input = io.reader_or_stdin(file.path())
+    var lines = streams.LineReader.new_fail_fast(readings.max_line_bytes)
+    while lines.next(() => input.next()) {
+      // The CSV reader drops one byte-order mark, but a file that was saved twice can have two.
+      var line = lines.line()
+      if lines.number == 1 { line = line.strip_prefix("\u{feff}") else line }
+      collector.add_line(line, has_ending: lines.line_with_ending().ends_with("\n"))
+    }
+
     collector.finish()
   } catch e {
     fail match e {
-      io.Error(error) => if error.reason is :too_large {
-        bad_readings(file, readings.too_long(error.line_number))
-      } else {
-        unreadable(error)
-      }
+      io.Error(error) => unreadable(error)
+      streams.LineTooLong(long) => bad_readings(file, readings.too_long(long.number))
       BadReadings(bad) => bad_readings(file, bad)
     }
   }
@@ -88,11 +93,11 @@ fn run(rules_file: cli.File, readings_file: cli.FileOrDash, options: RunOptions)
     last rules.load returned accepted and wanted == accepted.measurements
   }
 
-  claim before report.write(used, inverters, max_gap) {
+  claim before report.write(used, input, max_gap) {
     last rules.load returned accepted
       and used == accepted
       and last load_readings returned loaded
-      and inverters == loaded
+      and input == loaded
       and max_gap == (options.max_gap else accepted.max_gap)
   }
 
@@ -100,8 +105,8 @@ fn run(rules_file: cli.File, readings_file: cli.FileOrDash, options: RunOptions)
   claim if succeeds { Console.print.calls.size == 1 }
 
   checked = load_rules(rules_file)
-  inverters = load_readings(readings_file, checked.measurements)
-  Console.print(report.write(checked, inverters, options.max_gap else checked.max_gap))
+  input = load_readings(readings_file, checked.measurements)
+  Console.print(report.write(checked, input, options.max_gap else checked.max_gap))
 }
 
 fn main() -> u8 {

@@ -455,7 +455,7 @@ test "the note on the last row comes after the others, and counts blank lines" w
 }
 
 test "a header with no line ending gets no note" with scenarios {
-  expect_run("{each("", "\n", "\u{feff}")}time,inverter,t", CommandResult {
+  expect_run("{each("", "\n", "\u{feff}", "\u{feff}\u{feff}")}time,inverter,t", CommandResult {
     stdout: "No alarms fired.\n\n0 readings from 0 inverters, with 0 gaps of more than 5m.\n",
   })
 }

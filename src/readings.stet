@@ -8,6 +8,9 @@ pub data Reading { time: Moment, values: List<Number?>, line: Int }
 
 pub data Inverter { name: Text, readings: List<Reading> }
 
+// `unended_row` is the last row's line, if that has no line ending and so may have been cut short.
+pub data Readings { inverters: List<Inverter>, unended_row: Int? }
+
 pub data BadReadings { line: Int, message: Text }
 
 // The CSV reader refuses a row of more than 1 MiB, but only once it has been given a whole line. So
@@ -26,31 +29,44 @@ pub type Collector {
   rows: csv.LineReader,
   columns: Columns? = none,  // This is none until the header has been read.
   by_inverter: Map<Text, List<Reading>> = Map(),
+  unended_row: Int? = none,
 }
 
 pub fn Collector.new(measurements: [Text]) -> Collector {
   Collector { measurements: copy measurements, rows: csv.line_reader(',') }
 }
 
-pub fn Collector.add_line(edit self, line: [u8]) {
+pub fn Collector.add_line(edit self, line: [u8], has_ending: Bool) {
   // No row goes on into the next line.
   claim if succeeds { not @rows.is_mid_row() }
+
+  // A line is noted exactly if it has no ending, and it changed the readings.
+  claim if succeeds {
+    if has_ending or identical(@by_inverter, old @by_inverter) {
+      @unended_row == old @unended_row
+    } else {
+      @unended_row == @rows.line
+    }
+  }
 
   outcome = @rows.add_line(line)
   if @rows.is_mid_row() {
     fail BadReadings { line: @rows.line, message: "{csv.ErrorKind.unclosed_quote.message()}" }
   }
 
+  if outcome is :row and @columns is not none and not has_ending { @unended_row = @rows.line }
   @handle(outcome)
 }
 
 // Returns the inverters in order of their names.
-pub fn Collector.finish(take self) -> List<Inverter> {
+pub fn Collector.finish(take self) -> Readings {
+  claim if succeeds { result.unended_row == old @unended_row }
+
   if @columns is none {
     fail BadReadings { line: 1, message: "there's no header row" }
   }
 
-  inverters_in(take @by_inverter, @measurements)
+  Readings { inverters: inverters_in(take @by_inverter, @measurements), unended_row: @unended_row }
 }
 
 fn inverters_in(

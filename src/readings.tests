@@ -2,8 +2,8 @@
 fn collected(text: Str) -> List<Text> {
   var collector = Collector(["t", "v"])
   inverters = {
-    for line in text.lines() { collector.add_line(line) }
-    collector.finish()
+    for line in text.lines() { collector.add_line(line, has_ending: true) }
+    collector.finish().inverters
   } catch e {
     return ["{e.line}: {e.message}"]
   }

@@ -3,7 +3,7 @@ import printf
 import time
 import unicode
 import ./evaluate
-import ./readings { Inverter }
+import ./readings { Inverter, Readings }
 import ./rule_file { Alarm }
 import ./rules { Rules }
 import ./timer { History, Timing }
@@ -17,16 +17,16 @@ type Note =
 
 data Findings { firings: List<Firing>, notes: List<Note> }
 
-pub fn write(checked: Rules, inverters: [Inverter], max_gap: Duration) -> Text {
+pub fn write(checked: Rules, input: Readings, max_gap: Duration) -> Text {
   // What's laid out is what the timers found, with these alarms and this limit.
   claim any lay_out(found, counted, limit) returned text {
     result == text
-      and are_findings_of(found, checked.alarms, inverters, max_gap)
-      and counted == inverters
+      and are_findings_of(found, checked.alarms, input.inverters, max_gap)
+      and counted == input
       and limit == max_gap
   }
 
-  lay_out(findings(checked.alarms, inverters, max_gap), inverters, max_gap)
+  lay_out(findings(checked.alarms, input.inverters, max_gap), input, max_gap)
 }
 
 fn findings(alarms: [Alarm], inverters: [Inverter], max_gap: Duration) -> Findings {
@@ -76,9 +76,13 @@ fn firings_in(history: History, inverter: Str, alarm: Str) -> List<Firing> {
   firings
 }
 
-fn lay_out(found: Findings, inverters: [Inverter], max_gap: Duration) -> Text {
+fn lay_out(found: Findings, input: Readings, max_gap: Duration) -> Text {
   var lines = found.notes.map(show_note)
-  lines.push(summary(inverters, max_gap))
+  if input.unended_row is some(line) {
+    lines.push("The last row, on line {line}, has no line ending, so it may have been cut short.")
+  }
+
+  lines.push(summary(input.inverters, max_gap))
   "{firings_table(found.firings)}\n{lines.join("\n")}"
 }
 
