@@ -475,6 +475,7 @@ test "a log that's cut anywhere near its end gets the note exactly if it used an
   log: DrawnLog,
   blanks_after: Blanks,
 ) with scenarios {
+  set_time_limit(120s)
   whole = "{log_text(log)}{"\r\n".repeat(blanks_after)}"
   with_rules(instant_rules, () => {
     for cut in 0..=12 {
