@@ -9,10 +9,12 @@ None.
 3. A gap never fires or clears anything. Only a reading does.
 4. An active alarm stays on until a reading meets its clearing condition.
 5. Nothing runs if a rule has an unknown measurement or contradictory thresholds.
-6. One inverter's readings never change another's alarms, and the order of the rows changes nothing.
+6. One inverter's readings never change another's alarms, except through `peers(…)`, within a group. So an alarm without `peers(…)` depends on no other inverter. The order of the rows changes no alarm.
 7. A value that's exactly on a threshold is treated as exactly on it. Nothing is rounded.
 8. If a run prints a report, every line under the header that isn't blank was read as a row of its own.
 9. A report that used a row with no line ending always says so, and no other report does.
+10. `peers(…)` is exactly the median of the peers that count. It never uses the inverter's own readings, another group's, a later one or one that's too old.
+11. No reading can both fire and clear an accepted alarm, whatever its peers read.
 
 ## Other rules
 - A measurement is known if the rule file declares it. A run also refuses readings that have no column for one that a rule uses.
@@ -23,6 +25,11 @@ None.
 - Every rule file needs an alarm, and exactly one `max gap`, which is more than 0s. There's no default.
 - Statements may come in any order, and line breaks and indentation mean nothing, except that a comment runs to the end of its line. In a rule file, that's an LF, a CR LF or a lone CR. An alarm's clauses go in the order `when`, `for`, `clear when`.
 - A name has ASCII letters, digits, `_` and `.`, starts with a letter or `_`, and is case-sensitive. It can't be a keyword or be declared twice, and a measurement can't be `time` or `inverter`.
+- `peers`, `group` and `min` aren't keywords. `peers` is the median only when a `(` comes next. A group may have the name of an alarm or a measurement.
+- `min peers` is written in digits alone, so `2.0`, `+2` and `1e1` are bad. It has no upper limit, and isn't compared with the sizes of the groups.
+- Spaces inside a listed inverter's quotes are part of its name. A cell's are ignored, so `" A"` matches no row, and is reported as having no readings.
+- A listed inverter with no rows is reported even if no alarm uses `peers(…)`. An alarm uses `peers(…)` if either of its conditions does.
+- The check's messages show a `peers(…)` without its spacing, as in `peers(ac/dc)`. They leave out a measurement that the alarm only uses inside one.
 - `check` stops at the first syntax error. It looks for contradictions only once every measurement is known.
 - Each search for a contradiction may do a fixed amount of work, which is the same on every machine. If one runs out, the rules are rejected. A list of 2,000 codes fits.
 - The reading after a gap counts like any other: it can reset a timer, clear an alarm, or fire one that has no hold time.
