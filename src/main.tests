@@ -503,3 +503,24 @@ test "a log that's cut anywhere near its end gets the note exactly if it used an
     }
   })
 }
+
+test "listed inverters with no rows are noted, in the rule file's order" with scenarios {
+  groups = "group west \"Z\", \"A\", \"a\" group east \" A\", \"B\", \"C\u{1b}\""
+  expected = CommandResult {
+    stdout: """
+      No alarms fired.
+
+      hot skipped 1 reading, for an empty cell or a division by zero.
+      Group west lists Z, which has no readings.
+      Group west lists a, which has no readings.
+      Group east lists  A, which has no readings.
+      Group east lists C\u{fffd}, which has no readings.
+      The last row, on line 3, has no line ending, so it may have been cut short.
+      2 readings from 2 inverters, with 0 gaps of more than 5m.
+
+      """,
+  }
+
+  input = "time,inverter,t\n2027-06-01T12:00:00Z,B,\n2027-06-01T12:00:00Z, A,1"
+  expect_run(input, expected, "{instant_rules}\n{groups}")
+}

@@ -17,6 +17,7 @@ pub type Parser {
   claim every name in @used { @mentions.any(mention => mention.text == name) }
 
 const word_bytes = ascii_set_where(c => c is 'a'..='z' | 'A'..='Z' | '0'..='9' | '_' | '.')
+const quote_or_line_end = ascii_set("\"\n")
 
 const keywords: List<Text> = [
   "abs", "alarm", "and", "clear", "for", "max", "measurements", "not", "or", "when",
@@ -69,6 +70,23 @@ pub fn Parser.name(edit self, what: Str) -> Name {
   }
 
   Name { text: @input.eat_word(word_bytes), offset }
+}
+
+// A `""` stands for a quote.
+pub fn Parser.quoted_name(edit self, what: Str) -> Name {
+  offset = @offset()
+  if not @eat_symbol(`"`) { fail @expected(what) }
+
+  var text = ""
+  loop {
+    text.add(@input.eat_until_one_of(quote_or_line_end))
+    if not @input.eat(`"`) {
+      fail @input.error_at(offset, "this quote isn't closed on its line")
+    }
+
+    if not @input.eat(`"`) { return Name { text, offset } }
+    text.push('"')
+  }
 }
 
 pub fn Parser.duration(edit self) -> Duration {

@@ -4,7 +4,7 @@ import time
 import unicode
 import ./evaluate
 import ./readings { Inverter, Readings }
-import ./rule_file { Alarm }
+import ./rule_file { Alarm, Group }
 import ./rules { Rules }
 import ./timer { History, Timing }
 
@@ -14,6 +14,7 @@ data Firing { inverter: Text, alarm: Text, fired: Moment, cleared: Moment? }
 type Note =
   | pending(inverter: Text, alarm: Text, counted: Duration, hold: Duration)
   | skipped(alarm: Text, readings: Int)
+  | absent(group: Text, inverter: Text)
 
 data Findings { firings: List<Firing>, notes: List<Note> }
 
@@ -21,17 +22,18 @@ pub fn write(checked: Rules, input: Readings, max_gap: Duration) -> Text {
   // What's laid out is what the timers found, with these alarms and this limit.
   claim any lay_out(found, counted, limit) returned text {
     result == text
-      and are_findings_of(found, checked.alarms, input.inverters, max_gap)
+      and are_findings_of(found, checked, input.inverters, max_gap)
       and counted == input
       and limit == max_gap
   }
 
-  lay_out(findings(checked.alarms, input.inverters, max_gap), input, max_gap)
+  lay_out(findings(checked, input.inverters, max_gap), input, max_gap)
 }
 
-fn findings(alarms: [Alarm], inverters: [Inverter], max_gap: Duration) -> Findings {
-  claim are_findings_of(result, alarms, inverters, max_gap)
+fn findings(checked: Rules, inverters: [Inverter], max_gap: Duration) -> Findings {
+  claim are_findings_of(result, checked, inverters, max_gap)
 
+  alarms = checked.alarms
   var firings = List<Firing>(), notes = List<Note>()
   for done, alarm in alarms {
     invariant firings == alarms[..done].flat_map(each => all_firings_of(each, inverters, max_gap))
@@ -57,8 +59,20 @@ fn findings(alarms: [Alarm], inverters: [Inverter], max_gap: Duration) -> Findin
     if undecided > 0 { notes.push(:skipped(alarm.name.text, undecided)) }
   }
 
+  notes.append(absent_inverters(checked.groups, inverters))
   firings.sort_by(firing => (firing.inverter[..], firing.fired))
   Findings { firings, notes }
+}
+
+fn absent_inverters(groups: [Group], inverters: [Inverter]) -> List<Note> {
+  claim result == groups.flat_map(group => absent_from(group, inverters))
+
+  present = Set.of(inverters.map(inverter => inverter.name))
+  groups.flat_map(group => {
+    group.inverters
+      .filter(listed => not present.has(listed.text))
+      .map(listed => Note.absent(group.name.text, listed.text))
+  })
 }
 
 fn firings_in(history: History, inverter: Str, alarm: Str) -> List<Firing> {
@@ -108,6 +122,8 @@ fn show_note(note: Note) -> Text {
       skipped = count.with_noun("reading", "readings")
       "{alarm} skipped {skipped}, for an empty cell or a division by zero."
     }
+    :absent(group, inverter) =>
+      "Group {group} lists {printf.replace_control_chars(inverter)}, which has no readings."
   }
 }
 
@@ -133,13 +149,16 @@ fn show_duration(duration: Duration) -> Text {
 // Each time that an alarm was on is listed once, by inverter and then by time, and nothing else is.
 spec fn are_findings_of(
   found: Findings,
-  alarms: [Alarm],
+  checked: Rules,
   inverters: [Inverter],
   max_gap: Duration,
 ) -> Bool {
+  alarms = checked.alarms
   is_permutation(found.firings, alarms.flat_map(alarm => all_firings_of(alarm, inverters, max_gap)))
     and every i in 1..found.firings.size { is_in_order(found.firings[i - 1], found.firings[i]) }
-    and found.notes == alarms.flat_map(alarm => notes_on(alarm, inverters, max_gap))
+    and found.notes
+      == alarms.flat_map(alarm => notes_on(alarm, inverters, max_gap))
+        + checked.groups.flat_map(group => absent_from(group, inverters))
 }
 
 spec fn is_in_order(a: Firing, b: Firing) -> Bool {
@@ -176,4 +195,10 @@ spec fn pending_on(alarm: Alarm, inverter: Inverter, max_gap: Duration) -> [Note
   samples = evaluate.samples_in(alarm, inverter.readings)
   counted = timer.pending_for(samples, Timing { hold: alarm.hold, max_gap }) else return []
   [Note.pending(inverter.name, alarm.name.text, counted, alarm.hold)]
+}
+
+spec fn absent_from(group: Group, inverters: [Inverter]) -> [Note] {
+  group.inverters
+    .filter(listed => not inverters.any(inverter => inverter.name == listed.text))
+    .map(listed => Note.absent(group.name.text, listed.text))
 }

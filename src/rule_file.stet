@@ -8,10 +8,13 @@ pub data RuleFile {
   used: List<Text>,      // The conditions' measurements are indexes into this list.
   mentions: List<Name>,  // Every place where a condition uses a measurement.
   max_gaps: List<MaxGap>,
+  groups: List<Group>,
   alarms: List<Alarm>,
 }
 
 pub data MaxGap { length: Duration, offset: Size }
+
+pub data Group { name: Name, inverters: List<Name> }
 
 // With no `clear`, an alarm clears as soon as `when` is false.
 pub data Alarm { name: Name, when: Condition, hold: Duration, clear: Condition? }
@@ -33,6 +36,7 @@ pub fn parse(source: Str) -> RuleFile {
 
   var input = Parser(source)
   var declared = List<Name>(), max_gaps = List<MaxGap>(), alarms = List<Alarm>()
+  var groups = List<Group>()
   while input.offset() < source.size {
     if input.eat_keyword("measurements") {
       loop {
@@ -43,14 +47,25 @@ pub fn parse(source: Str) -> RuleFile {
       input.expect_keyword("gap")
       offset = input.offset()
       max_gaps.push(MaxGap { length: input.duration(), offset })
+    } else if input.eat_keyword("group") {
+      groups.push(parse_group(edit input))
     } else if input.eat_keyword("alarm") {
       alarms.push(parse_alarm(edit input))
     } else {
-      fail input.expected("`alarm`, `measurements` or `max gap`")
+      fail input.expected("`alarm`, `group`, `measurements` or `max gap`")
     }
   }
 
-  RuleFile { declared, used: input.used, mentions: input.mentions, max_gaps, alarms }
+  RuleFile { declared, used: input.used, mentions: input.mentions, max_gaps, groups, alarms }
+}
+
+fn parse_group(edit input: Parser) -> Group {
+  name = input.name("the group's name")
+  var inverters = List<Name>()
+  loop {
+    inverters.push(input.quoted_name("an inverter's name in quotes"))
+    if not input.eat_symbol(",") { return Group { name, inverters } }
+  }
 }
 
 fn parse_alarm(edit input: Parser) -> Alarm {

@@ -39,5 +39,27 @@ test "a missing or stray word is pointed out" {
   expect error_in("measurements a,\nalarm")
     == "2:1: expected a measurement's name, but found `alarm`"
   expect error_in("alarm a when t > 1 && t < 5")
-    == "1:20: expected `alarm`, `measurements` or `max gap`, but found `&`"
+    == "1:20: expected `alarm`, `group`, `measurements` or `max gap`, but found `&`"
+}
+
+test "a listed inverter's name is all that's between its quotes" {
+  file = parse(`group group "S #1", # "no"` + "\n" + `"S ""2""","""", " é, \ "`)
+  expect file.groups is [group]
+    and group.name.text == "group"
+    and group.inverters.map(name => name.text) == ["S #1", `S "2"`, `"`, ` é, \ `]
+}
+
+test "any name on one line can be listed" (drawn: Text) {
+  name = drawn.replace("\n", `"`)
+  expect parse("group g \"{name.replace(`"`, `""`)}\"").groups[0].inverters[0].text == name
+}
+
+test "a group needs a name, and inverters that are each quoted within a line" {
+  expect error_in(`group "A"`) == "1:7: expected the group's name, but found `\"`"
+  expect error_in(`group for "A"`) == "1:7: expected the group's name, but found `for`"
+  expect error_in("group g A") == "1:9: expected an inverter's name in quotes, but found `A`"
+  expect error_in(`group g "A",`)
+    == "1:13: expected an inverter's name in quotes, but found the end of the file"
+  expect error_in("group g {each(`"A`, `"A""`, "\"A\nB\"")}")
+    == "1:9: this quote isn't closed on its line"
 }

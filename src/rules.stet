@@ -1,15 +1,17 @@
 // Checks a rule file. Only this module can make a Rules, so nothing runs on rules that it rejected.
+import printf
 import scan
 import ./condition { Condition }
 import ./number { Number }
 import ./parser { Name }
-import ./rule_file { Alarm, MaxGap, RuleFile }
+import ./rule_file { Alarm, Group, MaxGap, RuleFile }
 import ./search
 
 pub type Rules {
   // The ones that alarms use, in the order of a reading's values.
   pub readonly measurements: List<Text>,
   pub readonly max_gap: Duration,
+  pub readonly groups: List<Group>,
   pub readonly alarms: List<Alarm>,
 }
   claim @max_gap > 0s
@@ -64,6 +66,8 @@ fn checked(take file: RuleFile) -> Rules {
   problems.append(repeated_names(file.declared, "measurement"))
   problems.append(repeated_names(file.alarms.map(alarm => alarm.name), "alarm"))
   problems.append(max_gap_problems(file.max_gaps))
+  problems.append(repeated_names(file.groups.map(group => group.name), "group"))
+  problems.append(listing_problems(file.groups.flat_map(group => group.inverters)))
   if file.alarms.is_empty() {
     problems.push(Problem { offset: 0, message: "there are no alarms" })
   }
@@ -72,7 +76,12 @@ fn checked(take file: RuleFile) -> Rules {
     fail Rejected { problems: problems.sorted_by(each => each.offset) }
   }
 
-  Rules { measurements: file.used, max_gap: file.max_gaps[0].length, alarms: file.alarms }
+  Rules {
+    measurements: file.used,
+    max_gap: file.max_gaps[0].length,
+    groups: file.groups,
+    alarms: file.alarms,
+  }
 }
 
 fn unknown_measurements(mentions: [Name], declared: [Name]) -> List<Problem> {
@@ -107,6 +116,24 @@ fn repeated_names(names: [Name], kind: Str) -> List<Problem> {
       problems.push(Problem {
         offset: name.offset,
         message: "{kind} `{name.text}` is declared twice",
+      })
+    }
+
+    seen.add(name.text)
+  }
+
+  problems
+}
+
+fn listing_problems(inverters: [Name]) -> List<Problem> {
+  var seen = Set<Text>(), problems = List<Problem>()
+  for name in inverters {
+    if name.text.is_empty() {
+      problems.push(Problem { offset: name.offset, message: "an inverter's name can't be empty" })
+    } else if seen.has(name.text) {
+      problems.push(Problem {
+        offset: name.offset,
+        message: "inverter `{printf.replace_control_chars(name.text)}` is listed twice",
       })
     }
 
@@ -260,6 +287,7 @@ spec fn parts_of(whole: Condition) -> [Condition] {
 spec fn Rules.are_those_in(self, file: RuleFile) -> Bool {
   @alarms == file.alarms
     and @measurements == file.used
+    and @groups == file.groups
     and file.max_gaps is [only]
     and @max_gap == only.length
 }

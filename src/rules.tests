@@ -55,6 +55,22 @@ test "a file needs an alarm, and one max gap that's above zero" {
   expect problems_in("{start}max gap 1m max gap 1m") == ["2:20: `max gap` is given twice"]
 }
 
+// The statements start on the second line of a file that's otherwise sound.
+fn problems_in_statements(statements: Str) -> List<Text> {
+  problems_in("measurements t max gap 5m alarm a when t > 1\n{statements}")
+}
+
+test "a group's name can't be repeated, but may be an alarm's or a measurement's" {
+  expect problems_in_statements(`group g "A" group g "B"`) == ["2:19: group `g` is declared twice"]
+  expect problems_in_statements(`group a "A" group t "a", "A "`) == []
+}
+
+test "an inverter is listed at most once, and has a name" {
+  expect problems_in_statements(`group g "A", "A"`) == ["2:14: inverter `A` is listed twice"]
+  expect problems_in_statements(`group g "A" group h "", "A"`)
+    == ["2:21: an inverter's name can't be empty", "2:25: inverter `A` is listed twice"]
+}
+
 fn problems_in_alarm(clauses: Str) -> List<Text> {
   problems_in(
     "measurements t, v, i, other max gap 5m alarm first when other > 0 alarm a\n{clauses}"
