@@ -96,6 +96,17 @@ pub fn Parser.duration(edit self) -> Duration {
   duration
 }
 
+// Returns a whole number from 1 up. Nothing can be counted as far as the largest Int, so that
+// stands for any number that's larger.
+pub fn Parser.count(edit self) -> Int {
+  word = @next_word()
+  if not word.bytes.all(byte => byte.is_digit()) or word.bytes.all(byte => byte == '0') {
+    fail @expected("a whole number from 1 up")
+  }
+
+  @input.eat_word(word_bytes).parse_digits(10) else Int.max_value()
+}
+
 pub fn Parser.condition(edit self) -> Condition {
   offset = @offset()
   term = @alternatives() catch TooDeep(_) {

@@ -8,11 +8,14 @@ pub data RuleFile {
   used: List<Text>,      // The conditions' measurements are indexes into this list.
   mentions: List<Name>,  // Every place where a condition uses a measurement.
   max_gaps: List<MaxGap>,
+  min_peers: List<MinPeers>,
   groups: List<Group>,
   alarms: List<Alarm>,
 }
 
 pub data MaxGap { length: Duration, offset: Size }
+
+pub data MinPeers { count: Int, offset: Size }
 
 pub data Group { name: Name, inverters: List<Name> }
 
@@ -36,7 +39,7 @@ pub fn parse(source: Str) -> RuleFile {
 
   var input = Parser(source)
   var declared = List<Name>(), max_gaps = List<MaxGap>(), alarms = List<Alarm>()
-  var groups = List<Group>()
+  var min_peers = List<MinPeers>(), groups = List<Group>()
   while input.offset() < source.size {
     if input.eat_keyword("measurements") {
       loop {
@@ -47,16 +50,28 @@ pub fn parse(source: Str) -> RuleFile {
       input.expect_keyword("gap")
       offset = input.offset()
       max_gaps.push(MaxGap { length: input.duration(), offset })
+    } else if input.eat_keyword("min") {
+      input.expect_keyword("peers")
+      offset = input.offset()
+      min_peers.push(MinPeers { count: input.count(), offset })
     } else if input.eat_keyword("group") {
       groups.push(parse_group(edit input))
     } else if input.eat_keyword("alarm") {
       alarms.push(parse_alarm(edit input))
     } else {
-      fail input.expected("`alarm`, `group`, `measurements` or `max gap`")
+      fail input.expected("`alarm`, `group`, `min peers`, `measurements` or `max gap`")
     }
   }
 
-  RuleFile { declared, used: input.used, mentions: input.mentions, max_gaps, groups, alarms }
+  RuleFile {
+    declared,
+    used: input.used,
+    mentions: input.mentions,
+    max_gaps,
+    min_peers,
+    groups,
+    alarms,
+  }
 }
 
 fn parse_group(edit input: Parser) -> Group {

@@ -39,7 +39,7 @@ test "a missing or stray word is pointed out" {
   expect error_in("measurements a,\nalarm")
     == "2:1: expected a measurement's name, but found `alarm`"
   expect error_in("alarm a when t > 1 && t < 5")
-    == "1:20: expected `alarm`, `group`, `measurements` or `max gap`, but found `&`"
+    == "1:20: expected `alarm`, `group`, `min peers`, `measurements` or `max gap`, but found `&`"
 }
 
 test "a listed inverter's name is all that's between its quotes" {

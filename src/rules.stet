@@ -7,10 +7,13 @@ import ./parser { Name }
 import ./rule_file { Alarm, Group, MaxGap, RuleFile }
 import ./search
 
+const default_min_peers = 3
+
 pub type Rules {
   // The ones that alarms use, in the order of a reading's values.
   pub readonly measurements: List<Text>,
   pub readonly max_gap: Duration,
+  pub readonly min_peers: Int,
   pub readonly groups: List<Group>,
   pub readonly alarms: List<Alarm>,
 }
@@ -68,6 +71,10 @@ fn checked(take file: RuleFile) -> Rules {
   problems.append(max_gap_problems(file.max_gaps))
   problems.append(repeated_names(file.groups.map(group => group.name), "group"))
   problems.append(listing_problems(file.groups.flat_map(group => group.inverters)))
+  if file.min_peers.get(1) is some(repeat) {
+    problems.push(Problem { offset: repeat.offset, message: "`min peers` is given twice" })
+  }
+
   if file.alarms.is_empty() {
     problems.push(Problem { offset: 0, message: "there are no alarms" })
   }
@@ -79,6 +86,7 @@ fn checked(take file: RuleFile) -> Rules {
   Rules {
     measurements: file.used,
     max_gap: file.max_gaps[0].length,
+    min_peers: file.min_peers.first()?.count else default_min_peers,
     groups: file.groups,
     alarms: file.alarms,
   }
@@ -288,6 +296,11 @@ spec fn Rules.are_those_in(self, file: RuleFile) -> Bool {
   @alarms == file.alarms
     and @measurements == file.used
     and @groups == file.groups
+    and (if file.min_peers is [given] {
+      @min_peers == given.count
+    } else {
+      file.min_peers.is_empty() and @min_peers == 3
+    })
     and file.max_gaps is [only]
     and @max_gap == only.length
 }

@@ -71,6 +71,25 @@ test "an inverter is listed at most once, and has a name" {
     == ["2:21: an inverter's name can't be empty", "2:25: inverter `A` is listed twice"]
 }
 
+test "min peers is 3 unless it's given, and has no upper limit" {
+  (statement, count) = each(
+    ("", 3),
+    ("min peers 1", 1),
+    ("min # Two will do.\npeers 0000000000000000000002", 2),
+    ("min peers 99999999999999999999", Int.max_value()),
+  )
+  expect load("measurements t max gap 5m alarm a when t > 1 {statement}").min_peers == count
+}
+
+test "min peers takes a whole number from 1 up, once" {
+  (text, found) =
+    each(("0", "0"), ("00", "00"), ("-1", "-"), ("2.5", "2.5"), ("1e1", "1e1"), ("two", "two"))
+  expect problems_in_statements("min peers {text}")
+    == ["2:11: expected a whole number from 1 up, but found `{found}`"]
+  expect problems_in_statements("min 2") == ["2:5: expected `peers`, but found `2`"]
+  expect problems_in_statements("min peers 2 min peers 2") == ["2:23: `min peers` is given twice"]
+}
+
 fn problems_in_alarm(clauses: Str) -> List<Text> {
   problems_in(
     "measurements t, v, i, other max gap 5m alarm first when other > 0 alarm a\n{clauses}"
