@@ -2,6 +2,20 @@
 import ./number { Number }
 import ./rational { Rational }
 
+// What one of a reading's values is. Conditions and the check treat both kinds alike.
+pub type Measurement =
+  | column(name: Text)
+  | peers(spelling: Text, value: Quantity)  // The spelling has no spacing or comments.
+
+pub Measurement is Shown {
+  fn text(self) -> Text {
+    match self {
+      :column(name) => name
+      :peers(spelling, _) => spelling
+    }
+  }
+}
+
 pub type Quantity =
   | constant(Number)
   | measurement(index: Size)  // This is its position in a reading's values.

@@ -4,6 +4,8 @@ import io
 import printf
 import scan
 import streams
+import ./condition { Measurement }
+import ./peers
 import ./readings { BadReadings, Readings }
 import ./report
 import ./rules { Rules }
@@ -57,7 +59,7 @@ fn load_rules(file: cli.File) -> Rules {
   }
 }
 
-fn load_readings(file: cli.FileOrDash, measurements: [Text]) -> Readings {
+fn load_readings(file: cli.FileOrDash, measurements: [Measurement]) -> Readings {
   var collector = readings.Collector(measurements)
   {
     var input = io.reader_or_stdin(file.path())
@@ -105,8 +107,10 @@ fn run(rules_file: cli.File, readings_file: cli.FileOrDash, options: RunOptions)
   claim if succeeds { Console.print.calls.size == 1 }
 
   checked = load_rules(rules_file)
-  input = load_readings(readings_file, checked.measurements)
-  Console.print(report.write(checked, input, options.max_gap else checked.max_gap))
+  max_gap = options.max_gap else checked.max_gap
+  var input = load_readings(readings_file, checked.measurements)
+  peers.fill_in(edit input.inverters, checked, max_gap)
+  Console.print(report.write(checked, input, max_gap))
 }
 
 fn main() -> u8 {

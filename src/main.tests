@@ -524,3 +524,112 @@ test "listed inverters with no rows are noted, in the rule file's order" with sc
   input = "time,inverter,t\n2027-06-01T12:00:00Z,B,\n2027-06-01T12:00:00Z, A,1"
   expect_run(input, expected, "{instant_rules}\n{groups}")
 }
+
+fn expect_report(rules_text: Str, input: Str, expected: Str, options: Str = "") {
+  with_rules(rules_text, () => {
+    expect run_command("run rules - {options}", input: input) == CommandResult { stdout: expected }
+  })
+}
+
+fn expect_rejection(rules_text: Str, part_of_message: Str) {
+  with_rules(rules_text, () => {
+    ran = run_command("check rules")
+    expect ran.exit_code == 1 and ran.stdout == "" and ran.stderr.contains(part_of_message)
+  })
+}
+
+test "a weak inverter stands out from its peers, whatever the weather" with scenarios {
+  rules_text = """
+    measurements p
+    max gap 5m
+    alarm weak
+      when peers(p) > 10 and p < 0.8 * peers(p)
+      for 10m
+      clear when p > 0.9 * peers(p)
+    """
+
+  input = """
+    time,inverter,p
+    2027-06-01T12:00:00Z,A,100
+    2027-06-01T12:00:00Z,B,98
+    2027-06-01T12:00:00Z,C,102
+    2027-06-01T12:00:00Z,D,66
+    2027-06-01T12:05:00Z,A,20
+    2027-06-01T12:05:00Z,B,21
+    2027-06-01T12:05:00Z,C,19
+    2027-06-01T12:05:00Z,D,13
+    2027-06-01T12:10:00Z,A,100
+    2027-06-01T12:10:00Z,B,98
+    2027-06-01T12:10:00Z,C,900
+    2027-06-01T12:10:00Z,D,66
+    2027-06-01T12:15:00Z,A,100
+    2027-06-01T12:15:00Z,B,98
+    2027-06-01T12:15:00Z,C,102
+    2027-06-01T12:15:00Z,D,90
+    2027-06-01T12:20:00Z,A,100
+    2027-06-01T12:20:00Z,B,98
+    2027-06-01T12:20:00Z,C,102
+    2027-06-01T12:20:00Z,D,91
+
+    """
+
+  expected = """
+    INVERTER  ALARM  FIRED                 CLEARED
+    D         weak   2027-06-01T12:10:00Z  2027-06-01T12:20:00Z
+
+    20 readings from 4 inverters, with 0 gaps of more than 5m.
+
+    """
+
+  expect_report(rules_text, input, expected)
+}
+
+test "the median of two is exact, and peers and group can still be names" with scenarios {
+  rules_text = """
+    measurements peers
+    max gap 5m
+    min peers 2
+    alarm group
+      when peers(peers) == 0.15
+    """
+
+  input = """
+    time,inverter,peers
+    2027-06-01T12:00:00Z,A,7
+    2027-06-01T12:00:00Z,B,0.1
+    2027-06-01T12:00:00Z,C,0.2
+
+    """
+
+  expected = """
+    INVERTER  ALARM  FIRED                 CLEARED
+    A         group  2027-06-01T12:00:00Z  still active
+
+    3 readings from 3 inverters, with 0 gaps of more than 5m.
+
+    """
+
+  expect_report(rules_text, input, expected)
+}
+
+test "an alarm that a negative median would both fire and clear is rejected" with scenarios {
+  rules_text = """
+    measurements p
+    max gap 5m
+    alarm weak when p < 0.8 * peers(p) clear when p > 0.9 * peers(p)
+    """
+
+  expect_rejection(rules_text, "peers(p) is -")
+}
+
+test "an inverter can't be in two groups" with scenarios {
+  rules_text = """
+    measurements p
+    max gap 5m
+    group east "A", "B"
+    group west "C", "A"
+    alarm low when p < peers(p)
+    """
+
+  expect_rejection(rules_text, "rules:4:17:")
+}

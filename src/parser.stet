@@ -2,7 +2,7 @@
 // `or`, `and`, `not`, comparisons, + and -, * and /, and a leading minus.
 import scan { ParseError, Scanner }
 import time
-import ./condition { Condition, Operator, Quantity, Relation }
+import ./condition { Condition, Measurement, Operator, Quantity, Relation }
 import ./number
 
 pub data Name { text: Text, offset: Size }
@@ -10,22 +10,24 @@ pub data Name { text: Text, offset: Size }
 pub type Parser {
   input: Scanner,
   // The measurements that the conditions have used so far. A Quantity has an index into this list.
-  pub readonly used: List<Text> = [],
+  pub readonly used: List<Measurement> = [],
   // Every place where one was used.
   pub readonly mentions: List<Name> = [],
+  is_inside_peers: Bool = false,
 }
-  claim every name in @used { @mentions.any(mention => mention.text == name) }
+  claim every used in @used {
+    if used is :column(name) { @mentions.any(mention => mention.text == name) }
+  }
 
 const word_bytes = ascii_set_where(c => c is 'a'..='z' | 'A'..='Z' | '0'..='9' | '_' | '.')
 const quote_or_line_end = ascii_set("\"\n")
+const comments = scan.Comments { line: "#" }
 
 const keywords: List<Text> = [
   "abs", "alarm", "and", "clear", "for", "max", "measurements", "not", "or", "when",
 ]
 
-pub fn Parser.new(source: Str) -> Parser {
-  Parser { input: scan.new(source, scan.Comments { line: "#" }) }
-}
+pub fn Parser.new(source: Str) -> Parser { Parser { input: scan.new(source, comments) } }
 
 // Returns where the next token starts.
 pub fn Parser.offset(edit self) -> Size {
@@ -222,10 +224,37 @@ fn Parser.operand(edit self) -> Term {
   if @input.skip_to_token() is '0'..='9' | '.' { return :quantity(@constant()) }
 
   name = @name("a measurement or a number")
-  @used.push_unique(name.text)
-  index = @used.find(name.text) else panic("it was just added")
+
+  // `peers` isn't a keyword, so that it can still be a measurement's name.
+  if name.text == "peers" and @eat_symbol("(") { return :quantity(@rest_of_peers(name.offset)) }
+
   @mentions.push(name)
-  :quantity(:measurement(index))
+  :quantity(@quantity_for(:column(name.text)))
+}
+
+fn Parser.quantity_for(edit self, measurement: Measurement) -> Quantity {
+  proved require if measurement is :column(name) { @mentions.any(mention => mention.text == name) }
+
+  @used.push_unique(measurement)
+  :measurement(@used.find(measurement) else panic("it was just added"))
+}
+
+fn Parser.rest_of_peers(edit self, start: Size) -> Quantity {
+  if @is_inside_peers {
+    fail @input.error_at(start, "one `peers(…)` can't be inside another")
+  }
+
+  @is_inside_peers = true
+  value = @as_quantity(@rest_of_parentheses())
+  @is_inside_peers = false
+  @quantity_for(:peers(tokens_in(@input.text_since(start)), value))
+}
+
+// Takes out the spacing and the comments.
+fn tokens_in(source: Str) -> Text {
+  var input = scan.new(source, comments), tokens = ""
+  while input.skip_to_token() is not none and input.next() is some(char) { tokens.push_char(char) }
+  tokens
 }
 
 fn Parser.rest_of_parentheses(edit self) -> Term {

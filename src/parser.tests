@@ -6,7 +6,7 @@ fn truth_of(source: Str) -> Truth {
   var parser = Parser(source)
   parsed = parser.condition()
   expect parser.offset() == source.size
-  parsed.truth(parser.used.map(name => match name {
+  parsed.truth(parser.used.map(used => match "{used}" {
     "a" => some(number.whole(2))
     "b" => some(number.whole(3))
     else => none
@@ -92,7 +92,7 @@ test "an exponent may have a sign, which isn't taken for a sum" {
 test "a name is taken whole, and its case matters" {
   var parser = Parser("_dc.string_2 > A + a - A")
   _ = parser.condition()
-  expect parser.used == ["_dc.string_2", "A", "a"]
+  expect parser.used == [:column("_dc.string_2"), :column("A"), :column("a")]
   expect parser.mentions.map(name => name.offset) == [0, 15, 19, 23]
 }
 
@@ -114,6 +114,31 @@ test "a keyword isn't a name, and nor is a word that starts like a number" {
   )
   var parser = Parser(word)
   expect parser.name("a name") fails ParseError { .. }
+}
+
+fn measurements_in(source: Str) -> List<Text> {
+  var parser = Parser(source)
+  _ = parser.condition()
+  parser.used.map(used => "{used}")
+}
+
+test "two uses of peers are the same if they only differ in spacing and comments" {
+  expect measurements_in("peers(a/b) > peers # one (\n ( a # two )\n\t/ b )")
+    == ["a", "b", "peers(a/b)"]
+  expect measurements_in("peers(a) + peers((a)) > peers(1) + peers(1.0)")
+    == ["a", "peers(a)", "peers((a))", "peers(1)", "peers(1.0)"]
+}
+
+test "peers is a measurement's name unless a parenthesis follows it" {
+  expect measurements_in("peers > -abs(peers(peers))") == ["peers", "peers(peers)"]
+}
+
+test "peers takes one value, with no peers in it" {
+  expect error_in("peers(peers(a)) > 1") == "7: one `peers(…)` can't be inside another"
+  expect error_in("peers(1 + abs(peers (a))) > 1") == "15: one `peers(…)` can't be inside another"
+  expect error_in("peers(a > 1) > 1") == "7: expected a value, but found a condition"
+  expect error_in("peers() > 1") == "7: expected a measurement or a number, but found `)`"
+  expect error_in("peers(a, b) > 1") == "8: expected `)`, but found `,`"
 }
 
 // Some text, and what it comes to. It needs parentheses inside anything that binds more tightly.

@@ -1,9 +1,11 @@
 // Reads a CSV file of readings, a line at a time, and puts each inverter's in order of time.
 import csv
 import time
+import ./condition { Measurement }
 import ./number { Number }
 
 // `values` has an entry for each measurement that was asked for, which is none for an empty cell.
+// A `peers(…)` has no cell, and is none until `peers.fill_in` has run.
 pub data Reading { time: Moment, values: List<Number?>, line: Int }
 
 pub data Inverter { name: Text, readings: List<Reading> }
@@ -22,17 +24,17 @@ pub fn too_long(line: Int) -> BadReadings {
 }
 
 // Where each cell that we need is, in rows that have `count` cells.
-type Columns { count: Size, time: Size, inverter: Size, measurements: List<Size> }
+type Columns { count: Size, time: Size, inverter: Size, measurements: List<Size?> }
 
 pub type Collector {
-  measurements: List<Text>,
+  measurements: List<Measurement>,
   rows: csv.LineReader,
   columns: Columns? = none,  // This is none until the header has been read.
   by_inverter: Map<Text, List<Reading>> = Map(),
   unended_row: Int? = none,
 }
 
-pub fn Collector.new(measurements: [Text]) -> Collector {
+pub fn Collector.new(measurements: [Measurement]) -> Collector {
   Collector { measurements: copy measurements, rows: csv.line_reader(',') }
 }
 
@@ -71,7 +73,7 @@ pub fn Collector.finish(take self) -> Readings {
 
 fn inverters_in(
   take by_inverter: Map<Text, List<Reading>>,
-  measurements: [Text],
+  measurements: [Measurement],
 ) -> List<Inverter> {
   // Each inverter is listed once, with readings that are made from its own rows alone.
   claim if succeeds {
@@ -123,12 +125,15 @@ fn Collector.handle(edit self, outcome: csv.LineResult) {
   }
 }
 
-fn find_columns(header: [Text], measurements: [Text], line: Int) -> Columns {
+fn find_columns(header: [Text], measurements: [Measurement], line: Int) -> Columns {
   Columns {
     count: header.size,
     time: find_column(header, "time", line),
     inverter: find_column(header, "inverter", line),
-    measurements: measurements.map(name => find_column(header, name, line)),
+    measurements: measurements.map(measurement => match measurement {
+      :column(name) => some(find_column(header, name, line))
+      :peers(..) => none
+    }),
   }
 }
 
@@ -142,7 +147,12 @@ fn find_column(header: [Text], name: Str, line: Int) -> Size {
 }
 
 // Returns the inverter's name and its reading.
-fn parse_row(cells: [Text], columns: Columns, measurements: [Text], line: Int) -> (Str, Reading) {
+fn parse_row(
+  cells: [Text],
+  columns: Columns,
+  measurements: [Measurement],
+  line: Int,
+) -> (Str, Reading) {
   from cells
 
   if cells.size != columns.count {
@@ -163,13 +173,14 @@ fn parse_row(cells: [Text], columns: Columns, measurements: [Text], line: Int) -
   var values = List<Number?>()
   values.reserve(measurements.size)
   for index, column in columns.measurements {
-    values.push(parse_value(cells[column].trim(), measurements[index], line))
+    cell = if column is some(at) { cells[at].trim() } else { "" }
+    values.push(parse_value(cell, measurements[index], line))
   }
 
   (inverter, Reading { time: moment, values, line })
 }
 
-fn parse_value(cell: Str, measurement: Str, line: Int) -> Number? {
+fn parse_value(cell: Str, measurement: Measurement, line: Int) -> Number? {
   if cell.is_empty() { return none }
   value = number.parse(cell) else fail BadReadings {
     line,
@@ -180,7 +191,7 @@ fn parse_value(cell: Str, measurement: Str, line: Int) -> Number? {
 }
 
 // Sorts one inverter's readings, and makes one reading of those that have the same time.
-fn in_order(take readings: List<Reading>, measurements: [Text]) -> List<Reading> {
+fn in_order(take readings: List<Reading>, measurements: [Measurement]) -> List<Reading> {
   claim if succeeds { are_made_from(result, old readings) }
   claim fails == any a in old readings {
     any b in old readings { a.time == b.time and disagree(a.values, b.values) }
@@ -211,7 +222,7 @@ fn in_order(take readings: List<Reading>, measurements: [Text]) -> List<Reading>
 }
 
 // If two rows disagree, choosing either would make the answer depend on the order of the rows.
-fn fill_in(edit values: List<Number?>, repeat: Reading, measurements: [Text]) {
+fn fill_in(edit values: List<Number?>, repeat: Reading, measurements: [Measurement]) {
   claim fails == disagree(old values, repeat.values)
   claim if succeeds {
     every index: Size {

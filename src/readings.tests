@@ -1,6 +1,6 @@
 // Reads the measurements t and v, and returns "INVERTER MINUTE T V" for each reading, or the error.
 fn collected(text: Str) -> List<Text> {
-  var collector = Collector(["t", "v"])
+  var collector = Collector([:column("t"), :column("v")])
   inverters = {
     for line in text.lines() { collector.add_line(line, has_ending: true) }
     collector.finish().inverters

@@ -1,12 +1,12 @@
 // A rule file as it was written, before anything but its syntax has been checked.
-import ./condition { Condition }
+import ./condition { Condition, Measurement }
 import ./number { Number }
 import ./parser { Name, Parser }
 
 pub data RuleFile {
   declared: List<Name>,
-  used: List<Text>,      // The conditions' measurements are indexes into this list.
-  mentions: List<Name>,  // Every place where a condition uses a measurement.
+  used: List<Measurement>,  // The conditions' measurements are indexes into this list.
+  mentions: List<Name>,     // Every place where a condition uses a measurement.
   max_gaps: List<MaxGap>,
   min_peers: List<MinPeers>,
   groups: List<Group>,
@@ -34,7 +34,9 @@ pub spec fn Alarm.is_cleared_by(self, values: [Number?]) -> Bool {
 // Fails with a scan.ParseError at the first mistake.
 pub fn parse(source: Str) -> RuleFile {
   claim if succeeds {
-    every name in result.used { result.mentions.any(mention => mention.text == name) }
+    every used in result.used {
+      if used is :column(name) { result.mentions.any(mention => mention.text == name) }
+    }
   }
 
   var input = Parser(source)

@@ -1,7 +1,7 @@
 // Checks a rule file. Only this module can make a Rules, so nothing runs on rules that it rejected.
 import printf
 import scan
-import ./condition { Condition }
+import ./condition { Condition, Measurement }
 import ./number { Number }
 import ./parser { Name }
 import ./rule_file { Alarm, Group, MaxGap, RuleFile }
@@ -11,7 +11,7 @@ const default_min_peers = 3
 
 pub type Rules {
   // The ones that alarms use, in the order of a reading's values.
-  pub readonly measurements: List<Text>,
+  pub readonly measurements: List<Measurement>,
   pub readonly max_gap: Duration,
   pub readonly min_peers: Int,
   pub readonly groups: List<Group>,
@@ -29,9 +29,9 @@ pub data Rejected { problems: List<Problem> }
 pub fn load(source: Str) -> Rules {
   claim if succeeds {
     any rule_file.parse(text) returned file {
-      text == source
-        and result.are_those_in(file)
-        and every used in result.measurements { file.declared.any(name => name.text == used) }
+      text == source and result.are_those_in(file) and every used in result.measurements {
+        if used is :column(wanted) { file.declared.any(name => name.text == wanted) }
+      }
     }
   }
 
@@ -166,7 +166,7 @@ fn max_gap_problems(max_gaps: [MaxGap]) -> List<Problem> {
   }
 }
 
-fn contradictions(alarm: Alarm, measurements: [Text]) -> List<Problem> {
+fn contradictions(alarm: Alarm, measurements: [Measurement]) -> List<Problem> {
   claim if result.is_empty() { never_fires_and_clears(alarm) }
   claim if result.is_empty() {
     every needed in must_be_possible(alarm) {
@@ -256,11 +256,11 @@ fn never_true(alarm: Alarm, whole: Condition, measurement_count: Size) -> List<P
 }
 
 // Describes a reading by the values that these conditions use.
-fn describe(values: [Number], conditions: [Condition], measurements: [Text]) -> Text {
+fn describe(values: [Number], conditions: [Condition], measurements: [Measurement]) -> Text {
   var shown = List<Text>()
-  for index, name in measurements {
+  for index, measurement in measurements {
     if conditions.any(each => each.uses_measurement(index)) {
-      shown.push("{name} is {values[index]}")
+      shown.push("{measurement} is {values[index]}")
     }
   }
 

@@ -12,7 +12,7 @@ fn problems_in(source: Str) -> List<Text> {
 
 test "statements may come in any order" {
   rules = load("alarm hot when t > 80\nmax gap 5m\nmeasurements unused, t")
-  expect rules.measurements == ["t"] and rules.max_gap == 5m and rules.alarms.size == 1
+  expect rules.measurements == [:column("t")] and rules.max_gap == 5m and rules.alarms.size == 1
 }
 
 test "every use of an unknown measurement is reported" {
@@ -137,6 +137,23 @@ test "a factor in a divisor moves the threshold the right way" {
 test "an example names each measurement that the alarm uses, and no other" {
   expect problems_in_alarm("when not abs(t) != 0 clear when 1 == 1 + v and i - 1 == 0")
     == ["2:33: it would both fire and clear when t is 0 and v is 0 and i is 1"]
+}
+
+test "the check takes peers for a measurement that could be any number" {
+  clear = "clear when v > 0.9 * peers( v )"
+  expect problems_in_alarm("when peers(v) > 4000 and v < 0.8 * peers(v) {clear}") == []
+  expect problems_in_alarm("when v < 0.8 * peers(v) {clear}") is [problem]
+    and problem.starts_with("2:36: it would both fire and clear when v is -")
+    and problem.contains(" and peers(v) is -")
+  expect problems_in_alarm(each("when peers(abs(v)) < 0", "when peers(1) > 2")) == []
+  expect problems_in_alarm("when 2 < peers(v) < 1") == ["2:6: this condition can never be true"]
+  expect problems_in_alarm("when peers(v * i) > 80 clear when peers(i * v) < 75")
+    == ["2:35: it would both fire and clear when peers(v*i) is 81 and peers(i*v) is 0"]
+}
+
+test "a measurement inside peers has to be declared" {
+  expect problems_in_statements("alarm b when t < peers(x)")
+    == ["2:24: unknown measurement `x`: the measurements are t"]
 }
 
 test "each alarm is checked, wherever it is in the file" {
