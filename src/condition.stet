@@ -131,6 +131,8 @@ fn joined_truth(parts: [Condition], values: [Number?], decisive: Truth) -> Truth
 }
 
 pub fn Condition.uses_measurement(self, index: Size) -> Bool {
+  claim result == @refers_to(index)
+
   match @form {
     :comparison(left, _, right) => left.uses_measurement(index) or right.uses_measurement(index)
     :negation(inner) => inner.uses_measurement(index)
@@ -139,6 +141,8 @@ pub fn Condition.uses_measurement(self, index: Size) -> Bool {
 }
 
 fn Quantity.uses_measurement(self, index: Size) -> Bool {
+  claim result == @refers_to(index)
+
   match self {
     :constant(_) => false
     :measurement(used) => used == index
@@ -227,5 +231,22 @@ pub spec fn Operator.meaning(self, left: Rational, right: Rational) -> Rational?
     :minus => left.minus(right)
     :times => left.times(right)
     :divided_by => if right.sign() == 0 { none } else { left.times(right.inverse()) }
+  }
+}
+
+pub spec fn Condition.refers_to(self, index: Int) -> Bool {
+  match @form {
+    :comparison(left, _, right) => left.refers_to(index) or right.refers_to(index)
+    :negation(inner) => inner.refers_to(index)
+    :all(parts) | :any(parts) => any part in parts { part.refers_to(index) }
+  }
+}
+
+spec fn Quantity.refers_to(self, index: Int) -> Bool {
+  match self {
+    :constant(_) => false
+    :measurement(used) => used == index
+    :abs(inner) => inner.refers_to(index)
+    :chain(first, rest) => first.refers_to(index) or any step in rest { step.1.refers_to(index) }
   }
 }

@@ -633,3 +633,165 @@ test "an inverter can't be in two groups" with scenarios {
 
   expect_rejection(rules_text, "rules:4:17:")
 }
+
+test "a peer's reading counts for as long as --max-gap says, and not before its time"
+    with scenarios {
+  rules_text = """
+    measurements p
+    max gap 1h
+    min peers 1
+    alarm low
+      when p < peers(p)
+    """
+
+  input = """
+    time,inverter,p
+    2027-06-01T12:06:01Z,A,200
+    2027-06-01T12:01:00Z,B,100
+    2027-06-01T12:00:00Z,A,50
+    2027-06-01T12:08:00Z,A,200
+    2027-06-01T12:06:00Z,A,50
+    2027-06-01T12:07:00Z,B,200
+
+    """
+
+  expected = """
+    INVERTER  ALARM  FIRED                 CLEARED
+    A         low    2027-06-01T12:06:00Z  2027-06-01T12:08:00Z
+
+    low skipped 2 readings, for an empty cell, a division by zero or too few peers.
+    6 readings from 2 inverters, with 2 gaps of more than 5m.
+
+    """
+
+  expect_report(rules_text, input, expected, "--max-gap 5m")
+}
+
+test "a peer contributes the latest value that can be worked out" with scenarios {
+  rules_text = """
+    measurements ac, dc
+    max gap 5m
+    min peers 1
+    alarm lossy
+      when peers(ac / dc) - ac / dc == 0.1
+    alarm idle
+      when dc < 0
+    """
+
+  input = """
+    time,inverter,ac,dc
+    2027-06-01T12:00:00Z,B,50,100
+    2027-06-01T12:01:00Z,B,95,100
+    2027-06-01T12:02:00Z,B,10,0
+    2027-06-01T12:03:00Z,B,20,
+    2027-06-01T12:04:00Z,A,85,100
+
+    """
+
+  expected = """
+    INVERTER  ALARM  FIRED                 CLEARED
+    A         lossy  2027-06-01T12:04:00Z  still active
+
+    lossy skipped 4 readings, for an empty cell, a division by zero or too few peers.
+    lossy skipped every reading of B.
+    idle skipped 1 reading, for an empty cell or a division by zero.
+    5 readings from 2 inverters, with 0 gaps of more than 5m.
+
+    """
+
+  expect_report(rules_text, input, expected)
+}
+
+test "an inverter's peers are the others in its group" with scenarios {
+  rules_text = """
+    measurements p
+    max gap 5m
+    group small "S #1", "S ""2\"\"\", "b"
+    group odd "X", "Y"
+    min peers 1
+    alarm low
+      when p < peers(p)
+    """
+
+  input = """
+    time,inverter,p
+    2027-06-01T12:00:00Z,A,100
+    2027-06-01T12:00:00Z,B,100
+    2027-06-01T12:00:00Z,S #1,50
+    2027-06-01T12:00:00Z,"S ""2\"\"\",40
+    2027-06-01T12:00:00Z,X,1
+    """
+
+  expected = """
+    INVERTER  ALARM  FIRED                 CLEARED
+    S "2"     low    2027-06-01T12:00:00Z  still active
+
+    low skipped 1 reading, for an empty cell, a division by zero or too few peers.
+    low skipped every reading of X.
+    Group small lists b, which has no readings.
+    Group odd lists Y, which has no readings.
+    The last row, on line 6, has no line ending, so it may have been cut short.
+    5 readings from 5 inverters, with 0 gaps of more than 5m.
+
+    """
+
+  expect_report(rules_text, input, expected)
+}
+
+test "too few peers pause the timer" with scenarios {
+  rules_text = """
+    measurements p
+    max gap 5m
+    min peers 1
+    alarm low
+      when p < peers(p)
+      for 10m
+    """
+
+  input = """
+    time,inverter,p
+    2027-06-01T12:00:00Z,A,50
+    2027-06-01T12:05:00Z,A,50
+    2027-06-01T12:10:00Z,A,50
+    2027-06-01T12:15:00Z,A,50
+    2027-06-01T12:20:00Z,A,50
+    2027-06-01T12:25:00Z,A,50
+    2027-06-01T12:00:00Z,B,100
+    2027-06-01T12:20:00Z,B,100
+
+    """
+
+  expected = """
+    INVERTER  ALARM  FIRED                 CLEARED
+    A         low    2027-06-01T12:25:00Z  still active
+
+    low skipped 2 readings, for an empty cell, a division by zero or too few peers.
+    8 readings from 2 inverters, with 1 gap of more than 5m.
+
+    """
+
+  expect_report(rules_text, input, expected)
+}
+
+test "an alarm that only clears by peers gets their notes, and one without doesn't" with scenarios {
+  rules_text = """
+    measurements t max gap 5m
+    alarm plain when t > 90
+    alarm hot when t > 80 for 1m clear when t < 75 and t < peers(t)
+    """
+
+  rows = ["C\u{1b},", "B,81", "A,"].map(row => "2027-06-01T12:00:00Z,{row}\n")
+  expected = """
+    No alarms fired.
+
+    plain skipped 2 readings, for an empty cell or a division by zero.
+    hot is pending on B, with 0s of 1m counted.
+    hot skipped 2 readings, for an empty cell, a division by zero or too few peers.
+    hot skipped every reading of A.
+    hot skipped every reading of C\u{fffd}.
+    3 readings from 3 inverters, with 0 gaps of more than 5m.
+
+    """
+
+  expect_report(rules_text, "time,inverter,t\n{rows.join("")}", expected)
+}

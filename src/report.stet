@@ -13,7 +13,8 @@ data Firing { inverter: Text, alarm: Text, fired: Moment, cleared: Moment? }
 
 type Note =
   | pending(inverter: Text, alarm: Text, counted: Duration, hold: Duration)
-  | skipped(alarm: Text, readings: Int)
+  | skipped(alarm: Text, readings: Int, uses_peers: Bool)
+  | never_judged(alarm: Text, inverter: Text)
   | absent(group: Text, inverter: Text)
 
 data Findings { firings: List<Firing>, notes: List<Note> }
@@ -37,16 +38,23 @@ fn findings(checked: Rules, inverters: [Inverter], max_gap: Duration) -> Finding
   var firings = List<Firing>(), notes = List<Note>()
   for done, alarm in alarms {
     invariant firings == alarms[..done].flat_map(each => all_firings_of(each, inverters, max_gap))
-    invariant notes == alarms[..done].flat_map(each => notes_on(each, inverters, max_gap))
+    invariant notes == alarms[..done].flat_map(each => notes_on(each, checked, inverters, max_gap))
 
     spec (earlier_firings, earlier_notes) = (firings, notes)
-    var undecided = 0
+    uses_peers = alarm.uses_peers(checked.measurements)
+    var undecided = 0, never_judged = List<Note>()
     for at, inverter in inverters {
       invariant firings == earlier_firings + all_firings_of(alarm, inverters[..at], max_gap)
       invariant notes
         == earlier_notes + inverters[..at].flat_map(each => pending_on(alarm, each, max_gap))
       invariant undecided
         == inverters[..at].sum(each => evaluate.undecided_in(alarm, each.readings))
+      invariant never_judged
+        == if uses_peers {
+          inverters[..at].flat_map(each => never_judged_on(alarm, each))
+        } else {
+          []
+        }
 
       outcome = evaluate.outcome(alarm, inverter.readings, max_gap)
       undecided += outcome.undecided
@@ -54,9 +62,14 @@ fn findings(checked: Rules, inverters: [Inverter], max_gap: Duration) -> Finding
       if outcome.history.state is :pending(counted, _) {
         notes.push(:pending(inverter.name, alarm.name.text, counted, alarm.hold))
       }
+
+      if uses_peers and outcome.undecided == inverter.readings.size {
+        never_judged.push(:never_judged(alarm.name.text, inverter.name))
+      }
     }
 
-    if undecided > 0 { notes.push(:skipped(alarm.name.text, undecided)) }
+    if undecided > 0 { notes.push(:skipped(alarm.name.text, undecided, uses_peers)) }
+    notes.append(never_judged)
   }
 
   notes.append(absent_inverters(checked.groups, inverters))
@@ -118,10 +131,16 @@ fn show_note(note: Note) -> Text {
       name = printf.replace_control_chars(inverter)
       "{alarm} is pending on {name}, with {show_duration(counted)} of {show_duration(hold)} counted."
     }
-    :skipped(alarm, count) => {
+    :skipped(alarm, count, uses_peers) => {
       skipped = count.with_noun("reading", "readings")
-      "{alarm} skipped {skipped}, for an empty cell or a division by zero."
+      if uses_peers {
+        "{alarm} skipped {skipped}, for an empty cell, a division by zero or too few peers."
+      } else {
+        "{alarm} skipped {skipped}, for an empty cell or a division by zero."
+      }
     }
+    :never_judged(alarm, inverter) =>
+      "{alarm} skipped every reading of {printf.replace_control_chars(inverter)}."
     :absent(group, inverter) =>
       "Group {group} lists {printf.replace_control_chars(inverter)}, which has no readings."
   }
@@ -157,7 +176,7 @@ spec fn are_findings_of(
   is_permutation(found.firings, alarms.flat_map(alarm => all_firings_of(alarm, inverters, max_gap)))
     and every i in 1..found.firings.size { is_in_order(found.firings[i - 1], found.firings[i]) }
     and found.notes
-      == alarms.flat_map(alarm => notes_on(alarm, inverters, max_gap))
+      == alarms.flat_map(alarm => notes_on(alarm, checked, inverters, max_gap))
         + checked.groups.flat_map(group => absent_from(group, inverters))
 }
 
@@ -184,11 +203,23 @@ spec fn firings_of(alarm: Alarm, inverter: Inverter, max_gap: Duration) -> [Firi
   ended + [Firing { inverter: inverter.name, alarm: alarm.name.text, fired, cleared: none }]
 }
 
-spec fn notes_on(alarm: Alarm, inverters: [Inverter], max_gap: Duration) -> [Note] {
+spec fn notes_on(alarm: Alarm, checked: Rules, inverters: [Inverter], max_gap: Duration) -> [Note] {
   pending = inverters.flat_map(inverter => pending_on(alarm, inverter, max_gap))
   skipped = Int.of(inverters.sum(inverter => evaluate.undecided_in(alarm, inverter.readings)))
     else return pending
-  if skipped > 0 { pending + [Note.skipped(alarm.name.text, skipped)] } else { pending }
+  uses_peers = alarm.refers_to_peers(checked.measurements)
+  pending
+    + (if skipped > 0 { [Note.skipped(alarm.name.text, skipped, uses_peers)] } else { [] })
+    + if uses_peers {
+      inverters.flat_map(inverter => never_judged_on(alarm, inverter))
+    } else {
+      []
+    }
+}
+
+spec fn never_judged_on(alarm: Alarm, inverter: Inverter) -> [Note] {
+  if evaluate.undecided_in(alarm, inverter.readings) != inverter.readings.size { return [] }
+  [Note.never_judged(alarm.name.text, inverter.name)]
 }
 
 spec fn pending_on(alarm: Alarm, inverter: Inverter, max_gap: Duration) -> [Note] {

@@ -22,6 +22,24 @@ pub data Group { name: Name, inverters: List<Name> }
 // With no `clear`, an alarm clears as soon as `when` is false.
 pub data Alarm { name: Name, when: Condition, hold: Duration, clear: Condition? }
 
+pub fn Alarm.uses_peers(self, measurements: [Measurement]) -> Bool {
+  claim result == @refers_to_peers(measurements)
+
+  for index, measurement in measurements {
+    if measurement is :column(_) { continue }
+    if @when.uses_measurement(index) or @clear?.uses_measurement(index) == true { return true }
+  }
+
+  false
+}
+
+pub spec fn Alarm.refers_to_peers(self, measurements: [Measurement]) -> Bool {
+  any index, measurement in measurements {
+    measurement is :peers(..)
+      and (@when.refers_to(index) or (@clear is some(clear) and clear.refers_to(index)))
+  }
+}
+
 pub spec fn Alarm.is_met_by(self, values: [Number?]) -> Bool { @when.is_surely(true, values) }
 
 pub spec fn Alarm.is_cleared_by(self, values: [Number?]) -> Bool {
