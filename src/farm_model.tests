@@ -11,6 +11,8 @@ table Kind | when: Str         | clear: Str {
   both     | "t > 2 and v > 0" | "clear when v == 0"
   ratio    | "not t / v < 1.5" | ""
   distance | "abs(v - t) > 1"  | "clear when t == v"
+  weak     | "t < peers(t)"    | "clear when t > peers(t)"
+  lagging  | "t > 2"           | "clear when t <= 2 and v >= peers(t)"
 }
 
 // Every length of time in a run is a few of one of these.
@@ -38,6 +40,7 @@ table Inverter | label: Str {
 type Few = Int where 0 <= it <= 4
 type Units = Int where 1 <= it <= 4
 type Nudge = on_time | late | early  // A reading may be a microsecond off.
+type MinPeers = Int where 1 <= it <= 2
 type Alarm { kind: Kind, hold: Few }
 type Line { zone: Zone, place_in_file: u8 }
 
@@ -64,6 +67,8 @@ pub type Farm {
   unit: Unit,
   max_gap: Units,
   max_gap_option: Units?,
+  min_peers: MinPeers,
+  loner: Inverter?,  // This one is in a group of its own.
 }
 
 // The names go against the order of the file.
@@ -77,7 +82,9 @@ pub fn Farm.rules(self) -> Text {
     "alarm {name} when {alarm.kind.when} for {alarm.hold}{@unit.symbol} {alarm.kind.clear}"
   })
 
-  "measurements unused, t, v\nmax gap {@max_gap}{@unit.symbol}\n{alarms.join("\n")}"
+  group = @loner.map(inverter => "group apart \"{inverter.label}\"") else ""
+  limits = "max gap {@max_gap}{@unit.symbol}\nmin peers {@min_peers}"
+  "measurements unused, t, v\n{limits}\n{group}\n{alarms.join("\n")}"
 }
 
 pub fn Farm.options(self) -> Text {
@@ -123,8 +130,19 @@ fn cell(value: Few?) -> Text { value.map(n => "{n}") else "" }
 
 fn show_time(moment: Moment) -> Text { "{time.Timestamp.of(moment)}" }
 
+// Returns twice `peers(t)`. There are at most two peers, so there's nothing to sort.
+fn Farm.twice_median(self, own: Inverter, now: Moment, max_gap: Duration) -> Int? {
+  peers = Inverter.all.filter(other => other != own and @loner != other and @loner != own)
+  values = peers.filter_map(peer => {
+    recent = @series(peer).filter(each => now - max_gap <= each.0 <= now)
+    recent.filter_map(each => each.1.t).last()
+  })
+
+  if values.size < @min_peers { none } else { values[0] + values[values.size - 1] }
+}
+
 // Returns whether `when` is true, which is none if it's undecided, and whether the alarm clears.
-fn verdict(kind: Kind, t: Few?, v: Few?) -> (Bool?, Bool) {
+fn verdict(kind: Kind, t: Few?, v: Few?, twice_median: Int?) -> (Bool?, Bool) {
   is_hot = t.map(n => n > 2)
   match kind {
     :plain => (is_hot, is_hot == false)
@@ -146,6 +164,14 @@ fn verdict(kind: Kind, t: Few?, v: Few?) -> (Bool?, Bool) {
     :distance => {
       (some(a), some(b)) = (t, v) else return (none, false)
       (a > b + 1 or b > a + 1, a == b)
+    }
+    :weak => {
+      (some(own), some(twice)) = (t, twice_median) else return (none, false)
+      (2 * own < twice, 2 * own > twice)
+    }
+    :lagging => {
+      (some(own), some(twice)) = (v, twice_median) else return (is_hot, false)
+      (is_hot, is_hot == false and 2 * own >= twice)
     }
   }
 }
@@ -170,11 +196,12 @@ pub fn Farm.report(self) -> List<Text> {
   var rows = List<(Int, Moment, Text)>(), notes = List<Text>()
   for (name, alarm) in @alarms() {
     hold = @unit.length * alarm.hold
-    var skipped = 0
+    var skipped = 0, unheard = List<Text>()
     for inverter in Inverter.all {
       var heard = List<Heard>(), fired: Moment? = none
       for (now, reading) in @series(inverter) {
-        (when, clears) = verdict(alarm.kind, reading.t, reading.v)
+        (when, clears) =
+          verdict(alarm.kind, reading.t, reading.v, @twice_median(inverter, now, max_gap))
         if when is none and not clears {
           skipped += 1
           continue
@@ -190,6 +217,10 @@ pub fn Farm.report(self) -> List<Text> {
         }
       }
 
+      if heard.is_empty() and not @series(inverter).is_empty() {
+        unheard.push("{name} skipped every reading of {inverter.label}")
+      }
+
       if fired is some(since) {
         rows.push((Int(inverter), since, row(inverter, name, since, "still active")))
       } else if heard.last() is some(last) and last.is_met {
@@ -200,8 +231,17 @@ pub fn Farm.report(self) -> List<Text> {
 
     if skipped > 0 {
       count = skipped.with_noun("reading", "readings")
-      notes.push("{name} skipped {count}, for an empty cell or a division by zero")
+      if alarm.kind is :weak | :lagging {
+        notes.push("{name} skipped {count}, for an empty cell, a division by zero or too few peers")
+        notes.append(unheard)
+      } else {
+        notes.push("{name} skipped {count}, for an empty cell or a division by zero")
+      }
     }
+  }
+
+  if @loner is some(listed) and @series(listed).is_empty() {
+    notes.push("Group apart lists {listed.label}, which has no readings")
   }
 
   heading = if rows.is_empty() { "No alarms fired" } else { "INVERTER ALARM FIRED CLEARED" }
