@@ -99,7 +99,8 @@ fn run(rules_file: cli.File, readings_file: cli.FileOrDash, options: RunOptions)
     last rules.load returned accepted
       and used == accepted
       and last load_readings returned loaded
-      and input == loaded
+      and peers.are_filled_in(input.inverters, loaded.inverters, accepted, max_gap)
+      and input.unended_row == loaded.unended_row
       and max_gap == (options.max_gap else accepted.max_gap)
   }
 

@@ -7,6 +7,8 @@ import ./number
 
 pub data Name { text: Text, offset: Size }
 
+pub type Count = Int where it >= 1
+
 pub type Parser {
   input: Scanner,
   // The measurements that the conditions have used so far. A Quantity has an index into this list.
@@ -100,7 +102,7 @@ pub fn Parser.duration(edit self) -> Duration {
 
 // Returns a whole number from 1 up. Nothing can be counted as far as the largest Int, so that
 // stands for any number that's larger.
-pub fn Parser.count(edit self) -> Int {
+pub fn Parser.count(edit self) -> Count {
   word = @next_word()
   if not word.bytes.all(byte => byte.is_digit()) or word.bytes.all(byte => byte == '0') {
     fail @expected("a whole number from 1 up")

@@ -81,11 +81,22 @@ fn absent_inverters(groups: [Group], inverters: [Inverter]) -> List<Note> {
   claim result == groups.flat_map(group => absent_from(group, inverters))
 
   present = Set.of(inverters.map(inverter => inverter.name))
-  groups.flat_map(group => {
-    group.inverters
-      .filter(listed => not present.has(listed.text))
-      .map(listed => Note.absent(group.name.text, listed.text))
-  })
+  prove every name: Text {
+    present.has(name) == inverters.any(inverter => inverter.name == name)
+  }
+
+  var notes = List<Note>()
+  for done, group in groups {
+    invariant notes == groups[..done].flat_map(each => absent_from(each, inverters))
+
+    absent = group.inverters.filter(listed => not present.has(listed.text))
+    prove absent == group.inverters.filter(
+      listed => not inverters.any(inverter => inverter.name == listed.text)
+    )
+    notes.append(absent.map(listed => Note.absent(group.name.text, listed.text)))
+  }
+
+  notes
 }
 
 fn firings_in(history: History, inverter: Str, alarm: Str) -> List<Firing> {

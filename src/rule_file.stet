@@ -1,7 +1,7 @@
 // A rule file as it was written, before anything but its syntax has been checked.
 import ./condition { Condition, Measurement }
 import ./number { Number }
-import ./parser { Name, Parser }
+import ./parser { Count, Name, Parser }
 
 pub data RuleFile {
   declared: List<Name>,
@@ -15,7 +15,7 @@ pub data RuleFile {
 
 pub data MaxGap { length: Duration, offset: Size }
 
-pub data MinPeers { count: Int, offset: Size }
+pub data MinPeers { count: Count, offset: Size }
 
 pub data Group { name: Name, inverters: List<Name> }
 

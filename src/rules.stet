@@ -3,7 +3,7 @@ import printf
 import scan
 import ./condition { Condition, Measurement }
 import ./number { Number }
-import ./parser { Name }
+import ./parser { Count, Name }
 import ./rule_file { Alarm, Group, MaxGap, RuleFile }
 import ./search
 
@@ -13,7 +13,7 @@ pub type Rules {
   // The ones that alarms use, in the order of a reading's values.
   pub readonly measurements: List<Measurement>,
   pub readonly max_gap: Duration,
-  pub readonly min_peers: Int,
+  pub readonly min_peers: Count,
   pub readonly groups: List<Group>,
   pub readonly alarms: List<Alarm>,
 }
