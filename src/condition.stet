@@ -250,3 +250,63 @@ spec fn Quantity.refers_to(self, index: Int) -> Bool {
     :chain(first, rest) => first.refers_to(index) or any step in rest { step.1.refers_to(index) }
   }
 }
+
+// A condition can't tell two readings apart by values that it doesn't refer to.
+pub proof fn same_answers(whole: Condition, a: [Number?], b: [Number?]) {
+  require every index: Size {
+    if whole.refers_to(index) { identical(a.get(index), b.get(index)) }
+  }
+
+  claim every answer: Bool { whole.is_surely(answer, a) == whole.is_surely(answer, b) }
+
+  match whole.form {
+    :comparison(left, _, right) => {
+      same_meaning(left, a, b)
+      same_meaning(right, a, b)
+    }
+    :negation(inner) => same_answers(inner, a, b)
+    :all(parts) | :any(parts) => {
+      prove every part in parts {
+        every answer: Bool { part.is_surely(answer, a) == part.is_surely(answer, b) }
+      } by {
+        same_answers(part, a, b)
+      }
+    }
+  }
+}
+
+proof fn same_meaning(whole: Quantity, a: [Number?], b: [Number?]) {
+  require every index: Size {
+    if whole.refers_to(index) { identical(a.get(index), b.get(index)) }
+  }
+
+  claim whole.meaning(a) == whole.meaning(b)
+
+  if whole is :abs(inner) { same_meaning(inner, a, b) }
+  if whole is :chain(first, rest) {
+    same_meaning(first, a, b)
+    prove every step in rest { step.1.meaning(a) == step.1.meaning(b) } by {
+      same_meaning(step.1, a, b)
+    }
+
+    if first.meaning(a) is some(total) { same_chain(total, rest, 0, a, b) }
+  }
+}
+
+proof fn same_chain(
+  total: Rational,
+  steps: [(Operator, Quantity)],
+  at: Int,
+  a: [Number?],
+  b: [Number?],
+) {
+  require every step in steps { step.1.meaning(a) == step.1.meaning(b) }
+  decreases max(steps.size - at, 0)
+  claim chain_meaning(total, steps, at, a) == chain_meaning(total, steps, at, b)
+
+  if not 0 <= at < steps.size { return }
+  (operator, operand) = steps[at]
+  if operand.meaning(a) is some(value) and operator.meaning(total, value) is some(next) {
+    same_chain(next, steps, at + 1, a, b)
+  }
+}

@@ -90,7 +90,8 @@ fn run(rules_file: cli.File, readings_file: cli.FileOrDash, options: RunOptions)
   // No reading is looked at unless the rules were accepted.
   claim before load_readings(_, _) { rules.load returned _ }
 
-  // What's printed is the report on those rules and readings, with the limit that the user chose.
+  // What's printed is the report on those rules and readings, with the peers' medians filled in,
+  // and with the limit that the user chose.
   claim before load_readings(_, wanted) {
     last rules.load returned accepted and wanted == accepted.measurements
   }

@@ -1,9 +1,10 @@
 // Works out each `peers(…)` at every reading. Nothing else lets one inverter affect another.
 import ./condition { Quantity }
+import ./evaluate
 import ./median { Limits, Sample, Window }
 import ./number { Number }
 import ./readings { Inverter, Reading }
-import ./rule_file { Group }
+import ./rule_file { Alarm, Group }
 import ./rules { Rules }
 
 // What one `peers(…)` comes to, by inverter and then by reading.
@@ -28,7 +29,9 @@ pub fn fill_in(edit inverters: List<Inverter>, checked: Rules, max_gap: Duration
       }
     }
 
-    invariant every later in index..found.size { have_same_values(later, inverters, old inverters) }
+    invariant every later: Size {
+      later < index or have_same_values(later, inverters, old inverters)
+    }
 
     if each is some(medians) { store(edit inverters, index, medians) }
   }
@@ -175,10 +178,10 @@ pub spec fn are_filled_in(
   max_gap: Duration,
 ) -> Bool {
   limits = Limits { max_gap, min_peers: checked.min_peers }
-  have_same_shape(filled, loaded) and every index, measurement in checked.measurements {
-    match measurement {
-      :column(_) => have_same_values(index, filled, loaded)
-      :peers(_, value) => every own, inverter in filled {
+  have_same_shape(filled, loaded) and every index: Size {
+    match checked.measurements.get(index) {
+      some(:column(_)) | none => have_same_values(index, filled, loaded)
+      some(:peers(_, value)) => every own, inverter in filled {
         every reading in inverter.readings {
           index < reading.values.size
             and is_median_of_peers(
@@ -192,6 +195,31 @@ pub spec fn are_filled_in(
             )
         }
       }
+    }
+  }
+}
+
+// An alarm without `peers(…)` sees just what it would in its inverter's own readings, as loaded.
+pub proof fn other_alarms_are_left_alone(
+  alarm: Alarm,
+  own: Size,
+  filled: [Inverter],
+  loaded: [Inverter],
+  checked: Rules,
+  max_gap: Duration,
+) {
+  require are_filled_in(filled, loaded, checked, max_gap), own < loaded.size
+  require not alarm.refers_to_peers(checked.measurements)
+  claim evaluate.samples_in(alarm, filled[own].readings)
+    == evaluate.samples_in(alarm, loaded[own].readings)
+
+  (after, before) = (filled[own].readings, loaded[own].readings)
+  prove every at in 0..after.size {
+    evaluate.samples_in(alarm, after)[at] == evaluate.samples_in(alarm, before)[at]
+  } by {
+    condition.same_answers(alarm.when, after[at].values, before[at].values)
+    if alarm.clear is some(clear) {
+      condition.same_answers(clear, after[at].values, before[at].values)
     }
   }
 }

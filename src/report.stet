@@ -199,7 +199,7 @@ spec fn all_firings_of(alarm: Alarm, inverters: [Inverter], max_gap: Duration) -
   inverters.flat_map(inverter => firings_of(alarm, inverter, max_gap))
 }
 
-// These depend on no other alarm, and on no other inverter's readings.
+// These depend on no other alarm, and on other inverters only through the readings' `peers(…)`.
 spec fn firings_of(alarm: Alarm, inverter: Inverter, max_gap: Duration) -> [Firing] {
   samples = evaluate.samples_in(alarm, inverter.readings)
   timing = Timing { hold: alarm.hold, max_gap }
