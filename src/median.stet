@@ -37,8 +37,9 @@ pub fn Window.median_at(edit self, now: Moment, own: Size) -> Number? {
   claim identical(@samples, old @samples) and @limits == old @limits
 
   while @arrived < @samples.size and @samples[@arrived].time <= now {
-    invariant @arrived <= @samples.size and is_ranked(@ranked)
+    // Samples arrive in order of time, so each one only replaces one that's no later.
     invariant keeps_latest(@ranked, @samples, @arrived, now, @limits)
+    invariant @arrived <= @samples.size and is_ranked(@ranked)
 
     replace_latest(edit @ranked, @samples[@arrived])
     @arrived += 1
@@ -67,7 +68,6 @@ fn replace_latest(edit ranked: List<Sample>, latest: Sample) {
     ranked.remove(at)
   }
 
-  prove is_ranked(ranked) and every sample in ranked { sample.inverter != latest.inverter }
   rank = rank_for(latest, ranked)
   proof fits_at(ranked, rank, latest)
   ranked.insert(rank, latest)
@@ -78,6 +78,8 @@ fn rank_for(sample: Sample, ranked: [Sample]) -> Int {
   var low = 0, high = ranked.size
   while low < high {
     invariant 0 <= low <= high <= ranked.size
+
+    // The sample belongs between these two.
     invariant low == 0 or not is_at_most(sample, ranked[low - 1])
     invariant high == ranked.size or is_at_most(sample, ranked[high])
 

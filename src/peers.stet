@@ -58,7 +58,6 @@ fn medians_of(value: Quantity, inverters: [Inverter], groups: [Group], limits: L
 
   var medians: Medians = inverters.map(inverter => List.filled(inverter.readings.size, none))
   for group, members in members_by_group(inverters, groups) {
-    invariant fits(medians, inverters)
     invariant every own, inverter in inverters {
       every at, reading in inverter.readings {
         if group_of(inverter, groups) < group {
@@ -72,8 +71,6 @@ fn medians_of(value: Quantity, inverters: [Inverter], groups: [Group], limits: L
     prove are_samples_of(samples, value, inverters, groups, group)
     visits = visits_to(inverters, members)
     for done, visit in visits {
-      invariant identical(window.samples, samples) and window.limits == limits
-      invariant fits(medians, inverters)
       invariant every own, inverter in inverters {
         every at, reading in inverter.readings {
           if group_of(inverter, groups) < group
