@@ -31,7 +31,7 @@ alarm overheating
   clear when temperature < 75  # hysteresis. Without it, the alarm clears once `when` is false
 ```
 
-- **Values** are measurements and numbers, with `+ - * /`, `abs(…)` and parentheses. Arithmetic is exact, so `0.1 + 0.2 == 0.3`.
+- **Values** are measurements and numbers, with `+ - * /`, `abs(…)`, [`peers(…)`](#peers) and parentheses. Arithmetic is exact, so `0.1 + 0.2 == 0.3`.
 - **Conditions** compare values with `< <= > >= == !=`, or as in `49.5 <= frequency <= 50.5`. Combine them with `not`, `and` and `or`, which bind in that order.
 - **Lengths of time** have a unit and no spaces, as in `30s`, `10m`, `1h30m` or `2d`.
 
@@ -70,7 +70,51 @@ The timer starts at the first reading that meets the condition. It adds the time
 
 If two readings are more than `max gap` apart, the time between them isn't added, and what was counted is kept. Above, INV-01 is hot from 12:00 to 12:05, is silent until 12:40, and so reaches its ten minutes at 12:45.
 
-An empty cell or a division by zero can leave a condition undecided, though `a > 1 or b > 1` is still true if a is 2 and b is empty. An undecided `clear when` doesn't clear. If `when` is undecided and the reading doesn't clear the alarm, the alarm skips that reading, as if it had never arrived.
+An empty cell, a division by zero or too few peers can leave a condition undecided, though `a > 1 or b > 1` is still true if a is 2 and b is empty. An undecided `clear when` doesn't clear. If `when` is undecided and the reading doesn't clear the alarm, the alarm skips that reading, as if it had never arrived.
+
+## Peers
+
+Output follows the weather, so a fixed threshold can miss a weak inverter. Compare it with the others instead:
+
+```
+measurements p
+max gap 15m
+
+group small "INV-15", "INV-16", "INV-17", "INV-18"
+min peers 2
+
+alarm weak
+  when peers(p) > 4000 and p < 0.8 * peers(p)
+  for 30m
+  clear when p > 0.9 * peers(p)
+```
+
+In this example a cloud passes over the whole farm at 12:15, but only INV-03 makes a third less than its peers:
+
+    tmp/alarms run examples/peers.rules examples/peers.csv
+
+```
+INVERTER  ALARM  FIRED                 CLEARED
+INV-03    weak   2027-06-01T12:30:10Z  2027-06-01T12:45:10Z
+
+weak skipped 4 readings, for an empty cell, a division by zero or too few peers.
+Group small lists INV-18, which has no readings.
+24 readings from 6 inverters, with 0 gaps of more than 15m.
+```
+
+**`peers(VALUE)`** is the exact median of VALUE over the other inverters in this one's group. With an even count, that's the mean of the middle two. It may stand wherever a value may, and VALUE is any value without `peers(…)` in it, as in `peers(ac / dc)`.
+
+- Each peer contributes once, from its latest reading, at or before this one's time, on which VALUE can be worked out. If that's more than `max gap` (or `--max-gap`) earlier, the peer doesn't count.
+- If fewer than `min peers` count, the value is missing, just like an empty cell. That's why the first two readings of each group were skipped above. `min peers` takes a whole number from 1 up, may be given once, and is otherwise 3.
+- An alarm is still judged only at its own inverter's readings.
+
+**A group** has a name, formed like an alarm's, and one or more inverters. Each is quoted within one line, with `""` for a quote and `#` as plain text, and has to match an inverter's name exactly. The unlisted inverters together form one more group. A rule file is rejected if it repeats a group's name, lists an inverter twice anywhere, or lists an empty name. You can still call a measurement or an alarm `peers`, `group` or `min`.
+
+**The check** treats `peers(VALUE)` like another measurement, which could be any number. Two are the same if they're written alike, apart from spacing and comments, so `peers(v * i)` isn't `peers(i * v)`. Without `peers(p) > 4000`, the alarm above is rejected, because it would both fire and clear when p is -17 and peers(p) is -20.
+
+**The report** names each listed inverter that has no rows, after the alarms' notes. And if an alarm that uses `peers(…)` skipped all of an inverter's readings, perhaps because its group is too small, a line such as this follows the count:
+
+    weak skipped every reading of INV-09.
 
 ## What's proved and what's tested
 
@@ -78,18 +122,20 @@ The proofs start once the rule file and the rows have been parsed, and stop befo
 
 Proved:
 - **Arithmetic is exact.** `+ - * /`, `abs` and comparisons give what they do in mathematics, at any size. A condition is true, false or undecided just as described above.
-- **No reading can both fire and clear an accepted alarm,** even with products, ratios or empty cells.
+- **No reading can both fire and clear an accepted alarm,** even with products, ratios or empty cells, and whatever its peers read.
 - **The rest of the check is always made.** Rules are accepted only if every measurement that the parser found is declared, `max gap` is given once and is more than 0s, and the search finished without finding a part that's never true, or an alarm that could never clear. That the search does find those is only tested, and it can miss one that has a product or a ratio.
 - **No reading is read until the rules have been accepted.**
 - **No row runs over two lines.** A line is accepted only if the CSV reader isn't left in the middle of a row. That each line that isn't blank then becomes a row is only tested.
 - **A line is marked as perhaps cut short** exactly if it added a row and was passed in as having no line ending. Seeing the ending, the line's number, and printing the note are only tested.
 - **The timer** fires and clears an alarm exactly as described above, for any number of readings and gaps. It never fires before the hold time has passed since the first reading, and is never on twice at once.
-- **A run uses the right numbers:** each alarm's own conditions and hold time, and `--max-gap` if it's given, or else the rule file's limit.
-- **The report's alarms are just what the timers found.** Each time that an alarm was on is there once, by inverter and then by time, and so are the pending timers and the counts of skipped readings. What's found for an inverter depends on no other inverter's readings.
+- **A run uses the right numbers:** each alarm's own conditions and hold time, the rule file's groups, its `min peers` or else 3, and `--max-gap` if it's given, or else the rule file's limit.
+- **The report's alarms are just what the timers found.** Each time that an alarm was on is there once, by inverter and then by time, and so are the pending timers, the counts of skipped readings, and the notes on inverters that were always skipped or have no rows.
+- **`peers(…)` is exactly the median of the peers that count,** and is missing just when too few do. It never uses the inverter's own readings, another group's, a later one or one that's too old.
+- **An alarm without `peers(…)` depends on no other inverter's readings,** even if other alarms use it.
 - **Merging loses nothing.** A parsed row is filed under its own inverter. An inverter's rows, in any order, become one reading for each time, in order, with just those rows' values. They're refused exactly when two with the same time have different values. That a number is the same value however it's spelled is only tested.
 
 Checked on every call, so that a bug stops the run and doesn't change its answer:
-- The timer is given readings in order of time.
+- The timer is given readings in order of time, and medians are worked out in that order too.
 - A condition only refers to measurements that the parser listed.
 - Reducing a large fraction leaves no remainder.
 
@@ -97,10 +143,12 @@ The reading in "it would both fire and clear when …" is tried before it's show
 
 Only tested:
 - Parsing rules, numbers, times and CSV, the limits on their size, and passing a file's lines and rows from one step to the next.
-- That good rules are accepted, and that repeated or reserved names aren't.
+- Which uses of `peers(…)` are the same.
+- That good rules are accepted, and that repeated, reserved or empty names and a nested `peers(…)` aren't.
+- That the order of the rows changes no alarm in a whole run. Merging and the medians are each proved, as above.
 - That the check is quick for common rules about 24 strings, and gives up on a hard one. slow/hard_rule.sh tries the real limit, and is run by hand.
 - The report's text and its last line, the messages and the exit codes.
 
-Most of that is compared with a plain model on generated inputs: expressions, decimals, the search for contradictions, and whole reports. A generated run has up to four alarms on three inverters, with rows that are split, repeated and shuffled, in three time zones. Generated logs also get stray quotes in any column, and are cut at each of their last bytes.
+Most of that is compared with a plain model on generated inputs: expressions, decimals, the search for contradictions, the medians of up to 16 inverters in three groups, and whole reports. A generated run has up to four alarms on three inverters, with rows that are split, repeated and shuffled, in three time zones. Generated logs also get stray quotes in any column, and are cut at each of their last bytes.
 
-All the readings are held in memory. A month of five measurements a minute from 100 inverters (4.3 million rows) took 5 seconds and 820 MB.
+All the readings are held in memory. A month of five measurements a minute from 100 inverters (4.3 million rows) took 5 seconds and 820 MB. The alarm `weak`, on a month of one measurement from 100 inverters in one group, took 8 seconds and 960 MB. Its time for each reading grows with the group: the same number of rows from one group of 3,000 took 51 seconds.

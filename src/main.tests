@@ -278,6 +278,27 @@ test "the example in the README" with scenarios {
   })
 }
 
+const peers_rules: [u8] = embed "../examples/peers.rules"
+const peers_readings: [u8] = embed "../examples/peers.csv"
+
+test "the example of peers in the README" with scenarios {
+  with_rules("", () => {
+    write_file("rules", peers_rules)
+    write_file("readings", peers_readings)
+    expect run_command("run rules readings") == CommandResult {
+      stdout: """
+        INVERTER  ALARM  FIRED                 CLEARED
+        INV-03    weak   2027-06-01T12:30:10Z  2027-06-01T12:45:10Z
+
+        weak skipped 4 readings, for an empty cell, a division by zero or too few peers.
+        Group small lists INV-18, which has no readings.
+        24 readings from 6 inverters, with 0 gaps of more than 15m.
+
+        """,
+    }
+  })
+}
+
 test "a comment ends at a lone CR, and doesn't hide the alarms after it" with scenarios {
   with_rules(
     "{hot_rules}\n# The worst case\nalarm fire when temperature > 120".replace("\n", "\r"),

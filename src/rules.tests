@@ -90,6 +90,14 @@ test "min peers takes a whole number from 1 up, once" {
   expect problems_in_statements("min peers 2 min peers 2") == ["2:23: `min peers` is given twice"]
 }
 
+test "peers, group and min can be names, even just before the statements that they start" {
+  word = each("peers", "group", "min")
+  next = each("", "min peers 2", "group {word} \"A\"")
+  (declaration, alarm) = ("measurements {word}", "alarm {word} when 1 < {word}")
+  expect problems_in_statements("{declaration} {alarm} {next}") == []
+  expect problems_in_statements("{alarm} {declaration} {next}") == []
+}
+
 fn problems_in_alarm(clauses: Str) -> List<Text> {
   problems_in(
     "measurements t, v, i, other max gap 5m alarm first when other > 0 alarm a\n{clauses}"
