@@ -5,9 +5,9 @@ None.
 
 ## Rules that must always hold
 1. An alarm fires at the first reading by which its condition has lasted for its hold time, and never earlier.
-2. A gap pauses the timer. The time that was counted is kept, and the silence adds nothing.
+2. A gap pauses the timer, for a hold time and a clearing time alike. The time that was counted is kept, and the silence adds nothing.
 3. A gap never fires or clears anything. Only a reading does.
-4. An active alarm stays on until a reading meets its clearing condition.
+4. An active alarm clears at the first reading by which its clearing condition has lasted for its clearing time, and never earlier. Until then it stays on, with the same firing time.
 5. Nothing runs if a rule has an unknown measurement or contradictory thresholds.
 6. One inverter's readings never change another's alarms, except through `peers(…)`, within a group. So an alarm without `peers(…)` depends on no other inverter. The order of the rows changes no alarm.
 7. A value that's exactly on a threshold is treated as exactly on it. Nothing is rounded.
@@ -15,6 +15,7 @@ None.
 9. A report that used a row with no line ending always says so, and no other report does.
 10. `peers(…)` is exactly the median of the peers that count. It never uses the inverter's own readings, another group's, a later one or one that's too old.
 11. No reading can both fire and clear an accepted alarm, whatever its peers read.
+12. An alarm with no clearing time, or with `0s`, clears at the first reading that meets its clearing condition. So a rule file with none gives the same answers as it did before there were clearing times.
 
 ## Other rules
 - A measurement is known if the rule file declares it. A run also refuses readings that have no column for one that a rule uses.
@@ -23,7 +24,7 @@ None.
 - The check needn't reason about products, or about a part that can never matter beside the others. README.md gives those limits.
 - An alarm that the check can't show to be sound is rejected, and is never run with a warning. That refuses some sound ones, such as `when v * i > 5000 clear when v * i < 4000 or i == 0`.
 - Every rule file needs an alarm, and exactly one `max gap`, which is more than 0s. There's no default.
-- Statements may come in any order, and line breaks and indentation mean nothing, except that a comment runs to the end of its line. In a rule file, that's an LF, a CR LF or a lone CR. An alarm's clauses go in the order `when`, `for`, `clear when`.
+- Statements may come in any order, and line breaks and indentation mean nothing, except that a comment runs to the end of its line. In a rule file, that's an LF, a CR LF or a lone CR. An alarm's clauses go in the order `when`, `for`, `clear when`, `for`. Any other `for` is a syntax error.
 - A name has ASCII letters, digits, `_` and `.`, starts with a letter or `_`, and is case-sensitive. It can't be a keyword or be declared twice, and a measurement can't be `time` or `inverter`.
 - `peers`, `group` and `min` aren't keywords. `peers` is the median only when a `(` comes next. A group may have the name of an alarm or a measurement.
 - `min peers` is written in digits alone, so `2.0`, `+2` and `1e1` are bad. It has no upper limit, and isn't compared with the sizes of the groups.
@@ -32,8 +33,11 @@ None.
 - The check's messages show a `peers(…)` without its spacing, as in `peers(ac/dc)`. They leave out a measurement that the alarm only uses inside one.
 - `check` stops at the first syntax error. It looks for contradictions only once every measurement is known.
 - Each search for a contradiction may do a fixed amount of work, which is the same on every machine. If one runs out, the rules are rejected. A list of 2,000 codes fits.
-- The reading after a gap counts like any other: it can reset a timer, clear an alarm, or fire one that has no hold time.
-- Clearing has no hold time, and an alarm that has cleared needs its whole hold time again.
+- The reading after a gap counts like any other: it can start or reset a timer, clear an alarm that has no clearing time, or fire one that has no hold time.
+- An alarm that has cleared needs its whole hold time again.
+- A clearing time only delays an active alarm. One reading that meets the clearing condition resets a pending alarm's timer.
+- A reading on which `clear when` is undecided is silence to the clearing count, unless `when` is true. Then no value in the empty cell could make `clear when` true, so the count is reset.
+- A reading on which `clear when` is false resets the clearing count even if `when` is undecided. The report still counts it as skipped: that count doesn't depend on the clearing time.
 - Each run starts with every alarm off. Nothing is carried over from an earlier run.
 - A line of readings ends at an LF or a CR LF, and is blank only if there's nothing else on it. A lone CR is text inside a quoted cell, and makes a bad row anywhere else, as in a file that's cut between a CR and its LF.
 - Spaces and tabs around a cell's text are ignored, but one outside its quotes makes a bad row. `NaN` and the like are bad rows, and not missing values.
