@@ -8,8 +8,8 @@ import ./timer { History, Sample, Signal, Timing }
 pub data Outcome { history: History, undecided: Size }
 
 pub fn outcome(alarm: Alarm, series: [Reading], max_gap: Duration) -> Outcome {
-  // The timer goes by this alarm's own conditions and hold time, and by the limit that's given.
-  spec timing = Timing { hold: alarm.hold, max_gap }
+  // The timer goes by this alarm's own conditions and times, and by the limit that's given.
+  spec timing = timing_of(alarm, max_gap)
   claim result.history.episodes == timer.episodes_in(samples_in(alarm, series), timing)
   claim timer.is_state_after(result.history.state, samples_in(alarm, series), timing)
   claim result.undecided == undecided_in(alarm, series)
@@ -18,7 +18,11 @@ pub fn outcome(alarm: Alarm, series: [Reading], max_gap: Duration) -> Outcome {
     series.map(reading => Sample { time: reading.time, signal: signal_from(alarm, reading) })
   prove samples == samples_in(alarm, series)
   Outcome {
-    history: timer.follow(samples, Timing { hold: alarm.hold, max_gap }),
+    history: timer.follow(samples, Timing {
+      hold: alarm.hold,
+      clearing_time: alarm.clearing_time,
+      max_gap,
+    }),
     undecided: samples.count(sample => sample.signal is :unknown),
   }
 }
@@ -50,6 +54,10 @@ table signal(when: Truth, clear: Truth) -> Signal {
 }
 
 // The rest of this file says what the functions above have to return.
+
+pub spec fn timing_of(alarm: Alarm, max_gap: Duration) -> Timing {
+  Timing { hold: alarm.hold, clearing_time: alarm.clearing_time, max_gap }
+}
 
 // Only the clearing condition clears an alarm, and only its own condition counts toward firing.
 spec fn signal_in(alarm: Alarm, reading: Reading) -> Signal {

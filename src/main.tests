@@ -816,3 +816,119 @@ test "an alarm that only clears by peers gets their notes, and one without doesn
 
   expect_report(rules_text, "time,inverter,t\n{rows.join("")}", expected)
 }
+
+// Each inverter's values of one measurement start at noon, and are this many minutes apart.
+fn readings_every(minutes: Int, measurement: Str, inverters: [(Str, List<Int>)]) -> Text {
+  var text = "time,inverter,{measurement}\n"
+  for (name, values) in inverters {
+    for at, value in values {
+      text.add("{clock_text(12 * 60 + at * minutes)},{name},{value}\n")
+    }
+  }
+
+  text
+}
+
+test "an alarm waits for its clearing time, and then needs its whole hold time" with scenarios {
+  rules_text = """
+    measurements t
+    max gap 5m
+    alarm hot
+      when t > 80
+      for 5m
+      clear when t < 75
+      for 10m
+    """
+
+  input = readings_every(5, "t", [("A", [85, 85, 70, 70, 70, 85, 85, 70, 70, 70])])
+  expected = """
+    INVERTER  ALARM  FIRED                 CLEARED
+    A         hot    2027-06-01T12:05:00Z  2027-06-01T12:20:00Z
+    A         hot    2027-06-01T12:30:00Z  2027-06-01T12:45:00Z
+
+    10 readings from 1 inverter, with 0 gaps of more than 5m.
+
+    """
+
+  expect_report(rules_text, input, expected)
+}
+
+test "the clearing count is reset, even between the two thresholds" with scenarios {
+  rules_text = """
+    measurements t
+    max gap 5m
+    alarm hot when t > 80 clear when t < 75 for 10m
+    """
+
+  input = readings_every(5, "t", [("A", [85, 70, 70, 75, 70, 70, 85, 70, 70, 70])])
+  expected = """
+    INVERTER  ALARM  FIRED                 CLEARED
+    A         hot    2027-06-01T12:00:00Z  2027-06-01T12:45:00Z
+
+    10 readings from 1 inverter, with 0 gaps of more than 5m.
+
+    """
+
+  expect_report(rules_text, input, expected)
+}
+
+test "each alarm has its own clearing time, and 0s clears at once" with scenarios {
+  rules_text = """
+    measurements t
+    max gap 5m
+    alarm hot when t > 80 clear when t < 75 for 0s
+    alarm warm when t > 76 clear when t < 75 for 7m30s
+    """
+
+  input = readings_every(5, "t", [("A", [78, 85, 70, 70, 70])])
+  expected = """
+    INVERTER  ALARM  FIRED                 CLEARED
+    A         warm   2027-06-01T12:00:00Z  2027-06-01T12:20:00Z
+    A         hot    2027-06-01T12:05:00Z  2027-06-01T12:10:00Z
+
+    5 readings from 1 inverter, with 0 gaps of more than 5m.
+
+    """
+
+  expect_report(rules_text, input, expected)
+}
+
+test "the edge of a cloud doesn't clear a weak inverter" with scenarios {
+  rules_text = """
+    measurements p
+    max gap 5m
+    min peers 2
+    alarm weak
+      when peers(p) > 4000 and p < 0.8 * peers(p)
+      for 5m
+      clear when p > 0.9 * peers(p)
+      for 10m
+    """
+
+  input = readings_every(5, "p", [
+    ("A", [6000, 6000, 9500, 6000, 6000, 9500, 9500, 9500]),
+    ("B", [10000, 10000, 10000, 10000, 10000, 10000, 10000, 10000]),
+    ("C", [10200, 10200, 10200, 10200, 10200, 10200, 10200, 10200]),
+  ])
+  expected = """
+    INVERTER  ALARM  FIRED                 CLEARED
+    A         weak   2027-06-01T12:05:00Z  2027-06-01T12:35:00Z
+
+    24 readings from 3 inverters, with 0 gaps of more than 5m.
+
+    """
+
+  expect_report(rules_text, input, expected)
+}
+
+test "a bad or repeated clearing time is rejected, and a good one excuses no contradiction"
+    with scenarios {
+  start = "measurements t\nmax gap 5m\nalarm hot\n  when t > 80\n"
+  (rest, part_of_message) = each(
+    ("  clear when t < 75\n  for 10m\n  for 5m\n", "rules:7:3:"),
+    ("  clear when t < 75\n  for 10\n", "rules:6:7:"),
+    ("  clear when t < 85\n  for 10m\n", "contradicts"),
+  )
+
+  expect_rejection("{start}{rest}", part_of_message)
+}

@@ -6,7 +6,7 @@ import ./evaluate
 import ./readings { Inverter, Readings }
 import ./rule_file { Alarm, Group }
 import ./rules { Rules }
-import ./timer { History, Timing }
+import ./timer { History }
 
 // One time that an alarm was on. `cleared` is none if it still is.
 data Firing { inverter: Text, alarm: Text, fired: Moment, cleared: Moment? }
@@ -107,7 +107,7 @@ fn firings_in(history: History, inverter: Str, alarm: Str) -> List<Firing> {
     cleared: episode.cleared,
   })
 
-  if history.state is :active(fired) {
+  if history.state.fired() is some(fired) {
     firings.push(Firing { inverter, alarm, fired, cleared: none })
   }
 
@@ -202,7 +202,7 @@ spec fn all_firings_of(alarm: Alarm, inverters: [Inverter], max_gap: Duration) -
 // These depend on no other alarm, and on other inverters only through the readings' `peers(…)`.
 spec fn firings_of(alarm: Alarm, inverter: Inverter, max_gap: Duration) -> [Firing] {
   samples = evaluate.samples_in(alarm, inverter.readings)
-  timing = Timing { hold: alarm.hold, max_gap }
+  timing = evaluate.timing_of(alarm, max_gap)
   ended = timer.episodes_in(samples, timing).map(episode => Firing {
     inverter: inverter.name,
     alarm: alarm.name.text,
@@ -235,7 +235,7 @@ spec fn never_judged_on(alarm: Alarm, inverter: Inverter) -> [Note] {
 
 spec fn pending_on(alarm: Alarm, inverter: Inverter, max_gap: Duration) -> [Note] {
   samples = evaluate.samples_in(alarm, inverter.readings)
-  counted = timer.pending_for(samples, Timing { hold: alarm.hold, max_gap }) else return []
+  counted = timer.pending_for(samples, evaluate.timing_of(alarm, max_gap)) else return []
   [Note.pending(inverter.name, alarm.name.text, counted, alarm.hold)]
 }
 

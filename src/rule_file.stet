@@ -20,7 +20,13 @@ pub data MinPeers { count: Count, offset: Size }
 pub data Group { name: Name, inverters: List<Name> }
 
 // With no `clear`, an alarm clears as soon as `when` is false.
-pub data Alarm { name: Name, when: Condition, hold: Duration, clear: Condition? }
+pub data Alarm {
+  name: Name,
+  when: Condition,
+  hold: Duration,
+  clear: Condition?,
+  clearing_time: Duration,
+}
 
 pub fn Alarm.uses_peers(self, measurements: [Measurement]) -> Bool {
   claim result == @refers_to_peers(measurements)
@@ -107,9 +113,17 @@ fn parse_alarm(edit input: Parser) -> Alarm {
   name = input.name("the alarm's name")
   input.expect_keyword("when")
   when = input.condition()
-  hold = if input.eat_keyword("for") { input.duration() } else { 0s }
-  if not input.eat_keyword("clear") { return Alarm { name, when, hold, clear: none } }
+  hold = parse_wait(edit input)
+  if not input.eat_keyword("clear") {
+    return Alarm { name, when, hold, clear: none, clearing_time: 0s }
+  }
 
   input.expect_keyword("when")
-  Alarm { name, when, hold, clear: input.condition() }
+  clear = input.condition()
+  Alarm { name, when, hold, clear, clearing_time: parse_wait(edit input) }
+}
+
+// Returns how long the condition that was just parsed has to last.
+fn parse_wait(edit input: Parser) -> Duration {
+  if input.eat_keyword("for") { input.duration() } else { 0s }
 }

@@ -31,6 +31,26 @@ test "a length of time needs a unit, and can't be negative" {
     == "2:5: expected a length of time such as 30s, 10m or 1h30m, but found `{found}`"
 }
 
+test "an alarm may have a hold time, a clearing time, both or neither" {
+  (hold_text, hold) = each(("", 0s), ("for 30m", 30m))
+  (clearing_text, clearing_time) = each(("", 0s), ("for 0s", 0s), ("for 7m30s", 450s))
+  file = parse("alarm a when t > 1 {hold_text} clear when t < 0 {clearing_text} max gap 1m")
+  expect file.alarms is [alarm] and alarm.hold == hold and alarm.clearing_time == clearing_time
+}
+
+test "a clearing time is written like a hold time" {
+  (text, found) = each(("10", "`10`"), ("-5m", "`-`"), ("", "the end of the file"))
+  expect error_in("alarm a when t > 1 clear when t < 0\nfor {text}")
+    == "2:5: expected a length of time such as 30s, 10m or 1h30m, but found {found}"
+}
+
+test "a clearing time needs a `clear when`, and can't be repeated" {
+  expect error_in("alarm a when t > 1\nclear for 5m") == "2:7: expected `when`, but found `for`"
+  expect error_in(
+    "alarm a when t > 1 {each("", "clear when t < 0")} for {each("0s", "1m")}\nfor 5m"
+  ) == "2:1: expected `alarm`, `group`, `min peers`, `measurements` or `max gap`, but found `for`"
+}
+
 test "a missing or stray word is pointed out" {
   expect error_in("alarm when t > 1") == "1:7: expected the alarm's name, but found `when`"
   expect error_in("alarm a t > 1") == "1:9: expected `when`, but found `t`"

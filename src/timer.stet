@@ -9,9 +9,22 @@ pub type Signal =
 
 pub data Sample { time: Moment, signal: Signal }
 
-pub data Timing { hold: Duration, max_gap: Duration }
+pub data Timing { hold: Duration, clearing_time: Duration, max_gap: Duration }
 
-pub type State = idle | pending(counted: Duration, last_met: Moment) | active(fired: Moment)
+// `last_met` is the latest reading that met the condition whose time is being counted.
+pub type State =
+  | idle
+  | pending(counted: Duration, last_met: Moment)
+  | active(fired: Moment)
+  | clearing(fired: Moment, counted: Duration, last_met: Moment)
+
+// Returns when the alarm fired, if it's on. One that's clearing is still on.
+pub fn State.fired(self) -> Moment? {
+  match self {
+    :idle | :pending(..) => none
+    :active(fired) | :clearing(fired, _, _) => fired
+  }
+}
 
 // Returns an alarm's state after one more reading.
 pub fn step(state: State, sample: Sample, timing: Timing) -> State {
@@ -22,32 +35,41 @@ pub fn step(state: State, sample: Sample, timing: Timing) -> State {
     }
   }
 
-  // An active alarm stays on, with the same firing time, until its clearing condition is met.
-  claim if state is :active(_) {
+  // It pauses the count toward clearing in the same way, so nothing clears either.
+  claim if state is :clearing(fired, counted, last_met) and counted < timing.clearing_time {
+    if sample.signal is :clearing and sample.time - last_met > timing.max_gap {
+      result == :clearing(fired, counted, sample.time)
+    }
+  }
+
+  // An alarm that's on keeps its firing time, and only its clearing condition can turn it off.
+  claim if state.fired() is some(fired) {
+    result.fired() == fired or (sample.signal is :clearing and result is :idle)
+  }
+
+  // With no clearing time, the first reading that meets that condition does.
+  claim if state is :active(_) and timing.clearing_time == 0s {
     result == if sample.signal is :clearing { :idle } else { state }
   }
 
   // Only a reading that meets the condition fires an alarm.
-  claim if state is not :active(_) and result is :active(fired) {
+  claim if state.fired() is none and result.fired() is some(fired) {
     sample.signal is :met and fired == sample.time
   }
 
   claim if sample.signal is :unknown { result == state }
 
+  now = sample.time
   match (state, sample.signal) {
-    (_, :clearing) => :idle
-    (_, :unknown) | (:active(_), _) => state
-    (_, :neither) => :idle
-    (:idle, :met) => after_counting(0s, sample.time, timing)
-    (:pending(counted, last_met), :met) => {
-      added = if is_gap(last_met, sample.time, timing.max_gap) {
-        0s
-      } else {
-        sample.time - last_met
-      }
-
-      after_counting(counted + added, sample.time, timing)
-    }
+    (_, :unknown) => state
+    (:idle, :met) => toward_firing(0s, now, timing)
+    (:pending(counted, last_met), :met) =>
+      toward_firing(counted + time_to_add(last_met, now, timing.max_gap), now, timing)
+    (:idle | :pending(..), :clearing | :neither) => :idle
+    (:active(fired), :clearing) => toward_clearing(fired, 0s, now, timing)
+    (:clearing(fired, counted, last_met), :clearing) =>
+      toward_clearing(fired, counted + time_to_add(last_met, now, timing.max_gap), now, timing)
+    (:active(fired) | :clearing(fired, _, _), :met | :neither) => :active(fired)
   }
 }
 
@@ -56,8 +78,16 @@ pub fn is_gap(earlier: Moment, later: Moment, max_gap: Duration) -> Bool {
   later - earlier > max_gap
 }
 
-fn after_counting(counted: Duration, now: Moment, timing: Timing) -> State {
+fn time_to_add(last_met: Moment, now: Moment, max_gap: Duration) -> Duration {
+  if is_gap(last_met, now, max_gap) { 0s } else { now - last_met }
+}
+
+fn toward_firing(counted: Duration, now: Moment, timing: Timing) -> State {
   if counted >= timing.hold { :active(now) } else { :pending(counted, now) }
+}
+
+fn toward_clearing(fired: Moment, counted: Duration, now: Moment, timing: Timing) -> State {
+  if counted >= timing.clearing_time { :idle } else { :clearing(fired, counted, now) }
 }
 
 // A time for which an alarm was on, and which has ended.
@@ -74,7 +104,7 @@ pub fn follow(samples: [Sample], timing: Timing) -> History {
   claim result.episodes == episodes_in(samples, timing)
 
   // Whatever the gaps are, no alarm fires before its hold time has passed on the clock.
-  claim if result.state is :active(fired) { is_late_enough(fired, samples, timing) }
+  claim if result.state.fired() is some(fired) { is_late_enough(fired, samples, timing) }
   claim every episode in result.episodes { is_late_enough(episode.fired, samples, timing) }
 
   // An alarm clears after it fired, and is never on twice at once.
@@ -92,7 +122,7 @@ pub fn follow(samples: [Sample], timing: Timing) -> History {
       at > 0 and last_met <= samples[at - 1].time and counted <= last_met - samples[0].time
     }
 
-    invariant if state is :active(fired) {
+    invariant if state.fired() is some(fired) {
       at > 0 and fired <= samples[at - 1].time and is_late_enough(fired, samples, timing)
     }
 
@@ -102,12 +132,12 @@ pub fn follow(samples: [Sample], timing: Timing) -> History {
         and is_late_enough(episode.fired, samples, timing)
     }
 
-    invariant if state is :active(fired) {
+    invariant if state.fired() is some(fired) {
       every episode in episodes { episode.cleared < fired }
     }
 
     next = step(state, sample, timing)
-    if state is :active(fired) and next is not :active(_) {
+    if state.fired() is some(fired) and next.fired() is none {
       episodes.push(Episode { fired, cleared: sample.time })
     }
 
@@ -126,25 +156,33 @@ spec fn last_known(samples: [Sample]) -> Sample? {
   if last.signal is :unknown { last_known(samples[..samples.size - 1]) } else { last }
 }
 
-// How many microseconds the condition has lasted for since it was last false, leaving out gaps.
-spec fn lasted(samples: [Sample], max_gap: Duration) -> Int {
+// How many microseconds a condition has lasted for since it was last false, leaving out gaps.
+// `wanted` is :met for the alarm's condition, and :clearing for its clearing condition.
+spec fn lasted(samples: [Sample], wanted: Signal, max_gap: Duration) -> Int {
   last = samples.last() else return 0
   earlier = samples[..samples.size - 1]
-  if last.signal is :unknown { return lasted(earlier, max_gap) }
+  if last.signal is :unknown { return lasted(earlier, wanted, max_gap) }
   previous = last_known(earlier) else return 0
-  if last.signal is not :met or previous.signal is not :met { return 0 }
+  if last.signal != wanted or previous.signal != wanted { return 0 }
 
   apart = last.time.micros() - previous.time.micros()
-  lasted(earlier, max_gap) + if apart > max_gap.micros() { 0 } else { apart }
+  lasted(earlier, wanted, max_gap) + if apart > max_gap.micros() { 0 } else { apart }
+}
+
+// Whether the last of these readings clears an alarm that's on.
+spec fn clears(samples: [Sample], timing: Timing) -> Bool {
+  samples.last() is some(last)
+    and last.signal is :clearing
+    and lasted(samples, :clearing, timing.max_gap) >= timing.clearing_time.micros()
 }
 
 // When the alarm fired, if it's on after these readings.
 pub spec fn on_since(samples: [Sample], timing: Timing) -> Moment? {
   last = try samples.last()
-  if last.signal is :clearing { return none }
+  if clears(samples, timing) { return none }
   if on_since(samples[..samples.size - 1], timing) is some(fired) { return fired }
 
-  if last.signal is :met and lasted(samples, timing.max_gap) >= timing.hold.micros() {
+  if last.signal is :met and lasted(samples, :met, timing.max_gap) >= timing.hold.micros() {
     last.time
   } else {
     none
@@ -157,13 +195,13 @@ pub spec fn pending_for(samples: [Sample], timing: Timing) -> Duration? {
     return none
   }
 
-  Duration.checked_from_micros(try Int.of(lasted(samples, timing.max_gap)))
+  Duration.checked_from_micros(try Int.of(lasted(samples, :met, timing.max_gap)))
 }
 
 pub spec fn episodes_in(samples: [Sample], timing: Timing) -> [Episode] {
   last = samples.last() else return []
   earlier = samples[..samples.size - 1]
-  if last.signal is :clearing and on_since(earlier, timing) is some(fired) {
+  if clears(samples, timing) and on_since(earlier, timing) is some(fired) {
     episodes_in(earlier, timing) + [Episode { fired, cleared: last.time }]
   } else {
     episodes_in(earlier, timing)
@@ -171,13 +209,29 @@ pub spec fn episodes_in(samples: [Sample], timing: Timing) -> [Episode] {
 }
 
 pub spec fn is_state_after(state: State, samples: [Sample], timing: Timing) -> Bool {
-  if on_since(samples, timing) is some(fired) { return state == :active(fired) }
+  match on_since(samples, timing) {
+    none => is_off_after(state, samples, timing)
+    some(fired) => state.fired() == fired and is_on_after(state, samples, timing)
+  }
+}
+
+spec fn is_off_after(state: State, samples: [Sample], timing: Timing) -> Bool {
   known = last_known(samples) else return state is :idle
   if known.signal is not :met { return state is :idle }
 
   state is :pending(counted, last_met)
-    and counted.micros() == lasted(samples, timing.max_gap)
+    and counted.micros() == lasted(samples, :met, timing.max_gap)
     and 0s <= counted < timing.hold
+    and last_met == known.time
+}
+
+spec fn is_on_after(state: State, samples: [Sample], timing: Timing) -> Bool {
+  known = last_known(samples) else return state is :active(_)
+  if known.signal is not :clearing { return state is :active(_) }
+
+  state is :clearing(_, counted, last_met)
+    and counted.micros() == lasted(samples, :clearing, timing.max_gap)
+    and 0s <= counted < timing.clearing_time
     and last_met == known.time
 }
 

@@ -1,9 +1,13 @@
 fn minute(n: Int) -> Moment { Moment.epoch() + 1m * n }
 
 // Follows an alarm whose readings may be up to 5 minutes apart.
-fn follow_minutes(hold: Duration, readings: [(Int, Signal)]) -> History {
+fn follow_minutes(
+  hold: Duration,
+  readings: [(Int, Signal)],
+  clearing_time: Duration = 0s,
+) -> History {
   samples = readings.map(((at, signal)) => Sample { time: minute(at), signal })
-  follow(samples, Timing { hold, max_gap: 5m })
+  follow(samples, Timing { hold, clearing_time, max_gap: 5m })
 }
 
 test "an alarm with no hold time fires at once" {
@@ -50,4 +54,38 @@ test "an alarm that has cleared needs its whole hold time again" {
 
 test "with no readings, nothing happens" {
   expect follow_minutes(0s, []) == History { episodes: [], state: :idle }
+}
+
+// Follows an alarm that fired at minute 0, and has a clearing time of 10 minutes.
+fn after_firing(readings: [(Int, Signal)]) -> History {
+  follow_minutes(0s, [(0, Signal.met)] + readings, clearing_time: 10m)
+}
+
+fn still_clearing(counted: Duration, last_met: Int) -> History {
+  History { episodes: [], state: :clearing(minute(0), counted, minute(last_met)) }
+}
+
+fn cleared_at(at: Int) -> History {
+  History { episodes: [Episode { fired: minute(0), cleared: minute(at) }], state: :idle }
+}
+
+test "an alarm clears when its clearing time is reached, and not before" {
+  expect after_firing([(1, :clearing), (6, :clearing), (10, :clearing)]) == still_clearing(9m, 10)
+  expect after_firing([(1, :clearing), (6, :clearing), (11, :clearing)]) == cleared_at(11)
+}
+
+test "a reading on which the clearing condition is false starts its count again" {
+  expect after_firing([(1, :clearing), (6, :clearing), (7, each(:met, :neither)), (11, :clearing)])
+    == still_clearing(0s, 11)
+}
+
+test "a gap keeps the clearing time that was counted, and adds none" {
+  expect after_firing([(1, :clearing), (6, :clearing), (12, :clearing)]) == still_clearing(5m, 12)
+  expect after_firing([(1, :clearing), (6, :clearing), (600, :clearing), (605, :clearing)])
+    == cleared_at(605)
+}
+
+test "a clearing time doesn't keep a pending alarm's timer from being reset" {
+  expect follow_minutes(10m, [(0, :met), (5, :met), (6, :clearing)], clearing_time: 10m)
+    == History { episodes: [], state: :idle }
 }
