@@ -932,3 +932,33 @@ test "a bad or repeated clearing time is rejected, and a good one excuses no con
 
   expect_rejection("{start}{rest}", part_of_message)
 }
+
+test "an alarm that's partway to clearing is still active, and is noted among the pending ones"
+    with scenarios {
+  rules_text = """
+    measurements t
+    max gap 5m
+    alarm hot when t > 80 for 4m clear when t < 75 for 10m
+    """
+
+  input = readings_every(4, "t", [
+    ("D", [85, 85, 70, 78]),
+    ("C", [85, 85, 85, 70]),
+    ("B", [70, 70, 70, 85]),
+    ("A", [85, 85, 70, 70]),
+  ])
+  expected = """
+    INVERTER  ALARM  FIRED                 CLEARED
+    A         hot    2027-06-01T12:04:00Z  still active
+    C         hot    2027-06-01T12:04:00Z  still active
+    D         hot    2027-06-01T12:04:00Z  still active
+
+    hot is clearing on A, with 4m of 10m counted.
+    hot is pending on B, with 0s of 4m counted.
+    hot is clearing on C, with 0s of 10m counted.
+    16 readings from 4 inverters, with 0 gaps of more than 5m.
+
+    """
+
+  expect_report(rules_text, input, expected)
+}

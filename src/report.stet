@@ -13,6 +13,7 @@ data Firing { inverter: Text, alarm: Text, fired: Moment, cleared: Moment? }
 
 type Note =
   | pending(inverter: Text, alarm: Text, counted: Duration, hold: Duration)
+  | clearing(inverter: Text, alarm: Text, counted: Duration, clearing_time: Duration)
   | skipped(alarm: Text, readings: Int, uses_peers: Bool)
   | never_judged(alarm: Text, inverter: Text)
   | absent(group: Text, inverter: Text)
@@ -46,7 +47,7 @@ fn findings(checked: Rules, inverters: [Inverter], max_gap: Duration) -> Finding
     for at, inverter in inverters {
       invariant firings == earlier_firings + all_firings_of(alarm, inverters[..at], max_gap)
       invariant notes
-        == earlier_notes + inverters[..at].flat_map(each => pending_on(alarm, each, max_gap))
+        == earlier_notes + inverters[..at].flat_map(each => waits_on(alarm, each, max_gap))
       invariant undecided
         == inverters[..at].sum(each => evaluate.undecided_in(alarm, each.readings))
       invariant never_judged
@@ -61,6 +62,8 @@ fn findings(checked: Rules, inverters: [Inverter], max_gap: Duration) -> Finding
       firings.append(firings_in(outcome.history, inverter.name, alarm.name.text))
       if outcome.history.state is :pending(counted, _) {
         notes.push(:pending(inverter.name, alarm.name.text, counted, alarm.hold))
+      } else if outcome.history.state is :clearing(_, counted, _) {
+        notes.push(:clearing(inverter.name, alarm.name.text, counted, alarm.clearing_time))
       }
 
       if uses_peers and outcome.undecided == inverter.readings.size {
@@ -138,10 +141,10 @@ fn firings_table(firings: [Firing]) -> Text {
 
 fn show_note(note: Note) -> Text {
   match note {
-    :pending(inverter, alarm, counted, hold) => {
-      name = printf.replace_control_chars(inverter)
-      "{alarm} is pending on {name}, with {show_duration(counted)} of {show_duration(hold)} counted."
-    }
+    :pending(inverter, alarm, counted, hold) =>
+      "{alarm} is pending {show_wait(inverter, counted, hold)}."
+    :clearing(inverter, alarm, counted, clearing_time) =>
+      "{alarm} is clearing {show_wait(inverter, counted, clearing_time)}."
     :skipped(alarm, count, uses_peers) => {
       skipped = count.with_noun("reading", "readings")
       if uses_peers {
@@ -155,6 +158,11 @@ fn show_note(note: Note) -> Text {
     :absent(group, inverter) =>
       "Group {group} lists {printf.replace_control_chars(inverter)}, which has no readings."
   }
+}
+
+fn show_wait(inverter: Str, counted: Duration, needed: Duration) -> Text {
+  name = printf.replace_control_chars(inverter)
+  "on {name}, with {show_duration(counted)} of {show_duration(needed)} counted"
 }
 
 // The count of gaps shows whether the limit is so short that the timers hardly ever run.
@@ -215,11 +223,11 @@ spec fn firings_of(alarm: Alarm, inverter: Inverter, max_gap: Duration) -> [Firi
 }
 
 spec fn notes_on(alarm: Alarm, checked: Rules, inverters: [Inverter], max_gap: Duration) -> [Note] {
-  pending = inverters.flat_map(inverter => pending_on(alarm, inverter, max_gap))
+  waits = inverters.flat_map(inverter => waits_on(alarm, inverter, max_gap))
   skipped = Int.of(inverters.sum(inverter => evaluate.undecided_in(alarm, inverter.readings)))
-    else return pending
+    else return waits
   uses_peers = alarm.refers_to_peers(checked.measurements)
-  pending
+  waits
     + (if skipped > 0 { [Note.skipped(alarm.name.text, skipped, uses_peers)] } else { [] })
     + if uses_peers {
       inverters.flat_map(inverter => never_judged_on(alarm, inverter))
@@ -233,9 +241,14 @@ spec fn never_judged_on(alarm: Alarm, inverter: Inverter) -> [Note] {
   [Note.never_judged(alarm.name.text, inverter.name)]
 }
 
-spec fn pending_on(alarm: Alarm, inverter: Inverter, max_gap: Duration) -> [Note] {
+spec fn waits_on(alarm: Alarm, inverter: Inverter, max_gap: Duration) -> [Note] {
   samples = evaluate.samples_in(alarm, inverter.readings)
-  counted = timer.pending_for(samples, evaluate.timing_of(alarm, max_gap)) else return []
+  timing = evaluate.timing_of(alarm, max_gap)
+  if timer.clearing_for(samples, timing) is some(counted) {
+    return [Note.clearing(inverter.name, alarm.name.text, counted, alarm.clearing_time)]
+  }
+
+  counted = timer.pending_for(samples, timing) else return []
   [Note.pending(inverter.name, alarm.name.text, counted, alarm.hold)]
 }
 

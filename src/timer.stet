@@ -198,6 +198,15 @@ pub spec fn pending_for(samples: [Sample], timing: Timing) -> Duration? {
   Duration.checked_from_micros(try Int.of(lasted(samples, :met, timing.max_gap)))
 }
 
+// How much of the clearing time has been counted, if the alarm is on and waiting for the rest.
+pub spec fn clearing_for(samples: [Sample], timing: Timing) -> Duration? {
+  if on_since(samples, timing) is none or (try last_known(samples)).signal is not :clearing {
+    return none
+  }
+
+  Duration.checked_from_micros(try Int.of(lasted(samples, :clearing, timing.max_gap)))
+}
+
 pub spec fn episodes_in(samples: [Sample], timing: Timing) -> [Episode] {
   last = samples.last() else return []
   earlier = samples[..samples.size - 1]
