@@ -4,7 +4,7 @@ import ./readings { Reading }
 import ./rule_file { Alarm }
 import ./timer { History, Sample, Signal, Timing }
 
-// `undecided` counts the readings that were silence to this alarm.
+// `undecided` counts the readings that were silence to this alarm's hold timer.
 pub data Outcome { history: History, undecided: Size }
 
 pub fn outcome(alarm: Alarm, series: [Reading], max_gap: Duration) -> Outcome {
@@ -23,7 +23,7 @@ pub fn outcome(alarm: Alarm, series: [Reading], max_gap: Duration) -> Outcome {
       clearing_time: alarm.clearing_time,
       max_gap,
     }),
-    undecided: samples.count(sample => sample.signal is :unknown),
+    undecided: samples.count(sample => sample.signal is :unknown | :not_clearing),
   }
 }
 
@@ -47,10 +47,12 @@ fn signal_from(alarm: Alarm, reading: Reading) -> Signal {
 
 // Rules in which both could be :yes have been rejected.
 table signal(when: Truth, clear: Truth) -> Signal {
-  _        | :yes => :clearing
-  :yes     | _    => :met
-  :no      | _    => :neither
-  :unknown | _    => :unknown
+  _        | :yes     => :clearing
+  :yes     | _        => :met
+  :no      | :no      => :neither
+  :no      | :unknown => :not_met
+  :unknown | :no      => :not_clearing
+  :unknown | :unknown => :unknown
 }
 
 // The rest of this file says what the functions above have to return.
@@ -63,7 +65,13 @@ pub spec fn timing_of(alarm: Alarm, max_gap: Duration) -> Timing {
 spec fn signal_in(alarm: Alarm, reading: Reading) -> Signal {
   if alarm.is_cleared_by(reading.values) { return :clearing }
   if alarm.is_met_by(reading.values) { return :met }
-  if alarm.when.is_surely(false, reading.values) { :neither } else { :unknown }
+
+  is_clear_false = alarm.clear is some(clear) and clear.is_surely(false, reading.values)
+  if alarm.when.is_surely(false, reading.values) {
+    if is_clear_false { :neither } else { :not_met }
+  } else {
+    if is_clear_false { :not_clearing } else { :unknown }
+  }
 }
 
 pub spec fn samples_in(alarm: Alarm, series: [Reading]) -> [Sample] {
@@ -71,7 +79,7 @@ pub spec fn samples_in(alarm: Alarm, series: [Reading]) -> [Sample] {
 }
 
 pub spec fn undecided_in(alarm: Alarm, series: [Reading]) -> Int {
-  samples_in(alarm, series).count(sample => sample.signal is :unknown)
+  samples_in(alarm, series).count(sample => sample.signal is :unknown | :not_clearing)
 }
 
 pub spec fn gaps_in(series: [Reading], max_gap: Duration) -> Int {

@@ -962,3 +962,29 @@ test "an alarm that's partway to clearing is still active, and is noted among th
 
   expect_report(rules_text, input, expected)
 }
+
+test "an empty cell pauses the clearing count, unless the reading still rules out clearing"
+    with scenarios {
+  (clear, cells, counted) = each(
+    ("t < 75 and v < 5", ",", "5m"),
+    ("t < 75 and v < 5", "70,", "5m"),
+    ("t < 75 and v < 5", ",9", "0s"),  // Only `when` is undecided.
+    ("t + abs(v) < 75", "85,", "0s"),  // `clear when` is undecided, but `when` is true.
+  )
+
+  var input = "time,inverter,t,v\n"
+  for at, row in ["85,1", "70,1", "70,1", cells, "70,1"] {
+    input.add("{clock_text(5 * at)},A,{row}\n")
+  }
+
+  with_rules(
+    "measurements t, v max gap 5m alarm hot when t > 80 clear when {clear} for 10m",
+    () => {
+      stdout = run_command("run rules -", input: input).stdout
+      expect stdout.contains(
+        "still active\n\nhot is clearing on A, with {counted} of 10m counted.\n"
+      )
+      expect stdout.contains("hot skipped 1 reading") == cells.starts_with(",")
+    },
+  )
+}

@@ -1,11 +1,14 @@
 // Decides when one alarm fires and clears on one inverter, from what each reading says about it.
 
-// What one reading says about an alarm.
+// What one reading says about an alarm. Either condition's being true rules out the other.
+// Otherwise, one that's undecided makes the reading silence to that condition's timer.
 pub type Signal =
-  | met       // Its condition is true.
-  | clearing  // Its clearing condition is true.
-  | neither   // Its condition is false, but that's not enough to clear it, as in a hysteresis band.
-  | unknown   // A value that it needs is missing, so the reading counts as silence.
+  | met           // Its condition is true.
+  | clearing      // Its clearing condition is true.
+  | neither       // Both are false, as in a hysteresis band.
+  | not_met       // Its condition is false, and its clearing condition is undecided.
+  | not_clearing  // Its clearing condition is false, and its condition is undecided.
+  | unknown       // Both are undecided.
 
 pub data Sample { time: Moment, signal: Signal }
 
@@ -61,15 +64,17 @@ pub fn step(state: State, sample: Sample, timing: Timing) -> State {
 
   now = sample.time
   match (state, sample.signal) {
-    (_, :unknown) => state
+    (_, :unknown)
+      | (:idle | :pending(..), :not_clearing)
+      | (:active(_) | :clearing(..), :not_met) => state
     (:idle, :met) => toward_firing(0s, now, timing)
     (:pending(counted, last_met), :met) =>
       toward_firing(counted + time_to_add(last_met, now, timing.max_gap), now, timing)
-    (:idle | :pending(..), :clearing | :neither) => :idle
+    (:idle | :pending(..), :clearing | :neither | :not_met) => :idle
     (:active(fired), :clearing) => toward_clearing(fired, 0s, now, timing)
     (:clearing(fired, counted, last_met), :clearing) =>
       toward_clearing(fired, counted + time_to_add(last_met, now, timing.max_gap), now, timing)
-    (:active(fired) | :clearing(fired, _, _), :met | :neither) => :active(fired)
+    (:active(fired) | :clearing(fired, _, _), :met | :neither | :not_clearing) => :active(fired)
   }
 }
 
@@ -150,19 +155,28 @@ pub fn follow(samples: [Sample], timing: Timing) -> History {
 // The rest of this file says what `follow` has to return. It looks back over the readings, and
 // shares no code with the timer.
 
-// The latest reading that said anything about the alarm.
-spec fn last_known(samples: [Sample]) -> Sample? {
+// Here and below, `wanted` is :met for the alarm's condition, or :clearing for its clearing
+// condition.
+spec fn is_silent_on(wanted: Signal, signal: Signal) -> Bool {
+  signal is :unknown or (wanted, signal) is (:met, :not_clearing) | (:clearing, :not_met)
+}
+
+// The latest reading that said anything about a condition.
+spec fn last_known(samples: [Sample], wanted: Signal) -> Sample? {
   last = try samples.last()
-  if last.signal is :unknown { last_known(samples[..samples.size - 1]) } else { last }
+  if is_silent_on(wanted, last.signal) {
+    last_known(samples[..samples.size - 1], wanted)
+  } else {
+    last
+  }
 }
 
 // How many microseconds a condition has lasted for since it was last false, leaving out gaps.
-// `wanted` is :met for the alarm's condition, and :clearing for its clearing condition.
 spec fn lasted(samples: [Sample], wanted: Signal, max_gap: Duration) -> Int {
   last = samples.last() else return 0
   earlier = samples[..samples.size - 1]
-  if last.signal is :unknown { return lasted(earlier, wanted, max_gap) }
-  previous = last_known(earlier) else return 0
+  if is_silent_on(wanted, last.signal) { return lasted(earlier, wanted, max_gap) }
+  previous = last_known(earlier, wanted) else return 0
   if last.signal != wanted or previous.signal != wanted { return 0 }
 
   apart = last.time.micros() - previous.time.micros()
@@ -191,7 +205,7 @@ pub spec fn on_since(samples: [Sample], timing: Timing) -> Moment? {
 
 // How much of the hold time has been counted, if the alarm is waiting for the rest.
 pub spec fn pending_for(samples: [Sample], timing: Timing) -> Duration? {
-  if on_since(samples, timing) is not none or (try last_known(samples)).signal is not :met {
+  if on_since(samples, timing) is not none or (try last_known(samples, :met)).signal is not :met {
     return none
   }
 
@@ -200,7 +214,8 @@ pub spec fn pending_for(samples: [Sample], timing: Timing) -> Duration? {
 
 // How much of the clearing time has been counted, if the alarm is on and waiting for the rest.
 pub spec fn clearing_for(samples: [Sample], timing: Timing) -> Duration? {
-  if on_since(samples, timing) is none or (try last_known(samples)).signal is not :clearing {
+  if on_since(samples, timing) is none
+      or (try last_known(samples, :clearing)).signal is not :clearing {
     return none
   }
 
@@ -225,7 +240,7 @@ pub spec fn is_state_after(state: State, samples: [Sample], timing: Timing) -> B
 }
 
 spec fn is_off_after(state: State, samples: [Sample], timing: Timing) -> Bool {
-  known = last_known(samples) else return state is :idle
+  known = last_known(samples, :met) else return state is :idle
   if known.signal is not :met { return state is :idle }
 
   state is :pending(counted, last_met)
@@ -235,7 +250,7 @@ spec fn is_off_after(state: State, samples: [Sample], timing: Timing) -> Bool {
 }
 
 spec fn is_on_after(state: State, samples: [Sample], timing: Timing) -> Bool {
-  known = last_known(samples) else return state is :active(_)
+  known = last_known(samples, :clearing) else return state is :active(_)
   if known.signal is not :clearing { return state is :active(_) }
 
   state is :clearing(_, counted, last_met)

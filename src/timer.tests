@@ -20,7 +20,8 @@ test "an alarm fires when its hold time is reached, and not before" {
 }
 
 test "a reading that doesn't meet the condition starts the timer again" {
-  history = follow_minutes(10m, [(0, :met), (5, :met), (6, each(:neither, :clearing)), (7, :met)])
+  history =
+    follow_minutes(10m, [(0, :met), (5, :met), (6, each(:neither, :clearing, :not_met)), (7, :met)])
   expect history.state == :pending(0s, minute(7))
 }
 
@@ -37,8 +38,9 @@ test "the reading after a gap counts like any other" {
 }
 
 test "unknown readings don't bridge a gap" {
-  expect follow_minutes(10m, [(0, :met), (4, :unknown), (8, :met)]).state == :pending(0s, minute(8))
-  expect follow_minutes(10m, [(0, :met), (2, :unknown), (4, :met)]).state == :pending(4m, minute(4))
+  silent = each(Signal.unknown, Signal.not_clearing)
+  expect follow_minutes(10m, [(0, :met), (4, silent), (8, :met)]).state == :pending(0s, minute(8))
+  expect follow_minutes(10m, [(0, :met), (2, silent), (4, :met)]).state == :pending(4m, minute(4))
 }
 
 test "an active alarm stays on through gaps and its hysteresis band" {
@@ -75,8 +77,12 @@ test "an alarm clears when its clearing time is reached, and not before" {
 }
 
 test "a reading on which the clearing condition is false starts its count again" {
-  expect after_firing([(1, :clearing), (6, :clearing), (7, each(:met, :neither)), (11, :clearing)])
-    == still_clearing(0s, 11)
+  expect after_firing([
+    (1, :clearing),
+    (6, :clearing),
+    (7, each(:met, :neither, :not_clearing)),
+    (11, :clearing),
+  ]) == still_clearing(0s, 11)
 }
 
 test "a gap keeps the clearing time that was counted, and adds none" {
@@ -88,4 +94,13 @@ test "a gap keeps the clearing time that was counted, and adds none" {
 test "a clearing time doesn't keep a pending alarm's timer from being reset" {
   expect follow_minutes(10m, [(0, :met), (5, :met), (6, :clearing)], clearing_time: 10m)
     == History { episodes: [], state: :idle }
+}
+
+test "an undecided clearing condition is silence to its count" {
+  silent = each(Signal.unknown, Signal.not_met)
+  expect after_firing([(1, :clearing), (6, :clearing), (11, silent)]) == still_clearing(5m, 6)
+  expect after_firing([(1, :clearing), (6, :clearing), (9, silent), (11, :clearing)])
+    == cleared_at(11)
+  expect after_firing([(1, :clearing), (6, :clearing), (9, silent), (12, :clearing)])
+    == still_clearing(5m, 12)
 }
