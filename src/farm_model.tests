@@ -11,6 +11,7 @@ table Kind | when: Str         | clear: Str {
   both     | "t > 2 and v > 0" | "clear when v == 0"
   ratio    | "not t / v < 1.5" | ""
   distance | "abs(v - t) > 1"  | "clear when t == v"
+  padded   | "t > 2"           | "clear when t + abs(v) <= 2"
   weak     | "t < peers(t)"    | "clear when t > peers(t)"
   lagging  | "t > 2"           | "clear when t <= 2 and v >= peers(t)"
 }
@@ -41,7 +42,7 @@ type Few = Int where 0 <= it <= 4
 type Units = Int where 1 <= it <= 4
 type Nudge = on_time | late | early  // A reading may be a microsecond off.
 type MinPeers = Int where 1 <= it <= 2
-type Alarm { kind: Kind, hold: Few }
+type Alarm { kind: Kind, hold: Few, clearing_time: Few? }
 type Line { zone: Zone, place_in_file: u8 }
 
 // A reading's cells are on one row, on a row each, or on one row and then partly on another.
@@ -71,6 +72,11 @@ pub type Farm {
   loner: Inverter?,  // This one is in a group of its own.
 }
 
+// A clearing time needs a `clear when`.
+fn Alarm.clearing_units(self) -> Few? {
+  if @kind.clear == "" { none } else { @clearing_time }
+}
+
 // The names go against the order of the file.
 fn Farm.alarms(self) -> List<(Text, Alarm)> {
   alarms = [@first_alarm] + @other_alarms
@@ -79,7 +85,8 @@ fn Farm.alarms(self) -> List<(Text, Alarm)> {
 
 pub fn Farm.rules(self) -> Text {
   alarms = @alarms().map(((name, alarm)) => {
-    "alarm {name} when {alarm.kind.when} for {alarm.hold}{@unit.symbol} {alarm.kind.clear}"
+    wait = alarm.clearing_units().map(units => "for {units}{@unit.symbol}") else ""
+    "alarm {name} when {alarm.kind.when} for {alarm.hold}{@unit.symbol} {alarm.kind.clear} {wait}"
   })
 
   group = @loner.map(inverter => "group apart \"{inverter.label}\"") else ""
@@ -141,37 +148,43 @@ fn Farm.twice_median(self, own: Inverter, now: Moment, max_gap: Duration) -> Int
   if values.size < @min_peers { none } else { values[0] + values[values.size - 1] }
 }
 
-// Returns whether `when` is true, which is none if it's undecided, and whether the alarm clears.
-fn verdict(kind: Kind, t: Few?, v: Few?, twice_median: Int?) -> (Bool?, Bool) {
+fn both(a: Bool?, b: Bool?) -> Bool? {
+  if a == false or b == false { false } else if a is none or b is none { none } else { true }
+}
+
+// Returns whether `when` and the clearing condition are true. Each is none if it's undecided.
+fn verdict(kind: Kind, t: Few?, v: Few?, twice_median: Int?) -> (Bool?, Bool?) {
   is_hot = t.map(n => n > 2)
+  is_cool = t.map(n => n <= 2)
   match kind {
-    :plain => (is_hot, is_hot == false)
-    :banded => (is_hot, t is some(0 | 1))
-    :latched => (is_hot, is_hot == false and v is some(2..=4))
+    :plain => (is_hot, is_cool)
+    :banded => (is_hot, t.map(n => n < 2))
+    :latched => (is_hot, both(v.map(n => n > 1), is_cool))
     :either => {
-      if is_hot == true or v is some(3..=4) { return (true, false) }
-      if t is none or v is none { return (none, false) }
-      (false, t is some(0 | 1) and v is some(0 | 1))
+      clear = both(t.map(n => n < 2), v.map(n => n < 2))
+      if is_hot == true or v is some(3..=4) { return (true, clear) }
+      if t is none or v is none { (none, clear) } else { (false, clear) }
     }
-    :both => {
-      if is_hot == false or v == 0 { return (false, v == 0) }
-      if t is none or v is none { (none, false) } else { (true, false) }
-    }
+    :both => (both(is_hot, v.map(n => n > 0)), v.map(n => n == 0))
     :ratio => {
-      (some(top), some(bottom)) = (t, v) else return (none, false)
-      if bottom == 0 { (none, false) } else { (2 * top >= 3 * bottom, 2 * top < 3 * bottom) }
+      (some(top), some(bottom)) = (t, v) else return (none, none)
+      if bottom == 0 { (none, none) } else { (2 * top >= 3 * bottom, 2 * top < 3 * bottom) }
     }
     :distance => {
-      (some(a), some(b)) = (t, v) else return (none, false)
+      (some(a), some(b)) = (t, v) else return (none, none)
       (a > b + 1 or b > a + 1, a == b)
     }
+    :padded => {
+      (some(a), some(b)) = (t, v) else return (is_hot, none)
+      (is_hot, a + b <= 2)
+    }
     :weak => {
-      (some(own), some(twice)) = (t, twice_median) else return (none, false)
+      (some(own), some(twice)) = (t, twice_median) else return (none, none)
       (2 * own < twice, 2 * own > twice)
     }
     :lagging => {
-      (some(own), some(twice)) = (v, twice_median) else return (is_hot, false)
-      (is_hot, is_hot == false and 2 * own >= twice)
+      (some(own), some(twice)) = (v, twice_median) else return (is_hot, both(is_cool, none))
+      (is_hot, both(is_cool, 2 * own >= twice))
     }
   }
 }
@@ -196,22 +209,27 @@ pub fn Farm.report(self) -> List<Text> {
   var rows = List<(Int, Moment, Text)>(), notes = List<Text>()
   for (name, alarm) in @alarms() {
     hold = @unit.length * alarm.hold
+    clearing_time = @unit.length * (alarm.clearing_units() else 0)
     var skipped = 0, unheard = List<Text>()
     for inverter in Inverter.all {
       var heard = List<Heard>(), fired: Moment? = none
+      var recovery = List<Heard>()  // What's been heard of the clearing condition since it fired.
       for (now, reading) in @series(inverter) {
-        (when, clears) =
+        (when, clear) =
           verdict(alarm.kind, reading.t, reading.v, @twice_median(inverter, now, max_gap))
-        if when is none and not clears {
+        if when is none and clear != true {
           skipped += 1
-          continue
+        } else {
+          heard.push(Heard { time: now, is_met: when == true })
         }
 
-        heard.push(Heard { time: now, is_met: when == true })
         if fired is some(since) {
-          if not clears { continue }
+          if clear is none and when != true { continue }
+          recovery.push(Heard { time: now, is_met: clear == true })
+          if clear != true or lasted(recovery, max_gap) < clearing_time { continue }
           rows.push((Int(inverter), since, row(inverter, name, since, show_time(now))))
           fired = none
+          recovery.clear()
         } else if when == true and lasted(heard, max_gap) >= hold {
           fired = now
         }
@@ -223,6 +241,10 @@ pub fn Farm.report(self) -> List<Text> {
 
       if fired is some(since) {
         rows.push((Int(inverter), since, row(inverter, name, since, "still active")))
+        if recovery.last() is some(last) and last.is_met {
+          counted = "{lasted(recovery, max_gap).micros()}us of {clearing_time.micros()}us"
+          notes.push("{name} is clearing on {inverter.label}, with {counted} counted")
+        }
       } else if heard.last() is some(last) and last.is_met {
         counted = "{lasted(heard, max_gap).micros()}us of {hold.micros()}us"
         notes.push("{name} is pending on {inverter.label}, with {counted} counted")
