@@ -6,10 +6,12 @@ cat > rules <<'END'
 measurements temperature
 max gap 5m
 alarm hot when temperature > 80 for 30m clear when temperature < 75
+alarm cool when temperature < 75 clear when temperature > 80 for 30m
 END
 
 # There's a reading each minute from 06:00 to 17:59. It's hot from 17:40 until 07:00 the next day,
-# so 19 minutes are counted before each night's gap, and the other 11 after it.
+# so 19 minutes are counted before each night's gap, and the other 11 after it. That goes for
+# hot's hold time and for cool's clearing time.
 awk 'BEGIN {
   print "time,inverter,temperature"
   for (day = 28; day >= 1; day--)
@@ -23,12 +25,19 @@ awk 'BEGIN {
 
 awk 'BEGIN {
   print "INVERTER  ALARM  FIRED                 CLEARED"
-  for (inverter = 10; inverter < 60; inverter++)
-    for (day = 2; day <= 28; day++)
+  for (inverter = 10; inverter < 60; inverter++) {
+    for (day = 2; day <= 28; day++) {
+      printf "INV-%d    cool   2027-06-%02dT%s:00Z  2027-06-%02dT06:11:00Z\n", inverter, day - 1,
+        day == 2 ? "06:00" : "07:00", day
       printf "INV-%d    hot    2027-06-%02dT06:11:00Z  2027-06-%02dT07:00:00Z\n", inverter, day, day
+    }
+    printf "INV-%d    cool   2027-06-28T07:00:00Z  still active\n", inverter
+  }
   print ""
   for (inverter = 10; inverter < 60; inverter++)
     printf "hot is pending on INV-%d, with 19m of 30m counted.\n", inverter
+  for (inverter = 10; inverter < 60; inverter++)
+    printf "cool is clearing on INV-%d, with 19m of 30m counted.\n", inverter
   print "1,008,000 readings from 50 inverters, with 1,350 gaps of more than 5m."
 }' > expected
 
