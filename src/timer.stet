@@ -127,6 +127,8 @@ pub fn follow(samples: [Sample], timing: Timing) -> History {
       at > 0 and last_met <= samples[at - 1].time and counted <= last_met - samples[0].time
     }
 
+    invariant if state is :clearing(_, _, last_met) { at > 0 and last_met <= samples[at - 1].time }
+
     invariant if state.fired() is some(fired) {
       at > 0 and fired <= samples[at - 1].time and is_late_enough(fired, samples, timing)
     }
