@@ -264,3 +264,50 @@ spec fn is_on_after(state: State, samples: [Sample], timing: Timing) -> Bool {
 spec fn is_late_enough(fired: Moment, samples: [Sample], timing: Timing) -> Bool {
   samples.first() is some(first) and fired - first.time >= timing.hold
 }
+
+// A short spell of good readings never turns an alarm off. Whatever the gaps are, more than the
+// clearing time has passed on the clock since each reading that ruled out clearing.
+pub proof fn never_clears_early(samples: [Sample], timing: Timing) {
+  require samples.size > 0, every i in 1..samples.size { samples[i - 1].time < samples[i].time }
+  require on_since(samples[..samples.size - 1], timing) is not none,
+    on_since(samples, timing) is none
+  claim every sample in samples {
+    if sample.signal is :met | :neither | :not_clearing {
+      samples[samples.size - 1].time - sample.time > timing.clearing_time
+    }
+  }
+
+  count_fits_the_clock(samples, timing.max_gap)
+}
+
+proof fn count_fits_the_clock(samples: [Sample], max_gap: Duration) {
+  require every i in 1..samples.size { samples[i - 1].time < samples[i].time }
+  claim lasted(samples, :clearing, max_gap) >= 0
+  claim every sample in samples { sample.time <= samples[samples.size - 1].time }
+  claim if last_known(samples, :clearing) is some(known) and known.signal is :clearing {
+    known.time <= samples[samples.size - 1].time and every sample in samples {
+      if sample.signal is :met | :neither | :not_clearing {
+        lasted(samples, :clearing, max_gap) < known.time.micros() - sample.time.micros()
+      }
+    }
+  }
+
+  if samples.size > 0 { count_fits_the_clock(samples[..samples.size - 1], max_gap) }
+}
+
+// With no clearing time, one reading clears an alarm, and it's never left partway to clearing.
+pub proof fn clears_at_once_by_default(samples: [Sample], timing: Timing) {
+  require every i in 1..samples.size { samples[i - 1].time < samples[i].time }
+  require timing.clearing_time == 0s
+  claim clears(samples, timing) == (samples.last()?.signal == :clearing)
+  claim if on_since(samples, timing) is not none {
+    last_known(samples, :clearing)?.signal != :clearing
+  }
+
+  claim clearing_for(samples, timing) is none
+
+  count_fits_the_clock(samples, timing.max_gap)
+  if samples.size > 0 {
+    clears_at_once_by_default(samples[..samples.size - 1], timing)
+  }
+}
