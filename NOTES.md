@@ -36,7 +36,7 @@ None.
 - The reading after a gap counts like any other: it can start or reset a timer, clear an alarm that has no clearing time, or fire one that has no hold time.
 - An alarm that has cleared needs its whole hold time again.
 - A clearing time only delays an active alarm. One reading that meets the clearing condition resets a pending alarm's timer.
-- A reading on which `clear when` is undecided is silence to the clearing count, unless `when` is true. Then no value in the empty cell could make `clear when` true, so the count is reset.
+- A reading on which `clear when` is undecided is silence to the clearing count, unless `when` is true. Then no missing value could make `clear when` true, so the count is reset.
 - A reading on which `clear when` is false resets the clearing count even if `when` is undecided. The report still counts it as skipped: that count doesn't depend on the clearing time.
 - Each run starts with every alarm off. Nothing is carried over from an earlier run.
 - A line of readings ends at an LF or a CR LF, and is blank only if there's nothing else on it. A lone CR is text inside a quoted cell, and makes a bad row anywhere else, as in a file that's cut between a CR and its LF.

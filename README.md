@@ -29,6 +29,7 @@ alarm overheating
   when temperature > 80 and dc_voltage * dc_current > 1000
   for 10m                      # the hold time. Without it, the alarm fires at once
   clear when temperature < 75  # hysteresis. Without it, the alarm clears once `when` is false
+  for 5m                       # the clearing time. Without it, the alarm clears at once
 ```
 
 - **Values** are measurements and numbers, with `+ - * /`, `abs(…)`, [`peers(…)`](#peers) and parentheses. Arithmetic is exact, so `0.1 + 0.2 == 0.3`.
@@ -66,11 +67,44 @@ Line numbers count blank lines. A header with no rows gets no note, and a cut th
 
 ## Timers and gaps
 
-The timer starts at the first reading that meets the condition. It adds the time between two readings that both meet it, and is reset by one that doesn't. The alarm fires at the reading that brings the timer to the hold time, and stays on until a reading meets its clearing condition.
+The timer starts at the first reading that meets the condition. It adds the time between two readings that both meet it, and is reset by one that doesn't. The alarm fires at the reading that brings the timer to the hold time, and stays on until a reading meets its clearing condition, or until that has lasted for its [clearing time](#clearing-time), if it has one.
 
 If two readings are more than `max gap` apart, the time between them isn't added, and what was counted is kept. Above, INV-01 is hot from 12:00 to 12:05, is silent until 12:40, and so reaches its ten minutes at 12:45.
 
-An empty cell, a division by zero or too few peers can leave a condition undecided, though `a > 1 or b > 1` is still true if a is 2 and b is empty. An undecided `clear when` doesn't clear. If `when` is undecided and the reading doesn't clear the alarm, the alarm skips that reading, as if it had never arrived.
+An empty cell, a division by zero or too few peers can leave a condition undecided, though `a > 1 or b > 1` is still true if a is 2 and b is empty. An undecided `clear when` doesn't clear. If `when` is undecided and the reading doesn't meet the clearing condition, the report counts that reading as skipped, and the hold timer goes on as if it had never arrived.
+
+## Clearing time
+
+One good reading, perhaps at the edge of a cloud, is enough to clear an alarm, which may then fire again and again. To make it wait, put a `for` after the `clear when` condition:
+
+```
+alarm overheating
+  when temperature > 80
+  for 5m
+  clear when temperature < 75
+  for 10m
+```
+
+A clearing time is written like a hold time, and an alarm may have either or both. It needs a `clear when`, and may be given once. Without one, or with `0s`, the alarm clears at once. It makes no difference to the check for contradictions.
+
+The count starts at the first reading that meets the clearing condition, and is reset by one on which that's false, even between the two thresholds. The alarm clears at the reading that brings the count to the clearing time. Until then it stays on, with the same firing time, and afterward it needs its whole hold time again.
+
+In this example INV-01 dips to 73 at 12:10, is back at 78 by 12:15, and stays below 75 from 12:20. The readings end partway through INV-02's count, so it's still active, with a note that goes among the alarm's "is pending" notes:
+
+    tmp/alarms run examples/clearing.rules examples/clearing.csv
+
+```
+INVERTER  ALARM        FIRED                 CLEARED
+INV-01    overheating  2027-06-01T12:05:00Z  2027-06-01T12:30:00Z
+INV-02    overheating  2027-06-01T12:20:00Z  still active
+
+overheating is clearing on INV-02, with 5m of 10m counted.
+11 readings from 2 inverters, with 0 gaps of more than 5m.
+```
+
+- A gap pauses the count, as it does the hold timer. What was counted is kept, and the silence adds nothing.
+- If `clear when` is undecided, the count goes on as if that reading had never arrived. But a reading that meets `when` always resets it.
+- If `clear when` is false, the count is reset even if `when` is undecided, though the report counts that reading as skipped.
 
 ## Peers
 
@@ -128,8 +162,9 @@ Proved:
 - **No row runs over two lines.** A line is accepted only if the CSV reader isn't left in the middle of a row. That each line that isn't blank then becomes a row is only tested.
 - **A line is marked as perhaps cut short** exactly if it added a row and was passed in as having no line ending. Seeing the ending, the line's number, and printing the note are only tested.
 - **The timer** fires and clears an alarm exactly as described above, for any number of readings and gaps. It never fires before the hold time has passed since the first reading, and is never on twice at once.
-- **A run uses the right numbers:** each alarm's own conditions and hold time, the rule file's groups, its `min peers` or else 3, and `--max-gap` if it's given, or else the rule file's limit.
-- **The report's alarms are just what the timers found.** Each time that an alarm was on is there once, by inverter and then by time, and so are the pending timers, the counts of skipped readings, and the notes on inverters that were always skipped or have no rows.
+- **An alarm clears at the first reading by which its clearing condition has lasted for its clearing time.** By then, more than that time has passed since any reading that met `when`, or on which `clear when` was false. With no clearing time, the first reading that meets the condition clears it, and it's never left partway to clearing.
+- **A run uses the right numbers:** each alarm's own conditions, hold time and clearing time, the rule file's groups, its `min peers` or else 3, and `--max-gap` if it's given, or else the rule file's limit.
+- **The report's alarms are just what the timers found.** Each time that an alarm was on is there once, by inverter and then by time, and so are the pending and clearing timers, the counts of skipped readings, and the notes on inverters that were always skipped or have no rows.
 - **`peers(…)` is exactly the median of the peers that count,** and is missing just when too few do. It never uses the inverter's own readings, another group's, a later one or one that's too old.
 - **An alarm without `peers(…)` depends on no other inverter's readings,** even if other alarms use it.
 - **Merging loses nothing.** A parsed row is filed under its own inverter. An inverter's rows, in any order, become one reading for each time, in order, with just those rows' values. They're refused exactly when two with the same time have different values. That a number is the same value however it's spelled is only tested.

@@ -299,6 +299,27 @@ test "the example of peers in the README" with scenarios {
   })
 }
 
+const clearing_rules: [u8] = embed "../examples/clearing.rules"
+const clearing_readings: [u8] = embed "../examples/clearing.csv"
+
+test "the example of a clearing time in the README" with scenarios {
+  with_rules("", () => {
+    write_file("rules", clearing_rules)
+    write_file("readings", clearing_readings)
+    expect run_command("run rules readings") == CommandResult {
+      stdout: """
+        INVERTER  ALARM        FIRED                 CLEARED
+        INV-01    overheating  2027-06-01T12:05:00Z  2027-06-01T12:30:00Z
+        INV-02    overheating  2027-06-01T12:20:00Z  still active
+
+        overheating is clearing on INV-02, with 5m of 10m counted.
+        11 readings from 2 inverters, with 0 gaps of more than 5m.
+
+        """,
+    }
+  })
+}
+
 test "a comment ends at a lone CR, and doesn't hide the alarms after it" with scenarios {
   with_rules(
     "{hot_rules}\n# The worst case\nalarm fire when temperature > 120".replace("\n", "\r"),
