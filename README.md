@@ -157,17 +157,17 @@ The proofs start once the rule file and the rows have been parsed, and stop befo
 Proved:
 - **Arithmetic is exact.** `+ - * /`, `abs` and comparisons give what they do in mathematics, at any size. A condition is true, false or undecided just as described above.
 - **No reading can both fire and clear an accepted alarm,** even with products, ratios or empty cells, and whatever its peers read.
-- **The rest of the check is always made.** Rules are accepted only if every measurement that the parser found is declared, `max gap` is given once and is more than 0s, and the search finished without finding a part that's never true, or an alarm that could never clear. That the search does find those is only tested, and it can miss one that has a product or a ratio.
+- **Accepted rules have been through the rest of the check.** Every measurement that they use is declared, and `max gap` is given once and is more than 0s. The check has also finished looking for a part that's never true, and for an alarm that could never clear. That it does find those is only tested, and it can miss one that has a product or a ratio.
 - **No reading is read until the rules have been accepted.**
 - **No row runs over two lines.** A line is accepted only if the CSV reader isn't left in the middle of a row. That each line that isn't blank then becomes a row is only tested.
-- **A line is marked as perhaps cut short** exactly if it added a row and was passed in as having no line ending. Seeing the ending, the line's number, and printing the note are only tested.
-- **The timer** fires and clears an alarm exactly as described above, for any number of readings and gaps. It never fires before the hold time has passed since the first reading, and is never on twice at once.
-- **An alarm clears at the first reading by which its clearing condition has lasted for its clearing time.** By then, more than that time has passed since any reading that met `when`, or on which `clear when` was false. With no clearing time, the first reading that meets the condition clears it, and it's never left partway to clearing.
+- **A row with no line ending is marked as perhaps cut short,** and no other line is. Telling whether a line has an ending, numbering it and printing the note are only tested.
+- **An alarm fires at the first reading by which its condition has lasted for its hold time,** and is never on twice at once. Here and in the next rule, gaps and undecided readings count just as described above.
+- **An alarm clears at the first reading by which its clearing condition has lasted for its clearing time.** It never clears within that time after a reading on which `when` was true or `clear when` was false. With no clearing time, the first reading that meets the condition clears it, and it's never left partway to clearing.
 - **A run uses the right numbers:** each alarm's own conditions, hold time and clearing time, the rule file's groups, its `min peers` or else 3, and `--max-gap` if it's given, or else the rule file's limit.
-- **The report's alarms are just what the timers found.** Each time that an alarm was on is there once, by inverter and then by time, and so are the pending and clearing timers, the counts of skipped readings, and the notes on inverters that were always skipped or have no rows.
+- **The report's alarms are just what the timers found.** Each time that an alarm was on is listed once, in order of inverter and then of time. The report also has just the right notes on pending and clearing alarms, skipped readings, and listed inverters with no rows. That an alarm's notes come in order of inverter is only tested.
 - **`peers(…)` is exactly the median of the peers that count,** and is missing just when too few do. It never uses the inverter's own readings, another group's, a later one or one that's too old.
 - **An alarm without `peers(…)` depends on no other inverter's readings,** even if other alarms use it.
-- **Merging loses nothing.** A parsed row is filed under its own inverter. An inverter's rows, in any order, become one reading for each time, in order, with just those rows' values. They're refused exactly when two with the same time have different values. That a number is the same value however it's spelled is only tested.
+- **Merging rows loses nothing.** Each row goes to its own inverter. An inverter's rows, in any order, become one reading for each time, in order, with just those rows' values. They're refused exactly when two with the same time give different values for a measurement. That a number is the same value however it's spelled, as in 85 and 85.0, is only tested.
 
 Checked on every call, so that a bug stops the run and doesn't change its answer:
 - The timer is given readings in order of time, and medians are worked out in that order too.
