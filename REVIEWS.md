@@ -48,3 +48,34 @@ README.md or NOTES.md allows each of these, but they could mislead a technician.
 The owner has already settled two other gaps, and both behave as README.md says: a cut last row is used, with a note, and a rule with a product is accepted even if it can never fire.
 
 One quibble: README.md says that a length of time has a unit, but `for 0` is accepted, and means `for 0s`.
+
+## 2027-01-06, at be41755, a second look at the same code
+
+I looked where the review above didn't. There's one very small bug, about leap seconds. Otherwise I found no wrong answer, no lost row and no panic. The first two questions for the owner matter more than the bug.
+
+### What I tried
+All of it was on the built program.
+- 6,000 random values with products, ratios, `abs` and leading minuses, each used in both conditions of an alarm, against exact fractions. The readings had 0, the limits of 64-bit integers, and floats from 5e-324 to 1.8e308. All 4,042 reports agreed. The other alarms were rejected for a condition that's never true, and my readings showed none of them to be sound.
+- 30,000 copies of the examples, with random damage to the rules or the readings. Each ran or was refused with a message.
+- Odd command lines, 33 spellings of `--max-gap` and `max gap`, and output that's full or closed.
+- The years 0 and 9999, impossible dates, odd zones and leap seconds. Names with wide, invisible or control characters. A spreadsheet's semicolons, decimal commas and UTF-16.
+- Typing slips in rules, nesting at its limit, and eleven shapes of rule, such as every pair of 24 strings, their variance, and a curve of 24 pieces. Each was checked in under a second.
+- Other kinds of size. A million firings took 1 s, 2,500 groups of 20 took 4 s, a number with a million digits took 9 s, and 300 alarms on 2 million rows took 35 s. I stopped 500,000 rows from one group of 50,000 after 90 s, but README.md warns of large groups.
+
+### Bugs
+1. **A leap second is taken for the second after it.** This needs a logger that writes `:60`, and the last leap second was in 2016.
+
+       echo 'measurements t max gap 5m alarm hot when t > 80' > tmp/hot.rules
+       printf '%s\n' time,inverter,t 2016-12-31T23:59:59.9Z,A,90 2016-12-31T23:59:60.9Z,A,90 \
+         2017-01-01T00:00:00.8Z,A,60 2017-01-01T00:00:01.8Z,A,60 | tmp/main run tmp/hot.rules -
+
+   The readings go hot, hot, cool, cool, so the alarm should fire once, or else the `:60` should be refused. The program reports a second firing at 2017-01-01T00:00:00.9Z, a time that no row has. With just the rows `2016-12-31T23:59:60Z,A,90` and `2017-01-01T00:00:00Z,A,60`, it exits with 3, and says that they have the same time.
+
+### For the owner to decide
+README.md or NOTES.md allows each of these, but they could mislead a technician. All have `max gap 5m`, and the first three have ten hours of readings, five minutes apart.
+
+1. **Should the report name an inverter that goes silent for good?** B has one row, at 08:00, and A goes on until 18:00. The whole report is "No alarms fired" and "122 readings from 2 inverters, with 0 gaps of more than 5m". Only a silence between two rows is counted, so a dead inverter looks like a healthy one.
+2. **Should the report name an inverter that never had enough peers?** Take `when sun > 200 and p < 0.8 * peers(p)`, with `group small "E", "F"` and four other inverters. F makes nothing all day, and can never fire. If `sun` is 0 on even one reading, that one is decided, so the line "weak skipped every reading of F" is left out. The report has just "No alarms fired" and a total of 240 skipped readings. So with such a rule, any log that includes a night loses the warning.
+3. **Should an alarm without `peers(…)` also name an inverter that it never judged?** With `when t > 80 for 10m clear when t < 75`, and B's `t` always empty, the report says "hot skipped 121 readings". On a large farm, that doesn't tell a dead sensor from a few scattered empty cells.
+4. **Should the check reject a part that's always true?** `when f > 49.5 or f < 50.5`, whose signs are swapped, is rejected. But `when p > 1000 and (f > 49.5 or f < 50.5)` is accepted, and fires at exactly 50. Likewise, `clear when t < 75 and (code != 3 or code != 4)` clears while `code` is 3. The owner has allowed a part that can never matter beside the others, but these are wrong on their own, like the never-true parts that are rejected.
+5. **Should README.md say that each run starts with every alarm off?** Only NOTES.md does. With the alarm in question 3, one day's file ends at 90 and `still active`. The next day's stays at 78, and gives "No alarms fired". Run as one file, they show that the alarm never cleared.
