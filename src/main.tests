@@ -1009,3 +1009,37 @@ test "an empty cell pauses the clearing count, unless the reading still rules ou
     },
   )
 }
+
+test "an inverter that has gone silent is named, whatever cells its last reading has"
+    with scenarios {
+  rules_text = """
+    measurements t
+    max gap 1h
+    group east "B", "Z"
+    alarm hot when t > 80
+    """
+
+  input = """
+    time,inverter,t
+    2027-06-01T08:00:00Z,A,20
+    2027-06-01T08:10:00Z,A,
+    2027-06-01T08:04:59Z,D,90
+    2027-06-01T08:05:00Z,C,20
+    2027-06-01T08:00:00Z,B,20
+    """
+
+  expected = """
+    INVERTER  ALARM  FIRED                 CLEARED
+    D         hot    2027-06-01T08:04:59Z  still active
+
+    hot skipped 1 reading, for an empty cell or a division by zero.
+    Group east lists Z, which has no readings.
+    B has no readings after 2027-06-01T08:00:00Z.
+    D has no readings after 2027-06-01T08:04:59Z.
+    The last row, on line 6, has no line ending, so it may have been cut short.
+    5 readings from 4 inverters, with 1 gap of more than 5m.
+
+    """
+
+  expect_report(rules_text, input, expected, "--max-gap 5m")
+}
