@@ -266,6 +266,13 @@ pub fn Farm.report(self) -> List<Text> {
     notes.push("Group apart lists {listed.label}, which has no readings")
   }
 
+  for inverter in Inverter.all {
+    (last, _) = @series(inverter).last() else continue
+    if Inverter.all.any(other => @series(other).any(each => each.0 > last + max_gap)) {
+      notes.push("{inverter.label} has no readings after {show_time(last)}")
+    }
+  }
+
   heading = if rows.is_empty() { "No alarms fired" } else { "INVERTER ALARM FIRED CLEARED" }
   listed = rows.sorted_by(each => (each.0, each.1)).map(each => each.2)
   [heading] + listed + [""] + notes + [@summary(max_gap)]

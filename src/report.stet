@@ -17,6 +17,7 @@ type Note =
   | skipped(alarm: Text, readings: Int, uses_peers: Bool)
   | never_judged(alarm: Text, inverter: Text)
   | absent(group: Text, inverter: Text)
+  | silent(inverter: Text, last_heard: Moment)
 
 data Findings { firings: List<Firing>, notes: List<Note> }
 
@@ -157,6 +158,8 @@ fn show_note(note: Note) -> Text {
       "{alarm} skipped every reading of {printf.replace_control_chars(inverter)}."
     :absent(group, inverter) =>
       "Group {group} lists {printf.replace_control_chars(inverter)}, which has no readings."
+    :silent(inverter, last_heard) =>
+      "{printf.replace_control_chars(inverter)} has no readings after {show_time(last_heard)}."
   }
 }
 
@@ -197,6 +200,7 @@ spec fn are_findings_of(
     and found.notes
       == alarms.flat_map(alarm => notes_on(alarm, checked, inverters, max_gap))
         + checked.groups.flat_map(group => absent_from(group, inverters))
+        + inverters.flat_map(inverter => silence_of(inverter, inverters, max_gap))
 }
 
 spec fn is_in_order(a: Firing, b: Firing) -> Bool {
@@ -256,4 +260,14 @@ spec fn absent_from(group: Group, inverters: [Inverter]) -> [Note] {
   group.inverters
     .filter(listed => not inverters.any(inverter => inverter.name == listed.text))
     .map(listed => Note.absent(group.name.text, listed.text))
+}
+
+// An inverter has gone silent if any other was heard from more than `max_gap` after it last was.
+spec fn silence_of(inverter: Inverter, inverters: [Inverter], max_gap: Duration) -> [Note] {
+  last = inverter.readings.last() else return []
+  is_outlasted = any other in inverters {
+    other.readings.last() is some(later) and later.time - last.time > max_gap
+  }
+
+  if is_outlasted { [Note.silent(inverter.name, last.time)] } else { [] }
 }
