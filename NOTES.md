@@ -16,6 +16,7 @@ None.
 10. `peers(…)` is exactly the median of the peers that count. It never uses the inverter's own readings, another group's, a later one or one that's too old.
 11. No reading can both fire and clear an accepted alarm, whatever its peers read.
 12. An alarm with no clearing time, or with `0s`, clears at the first reading that meets its clearing condition. So a rule file with none gives the same answers as it did before there were clearing times.
+13. The report names an inverter as silent exactly if its last reading is more than `max gap` before the latest reading of any inverter.
 
 ## Other rules
 - A measurement is known if the rule file declares it. A run also refuses readings that have no column for one that a rule uses.

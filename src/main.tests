@@ -63,6 +63,7 @@ test "run reports when alarms fired and cleared, from a file or standard input" 
       A         hot    2027-06-01T12:35:00Z  2027-06-01T12:39:00Z
 
       hot is pending on B, with 9m30s of 10m counted.
+      B has no readings after 2027-06-01T12:09:30Z.
       11 readings from 2 inverters, with 1 gap of more than 5m.
 
       """,
@@ -201,7 +202,8 @@ test "two inverters' shuffled and repeated rows give what a model does for each 
   band = if has_band { "clear when t < 2" } else { "" }
   with_rules("measurements t max gap {max_gap}m alarm hot when t > 2 for {hold}m {band}", () => {
     ran = run_command("run rules -", input: input)
-    listed = ran.stdout.lines().filter(line => line.starts_with("A ") or line.starts_with("B "))
+    (firings, _) = ran.stdout.cut_text("\n\n")
+    listed = firings.lines().filter(line => line.starts_with("A ") or line.starts_with("B "))
     expect ran.exit_code == 0 and listed.map(line => line.words().list().join(" ")) == expected
   })
 }
@@ -219,6 +221,10 @@ test "text from the readings can't put control characters on the terminal" with 
   with_rules(hot_rules, () => {
     expect run_command("run rules -", input: readings_csv(["00:00 A\u{1b},81,"])).stdout
       .contains("hot is pending on A\u{fffd}, with")
+    expect run_command("run rules -", input: readings_csv([
+      "00:00 A\u{1b},1,",
+      "06:00 B,1,",
+    ])).stdout.contains("\nA\u{fffd} has no readings after")
     expect run_command("run rules -", input: readings_csv(["00:00 A,\"8\r1\","])).stderr
       .starts_with("-:2: `8\u{fffd}1` isn't a number.")
   })

@@ -77,6 +77,7 @@ fn findings(checked: Rules, inverters: [Inverter], max_gap: Duration) -> Finding
   }
 
   notes.append(absent_inverters(checked.groups, inverters))
+  notes.append(silent_inverters(inverters, max_gap))
   firings.sort_by(firing => (firing.inverter[..], firing.fired))
   Findings { firings, notes }
 }
@@ -98,6 +99,22 @@ fn absent_inverters(groups: [Group], inverters: [Inverter]) -> List<Note> {
       listed => not inverters.any(inverter => inverter.name == listed.text)
     )
     notes.append(absent.map(listed => Note.absent(group.name.text, listed.text)))
+  }
+
+  notes
+}
+
+fn silent_inverters(inverters: [Inverter], max_gap: Duration) -> List<Note> {
+  claim result == inverters.flat_map(inverter => silence_of(inverter, inverters, max_gap))
+
+  latest = inverters.filter_map(inverter => inverter.readings.last()?.time).max() else return []
+  var notes = List<Note>()
+  for done, inverter in inverters {
+    invariant notes == inverters[..done].flat_map(each => silence_of(each, inverters, max_gap))
+
+    if inverter.readings.last() is some(last) and timer.is_gap(last.time, latest, max_gap) {
+      notes.push(:silent(inverter.name, last.time))
+    }
   }
 
   notes
