@@ -1049,3 +1049,66 @@ test "an inverter that has gone silent is named, whatever cells its last reading
 
   expect_report(rules_text, input, expected, "--max-gap 5m")
 }
+
+test "an alarm's notes end with each value that it never had on an inverter" with scenarios {
+  rules_text = """
+    measurements sun, p, t
+    max gap 5m
+    group small "F"
+    min peers 1
+    alarm weak when sun > 200 and p < 0.8 * peers( p )
+    alarm hot when t > 80
+    alarm heatwave when peers(t) > 80 and 0 <= abs(sun) < 5
+    """
+
+  input = """
+    time,inverter,sun,p,t
+    2027-06-01T08:00:00Z,A,0,0,20
+    2027-06-01T08:00:00Z,B,0,0,
+    2027-06-01T08:00:00Z,F,0,,
+    2027-06-01T08:05:00Z,A,800,100,20
+    2027-06-01T08:05:00Z,B,800,100,
+    2027-06-01T08:05:00Z,F,800,,20
+
+    """
+
+  expected = """
+    No alarms fired.
+
+    weak skipped 1 reading, for an empty cell, a division by zero or too few peers.
+    weak never had a value for p on F.
+    weak never had a value for peers(p) on F.
+    hot skipped 3 readings, for an empty cell or a division by zero.
+    hot never had a value for t on B.
+    heatwave skipped 2 readings, for an empty cell, a division by zero or too few peers.
+    heatwave never had a value for peers(t) on A.
+    heatwave never had a value for peers(t) on F.
+    6 readings from 3 inverters, with 0 gaps of more than 5m.
+
+    """
+
+  expect_report(rules_text, input, expected)
+}
+
+test "values that were never had are ordered by their bytes, even if nothing was skipped"
+    with scenarios {
+  rules_text = """
+    measurements t, z, a, Z, inside
+    max gap 5m
+    alarm hot when t > 80 and z > 0 and peers(inside) > 0 clear when t < 75 and a > Z
+    """
+
+  expected = """
+    No alarms fired.
+
+    hot never had a value for Z on A.
+    hot never had a value for a on A.
+    hot never had a value for peers(inside) on A.
+    hot never had a value for z on A.
+    1 reading from 1 inverter, with 0 gaps of more than 5m.
+
+    """
+
+  input = "time,inverter,t,z,a,Z,inside\n2027-06-01T08:00:00Z,A,20,,,,\n"
+  expect_report(rules_text, input, expected)
+}
