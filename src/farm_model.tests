@@ -203,6 +203,25 @@ fn lasted(heard: [Heard], max_gap: Duration) -> Duration {
   total
 }
 
+// Returns the values that this kind of alarm uses and the inverter never had, in order of bytes.
+fn Farm.never_had(self, kind: Kind, inverter: Inverter, max_gap: Duration) -> List<Text> {
+  series = @series(inverter)
+  if series.is_empty() { return [] }
+
+  var spellings = List<Text>()
+  if kind is :weak | :lagging
+      and series.all(each => @twice_median(inverter, each.0, max_gap) is none) {
+    spellings.push("peers(t)")
+  }
+
+  if series.all(each => each.1.t is none) { spellings.push("t") }
+  if kind is not :plain | :banded | :weak and series.all(each => each.1.v is none) {
+    spellings.push("v")
+  }
+
+  spellings
+}
+
 // Returns the report's lines, in the form that `normalized` gives.
 pub fn Farm.report(self) -> List<Text> {
   max_gap = @unit.length * (@max_gap_option else @max_gap)
@@ -258,6 +277,12 @@ pub fn Farm.report(self) -> List<Text> {
         notes.append(unheard)
       } else {
         notes.push("{name} skipped {count}, for an empty cell or a division by zero")
+      }
+    }
+
+    for inverter in Inverter.all {
+      for spelling in @never_had(alarm.kind, inverter, max_gap) {
+        notes.push("{name} never had a value for {spelling} on {inverter.label}")
       }
     }
   }

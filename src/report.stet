@@ -2,6 +2,7 @@
 import printf
 import time
 import unicode
+import ./condition { Measurement }
 import ./evaluate
 import ./readings { Inverter, Readings }
 import ./rule_file { Alarm, Group }
@@ -16,6 +17,7 @@ type Note =
   | clearing(inverter: Text, alarm: Text, counted: Duration, clearing_time: Duration)
   | skipped(alarm: Text, readings: Int, uses_peers: Bool)
   | never_judged(alarm: Text, inverter: Text)
+  | never_had(alarm: Text, inverter: Text, spelling: Text)
   | absent(group: Text, inverter: Text)
   | silent(inverter: Text, last_heard: Moment)
 
@@ -173,6 +175,8 @@ fn show_note(note: Note) -> Text {
     }
     :never_judged(alarm, inverter) =>
       "{alarm} skipped every reading of {printf.replace_control_chars(inverter)}."
+    :never_had(alarm, inverter, spelling) =>
+      "{alarm} never had a value for {spelling} on {printf.replace_control_chars(inverter)}."
     :absent(group, inverter) =>
       "Group {group} lists {printf.replace_control_chars(inverter)}, which has no readings."
     :silent(inverter, last_heard) =>
@@ -250,11 +254,17 @@ spec fn notes_on(alarm: Alarm, checked: Rules, inverters: [Inverter], max_gap: D
   uses_peers = alarm.refers_to_peers(checked.measurements)
   waits
     + (if skipped > 0 { [Note.skipped(alarm.name.text, skipped, uses_peers)] } else { [] })
-    + if uses_peers {
-      inverters.flat_map(inverter => never_judged_on(alarm, inverter))
-    } else {
-      []
-    }
+    + (if uses_peers { inverters.flat_map(each => never_judged_on(alarm, each)) } else { [] })
+    + inverters.flat_map(inverter => never_had_on(alarm, inverter, checked.measurements))
+}
+
+spec fn never_had_on(alarm: Alarm, inverter: Inverter, measurements: [Measurement]) -> [Note] {
+  range_list(0, measurements.size)
+    .filter(index => alarm.refers_to(index))
+    .filter(index => inverter.readings.all(reading => reading.values.get(index) is some(none)))
+    .map(index => measurements[index].text())
+    .sorted()
+    .map(spelling => Note.never_had(alarm.name.text, inverter.name, spelling))
 }
 
 spec fn never_judged_on(alarm: Alarm, inverter: Inverter) -> [Note] {

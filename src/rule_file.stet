@@ -40,10 +40,11 @@ pub fn Alarm.uses_peers(self, measurements: [Measurement]) -> Bool {
 }
 
 pub spec fn Alarm.refers_to_peers(self, measurements: [Measurement]) -> Bool {
-  any index, measurement in measurements {
-    measurement is :peers(..)
-      and (@when.refers_to(index) or (@clear is some(clear) and clear.refers_to(index)))
-  }
+  any index, measurement in measurements { measurement is :peers(..) and @refers_to(index) }
+}
+
+pub spec fn Alarm.refers_to(self, index: Int) -> Bool {
+  @when.refers_to(index) or (@clear is some(clear) and clear.refers_to(index))
 }
 
 pub spec fn Alarm.is_met_by(self, values: [Number?]) -> Bool { @when.is_surely(true, values) }
