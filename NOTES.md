@@ -17,6 +17,7 @@ None.
 11. No reading can both fire and clear an accepted alarm, whatever its peers read.
 12. An alarm with no clearing time, or with `0s`, clears at the first reading that meets its clearing condition. So a rule file with none gives the same answers as it did before there were clearing times.
 13. The report names an inverter as silent exactly if its last reading is more than `max gap` before the latest reading of any inverter.
+14. The report says that an alarm never had a value on an inverter exactly if either condition uses that measurement or `peers(…)`, and it's missing at every one of the inverter's readings.
 
 ## Other rules
 - A measurement is known if the rule file declares it. A run also refuses readings that have no column for one that a rule uses.

@@ -98,8 +98,10 @@ test "alarms are listed by inverter and time, and skipped readings are counted" 
         B         weak   2027-06-01T12:01:00Z     still active
 
         hot skipped 2 readings, for an empty cell or a division by zero.
+        hot never had a value for temperature on A\u{fffd}.
         weak skipped 1 reading, for an empty cell or a division by zero.
         warm skipped 2 readings, for an empty cell or a division by zero.
+        warm never had a value for temperature on A\u{fffd}.
         4 readings from 2 inverters, with 0 gaps of more than 5m.
 
         """
@@ -559,6 +561,7 @@ test "listed inverters with no rows are noted, in the rule file's order" with sc
       No alarms fired.
 
       hot skipped 1 reading, for an empty cell or a division by zero.
+      hot never had a value for t on B.
       Group west lists Z, which has no readings.
       Group west lists a, which has no readings.
       Group east lists  A, which has no readings.
@@ -742,6 +745,7 @@ test "a peer contributes the latest value that can be worked out" with scenarios
 
     lossy skipped 4 readings, for an empty cell, a division by zero or too few peers.
     lossy skipped every reading of B.
+    lossy never had a value for peers(ac/dc) on B.
     idle skipped 1 reading, for an empty cell or a division by zero.
     5 readings from 2 inverters, with 0 gaps of more than 5m.
 
@@ -776,6 +780,7 @@ test "an inverter's peers are the others in its group" with scenarios {
 
     low skipped 1 reading, for an empty cell, a division by zero or too few peers.
     low skipped every reading of X.
+    low never had a value for peers(p) on X.
     Group small lists b, which has no readings.
     Group odd lists Y, which has no readings.
     The last row, on line 6, has no line ending, so it may have been cut short.
@@ -833,10 +838,17 @@ test "an alarm that only clears by peers gets their notes, and one without doesn
     No alarms fired.
 
     plain skipped 2 readings, for an empty cell or a division by zero.
+    plain never had a value for t on A.
+    plain never had a value for t on C\u{fffd}.
     hot is pending on B, with 0s of 1m counted.
     hot skipped 2 readings, for an empty cell, a division by zero or too few peers.
     hot skipped every reading of A.
     hot skipped every reading of C\u{fffd}.
+    hot never had a value for peers(t) on A.
+    hot never had a value for t on A.
+    hot never had a value for peers(t) on B.
+    hot never had a value for peers(t) on C\u{fffd}.
+    hot never had a value for t on C\u{fffd}.
     3 readings from 3 inverters, with 0 gaps of more than 5m.
 
     """

@@ -76,12 +76,34 @@ fn findings(checked: Rules, inverters: [Inverter], max_gap: Duration) -> Finding
 
     if undecided > 0 { notes.push(:skipped(alarm.name.text, undecided, uses_peers)) }
     notes.append(never_judged)
+    notes.append(missing_values(alarm, inverters, checked.measurements))
   }
 
   notes.append(absent_inverters(checked.groups, inverters))
   notes.append(silent_inverters(inverters, max_gap))
   firings.sort_by(firing => (firing.inverter[..], firing.fired))
   Findings { firings, notes }
+}
+
+// Notes each value that an alarm uses, and that's missing at every one of an inverter's readings.
+fn missing_values(alarm: Alarm, inverters: [Inverter], measurements: [Measurement]) -> List<Note> {
+  claim result == inverters.flat_map(inverter => never_had_on(alarm, inverter, measurements))
+
+  indexes = List.filled_by(measurements.size, index => index)
+  prove indexes == range_list(0, measurements.size)
+  used = indexes.filter(index => alarm.uses_measurement(index))
+  prove used == range_list(0, measurements.size).filter(index => alarm.refers_to(index))
+  var notes = List<Note>()
+  for done, inverter in inverters {
+    invariant notes == inverters[..done].flat_map(each => never_had_on(alarm, each, measurements))
+
+    missing = used.filter(index => inverter.readings.all(reading => reading.values[index] is none))
+    prove missing == used.filter(index => inverter.readings.all(reading => reading.values.get(index) is some(none)))
+    spellings = missing.map(index => measurements[index].text()).sorted()
+    notes.append(spellings.map(spelling => Note.never_had(alarm.name.text, inverter.name, spelling)))
+  }
+
+  notes
 }
 
 fn absent_inverters(groups: [Group], inverters: [Inverter]) -> List<Note> {

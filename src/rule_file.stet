@@ -32,11 +32,17 @@ pub fn Alarm.uses_peers(self, measurements: [Measurement]) -> Bool {
   claim result == @refers_to_peers(measurements)
 
   for index, measurement in measurements {
-    if measurement is :column(_) { continue }
-    if @when.uses_measurement(index) or @clear?.uses_measurement(index) == true { return true }
+    if measurement is :peers(..) and @uses_measurement(index) { return true }
   }
 
   false
+}
+
+// A measurement that's only inside a `peers(…)` doesn't count.
+pub fn Alarm.uses_measurement(self, index: Size) -> Bool {
+  claim result == @refers_to(index)
+
+  @when.uses_measurement(index) or @clear?.uses_measurement(index) == true
 }
 
 pub spec fn Alarm.refers_to_peers(self, measurements: [Measurement]) -> Bool {
