@@ -4,15 +4,15 @@ import ./readings { Reading }
 import ./rule_file { Alarm }
 import ./timer { History, Sample, Signal, Timing }
 
-// `undecided` counts the readings that were silence to this alarm's hold timer.
-pub data Outcome { history: History, undecided: Size }
+// `skipped` counts the readings that were silence to this alarm's hold timer.
+pub data Outcome { history: History, skipped: Size }
 
 pub fn outcome(alarm: Alarm, series: [Reading], max_gap: Duration) -> Outcome {
   // The timer goes by this alarm's own conditions and times, and by the limit that's given.
   spec timing = timing_of(alarm, max_gap)
   claim result.history.episodes == timer.episodes_in(samples_in(alarm, series), timing)
   claim timer.is_state_after(result.history.state, samples_in(alarm, series), timing)
-  claim result.undecided == undecided_in(alarm, series)
+  claim result.skipped == skipped_in(alarm, series)
 
   samples =
     series.map(reading => Sample { time: reading.time, signal: signal_from(alarm, reading) })
@@ -23,7 +23,7 @@ pub fn outcome(alarm: Alarm, series: [Reading], max_gap: Duration) -> Outcome {
       clearing_time: alarm.clearing_time,
       max_gap,
     }),
-    undecided: samples.count(sample => sample.signal is :unknown | :not_clearing),
+    skipped: samples.count(sample => sample.signal is :unknown | :not_clearing),
   }
 }
 
@@ -78,7 +78,7 @@ pub spec fn samples_in(alarm: Alarm, series: [Reading]) -> [Sample] {
   series.map(reading => Sample { time: reading.time, signal: signal_in(alarm, reading) })
 }
 
-pub spec fn undecided_in(alarm: Alarm, series: [Reading]) -> Int {
+pub spec fn skipped_in(alarm: Alarm, series: [Reading]) -> Int {
   samples_in(alarm, series).count(sample => sample.signal is :unknown | :not_clearing)
 }
 

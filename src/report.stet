@@ -46,13 +46,13 @@ fn findings(checked: Rules, inverters: [Inverter], max_gap: Duration) -> Finding
 
     spec (earlier_firings, earlier_notes) = (firings, notes)
     uses_peers = alarm.uses_peers(checked.measurements)
-    var undecided = 0, never_judged = List<Note>()
+    var skipped = 0, never_judged = List<Note>()
     for at, inverter in inverters {
       invariant firings == earlier_firings + all_firings_of(alarm, inverters[..at], max_gap)
       invariant notes
         == earlier_notes + inverters[..at].flat_map(each => waits_on(alarm, each, max_gap))
-      invariant undecided
-        == inverters[..at].sum(each => evaluate.undecided_in(alarm, each.readings))
+      invariant skipped
+        == inverters[..at].sum(each => evaluate.skipped_in(alarm, each.readings))
       invariant never_judged
         == if uses_peers {
           inverters[..at].flat_map(each => never_judged_on(alarm, each))
@@ -61,7 +61,7 @@ fn findings(checked: Rules, inverters: [Inverter], max_gap: Duration) -> Finding
         }
 
       outcome = evaluate.outcome(alarm, inverter.readings, max_gap)
-      undecided += outcome.undecided
+      skipped += outcome.skipped
       firings.append(firings_in(outcome.history, inverter.name, alarm.name.text))
       if outcome.history.state is :pending(counted, _) {
         notes.push(:pending(inverter.name, alarm.name.text, counted, alarm.hold))
@@ -69,12 +69,12 @@ fn findings(checked: Rules, inverters: [Inverter], max_gap: Duration) -> Finding
         notes.push(:clearing(inverter.name, alarm.name.text, counted, alarm.clearing_time))
       }
 
-      if uses_peers and outcome.undecided == inverter.readings.size {
+      if uses_peers and outcome.skipped == inverter.readings.size {
         never_judged.push(:never_judged(alarm.name.text, inverter.name))
       }
     }
 
-    if undecided > 0 { notes.push(:skipped(alarm.name.text, undecided, uses_peers)) }
+    if skipped > 0 { notes.push(:skipped(alarm.name.text, skipped, uses_peers)) }
     notes.append(never_judged)
     notes.append(missing_values(alarm, inverters, checked.measurements))
   }
@@ -271,7 +271,7 @@ spec fn firings_of(alarm: Alarm, inverter: Inverter, max_gap: Duration) -> [Firi
 
 spec fn notes_on(alarm: Alarm, checked: Rules, inverters: [Inverter], max_gap: Duration) -> [Note] {
   waits = inverters.flat_map(inverter => waits_on(alarm, inverter, max_gap))
-  skipped = Int.of(inverters.sum(inverter => evaluate.undecided_in(alarm, inverter.readings)))
+  skipped = Int.of(inverters.sum(inverter => evaluate.skipped_in(alarm, inverter.readings)))
     else return waits
   uses_peers = alarm.refers_to_peers(checked.measurements)
   waits
@@ -290,7 +290,7 @@ spec fn never_had_on(alarm: Alarm, inverter: Inverter, measurements: [Measuremen
 }
 
 spec fn never_judged_on(alarm: Alarm, inverter: Inverter) -> [Note] {
-  if evaluate.undecided_in(alarm, inverter.readings) != inverter.readings.size { return [] }
+  if evaluate.skipped_in(alarm, inverter.readings) != inverter.readings.size { return [] }
   [Note.never_judged(alarm.name.text, inverter.name)]
 }
 
