@@ -1124,3 +1124,70 @@ test "values that were never had are ordered by their bytes, even if nothing was
   input = "time,inverter,t,z,a,Z,inside\n2027-06-01T08:00:00Z,A,20,,,,\n"
   expect_report(rules_text, input, expected)
 }
+
+test "an active alarm that can't be told to clear says since when, even across a gap"
+    with scenarios {
+  rules_text = """
+    measurements t, v
+    max gap 5m
+    alarm hot when t > 80 clear when t < 75 and v > 0 for 10m
+    """
+
+  input = """
+    time,inverter,t,v
+    2027-06-01T08:00:00Z,A,85,
+    2027-06-01T08:05:00Z,A,20,
+    2027-06-01T08:15:00Z,A,20,
+    2027-06-01T08:00:00Z,B,85,1
+    2027-06-01T08:02:00Z,B,20,
+    2027-06-01T08:05:00Z,B,20,1
+    2027-06-01T08:10:00Z,B,20,1
+    2027-06-01T08:15:00Z,B,20,
+    2027-06-01T08:05:00Z,C,85,1
+    2027-06-01T08:10:00Z,C,20,
+    2027-06-01T08:15:00Z,C,78,
+
+    """
+
+  expected = """
+    INVERTER  ALARM  FIRED                 CLEARED
+    A         hot    2027-06-01T08:00:00Z  still active
+    B         hot    2027-06-01T08:00:00Z  still active
+    C         hot    2027-06-01T08:05:00Z  still active
+
+    hot is active on A, but undecided since 2027-06-01T08:05:00Z.
+    hot is clearing on B, with 5m of 10m counted.
+    hot is active on B, but undecided since 2027-06-01T08:15:00Z.
+    hot never had a value for v on A.
+    11 readings from 3 inverters, with 1 gap of more than 5m.
+
+    """
+
+  expect_report(rules_text, input, expected)
+}
+
+test "with no `clear when`, an active alarm is undecided if its `when` is" with scenarios {
+  input = """
+    time,inverter,t
+    2027-06-01T08:00:00Z,A,90
+    2027-06-01T08:05:00Z,A,
+    2027-06-01T08:10:00Z,A,
+    2027-06-01T08:00:00Z,B,90
+    2027-06-01T08:05:00Z,B,60
+    2027-06-01T08:10:00Z,B,
+
+    """
+
+  expected = """
+    INVERTER  ALARM  FIRED                 CLEARED
+    A         hot    2027-06-01T08:00:00Z  still active
+    B         hot    2027-06-01T08:00:00Z  2027-06-01T08:05:00Z
+
+    hot is active on A, but undecided since 2027-06-01T08:05:00Z.
+    hot skipped 3 readings, for an empty cell or a division by zero.
+    6 readings from 2 inverters, with 0 gaps of more than 5m.
+
+    """
+
+  expect_report("measurements t\nmax gap 5m\nalarm hot when t > 80\n", input, expected)
+}
