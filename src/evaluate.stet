@@ -82,6 +82,20 @@ pub spec fn skipped_in(alarm: Alarm, series: [Reading]) -> Int {
   samples_in(alarm, series).count(sample => sample.signal is :unknown | :not_clearing)
 }
 
+// When the final unbroken run of undecided readings began, if the last reading is undecided.
+pub spec fn undecided_since(alarm: Alarm, series: [Reading]) -> Moment? {
+  last = try series.last()
+  if not is_undecided(alarm, last) { return none }
+  undecided_since(alarm, series[..series.size - 1]) else last.time
+}
+
+spec fn is_undecided(alarm: Alarm, reading: Reading) -> Bool {
+  deciding = alarm.clear else alarm.when
+  not deciding.is_surely(true, reading.values)
+    and not deciding.is_surely(false, reading.values)
+    and not alarm.is_met_by(reading.values)
+}
+
 pub spec fn gaps_in(series: [Reading], max_gap: Duration) -> Int {
   range_list(1, series.size).count(at => series[at].time - series[at - 1].time > max_gap)
 }

@@ -233,9 +233,11 @@ pub fn Farm.report(self) -> List<Text> {
     for inverter in Inverter.all {
       var heard = List<Heard>(), fired: Moment? = none
       var recovery = List<Heard>()  // What's been heard of the clearing condition since it fired.
+      var undecided = List<Moment>()  // The readings since the last one that wasn't undecided.
       for (now, reading) in @series(inverter) {
         (when, clear) =
           verdict(alarm.kind, reading.t, reading.v, @twice_median(inverter, now, max_gap))
+        if clear is none and when != true { undecided.push(now) } else { undecided.clear() }
         if when is none and clear != true {
           skipped += 1
         } else {
@@ -263,6 +265,10 @@ pub fn Farm.report(self) -> List<Text> {
         if recovery.last() is some(last) and last.is_met {
           counted = "{lasted(recovery, max_gap).micros()}us of {clearing_time.micros()}us"
           notes.push("{name} is clearing on {inverter.label}, with {counted} counted")
+        }
+
+        if undecided.first() is some(first) {
+          notes.push("{name} is active on {inverter.label}, but undecided since {show_time(first)}")
         }
       } else if heard.last() is some(last) and last.is_met {
         counted = "{lasted(heard, max_gap).micros()}us of {hold.micros()}us"

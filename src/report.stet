@@ -15,6 +15,7 @@ data Firing { inverter: Text, alarm: Text, fired: Moment, cleared: Moment? }
 type Note =
   | pending(inverter: Text, alarm: Text, counted: Duration, hold: Duration)
   | clearing(inverter: Text, alarm: Text, counted: Duration, clearing_time: Duration)
+  | undecided(inverter: Text, alarm: Text, since: Moment)
   | skipped(alarm: Text, readings: Int, uses_peers: Bool)
   | never_judged(alarm: Text, inverter: Text)
   | never_had(alarm: Text, inverter: Text, spelling: Text)
@@ -187,6 +188,10 @@ fn show_note(note: Note) -> Text {
       "{alarm} is pending {show_wait(inverter, counted, hold)}."
     :clearing(inverter, alarm, counted, clearing_time) =>
       "{alarm} is clearing {show_wait(inverter, counted, clearing_time)}."
+    :undecided(inverter, alarm, since) => {
+      name = printf.replace_control_chars(inverter)
+      "{alarm} is active on {name}, but undecided since {show_time(since)}."
+    }
     :skipped(alarm, count, uses_peers) => {
       skipped = count.with_noun("reading", "readings")
       if uses_peers {
@@ -270,7 +275,7 @@ spec fn firings_of(alarm: Alarm, inverter: Inverter, max_gap: Duration) -> [Firi
 }
 
 spec fn notes_on(alarm: Alarm, checked: Rules, inverters: [Inverter], max_gap: Duration) -> [Note] {
-  waits = inverters.flat_map(inverter => waits_on(alarm, inverter, max_gap))
+  waits = inverters.flat_map(inverter => status_of(alarm, inverter, max_gap))
   skipped = Int.of(inverters.sum(inverter => evaluate.skipped_in(alarm, inverter.readings)))
     else return waits
   uses_peers = alarm.refers_to_peers(checked.measurements)
@@ -292,6 +297,17 @@ spec fn never_had_on(alarm: Alarm, inverter: Inverter, measurements: [Measuremen
 spec fn never_judged_on(alarm: Alarm, inverter: Inverter) -> [Note] {
   if evaluate.skipped_in(alarm, inverter.readings) != inverter.readings.size { return [] }
   [Note.never_judged(alarm.name.text, inverter.name)]
+}
+
+spec fn status_of(alarm: Alarm, inverter: Inverter, max_gap: Duration) -> [Note] {
+  waits_on(alarm, inverter, max_gap) + undecided_on(alarm, inverter, max_gap)
+}
+
+spec fn undecided_on(alarm: Alarm, inverter: Inverter, max_gap: Duration) -> [Note] {
+  samples = evaluate.samples_in(alarm, inverter.readings)
+  if timer.on_since(samples, evaluate.timing_of(alarm, max_gap)) is none { return [] }
+  since = evaluate.undecided_since(alarm, inverter.readings) else return []
+  [Note.undecided(inverter.name, alarm.name.text, since)]
 }
 
 spec fn waits_on(alarm: Alarm, inverter: Inverter, max_gap: Duration) -> [Note] {
