@@ -18,6 +18,7 @@ None.
 12. An alarm with no clearing time, or with `0s`, clears at the first reading that meets its clearing condition. So a rule file with none gives the same answers as it did before there were clearing times.
 13. The report names an inverter as silent exactly if its last reading is more than `max gap` before the latest reading of any inverter.
 14. The report says that an alarm never had a value on an inverter exactly if either condition uses that measurement or `peers(…)`, and it's missing at every one of the inverter's readings.
+15. The report calls an alarm undecided on an inverter exactly if it's still active there, and on the last reading its clearing condition is undecided and `when` isn't true. It gives the first reading of the final unbroken run of those, which a gap doesn't break.
 
 ## Other rules
 - A measurement is known if the rule file declares it. A run also refuses readings that have no column for one that a rule uses.

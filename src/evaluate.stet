@@ -27,6 +27,21 @@ pub fn outcome(alarm: Alarm, series: [Reading], max_gap: Duration) -> Outcome {
   }
 }
 
+// Returns none unless the last reading leaves it undecided whether the alarm should clear.
+pub fn start_of_undecided_run(alarm: Alarm, series: [Reading]) -> Moment? {
+  claim result == undecided_since(alarm, series)
+
+  var since: Moment? = none
+  for at, reading in reverse series {
+    invariant undecided_since(alarm, series) == (undecided_since(alarm, series[..at]) else since)
+
+    if signal_from(alarm, reading) is not :unknown | :not_met { break }
+    since = reading.time
+  }
+
+  since
+}
+
 pub fn count_gaps(series: [Reading], max_gap: Duration) -> Int {
   claim result == gaps_in(series, max_gap)
 

@@ -99,7 +99,9 @@ test "alarms are listed by inverter and time, and skipped readings are counted" 
 
         hot skipped 2 readings, for an empty cell or a division by zero.
         hot never had a value for temperature on A\u{fffd}.
+        weak is active on B, but undecided since 2027-06-01T12:02:00Z.
         weak skipped 1 reading, for an empty cell or a division by zero.
+        warm is active on B, but undecided since 2027-06-01T12:02:00Z.
         warm skipped 2 readings, for an empty cell or a division by zero.
         warm never had a value for temperature on A\u{fffd}.
         4 readings from 2 inverters, with 0 gaps of more than 5m.
@@ -227,6 +229,14 @@ test "text from the readings can't put control characters on the terminal" with 
       "00:00 A\u{1b},1,",
       "06:00 B,1,",
     ])).stdout.contains("\nA\u{fffd} has no readings after")
+    input = readings_csv([
+      "00:00 A\u{1b},81,",
+      "05:00 A\u{1b},81,",
+      "10:00 A\u{1b},81,",
+      "15:00 A\u{1b},,",
+    ])
+    expect run_command("run rules -", input: input).stdout
+      .contains("hot is active on A\u{fffd}, but")
     expect run_command("run rules -", input: readings_csv(["00:00 A,\"8\r1\","])).stderr
       .starts_with("-:2: `8\u{fffd}1` isn't a number.")
   })

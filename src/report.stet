@@ -51,7 +51,7 @@ fn findings(checked: Rules, inverters: [Inverter], max_gap: Duration) -> Finding
     for at, inverter in inverters {
       invariant firings == earlier_firings + all_firings_of(alarm, inverters[..at], max_gap)
       invariant notes
-        == earlier_notes + inverters[..at].flat_map(each => waits_on(alarm, each, max_gap))
+        == earlier_notes + inverters[..at].flat_map(each => status_of(alarm, each, max_gap))
       invariant skipped
         == inverters[..at].sum(each => evaluate.skipped_in(alarm, each.readings))
       invariant never_judged
@@ -68,6 +68,11 @@ fn findings(checked: Rules, inverters: [Inverter], max_gap: Duration) -> Finding
         notes.push(:pending(inverter.name, alarm.name.text, counted, alarm.hold))
       } else if outcome.history.state is :clearing(_, counted, _) {
         notes.push(:clearing(inverter.name, alarm.name.text, counted, alarm.clearing_time))
+      }
+
+      if outcome.history.state.fired() is not none
+          and evaluate.start_of_undecided_run(alarm, inverter.readings) is some(since) {
+        notes.push(:undecided(inverter.name, alarm.name.text, since))
       }
 
       if uses_peers and outcome.skipped == inverter.readings.size {
