@@ -1201,3 +1201,21 @@ test "with no `clear when`, an active alarm is undecided if its `when` is" with 
 
   expect_report("measurements t\nmax gap 5m\nalarm hot when t > 80\n", input, expected)
 }
+
+test "swapped signs are rejected, even in one part of a condition" with scenarios {
+  (rules_text, position) = each(
+    (
+      "measurements p, f\nmax gap 5m\nalarm a\n  when p > 1000 and (f > 49.5 or f < 50.5)\n",
+      "4:22",
+    ),
+    (
+      "measurements t, code\nmax gap 5m\nalarm a\n  when t > 80\n  clear when t < 75 and (code != 3 or code != 4)\n",
+      "5:26",
+    ),
+  )
+
+  expect_rejection(
+    rules_text,
+    "rules:{position}: alarm `a` contradicts itself: this condition is always true\n",
+  )
+}
