@@ -1,3 +1,5 @@
+import ./condition { Relation }
+
 // Returns each problem as "LINE:COLUMN: MESSAGE".
 fn problems_in(source: Str) -> List<Text> {
   _ = load(source) catch e {
@@ -193,6 +195,83 @@ test "a condition, or a part of one, that can never be true is rejected" {
 test "an alarm that could never clear is rejected" {
   expect problems_in_alarm("when t > 70 or t < 80")
     == ["2:6: this condition is always true, so it would never clear"]
+}
+
+table Subject | text: Str {
+  t           | "t"
+  v           | "v"
+  size        | "abs(v)"
+}
+
+type Threshold = Int where -1 <= it <= 1
+
+type Part =
+  | compared(Subject, Relation, Threshold)
+  | range(Threshold, Subject, Threshold)
+  | negated(Part)
+  | both(Part, Part)
+  | either(Part, Part)
+
+fn Part.text(self) -> Text {
+  match self {
+    :compared(subject, relation, threshold) => "{subject.text} {relation.symbol} {threshold}"
+    :range(low, subject, high) => "{low} <= {subject.text} < {high}"
+    :negated(inner) => "not ({inner.text()})"
+    :both(left, right) => "({left.text()}) and ({right.text()})"
+    :either(left, right) => "({left.text()}) or ({right.text()})"
+  }
+}
+
+// Readings are counted in halves, so that they can fall between the thresholds.
+table halves_of(subject: Subject, t: Int, v: Int) -> Int {
+  :t    | _ | _ => t
+  :v    | _ | _ => v
+  :size | _ | _ => v.abs()
+}
+
+fn Part.holds(self, t: Int, v: Int) -> Bool {
+  match self {
+    :compared(subject, relation, threshold) => {
+      excess = halves_of(subject, t, v) - 2 * threshold
+      [relation.if_less, relation.if_equal, relation.if_greater][excess.sign() + 1]
+    }
+    :range(low, subject, high) => 2 * low <= halves_of(subject, t, v) < 2 * high
+    :negated(inner) => not inner.holds(t, v)
+    :both(left, right) => left.holds(t, v) and right.holds(t, v)
+    :either(left, right) => left.holds(t, v) or right.holds(t, v)
+  }
+}
+
+// Returns the smallest parts that have the same answer on every reading, if this one is at
+// `column`.
+fn Part.problems(self, column: Int) -> List<Text> {
+  inside: List<Text> = match self {
+    :compared(..) | :range(..) => []
+    :negated(inner) => inner.problems(column + "not (".size)
+    :both(left, right) | :either(left, right) =>
+      left.problems(column + 1) + right.problems(column + @text().size - right.text().size - 1)
+  }
+
+  if not inside.is_empty() { return inside }
+
+  halves = [-3, -2, -1, 0, 1, 2, 3]
+  answers = halves.flat_map(t => halves.map(v => @holds(t, v)))
+  if not answers.has(true) { return ["2:{column}: this condition can never be true"] }
+  if not answers.has(false) { return ["2:{column}: this condition is always true"] }
+  []
+}
+
+test "an alarm is rejected for just the parts that no reading could change" (
+  part: Part,
+  is_in_clear: Bool,
+) {
+  (before, after) = if is_in_clear {
+    ("when i > 0 clear when i < 0 and (", ")")
+  } else {
+    ("when i > 0 and (", ") clear when i < 0")
+  }
+
+  expect problems_in_alarm("{before}{part.text()}{after}") == part.problems(before.size + 1)
 }
 
 // Writes a pattern out for each of 24 strings of panels, with the string's number in place of #.
