@@ -232,7 +232,7 @@ pub fn Farm.report(self) -> List<Text> {
     var skipped = 0, unheard = List<Text>()
     for inverter in Inverter.all {
       var heard = List<Heard>(), fired: Moment? = none
-      var recovery = List<Heard>()  // What's been heard of the clearing condition since it fired.
+      var recovery = List<Heard>()    // What's been heard of the clearing condition since it fired.
       var undecided = List<Moment>()  // The readings since the last one that wasn't undecided.
       for (now, reading) in @series(inverter) {
         (when, clear) =

@@ -52,8 +52,7 @@ fn findings(checked: Rules, inverters: [Inverter], max_gap: Duration) -> Finding
       invariant firings == earlier_firings + all_firings_of(alarm, inverters[..at], max_gap)
       invariant notes
         == earlier_notes + inverters[..at].flat_map(each => status_of(alarm, each, max_gap))
-      invariant skipped
-        == inverters[..at].sum(each => evaluate.skipped_in(alarm, each.readings))
+      invariant skipped == inverters[..at].sum(each => evaluate.skipped_in(alarm, each.readings))
       invariant never_judged
         == if uses_peers {
           inverters[..at].flat_map(each => never_judged_on(alarm, each))
@@ -104,9 +103,13 @@ fn missing_values(alarm: Alarm, inverters: [Inverter], measurements: [Measuremen
     invariant notes == inverters[..done].flat_map(each => never_had_on(alarm, each, measurements))
 
     missing = used.filter(index => inverter.readings.all(reading => reading.values[index] is none))
-    prove missing == used.filter(index => inverter.readings.all(reading => reading.values.get(index) is some(none)))
+    prove missing == used.filter(
+      index => inverter.readings.all(reading => reading.values.get(index) is some(none))
+    )
     spellings = missing.map(index => measurements[index].text()).sorted()
-    notes.append(spellings.map(spelling => Note.never_had(alarm.name.text, inverter.name, spelling)))
+    notes.append(
+      spellings.map(spelling => Note.never_had(alarm.name.text, inverter.name, spelling))
+    )
   }
 
   notes
