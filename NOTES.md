@@ -25,6 +25,7 @@ None.
 - An alarm whose two conditions can be true at once is a contradiction, even when they're about different measurements.
 - An empty cell is silence, to an alarm that can't be decided without it.
 - The check needn't reason about products, or about a part that can never matter beside the others. README.md gives those limits.
+- The check reports only the smallest parts that are never or always true, and then doesn't compare the alarm's two conditions. A part is always true if no reading makes it false, even though an empty cell or a division by zero leaves it undecided.
 - An alarm that the check can't show to be sound is rejected, and is never run with a warning. That refuses some sound ones, such as `when v * i > 5000 clear when v * i < 4000 or i == 0`.
 - Every rule file needs an alarm, and exactly one `max gap`, which is more than 0s. There's no default.
 - Statements may come in any order, and line breaks and indentation mean nothing, except that a comment runs to the end of its line. In a rule file, that's an LF, a CR LF or a lone CR. An alarm's clauses go in the order `when`, `for`, `clear when`, `for`. Any other `for` is a syntax error.

@@ -39,8 +39,13 @@ pub table Relation | symbol: Str | if_less: Bool | if_equal: Bool | if_greater: 
   unequal          | "!="        | true          | false          | true
 }
 
-// `offset` is where the condition starts in the rule file, in bytes.
-pub data Condition { offset: Size, form: Form }
+// `offset` is where the condition starts in the rule file, in bytes. A range, such as `a < b < c`,
+// means `a < b and b < c` and has the same form, but the check takes it as one part.
+pub data Condition { offset: Size, form: Form, is_range: Bool = false }
+
+pub fn Condition.opposite(self) -> Condition {
+  Condition { offset: @offset, form: :negation(self) }
+}
 
 pub type Form =
   | comparison(Quantity, Relation, Quantity)

@@ -52,9 +52,7 @@ fn checked(take file: RuleFile) -> Rules {
   claim if succeeds { result.are_those_in(old file) }
   claim if succeeds {
     every alarm in result.alarms {
-      every needed in must_be_possible(alarm) {
-        search.reading_that_meets([needed], result.measurements.size) is :example(_) | :unsure
-      }
+      every part in parts_in(alarm) { may_go_either_way(part, result.measurements.size) }
     }
   }
 
@@ -169,27 +167,19 @@ fn max_gap_problems(max_gaps: [MaxGap]) -> List<Problem> {
 fn contradictions(alarm: Alarm, measurements: [Measurement]) -> List<Problem> {
   claim if result.is_empty() { never_fires_and_clears(alarm) }
   claim if result.is_empty() {
-    every needed in must_be_possible(alarm) {
-      search.reading_that_meets([needed], measurements.size) is :example(_) | :unsure
-    }
+    every part in parts_in(alarm) { may_go_either_way(part, measurements.size) }
   }
 
-  var dead_parts = never_true(alarm, alarm.when, measurements.size)
+  var problems = fixed_parts(alarm, alarm.when, measurements.size)
   if alarm.clear is some(clear) {
-    dead_parts.append(never_true(alarm, clear, measurements.size))
+    problems.append(fixed_parts(alarm, clear, measurements.size))
   }
 
-  if not dead_parts.is_empty() { return dead_parts }
+  if not problems.is_empty() { return problems }
 
   clear = alarm.clear else {
     proof condition.has_one_answer(alarm.when)
-    opposite = Condition { ..alarm.when, form: :negation(alarm.when) }
-    return if_impossible(
-      alarm,
-      opposite,
-      measurements.size,
-      "this condition is always true, so it would never clear",
-    )
+    return []
   }
 
   message = match search.reading_that_meets([alarm.when, clear], measurements.size) {
@@ -214,45 +204,47 @@ fn too_hard(alarm: Alarm, offset: Size) -> Problem {
   }
 }
 
-// Returns a problem with this message if the condition can't be true.
-fn if_impossible(
-  alarm: Alarm,
-  needed: Condition,
-  measurement_count: Size,
-  message: Str,
-) -> List<Problem> {
-  match search.reading_that_meets([needed], measurement_count) {
-    :example(_) | :unsure => []
-    :impossible => [problem_in(alarm, needed.offset, message)]
-    :too_hard => [too_hard(alarm, needed.offset)]
-  }
-}
-
-// Reports the smallest parts that can't be true. One side of an `or` counts, since the alarm would
-// quietly miss what that side was meant to catch.
-fn never_true(alarm: Alarm, whole: Condition, measurement_count: Size) -> List<Problem> {
+// Reports the smallest parts that are never true, or always true. One side of an `or` or an `and`
+// counts, since the alarm would quietly miss what that side was meant to catch, or to rule out.
+fn fixed_parts(alarm: Alarm, whole: Condition, measurement_count: Size) -> List<Problem> {
   claim if result.is_empty() {
-    every part in parts_of(whole) {
-      search.reading_that_meets([part], measurement_count) is :example(_) | :unsure
-    }
+    every part in parts_of(whole) { may_go_either_way(part, measurement_count) }
   }
 
   inside: List<Problem> = match whole.form {
     :comparison(..) => []
-    :negation(inner) => never_true(alarm, inner, measurement_count)
-    :all(parts) | :any(parts) => parts.flat_map(part => never_true(alarm, part, measurement_count))
+    :all(_) if whole.is_range => []
+    :negation(inner) => fixed_parts(alarm, inner, measurement_count)
+    :all(parts) | :any(parts) => parts.flat_map(part => fixed_parts(alarm, part, measurement_count))
   }
 
-  prove if inside.is_empty() and whole.form is :all(parts) | :any(parts) {
+  prove if inside.is_empty() and not whole.is_range and whole.form is :all(parts) | :any(parts) {
     every part in parts {
-      every each in parts_of(part) {
-        search.reading_that_meets([each], measurement_count) is :example(_) | :unsure
-      }
+      every each in parts_of(part) { may_go_either_way(each, measurement_count) }
     }
   }
 
   if not inside.is_empty() { return inside }
-  if_impossible(alarm, whole, measurement_count, "this condition can never be true")
+
+  match search.reading_that_meets([whole], measurement_count) {
+    :example(_) | :unsure => {}
+    :impossible => return [problem_in(alarm, whole.offset, "this condition can never be true")]
+    :too_hard => return [too_hard(alarm, whole.offset)]
+  }
+
+  match search.reading_that_meets([whole.opposite()], measurement_count) {
+    :example(_) | :unsure => []
+    :impossible => {
+      harm = if alarm.clear is none and whole == alarm.when {
+        ", so it would never clear"
+      } else {
+        ""
+      }
+
+      [problem_in(alarm, whole.offset, "this condition is always true{harm}")]
+    }
+    :too_hard => [too_hard(alarm, whole.offset)]
+  }
 }
 
 // Describes a reading by the values that these conditions use.
@@ -264,7 +256,7 @@ fn describe(values: [Number], conditions: [Condition], measurements: [Measuremen
     }
   }
 
-  if shown.is_empty() { "on every reading" } else { "when {shown.join(" and ")}" }
+  "when {shown.join(" and ")}"
 }
 
 // The rest of this file has the terms that its claims use.
@@ -276,15 +268,19 @@ spec fn never_fires_and_clears(alarm: Alarm) -> Bool {
   }
 }
 
-// Every part of an alarm has to be able to be true, and so does whatever clears it.
-spec fn must_be_possible(alarm: Alarm) -> [Condition] {
-  parts_of(alarm.when) + match alarm.clear {
-    some(clear) => parts_of(clear)
-    none => [Condition { ..alarm.when, form: :negation(alarm.when) }]
-  }
+// The searches for a reading on which it's true, and for one on which it's false, both finished
+// without ruling one out.
+spec fn may_go_either_way(part: Condition, measurement_count: Size) -> Bool {
+  search.reading_that_meets([part], measurement_count) is :example(_) | :unsure
+    and search.reading_that_meets([part.opposite()], measurement_count) is :example(_) | :unsure
+}
+
+spec fn parts_in(alarm: Alarm) -> [Condition] {
+  parts_of(alarm.when) + if alarm.clear is some(clear) { parts_of(clear) } else { [] }
 }
 
 spec fn parts_of(whole: Condition) -> [Condition] {
+  if whole.is_range { return [whole] }
   match whole.form {
     :comparison(..) => [whole]
     :negation(inner) => [whole] + parts_of(inner)

@@ -127,8 +127,6 @@ test "a clearing threshold on the wrong side is rejected, with an example" {
     == ["2:25: it would both fire and clear when t is 80"]
   expect problems_in_alarm("when t > 80 or v > 10 clear when t < 75")
     == ["2:34: it would both fire and clear when t is 0 and v is 11"]
-  expect problems_in_alarm("when 1 > 0 clear when 2 > 0")
-    == ["2:23: it would both fire and clear on every reading"]
 }
 
 test "products that can't be kept apart are rejected" {
@@ -195,6 +193,35 @@ test "a condition, or a part of one, that can never be true is rejected" {
 test "an alarm that could never clear is rejected" {
   expect problems_in_alarm("when t > 70 or t < 80")
     == ["2:6: this condition is always true, so it would never clear"]
+}
+
+test "a part that's always true is rejected, in either condition" {
+  expect problems_in_alarm("when 1 > 0 clear when 2 > 0")
+    == ["2:6: this condition is always true", "2:23: this condition is always true"]
+  expect problems_in_alarm("when t > 1 and not (v > 70 or v < 80)")
+    == ["2:21: this condition is always true"]
+  expect problems_in_alarm("when t > 1 and (peers(v) > 1 or peers(v) < 2)")
+    == ["2:17: this condition is always true"]
+}
+
+test "a range is one part, but the same comparisons joined by `and` are two" {
+  expect problems_in_alarm(each("when 0 <= abs(v) < 5", "when t > 1 and not (5 > abs(v) >= 0)"))
+    == []
+  expect problems_in_alarm("when 0 <= abs(v) and abs(v) < 5")
+    == ["2:6: this condition is always true"]
+  expect problems_in_alarm("when t > 1 and -1 < 0 <= abs(v)")
+    == ["2:16: this condition is always true"]
+}
+
+test "a product or a ratio is always true only if any value of its own would be" {
+  expect problems_in_alarm("when t > 1 and {each("v * v >= 0", "v / v == 1")}") == []
+  expect problems_in_alarm(
+    "when t > 1 and ({each("v * i > 1 or i * v < 2", "v / i > 1 or v / i < 2")})"
+  ) == ["2:17: this condition is always true"]
+}
+
+test "a part that always divides by zero is never true, and isn't also called always true" {
+  expect problems_in_alarm("when t > 1 or v / 0 > 1") == ["2:15: this condition can never be true"]
 }
 
 table Subject | text: Str {
