@@ -43,10 +43,6 @@ pub table Relation | symbol: Str | if_less: Bool | if_equal: Bool | if_greater: 
 // means `a < b and b < c` and has the same form, but the check takes it as one part.
 pub data Condition { offset: Size, form: Form, is_range: Bool = false }
 
-pub fn Condition.opposite(self) -> Condition {
-  Condition { offset: @offset, form: :negation(self) }
-}
-
 pub type Form =
   | comparison(Quantity, Relation, Quantity)
   | negation(Condition)

@@ -170,11 +170,13 @@ pub fn Budget.spend(edit self, work: Int) {
   @left -= work
 }
 
-// Returns a value for each variable that meets all the inequalities, or none if there isn't one.
+// Returns a value for each variable that meets all the inequalities, or none if there isn't one. It
+// meets the strict ones by `step`, where there's room.
 pub fn solve(
   inequalities: [Inequality],
   variable_count: Size,
   edit budget: Budget,
+  step: Number = whole(1),
 ) -> List<Number>? {
   claim if succeeds and result is some(values) { values.size == variable_count }
 
@@ -189,7 +191,7 @@ pub fn solve(
 
   rows = try solved_rows(inequalities, variable_count, edit budget)
   margin = variable_count
-  size = margin_that_fits(rows, margin)
+  size = margin_that_fits(rows, margin, step)
   var point = List.filled(variable_count, whole(0))
   for row in rows {
     if row.defines < margin {
@@ -339,9 +341,9 @@ fn pivot(edit rows: List<Row>, at: Size, entering: Size) {
   }
 }
 
-// Returns the largest margin, up to 1, that leaves no slack variable negative.
-fn margin_that_fits(rows: [Row], margin: Size) -> Number {
-  var size = whole(1)
+// Returns the largest margin, up to `step`, that leaves no slack variable negative.
+fn margin_that_fits(rows: [Row], margin: Size, step: Number) -> Number {
+  var size = step
   for row in rows {
     cost = row.equals.coefficient(margin).negated()
     if row.defines < margin or cost.sign() <= 0 { continue }

@@ -232,7 +232,7 @@ fn fixed_parts(alarm: Alarm, whole: Condition, measurement_count: Size) -> List<
     :too_hard => return [too_hard(alarm, whole.offset)]
   }
 
-  match search.reading_that_meets([whole.opposite()], measurement_count) {
+  match search.reading_that_breaks(whole, measurement_count) {
     :example(_) | :unsure => []
     :impossible => {
       harm = if alarm.clear is none and whole == alarm.when {
@@ -272,7 +272,7 @@ spec fn never_fires_and_clears(alarm: Alarm) -> Bool {
 // without ruling one out.
 spec fn may_go_either_way(part: Condition, measurement_count: Size) -> Bool {
   search.reading_that_meets([part], measurement_count) is :example(_) | :unsure
-    and search.reading_that_meets([part.opposite()], measurement_count) is :example(_) | :unsure
+    and search.reading_that_breaks(part, measurement_count) is :example(_) | :unsure
 }
 
 spec fn parts_in(alarm: Alarm) -> [Condition] {

@@ -333,6 +333,19 @@ test "an alarm on a list of 600 status codes is accepted, in either order" {
   expect problems_in_alarm(each("when {is_one}", "when {is_none} clear when {is_one}")) == []
 }
 
+test "a list of 3,000 codes is accepted as one part of a condition" {
+  first = each(0, 1000)
+  codes = List.filled_by(3000, n => "t == {first + n}").join(" or ")
+  others = each("", "v != 1 or", "t < {first} or t > 9999 or")
+  expect problems_in_alarm("when i > 0 and ({others} {codes}) clear when i < 0") == []
+}
+
+test "an alarm for any two strings reading nearly the same is accepted" {
+  strings = List.filled_by(24, n => n)
+  pairs = strings.flat_map(a => strings[..a].map(b => "abs(i{a} - i{b}) < 0.1"))
+  expect problems_with_strings("t > 1 and ({pairs.join(" or ")})", "t < 0") == []
+}
+
 test "an alarm that also asks for each string to be in one of three modes is accepted" {
   modes = for_each_string("(i# == 1 or i# == 2 or i# == 5)", " and ")
   expect problems_with_strings(

@@ -20,6 +20,7 @@ pub fn reading_that_meets(
   conditions: [Condition],
   measurement_count: Size,
   work_limit: Int = max_work,
+  step: Number = whole(1),  // How far past a threshold an example goes, where there's room.
 ) -> Answer {
   // It never rules out a reading that exists, even one with missing values.
   claim every reading: List<Number?> {
@@ -31,7 +32,7 @@ pub fn reading_that_meets(
     conditions.all(each => each.is_surely(true, values.map(value => some(value))))
   }
 
-  var translator = Translator { measurement_count }, goal = Goal {}
+  var translator = Translator { measurement_count }, goal = Goal { step }
   for each in conditions {
     invariant translator.leads_to(goal, conditions)
 
@@ -65,6 +66,29 @@ pub fn reading_that_meets(
   } else {
     :unsure
   }
+}
+
+// Searches for a reading on which a condition is false. Nobody is shown the example, so it can be
+// an odd one, which is much quicker to find for an `or` of many parts.
+pub fn reading_that_breaks(written: Condition, measurement_count: Size) -> Answer {
+  // A condition that some reading makes false is never called always true.
+  claim every reading: List<Number?> {
+    if written.is_surely(false, reading) { result is not :impossible }
+  }
+
+  claim if result is :example(values) { written.is_surely(false, values.map(value => some(value))) }
+
+  // The search starts with every value at 0, and would take too long to part each pair of 24.
+  far_apart = List.filled_by(measurement_count, index => whole(i32(index)).times(whole(1000)))
+  if written.truth(far_apart.map(value => some(value))) is :no { return :example(far_apart) }
+
+  // In whole steps it would land on each of a list's codes in turn, and this one goes between them.
+  step = whole(1).divided_by(whole(7)) else panic("7 isn't zero")
+  reading_that_meets(
+    [Condition { offset: written.offset, form: :negation(written) }],
+    measurement_count,
+    step: step,
+  )
 }
 
 type Formula = inequality(Inequality) | all(List<Formula>) | any(List<Formula>)
@@ -310,6 +334,7 @@ type Goal {
   inequalities: List<Inequality> = [],
   choices: List<List<Formula>> = [],
   bounded: Set<Size> = Set(),  // Each variable gets just one bound, or they could tighten forever.
+  step: Number = whole(1),
 }
 
 fn Goal.add(edit self, formula: Formula) {
@@ -345,7 +370,7 @@ fn Goal.solution(
     }
   }
 
-  point = linear.solve(@inequalities, variable_count, edit budget) else {
+  point = linear.solve(@inequalities, variable_count, edit budget, @step) else {
     blame(edit culprits, latest)
     return none
   }
