@@ -1219,3 +1219,22 @@ test "swapped signs are rejected, even in one part of a condition" with scenario
     "rules:{position}: alarm `a` contradicts itself: this condition is always true\n",
   )
 }
+
+test "a leap second is a bad row, and so is a time with no seconds" with scenarios {
+  advice = "a time needs seconds from 00 to 59, as in 2027-06-01T12:00:00Z"
+  leap = """
+    time,inverter,t
+    2016-12-31T23:59:59.9Z,A,90
+    2016-12-31T23:59:60.9Z,A,90
+    2017-01-01T00:00:00.8Z,A,60
+    2017-01-01T00:00:01.8Z,A,60
+
+    """
+
+  (input, line, written) = each(
+    (leap, 3, "2016-12-31T23:59:60.9Z"),
+    ("time,inverter,t\n2027-06-01T12:00Z,A,90\n", 2, "2027-06-01T12:00Z"),
+  )
+
+  expect_run(input, refusal(line, "`{written}` can't be used: {advice}"))
+}
