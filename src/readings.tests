@@ -94,3 +94,38 @@ test "long names that differ at only one end are different inverters" {
       .lines()
   ) == ["a{site}1 0 1 -", "a{site}2 0 1 -", "b{site}1 0 1 -"]
 }
+
+// Each of these is the last minute of a half year in UTC, where leap seconds go, or an ordinary
+// one.
+const minutes: [(Str, Str)] = [
+  ("2016-12-31T23:59", "Z"),
+  ("2015-06-30t23:59", "z"),
+  ("2017-01-01 05:29", "+05:30"),
+  ("2016-12-31T15:59", "-0800"),
+  ("2027-06-01T12:00", "Z"),
+]
+
+test "a reading's time is within the minute that's written, or the row is refused for its seconds" {
+  (minute, zone) = each(minutes)
+  (fraction, extra) = each(("", 0s), (".9", 900ms))
+  start = time.parse("{minute}:00{zone}") else panic("that's a time")
+  for seconds in 0..100 {
+    written = "{minute}:{seconds.zero_pad(2)}{fraction}{zone}"
+    if seconds < 60 {
+      var collector = Collector([])
+      for line in ["time,inverter", "{written},a"] { collector.add_line(line, has_ending: true) }
+      expect collector.finish().inverters[0].readings[0].time == start + 1s * seconds + extra
+    } else {
+      expect rows(["{written},a,1,2"])[0].contains("a time needs seconds from 00 to 59")
+    }
+  }
+}
+
+test "seconds are blamed if they're missing or cut short, and not for another mistake" {
+  (minute, zone) = each(minutes)
+  expect rows(["{minute}{each("", ":", ":5", ".5")}{zone},a,1,2"])[0]
+    .contains("a time needs seconds from 00 to 59")
+
+  written = each("{minute}:00", "{minute}:00+05:60", "2027-06-01T12:60:00Z", "2027-06-01T12:0é")
+  expect rows(["{written},a,1,2"])[0].starts_with("2: `{written}` isn't a time with a zone")
+}
