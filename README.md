@@ -53,7 +53,7 @@ A few alarms have too many cases to check, such as one that fires on the total d
 
 ## Readings
 
-Readings are a CSV file whose header has `time`, `inverter` and each measurement that an alarm uses. Other columns are ignored. A time needs a zone, as in `2027-06-01T12:00:00Z` or `2027-06-01 14:00:00+02:00`, and is reported in UTC.
+Readings are a CSV file whose header has `time`, `inverter` and each measurement that an alarm uses. Other columns are ignored. A time needs a zone, as in `2027-06-01T12:00:00Z` or `2027-06-01 14:00:00+02:00`, and is reported in UTC. It also needs seconds from 00 to 59, so a leap second is a bad row.
 
 A row is one line, and so is the header. A quoted cell may hold commas and doubled quotes, but a line that ends with one still open is a bad row, whichever column it's in.
 

@@ -164,12 +164,7 @@ fn parse_row(
     fail BadReadings { line, message: "the inverter has no name" }
   }
 
-  written = cells[columns.time].trim()
-  moment = time.parse(written) else fail BadReadings {
-    line,
-    message: "`{written}` isn't a time with a zone, such as 2027-06-01T12:00:00Z or 2027-06-01 14:00:00+02:00",
-  }
-
+  moment = parse_time(cells[columns.time].trim(), line)
   var values = List<Number?>()
   values.reserve(measurements.size)
   for index, column in columns.measurements {
@@ -178,6 +173,23 @@ fn parse_row(
   }
 
   (inverter, Reading { time: moment, values, line })
+}
+
+fn parse_time(written: Str, line: Int) -> Moment {
+  // `time.parse` would take a leap second for the second after it, and so reorder the readings.
+  minute = written.first_bytes("2027-06-01T12:00".size)
+  has_seconds = written.bytes[minute.size..] is [':', '0'..='5', '0'..='9', ..]
+  if not has_seconds and time.parse("{minute}:00Z") is not none {
+    fail BadReadings {
+      line,
+      message: "`{written}` can't be used: a time needs seconds from 00 to 59, as in 2027-06-01T12:00:00Z",
+    }
+  }
+
+  time.parse(written) else fail BadReadings {
+    line,
+    message: "`{written}` isn't a time with a zone, such as 2027-06-01T12:00:00Z or 2027-06-01 14:00:00+02:00",
+  }
 }
 
 fn parse_value(cell: Str, measurement: Measurement, line: Int) -> Number? {
