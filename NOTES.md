@@ -8,7 +8,7 @@ None.
 2. A gap pauses the timer, for a hold time and a clearing time alike. The time that was counted is kept, and the silence adds nothing.
 3. A gap never fires or clears anything. Only a reading does.
 4. An active alarm clears at the first reading by which its clearing condition has lasted for its clearing time, and never earlier. Until then it stays on, with the same firing time.
-5. Nothing runs if a rule has an unknown measurement or contradictory thresholds.
+5. Nothing runs if a rule has an unknown measurement, contradictory thresholds, or a part that's always true.
 6. One inverter's readings never change another's alarms, except through `peers(…)`, within a group. So an alarm without `peers(…)` depends on no other inverter. The order of the rows changes no alarm.
 7. A value that's exactly on a threshold is treated as exactly on it. Nothing is rounded.
 8. If a run prints a report, every line under the header that isn't blank was read as a row of its own.
@@ -42,7 +42,7 @@ None.
 - A clearing time only delays an active alarm. One reading that meets the clearing condition resets a pending alarm's timer.
 - A reading on which `clear when` is undecided is silence to the clearing count, unless `when` is true. Then no missing value could make `clear when` true, so the count is reset.
 - A reading on which `clear when` is false resets the clearing count even if `when` is undecided. The report still counts it as skipped: that count doesn't depend on the clearing time.
-- Each run starts with every alarm off. Nothing is carried over from an earlier run.
+- A time with no seconds and no zone is blamed on its seconds.
 - A line of readings ends at an LF or a CR LF, and is blank only if there's nothing else on it. A lone CR is text inside a quoted cell, and makes a bad row anywhere else, as in a file that's cut between a CR and its LF.
 - Spaces and tabs around a cell's text are ignored, but one outside its quotes makes a bad row. `NaN` and the like are bad rows, and not missing values.
 - Both files have to be UTF-8, even in comments and in columns that aren't used.

@@ -44,10 +44,13 @@ A rule file is rejected, with the line and column, if it uses a measurement that
 | `when t > 80 or v > 900 clear when t < 75` | The same, when t is low and v is high. Add `and v < 850`. |
 | `when t > 80 and t < 70` | This can never be true. That goes for any part of either condition, taken on its own. |
 | `when t > 70 or t < 80` | This is always true, so it would never clear. |
+| `when p > 1000 and (f > 49.5 or f < 50.5)` | The signs are swapped, so the part in parentheses is always true. That too goes for any part of either condition. |
+
+A range counts as one part, so `0 <= abs(v) < 5` is accepted, though `0 <= abs(v) and abs(v) < 5` isn't.
 
 The check doesn't look for a part that can never matter beside the others. So it accepts `t > 80 and (t < 70 or v > 900)`, whose `t < 70` does nothing.
 
-If you multiply or divide one measurement by another, the check treats the result as a value of its own. So it misses that `v > 900 and i > 10 and v * i < 100` is never true, and it rejects an alarm unless it can see that the two conditions are apart. Use the same product or ratio in both.
+If you multiply or divide one measurement by another, the check treats the result as a value of its own. So it misses that `v > 900 and i > 10 and v * i < 100` is never true, and that `v * v >= 0` is always true. And it rejects an alarm unless it can see that the two conditions are apart. Use the same product or ratio in both.
 
 A few alarms have too many cases to check, such as one that fires on the total distance of 24 strings from their average, and clears when each is in a range. The check gives up on one after about 20 seconds, and rejects it as too complicated. Compare the same total in both conditions, or split the alarm up.
 
@@ -68,6 +71,8 @@ Line numbers count blank lines. A header with no rows gets no note, and a cut th
 ## Timers and gaps
 
 The timer starts at the first reading that meets the condition. It adds the time between two readings that both meet it, and is reset by one that doesn't. The alarm fires at the reading that brings the timer to the hold time, and stays on until a reading meets its clearing condition, or until that has lasted for its [clearing time](#clearing-time), if it has one.
+
+Each run starts with every alarm off, and with nothing counted. So if you run each day's file by itself, an alarm that was still active last night is missing from today's report, unless it fires again. To follow it, put both days' rows in one file.
 
 If two readings are more than `max gap` apart, the time between them isn't added, and what was counted is kept. Above, INV-01 is hot from 12:00 to 12:05, is silent until 12:40, and so reaches its ten minutes at 12:45.
 
@@ -150,6 +155,29 @@ Group small lists INV-18, which has no readings.
 
     weak skipped every reading of INV-09.
 
+## Dead inverters and sensors
+
+An alarm can't fire or clear on readings that it doesn't get, so the report has three notes on what it couldn't see. In this example, INV-01's fan sensor stops while its alarm is on, INV-02's thermometer never works, and INV-03 stops altogether:
+
+    tmp/alarms run examples/dead.rules examples/dead.csv
+
+```
+INVERTER  ALARM        FIRED                 CLEARED
+INV-01    overheating  2027-06-01T08:00:00Z  still active
+
+overheating is active on INV-01, but undecided since 2027-06-01T08:05:00Z.
+overheating skipped 3 readings, for an empty cell or a division by zero.
+overheating never had a value for temperature on INV-02.
+INV-03 has no readings after 2027-06-01T08:00:00Z.
+7 readings from 3 inverters, with 0 gaps of more than 5m.
+```
+
+**"Undecided since"** means that an alarm is still active, but the fault may be over. A reading is undecided if the clearing condition is undecided and `when` isn't true, or with no `clear when`, if `when` is undecided. If an inverter's last reading is undecided, the note gives the first of that unbroken run of them, and a gap doesn't break the run. It goes among the alarm's "is pending" notes, in order of inverter, after any "is clearing" note for the same one.
+
+**"Never had a value"** names each measurement or `peers(…)` that either condition uses, and that's missing at every one of an inverter's readings, even if none was skipped. It leaves out a measurement that the alarm only uses inside `peers(…)`, and a sensor that worked even once. These lines end the alarm's notes, in order of inverter and then of the value's bytes.
+
+**"Has no readings after"** names each inverter whose last reading is more than `max gap` (or `--max-gap`) before the latest reading of any inverter. A reading counts whatever cells it has. That silence isn't in the count of gaps, which are between an inverter's rows. These lines follow the "Group … lists" lines, in order of inverter.
+
 ## What's proved and what's tested
 
 The proofs start once the rule file and the rows have been parsed, and stop before the report is turned into text. They're about calls that return, so they don't rule out a crash or a slow run.
@@ -157,14 +185,15 @@ The proofs start once the rule file and the rows have been parsed, and stop befo
 Proved:
 - **Arithmetic is exact.** `+ - * /`, `abs` and comparisons give what they do in mathematics, at any size. A condition is true, false or undecided just as described above.
 - **No reading can both fire and clear an accepted alarm,** even with products, ratios or empty cells, and whatever its peers read.
-- **Accepted rules have been through the rest of the check.** Every measurement that they use is declared, and `max gap` is given once and is more than 0s. The check has also finished looking for a part that's never true, and for an alarm that could never clear. That it does find those is only tested, and it can miss one that has a product or a ratio.
+- **Accepted rules have been through the rest of the check.** Every measurement that they use is declared, and `max gap` is given once and is more than 0s. The check has also finished looking for a part that's never true, and for one that's always true. That it does find those is only tested, and it can miss one that has a product or a ratio.
 - **No reading is read until the rules have been accepted.**
 - **No row runs over two lines.** A line is accepted only if the CSV reader isn't left in the middle of a row. That each line that isn't blank then becomes a row is only tested.
 - **A row with no line ending is marked as perhaps cut short,** and no other line is. Telling whether a line has an ending, numbering it and printing the note are only tested.
 - **An alarm fires at the first reading by which its condition has lasted for its hold time,** and is never on twice at once. Here and in the next rule, gaps and undecided readings count just as described above.
 - **An alarm clears at the first reading by which its clearing condition has lasted for its clearing time.** It never clears within that time after a reading on which `when` was true or `clear when` was false. With no clearing time, the first reading that meets the condition clears it, and it's never left partway to clearing.
 - **A run uses the right numbers:** each alarm's own conditions, hold time and clearing time, the rule file's groups, its `min peers` or else 3, and `--max-gap` if it's given, or else the rule file's limit.
-- **The report's alarms are just what the timers found.** Each time that an alarm was on is listed once, in order of inverter and then of time. The report also has just the right notes on pending and clearing alarms, skipped readings, and listed inverters with no rows. That an alarm's notes come in order of inverter is only tested.
+- **The report's alarms are just what the timers found.** Each time that an alarm was on is listed once, in order of inverter and then of time. The report also has just the right notes on pending and clearing alarms, skipped readings, and listed inverters with no rows. That the notes come in order of inverter is only tested.
+- **The report has each of the three notes on dead inverters and sensors exactly when it should,** as described above, and with the right time. How a `peers(…)` is spelled in one is only tested.
 - **`peers(…)` is exactly the median of the peers that count,** and is missing just when too few do. It never uses the inverter's own readings, another group's, a later one or one that's too old.
 - **An alarm without `peers(…)` depends on no other inverter's readings,** even if other alarms use it.
 - **Merging rows loses nothing.** Each row goes to its own inverter. An inverter's rows, in any order, become one reading for each time, in order, with just those rows' values. They're refused exactly when two with the same time give different values for a measurement. That a number is the same value however it's spelled, as in 85 and 85.0, is only tested.
@@ -178,12 +207,12 @@ The reading in "it would both fire and clear when …" is tried before it's show
 
 Only tested:
 - Parsing rules, numbers, times and CSV, the limits on their size, and passing a file's lines and rows from one step to the next.
-- Which uses of `peers(…)` are the same.
+- Which uses of `peers(…)` are the same, and which parts of a condition are ranges.
 - That good rules are accepted, and that repeated, reserved or empty names and a nested `peers(…)` aren't.
 - That the order of the rows changes no alarm in a whole run. Merging and the medians are each proved, as above.
-- That the check is quick for common rules about 24 strings, and gives up on a hard one. slow/hard_rule.sh tries the real limit, and is run by hand.
+- That the check is quick for long lists of codes and common rules about 24 strings, and gives up on a hard one. slow/hard_rule.sh tries the real limit, and is run by hand.
 - The report's text and its last line, the messages and the exit codes.
 
-Most of that is compared with a plain model on generated inputs: expressions, decimals, the search for contradictions, the medians of up to 16 inverters in three groups, and whole reports. A generated run has up to four alarms on three inverters, with rows that are split, repeated and shuffled, in three time zones. Generated logs also get stray quotes in any column, and are cut at each of their last bytes.
+Most of that is compared with a plain model on generated inputs: expressions, decimals, the search for contradictions, the parts that are never or always true, the medians of up to 16 inverters in three groups, and whole reports. A generated run has up to four alarms on three inverters, with rows that are split, repeated and shuffled, in three time zones. Generated logs also get stray quotes in any column, and are cut at each of their last bytes.
 
 All the readings are held in memory. A month of five measurements a minute from 100 inverters (4.3 million rows) took 5 seconds and 820 MB. The alarm `weak`, on a month of one measurement from 100 inverters in one group, took 8 seconds and 960 MB. Its time for each reading grows with the group: the same number of rows from one group of 3,000 took 51 seconds.

@@ -338,6 +338,29 @@ test "the example of a clearing time in the README" with scenarios {
   })
 }
 
+const dead_rules: [u8] = embed "../examples/dead.rules"
+const dead_readings: [u8] = embed "../examples/dead.csv"
+
+test "the example of dead inverters and sensors in the README" with scenarios {
+  with_rules("", () => {
+    write_file("rules", dead_rules)
+    write_file("readings", dead_readings)
+    expect run_command("run rules readings") == CommandResult {
+      stdout: """
+        INVERTER  ALARM        FIRED                 CLEARED
+        INV-01    overheating  2027-06-01T08:00:00Z  still active
+
+        overheating is active on INV-01, but undecided since 2027-06-01T08:05:00Z.
+        overheating skipped 3 readings, for an empty cell or a division by zero.
+        overheating never had a value for temperature on INV-02.
+        INV-03 has no readings after 2027-06-01T08:00:00Z.
+        7 readings from 3 inverters, with 0 gaps of more than 5m.
+
+        """,
+    }
+  })
+}
+
 test "a comment ends at a lone CR, and doesn't hide the alarms after it" with scenarios {
   with_rules(
     "{hot_rules}\n# The worst case\nalarm fire when temperature > 120".replace("\n", "\r"),
