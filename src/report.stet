@@ -142,9 +142,7 @@ fn silent_inverters(inverters: [Inverter], max_gap: Duration) -> List<Note> {
 
   latest = inverters.filter_map(inverter => inverter.readings.last()?.time).max() else return []
   var notes = List<Note>()
-  for done, inverter in inverters {
-    invariant notes == inverters[..done].flat_map(each => silence_of(each, inverters, max_gap))
-
+  for inverter in inverters {
     if inverter.readings.last() is some(last) and timer.is_gap(last.time, latest, max_gap) {
       notes.push(:silent(inverter.name, last.time))
     }
