@@ -5,32 +5,25 @@ None.
 
 ## Rules that must always hold
 1. An alarm fires at the first reading by which its condition has lasted for its hold time, and never earlier.
-2. A gap pauses the timer, for a hold time and a clearing time alike. The time that was counted is kept, and the silence adds nothing.
-3. A gap never fires or clears anything. Only a reading does.
-4. An active alarm clears at the first reading by which its clearing condition has lasted for its clearing time, and never earlier. Until then it stays on, with the same firing time.
-5. Nothing runs if a rule has an unknown measurement, contradictory thresholds, or a part that's always true.
-6. One inverter's readings never change another's alarms, except through `peers(…)`, within a group. So an alarm without `peers(…)` depends on no other inverter. The order of the rows changes no alarm.
+2. An active alarm clears at the first reading by which its clearing condition has lasted for its clearing time, and never earlier. With no clearing time, or with `0s`, that's the first reading that meets the condition. Until then it stays on, with the same firing time.
+3. A gap pauses the timer, for a hold time and a clearing time alike. The time that was counted is kept, and the gap adds nothing, so only a reading can fire or clear an alarm.
+4. Nothing runs if a rule has an unknown measurement, contradictory thresholds, or a part that's always true. So no reading can both fire and clear an accepted alarm, whatever its peers read.
+5. One inverter's readings change another's alarms only through `peers(…)`, which is exactly the median of the peers that count. It never uses the inverter's own readings, another group's, a later one or one that's too old.
+6. The order of the rows changes no alarm.
 7. A value that's exactly on a threshold is treated as exactly on it. Nothing is rounded.
 8. If a run prints a report, every line under the header that isn't blank was read as a row of its own.
 9. A report that used a row with no line ending always says so, and no other report does.
-10. `peers(…)` is exactly the median of the peers that count. It never uses the inverter's own readings, another group's, a later one or one that's too old.
-11. No reading can both fire and clear an accepted alarm, whatever its peers read.
-12. An alarm with no clearing time, or with `0s`, clears at the first reading that meets its clearing condition. So a rule file with none gives the same answers as it did before there were clearing times.
-13. The report names an inverter as silent exactly if its last reading is more than `max gap` before the latest reading of any inverter.
-14. The report says that an alarm never had a value on an inverter exactly if either condition uses that measurement or `peers(…)`, and it's missing at every one of the inverter's readings.
-15. The report calls an alarm undecided on an inverter exactly if it's still active there, and on the last reading its clearing condition is undecided and `when` isn't true. It gives the first reading of the final unbroken run of those, which a gap doesn't break.
+10. The report names an inverter as silent exactly if its last reading is more than `max gap` before the latest reading of any inverter.
+11. The report says that an alarm never had a value on an inverter exactly if either condition uses that measurement or `peers(…)`, and it's missing at every one of the inverter's readings.
+12. The report calls an alarm undecided on an inverter exactly if it's still active there, and on the last reading its clearing condition is undecided and `when` isn't true. It gives the first reading of the final unbroken run of those, which a gap doesn't break.
 
 ## Other rules
-- A measurement is known if the rule file declares it. A run also refuses readings that have no column for one that a rule uses.
-- An alarm whose two conditions can be true at once is a contradiction, even when they're about different measurements.
-- An empty cell is silence, to an alarm that can't be decided without it.
-- The check needn't reason about products, or about a part that can never matter beside the others. README.md gives those limits.
 - The check reports only the smallest parts that are never or always true, and then doesn't compare the alarm's two conditions. A part is always true if no reading makes it false, even though an empty cell or a division by zero leaves it undecided.
 - An alarm that the check can't show to be sound is rejected, and is never run with a warning. That refuses some sound ones, such as `when v * i > 5000 clear when v * i < 4000 or i == 0`.
 - Every rule file needs an alarm, and exactly one `max gap`, which is more than 0s. There's no default.
 - Statements may come in any order, and line breaks and indentation mean nothing, except that a comment runs to the end of its line. In a rule file, that's an LF, a CR LF or a lone CR. An alarm's clauses go in the order `when`, `for`, `clear when`, `for`. Any other `for` is a syntax error.
 - A name has ASCII letters, digits, `_` and `.`, starts with a letter or `_`, and is case-sensitive. It can't be a keyword or be declared twice, and a measurement can't be `time` or `inverter`.
-- `peers`, `group` and `min` aren't keywords. `peers` is the median only when a `(` comes next. A group may have the name of an alarm or a measurement.
+- `peers` is the median only when a `(` comes next. A group may have the name of an alarm or a measurement.
 - `min peers` is written in digits alone, so `2.0`, `+2` and `1e1` are bad. It has no upper limit, and isn't compared with the sizes of the groups.
 - Spaces inside a listed inverter's quotes are part of its name. A cell's are ignored, so `" A"` matches no row, and is reported as having no readings.
 - A listed inverter with no rows is reported even if no alarm uses `peers(…)`. An alarm uses `peers(…)` if either of its conditions does.
@@ -38,14 +31,11 @@ None.
 - `check` stops at the first syntax error. It looks for contradictions only once every measurement is known.
 - Each search for a contradiction may do a fixed amount of work, which is the same on every machine. If one runs out, the rules are rejected. A list of 2,000 codes fits.
 - The reading after a gap counts like any other: it can start or reset a timer, clear an alarm that has no clearing time, or fire one that has no hold time.
-- An alarm that has cleared needs its whole hold time again.
 - A clearing time only delays an active alarm. One reading that meets the clearing condition resets a pending alarm's timer.
-- A reading on which `clear when` is undecided is silence to the clearing count, unless `when` is true. Then no missing value could make `clear when` true, so the count is reset.
-- A reading on which `clear when` is false resets the clearing count even if `when` is undecided. The report still counts it as skipped: that count doesn't depend on the clearing time.
 - A time with no seconds and no zone is blamed on its seconds.
 - A line of readings ends at an LF or a CR LF, and is blank only if there's nothing else on it. A lone CR is text inside a quoted cell, and makes a bad row anywhere else, as in a file that's cut between a CR and its LF.
 - Spaces and tabs around a cell's text are ignored, but one outside its quotes makes a bad row. `NaN` and the like are bad rows, and not missing values.
 - Both files have to be UTF-8, even in comments and in columns that aren't used.
 - Times and lengths of time are kept to the microsecond, and anything finer is dropped.
-- The report is ordered by the bytes of the inverter's name, and then by firing time. Its count of gaps is of those between an inverter's rows, whatever cells they have.
+- The report is ordered by the bytes of the inverter's name, and then by firing time.
 - To keep a damaged file from using up the stack or memory, conditions nest at most 100 deep, counting the outermost, an exponent has at most three digits, and a CSV row has at most 1 MiB. A longer line is refused before the rest of it is read.
