@@ -11,9 +11,59 @@ const hot_rules: Str = """
     clear when temperature < 75
   """
 
+// A is hot before and after a gap, and then hovers. B is only hot for 9m30s.
+const hot_rows: List<Text> = [
+  "00:00 A,81,", "00:00 B,90,", "05:00 A,82,", "05:00 B,90,", "09:30 B,90,", "30:00 A,83,",
+  "35:00 A,81,", "36:00 A,79,", "37:00 A,81,", "38:00 A,75,", "39:00 A,74.9,",
+]
+
+const instant_rules: Str = "measurements t\nmax gap 5m\nalarm hot when t > 80 clear when t < 75\n"
+
+// Returns readings of the measurements in `hot_rules`.
+fn hot_readings(rows: [Text] = hot_rows) -> Text { readings_csv("temperature,voltage", rows) }
+
+// Each row is the minutes and seconds past noon, a space, and then the other cells.
+fn readings_csv(measurements: Str, rows: [Text]) -> Text {
+  lines = rows.map(row => "2027-06-01T12:{row.replace(" ", "Z,")}\n")
+  "time,inverter,{measurements}\n{lines.join("")}"
+}
+
+// Returns rows for `readings_csv`, which start at noon and are this many minutes apart.
+fn spaced_rows(minutes: Int, inverter: Str, values: [Int]) -> List<Text> {
+  List.filled_by(values.size, at => "{(at * minutes).zero_pad(2)}:00 {inverter},{values[at]}")
+}
+
+// Returns the time that's this many minutes past midnight.
+fn clock_text(minutes: Int) -> Text {
+  "2027-06-01T{(minutes / 60).zero_pad(2)}:{(minutes % 60).zero_pad(2)}:00Z"
+}
+
 // Runs a test's commands on a machine that has a file named rules.
 fn with_rules(rules_text: Str, scene: fn()) {
   scenarios.run(main, autostart: false, files: [("rules", rules_text)], scene)
+}
+
+// Expects the same of these readings in a file, and on standard input.
+fn expect_run(rules_text: Str, input: Str, expected: CommandResult, options: Str = "") {
+  with_rules(rules_text, () => {
+    write_file("readings.csv", input)
+    expect run_command("run rules readings.csv {options}") == expected
+    expect run_command("run rules - {options}", input: input)
+      == CommandResult { ..expected, stderr: expected.stderr.replace("readings.csv", "-") }
+  })
+}
+
+fn printed(text: Str) -> CommandResult { CommandResult { stdout: text } }
+
+fn refusal(line: Int, message: Str) -> CommandResult {
+  CommandResult { exit_code: 3, stderr: "readings.csv:{line}: {message}\n" }
+}
+
+fn expect_rejection(rules_text: Str, part_of_message: Str) {
+  with_rules(rules_text, () => {
+    ran = run_command("check rules")
+    expect ran.exit_code == 1 and ran.stdout == "" and ran.stderr.contains(part_of_message)
+  })
 }
 
 test "check accepts good rules, even from a Windows editor" with scenarios {
@@ -44,18 +94,6 @@ test "a missing file or a wrong command line exits with 2" with scenarios {
   })
 }
 
-// Each row is the minutes and seconds past noon, and then the other cells.
-fn readings_csv(rows: [Str]) -> Text {
-  lines = rows.map(row => "2027-06-01T12:{row.replace(" ", "Z,")}\n")
-  "time,inverter,temperature,voltage\n{lines.join("")}"
-}
-
-// A is hot before and after a gap, and then hovers. B is only hot for 9m30s.
-const hot_rows: [Str] = [
-  "00:00 A,81,", "00:00 B,90,", "05:00 A,82,", "05:00 B,90,", "09:30 B,90,", "30:00 A,83,",
-  "35:00 A,81,", "36:00 A,79,", "37:00 A,81,", "38:00 A,75,", "39:00 A,74.9,",
-]
-
 test "run reports when alarms fired and cleared, from a file or standard input" with scenarios {
   expected = CommandResult {
     stdout: """
@@ -70,15 +108,15 @@ test "run reports when alarms fired and cleared, from a file or standard input" 
   }
 
   with_rules(hot_rules, () => {
-    write_file("readings", "\u{feff}{readings_csv(hot_rows).replace("\n", "\r\n")}")
+    write_file("readings", "\u{feff}{hot_readings().replace("\n", "\r\n")}")
     expect run_command("run rules readings") == expected
-    expect run_command("run rules -", input: readings_csv(hot_rows.reversed())) == expected
+    expect run_command("run rules -", input: hot_readings(hot_rows.reversed())) == expected
   })
 }
 
 test "--max-gap replaces the rule file's limit" with scenarios {
   with_rules(hot_rules, () => {
-    stdout = run_command("run rules - --max-gap 1h", input: readings_csv(hot_rows)).stdout
+    stdout = run_command("run rules - --max-gap 1h", input: hot_readings()).stdout
     expect stdout.contains("hot    2027-06-01T12:30:00Z")
       and stdout.ends_with("0 gaps of more than 1h.\n")
     expect run_command("run rules - --max-gap 0s").exit_code == 2
@@ -90,7 +128,7 @@ test "alarms are listed by inverter and time, and skipped readings are counted" 
     "{hot_rules} alarm weak when 100 / voltage > 1 alarm warm when temperature > 50",
     () => {
       input =
-        readings_csv(["00:00 B,60,200", "01:00 B,60,50", "02:00 B,,0", "00:00.25 A\u{1b},,50"])
+        hot_readings(["00:00 B,60,200", "01:00 B,60,50", "02:00 B,,0", "00:00.25 A\u{1b},,50"])
       expect run_command("run rules -", input: input).stdout == """
         INVERTER  ALARM  FIRED                    CLEARED
         A\u{fffd}        weak   2027-06-01T12:00:00.25Z  still active
@@ -120,7 +158,7 @@ test "a header alone is a run with no alarms, and needs no unused measurement" w
 
 test "nothing runs on contradictory rules" with scenarios {
   with_rules(hot_rules.replace("75", "85"), () => {
-    expect run_command("run rules -", input: readings_csv(hot_rows)) == CommandResult {
+    expect run_command("run rules -", input: hot_readings()) == CommandResult {
       exit_code: 1,
       stderr: "rules:6:14: alarm `hot` contradicts itself: it would both fire and clear when temperature is 81\n",
     }
@@ -131,7 +169,7 @@ test "nothing is reported from readings that have a mistake" with scenarios {
   with_rules(hot_rules, () => {
     expect run_command("run rules -", input: "time,inverter,voltage\n")
       == CommandResult { exit_code: 3, stderr: "-:1: no column is named `temperature`\n" }
-    expect run_command("run rules -", input: "{readings_csv(hot_rows)}oops")
+    expect run_command("run rules -", input: "{hot_readings()}oops")
       == CommandResult { exit_code: 3, stderr: "-:13: expected 4 cells, but found 1\n" }
     expect run_command("run rules x")
       == CommandResult { exit_code: 2, stderr: "alarms: \"x\": no such file or folder\n" }
@@ -145,10 +183,6 @@ type Degrees = Int where 1 <= it <= 6
 type Row { is_b: Bool, wait: Minutes, degrees: Degrees?, place_in_file: u8, is_repeated: Bool }
 type Rows = List<Row> where it.size <= 200
 type Hold = Int where 0 <= it <= 6
-
-fn clock_text(minutes: Int) -> Text {
-  "2027-06-01T{(minutes / 60).zero_pad(2)}:{(minutes % 60).zero_pad(2)}:00Z"
-}
 
 // Returns the report's rows for one inverter. It has no timer: at each reading, it walks back to
 // add up how long the condition has lasted.
@@ -223,13 +257,13 @@ test "the first and last times that there are, and the longest lengths" with sce
 
 test "text from the readings can't put control characters on the terminal" with scenarios {
   with_rules(hot_rules, () => {
-    expect run_command("run rules -", input: readings_csv(["00:00 A\u{1b},81,"])).stdout
+    expect run_command("run rules -", input: hot_readings(["00:00 A\u{1b},81,"])).stdout
       .contains("hot is pending on A\u{fffd}, with")
-    expect run_command("run rules -", input: readings_csv([
+    expect run_command("run rules -", input: hot_readings([
       "00:00 A\u{1b},1,",
       "06:00 B,1,",
     ])).stdout.contains("\nA\u{fffd} has no readings after")
-    input = readings_csv([
+    input = hot_readings([
       "00:00 A\u{1b},81,",
       "05:00 A\u{1b},81,",
       "10:00 A\u{1b},81,",
@@ -237,7 +271,7 @@ test "text from the readings can't put control characters on the terminal" with 
     ])
     expect run_command("run rules -", input: input).stdout
       .contains("hot is active on A\u{fffd}, but")
-    expect run_command("run rules -", input: readings_csv(["00:00 A,\"8\r1\","])).stderr
+    expect run_command("run rules -", input: hot_readings(["00:00 A,\"8\r1\","])).stderr
       .starts_with("-:2: `8\u{fffd}1` isn't a number.")
   })
 }
@@ -261,7 +295,7 @@ test "a hold time of days is kept to the microsecond" with scenarios {
 test "a limit of seconds is kept to the microsecond, from the file or the option" with scenarios {
   (limit, option) = each(("10s", ""), ("1h", "--max-gap 10s"), ("1s", "--max-gap 10s"))
   with_rules(hot_rules.replace("5m", limit), () => {
-    input = readings_csv(["00:00 A,81,", "00:10 A,81,", "00:20.000001 A,81,"])
+    input = hot_readings(["00:00 A,81,", "00:10 A,81,", "00:20.000001 A,81,"])
     expect run_command("run rules - {option}", input: input).stdout == """
       No alarms fired.
 
@@ -389,27 +423,11 @@ test "line ends and comments change neither the rules nor the line of a problem"
   }
 
   with_rules(plain, () => {
-    expected = run_command("run rules -", input: readings_csv(hot_rows))
+    expected = run_command("run rules -", input: hot_readings())
     expect expected.exit_code == if has_mistake { 1 } else { 0 }
     write_file("rules", drawn)
-    expect run_command("run rules -", input: readings_csv(hot_rows)) == expected
+    expect run_command("run rules -", input: hot_readings()) == expected
   })
-}
-
-const instant_rules: Str = "measurements t\nmax gap 5m\nalarm hot when t > 80 clear when t < 75\n"
-
-// Expects the same of these readings in a file, and on standard input.
-fn expect_run(input: Str, expected: CommandResult, rules_text: Str = instant_rules) {
-  with_rules(rules_text, () => {
-    write_file("readings.csv", input)
-    expect run_command("run rules readings.csv") == expected
-    expect run_command("run rules -", input: input)
-      == CommandResult { ..expected, stderr: expected.stderr.replace("readings.csv", "-") }
-  })
-}
-
-fn refusal(line: Int, message: Str) -> CommandResult {
-  CommandResult { exit_code: 3, stderr: "readings.csv:{line}: {message}\n" }
 }
 
 test "two stray quotes don't hide the rows between them" with scenarios {
@@ -420,7 +438,7 @@ test "two stray quotes don't hide the rows between them" with scenarios {
     2027-06-01T12:10:00Z,A,90,"
 
     """
-  expect_run(input, refusal(2, "a quote isn't closed"))
+  expect_run(instant_rules, input, refusal(2, "a quote isn't closed"))
 }
 
 test "a quote has to close on its own line, in a row or in the header" with scenarios {
@@ -431,7 +449,7 @@ test "a quote has to close on its own line, in a row or in the header" with scen
     ),
     ("time,inverter,t,\"field\nnotes\"\n2027-06-01T12:00:00Z,A,90,x\n", 1),
   )
-  expect_run(input, refusal(line, "a quote isn't closed"))
+  expect_run(instant_rules, input, refusal(line, "a quote isn't closed"))
 }
 
 test "a quoted cell may hold commas and doubled quotes" with scenarios {
@@ -441,15 +459,15 @@ test "a quoted cell may hold commas and doubled quotes" with scenarios {
     `2027-06-01T12:05:00Z,"A, east","9",""""`,
   ]
 
-  expect_run("{lines.join("\r\n")}\r\n", CommandResult {
-    stdout: """
-      INVERTER  ALARM  FIRED                 CLEARED
-      A, east   hot    2027-06-01T12:00:00Z  2027-06-01T12:05:00Z
+  expected = """
+    INVERTER  ALARM  FIRED                 CLEARED
+    A, east   hot    2027-06-01T12:00:00Z  2027-06-01T12:05:00Z
 
-      2 readings from 1 inverter, with 0 gaps of more than 5m.
+    2 readings from 1 inverter, with 0 gaps of more than 5m.
 
-      """,
-  })
+    """
+
+  expect_run(instant_rules, "{lines.join("\r\n")}\r\n", printed(expected))
 }
 
 table Remark | cell: Str {
@@ -503,44 +521,44 @@ test "the first line with an open quote stops the run, whatever comes after it" 
     if first_open is none and stray_quotes[at] is not none { first_open = input.count("\n") }
   }
 
-  if first_open is some(line) { expect_run(input, refusal(line, "a quote isn't closed")) }
+  if first_open is some(line) {
+    expect_run(instant_rules, input, refusal(line, "a quote isn't closed"))
+  }
 }
 
 test "a last row with no line ending is used, and the report says so" with scenarios {
   input = "time,inverter,t\n2027-06-01T12:00:00Z,A,90\n2027-06-01T12:05:00Z,A,9"
-  expect_run(input, CommandResult {
-    stdout: """
-      INVERTER  ALARM  FIRED                 CLEARED
-      A         hot    2027-06-01T12:00:00Z  2027-06-01T12:05:00Z
+  expected = """
+    INVERTER  ALARM  FIRED                 CLEARED
+    A         hot    2027-06-01T12:00:00Z  2027-06-01T12:05:00Z
 
-      The last row, on line 3, has no line ending, so it may have been cut short.
-      2 readings from 1 inverter, with 0 gaps of more than 5m.
+    The last row, on line 3, has no line ending, so it may have been cut short.
+    2 readings from 1 inverter, with 0 gaps of more than 5m.
 
-      """,
-  })
+    """
+
+  expect_run(instant_rules, input, printed(expected))
 }
 
 test "the note on the last row comes after the others, and counts blank lines" with scenarios {
   input = "time,inverter,t\n2027-06-01T12:00:00Z,A,90\n\n2027-06-01T12:05:00Z,A,90\n2027-06-01T12:10:00Z,A,"
-  expected = CommandResult {
-    stdout: """
-      No alarms fired.
+  expected = """
+    No alarms fired.
 
-      hot is pending on A, with 5m of 10m counted.
-      hot skipped 1 reading, for an empty cell or a division by zero.
-      The last row, on line 5, has no line ending, so it may have been cut short.
-      3 readings from 1 inverter, with 0 gaps of more than 5m.
+    hot is pending on A, with 5m of 10m counted.
+    hot skipped 1 reading, for an empty cell or a division by zero.
+    The last row, on line 5, has no line ending, so it may have been cut short.
+    3 readings from 1 inverter, with 0 gaps of more than 5m.
 
-      """,
-  }
+    """
 
-  expect_run(input, expected, instant_rules.replace("80", "80 for 10m"))
+  expect_run(instant_rules.replace("80", "80 for 10m"), input, printed(expected))
 }
 
 test "a header with no line ending gets no note" with scenarios {
-  expect_run("{each("", "\n", "\u{feff}", "\u{feff}\u{feff}")}time,inverter,t", CommandResult {
-    stdout: "No alarms fired.\n\n0 readings from 0 inverters, with 0 gaps of more than 5m.\n",
-  })
+  input = "{each("", "\n", "\u{feff}", "\u{feff}\u{feff}")}time,inverter,t"
+  expected = "No alarms fired.\n\n0 readings from 0 inverters, with 0 gaps of more than 5m.\n"
+  expect_run(instant_rules, input, printed(expected))
 }
 
 test "a cut that leaves a bad row stops the run" with scenarios {
@@ -551,7 +569,7 @@ test "a cut that leaves a bad row stops the run" with scenarios {
   )
 
   input = "time,inverter,t\n2027-06-01T12:00:00Z,A,90\n2027-06-01T12:05:00Z,A{rest}"
-  expect_run(input, refusal(3, message))
+  expect_run(instant_rules, input, refusal(3, message))
 }
 
 test "a log that's cut anywhere near its end gets the note exactly if it used an unended row" (
@@ -589,37 +607,22 @@ test "a log that's cut anywhere near its end gets the note exactly if it used an
 
 test "listed inverters with no rows are noted, in the rule file's order" with scenarios {
   groups = "group west \"Z\", \"A\", \"a\" group east \" A\", \"B\", \"C\u{1b}\""
-  expected = CommandResult {
-    stdout: """
-      No alarms fired.
+  expected = """
+    No alarms fired.
 
-      hot skipped 1 reading, for an empty cell or a division by zero.
-      hot never had a value for t on B.
-      Group west lists Z, which has no readings.
-      Group west lists a, which has no readings.
-      Group east lists  A, which has no readings.
-      Group east lists C\u{fffd}, which has no readings.
-      The last row, on line 3, has no line ending, so it may have been cut short.
-      2 readings from 2 inverters, with 0 gaps of more than 5m.
+    hot skipped 1 reading, for an empty cell or a division by zero.
+    hot never had a value for t on B.
+    Group west lists Z, which has no readings.
+    Group west lists a, which has no readings.
+    Group east lists  A, which has no readings.
+    Group east lists C\u{fffd}, which has no readings.
+    The last row, on line 3, has no line ending, so it may have been cut short.
+    2 readings from 2 inverters, with 0 gaps of more than 5m.
 
-      """,
-  }
+    """
 
   input = "time,inverter,t\n2027-06-01T12:00:00Z,B,\n2027-06-01T12:00:00Z, A,1"
-  expect_run(input, expected, "{instant_rules}\n{groups}")
-}
-
-fn expect_report(rules_text: Str, input: Str, expected: Str, options: Str = "") {
-  with_rules(rules_text, () => {
-    expect run_command("run rules - {options}", input: input) == CommandResult { stdout: expected }
-  })
-}
-
-fn expect_rejection(rules_text: Str, part_of_message: Str) {
-  with_rules(rules_text, () => {
-    ran = run_command("check rules")
-    expect ran.exit_code == 1 and ran.stdout == "" and ran.stderr.contains(part_of_message)
-  })
+  expect_run("{instant_rules}\n{groups}", input, printed(expected))
 }
 
 test "a weak inverter stands out from its peers, whatever the weather" with scenarios {
@@ -665,7 +668,7 @@ test "a weak inverter stands out from its peers, whatever the weather" with scen
 
     """
 
-  expect_report(rules_text, input, expected)
+  expect_run(rules_text, input, printed(expected))
 }
 
 test "the median of two is exact, and peers and group can still be names" with scenarios {
@@ -693,7 +696,7 @@ test "the median of two is exact, and peers and group can still be names" with s
 
     """
 
-  expect_report(rules_text, input, expected)
+  expect_run(rules_text, input, printed(expected))
 }
 
 test "an alarm that a negative median would both fire and clear is rejected" with scenarios {
@@ -748,7 +751,7 @@ test "a peer's reading counts for as long as --max-gap says, and not before its 
 
     """
 
-  expect_report(rules_text, input, expected, "--max-gap 5m")
+  expect_run(rules_text, input, printed(expected), "--max-gap 5m")
 }
 
 test "a peer contributes the latest value that can be worked out" with scenarios {
@@ -784,7 +787,7 @@ test "a peer contributes the latest value that can be worked out" with scenarios
 
     """
 
-  expect_report(rules_text, input, expected)
+  expect_run(rules_text, input, printed(expected))
 }
 
 test "an inverter's peers are the others in its group" with scenarios {
@@ -821,7 +824,7 @@ test "an inverter's peers are the others in its group" with scenarios {
 
     """
 
-  expect_report(rules_text, input, expected)
+  expect_run(rules_text, input, printed(expected))
 }
 
 test "too few peers pause the timer" with scenarios {
@@ -856,7 +859,7 @@ test "too few peers pause the timer" with scenarios {
 
     """
 
-  expect_report(rules_text, input, expected)
+  expect_run(rules_text, input, printed(expected))
 }
 
 test "an alarm that only clears by peers gets their notes, and one without doesn't" with scenarios {
@@ -886,19 +889,7 @@ test "an alarm that only clears by peers gets their notes, and one without doesn
 
     """
 
-  expect_report(rules_text, "time,inverter,t\n{rows.join("")}", expected)
-}
-
-// Each inverter's values of one measurement start at noon, and are this many minutes apart.
-fn readings_every(minutes: Int, measurement: Str, inverters: [(Str, List<Int>)]) -> Text {
-  var text = "time,inverter,{measurement}\n"
-  for (name, values) in inverters {
-    for at, value in values {
-      text.add("{clock_text(12 * 60 + at * minutes)},{name},{value}\n")
-    }
-  }
-
-  text
+  expect_run(rules_text, "time,inverter,t\n{rows.join("")}", printed(expected))
 }
 
 test "an alarm waits for its clearing time, and then needs its whole hold time" with scenarios {
@@ -912,7 +903,7 @@ test "an alarm waits for its clearing time, and then needs its whole hold time" 
       for 10m
     """
 
-  input = readings_every(5, "t", [("A", [85, 85, 70, 70, 70, 85, 85, 70, 70, 70])])
+  input = readings_csv("t", spaced_rows(5, "A", [85, 85, 70, 70, 70, 85, 85, 70, 70, 70]))
   expected = """
     INVERTER  ALARM  FIRED                 CLEARED
     A         hot    2027-06-01T12:05:00Z  2027-06-01T12:20:00Z
@@ -922,7 +913,7 @@ test "an alarm waits for its clearing time, and then needs its whole hold time" 
 
     """
 
-  expect_report(rules_text, input, expected)
+  expect_run(rules_text, input, printed(expected))
 }
 
 test "the clearing count is reset, even between the two thresholds" with scenarios {
@@ -932,7 +923,7 @@ test "the clearing count is reset, even between the two thresholds" with scenari
     alarm hot when t > 80 clear when t < 75 for 10m
     """
 
-  input = readings_every(5, "t", [("A", [85, 70, 70, 75, 70, 70, 85, 70, 70, 70])])
+  input = readings_csv("t", spaced_rows(5, "A", [85, 70, 70, 75, 70, 70, 85, 70, 70, 70]))
   expected = """
     INVERTER  ALARM  FIRED                 CLEARED
     A         hot    2027-06-01T12:00:00Z  2027-06-01T12:45:00Z
@@ -941,7 +932,7 @@ test "the clearing count is reset, even between the two thresholds" with scenari
 
     """
 
-  expect_report(rules_text, input, expected)
+  expect_run(rules_text, input, printed(expected))
 }
 
 test "each alarm has its own clearing time, and 0s clears at once" with scenarios {
@@ -952,7 +943,7 @@ test "each alarm has its own clearing time, and 0s clears at once" with scenario
     alarm warm when t > 76 clear when t < 75 for 7m30s
     """
 
-  input = readings_every(5, "t", [("A", [78, 85, 70, 70, 70])])
+  input = readings_csv("t", spaced_rows(5, "A", [78, 85, 70, 70, 70]))
   expected = """
     INVERTER  ALARM  FIRED                 CLEARED
     A         warm   2027-06-01T12:00:00Z  2027-06-01T12:20:00Z
@@ -962,7 +953,7 @@ test "each alarm has its own clearing time, and 0s clears at once" with scenario
 
     """
 
-  expect_report(rules_text, input, expected)
+  expect_run(rules_text, input, printed(expected))
 }
 
 test "the edge of a cloud doesn't clear a weak inverter" with scenarios {
@@ -977,11 +968,10 @@ test "the edge of a cloud doesn't clear a weak inverter" with scenarios {
       for 10m
     """
 
-  input = readings_every(5, "p", [
-    ("A", [6000, 6000, 9500, 6000, 6000, 9500, 9500, 9500]),
-    ("B", [10000, 10000, 10000, 10000, 10000, 10000, 10000, 10000]),
-    ("C", [10200, 10200, 10200, 10200, 10200, 10200, 10200, 10200]),
-  ])
+  rows = spaced_rows(5, "A", [6000, 6000, 9500, 6000, 6000, 9500, 9500, 9500])
+    + spaced_rows(5, "B", [10000, 10000, 10000, 10000, 10000, 10000, 10000, 10000])
+    + spaced_rows(5, "C", [10200, 10200, 10200, 10200, 10200, 10200, 10200, 10200])
+  input = readings_csv("p", rows)
   expected = """
     INVERTER  ALARM  FIRED                 CLEARED
     A         weak   2027-06-01T12:05:00Z  2027-06-01T12:35:00Z
@@ -990,7 +980,7 @@ test "the edge of a cloud doesn't clear a weak inverter" with scenarios {
 
     """
 
-  expect_report(rules_text, input, expected)
+  expect_run(rules_text, input, printed(expected))
 }
 
 test "a bad or repeated clearing time is rejected, and a good one excuses no contradiction"
@@ -1013,12 +1003,11 @@ test "an alarm that's partway to clearing is still active, and is noted among th
     alarm hot when t > 80 for 4m clear when t < 75 for 10m
     """
 
-  input = readings_every(4, "t", [
-    ("D", [85, 85, 70, 78]),
-    ("C", [85, 85, 85, 70]),
-    ("B", [70, 70, 70, 85]),
-    ("A", [85, 85, 70, 70]),
-  ])
+  rows = spaced_rows(4, "D", [85, 85, 70, 78])
+    + spaced_rows(4, "C", [85, 85, 85, 70])
+    + spaced_rows(4, "B", [70, 70, 70, 85])
+    + spaced_rows(4, "A", [85, 85, 70, 70])
+  input = readings_csv("t", rows)
   expected = """
     INVERTER  ALARM  FIRED                 CLEARED
     A         hot    2027-06-01T12:04:00Z  still active
@@ -1032,7 +1021,7 @@ test "an alarm that's partway to clearing is still active, and is noted among th
 
     """
 
-  expect_report(rules_text, input, expected)
+  expect_run(rules_text, input, printed(expected))
 }
 
 test "an empty cell pauses the clearing count, unless the reading still rules out clearing"
@@ -1092,7 +1081,7 @@ test "an inverter that has gone silent is named, whatever cells its last reading
 
     """
 
-  expect_report(rules_text, input, expected, "--max-gap 5m")
+  expect_run(rules_text, input, printed(expected), "--max-gap 5m")
 }
 
 test "an alarm's notes end with each value that it never had on an inverter" with scenarios {
@@ -1132,7 +1121,7 @@ test "an alarm's notes end with each value that it never had on an inverter" wit
 
     """
 
-  expect_report(rules_text, input, expected)
+  expect_run(rules_text, input, printed(expected))
 }
 
 test "values that were never had are ordered by their bytes, even if nothing was skipped"
@@ -1155,7 +1144,7 @@ test "values that were never had are ordered by their bytes, even if nothing was
     """
 
   input = "time,inverter,t,z,a,Z,inside\n2027-06-01T08:00:00Z,A,20,,,,\n"
-  expect_report(rules_text, input, expected)
+  expect_run(rules_text, input, printed(expected))
 }
 
 test "an active alarm that can't be told to clear says since when, even across a gap"
@@ -1196,7 +1185,7 @@ test "an active alarm that can't be told to clear says since when, even across a
 
     """
 
-  expect_report(rules_text, input, expected)
+  expect_run(rules_text, input, printed(expected))
 }
 
 test "with no `clear when`, an active alarm is undecided if its `when` is" with scenarios {
@@ -1222,7 +1211,7 @@ test "with no `clear when`, an active alarm is undecided if its `when` is" with 
 
     """
 
-  expect_report("measurements t\nmax gap 5m\nalarm hot when t > 80\n", input, expected)
+  expect_run("measurements t\nmax gap 5m\nalarm hot when t > 80\n", input, printed(expected))
 }
 
 test "swapped signs are rejected, even in one part of a condition" with scenarios {
@@ -1259,5 +1248,5 @@ test "a leap second is a bad row, and so is a time with no seconds" with scenari
     ("time,inverter,t\n2027-06-01T12:00Z,A,90\n", 2, "2027-06-01T12:00Z"),
   )
 
-  expect_run(input, refusal(line, "`{written}` can't be used: {advice}"))
+  expect_run(instant_rules, input, refusal(line, "`{written}` can't be used: {advice}"))
 }
