@@ -306,92 +306,36 @@ test "a limit of seconds is kept to the microsecond, from the file or the option
   })
 }
 
-const farm_rules: [u8] = embed "../examples/farm.rules"
-const farm_readings: [u8] = embed "../examples/readings.csv"
+const readme: [u8] = embed "../README.md"
+const examples = embed "../examples/"
 
-test "the example in the README" with scenarios {
+// Returns what's in the first fenced block after README.md shows a command.
+fn shown_after(command: Str) -> Text {
+  text = readme.utf8() else panic("README.md is UTF-8")
+  (_, some(rest)) = text.cut_text("tmp/alarms {command}\n") else panic("README.md shows it")
+  rest.split_text("```\n").get(1) else panic("README.md shows what it prints")
+}
+
+fn with_examples(scene: fn()) {
   with_rules("", () => {
-    write_file("rules", farm_rules)
-    write_file("readings", farm_readings)
-    expect run_command("check rules") == CommandResult { stdout: "3 alarms, and no problems.\n" }
-    expect run_command("run rules readings") == CommandResult {
-      stdout: """
-        INVERTER  ALARM           FIRED                 CLEARED
-        INV-01    overheating     2027-06-01T12:45:00Z  2027-06-01T13:00:00Z
-        INV-02    grid_frequency  2027-06-01T12:45:00Z  2027-06-01T12:50:00Z
-        INV-02    low_efficiency  2027-06-01T12:50:00Z  still active
-
-        overheating is pending on INV-02, with 5m of 10m counted.
-        grid_frequency skipped 1 reading, for an empty cell or a division by zero.
-        12 readings from 2 inverters, with 1 gap of more than 5m.
-
-        """,
-    }
+    for (name, contents) in examples { write_file("examples/{name}", contents) }
+    scene()
   })
 }
 
-const peers_rules: [u8] = embed "../examples/peers.rules"
-const peers_readings: [u8] = embed "../examples/peers.csv"
-
-test "the example of peers in the README" with scenarios {
-  with_rules("", () => {
-    write_file("rules", peers_rules)
-    write_file("readings", peers_readings)
-    expect run_command("run rules readings") == CommandResult {
-      stdout: """
-        INVERTER  ALARM  FIRED                 CLEARED
-        INV-03    weak   2027-06-01T12:30:10Z  2027-06-01T12:45:10Z
-
-        weak skipped 4 readings, for an empty cell, a division by zero or too few peers.
-        Group small lists INV-18, which has no readings.
-        24 readings from 6 inverters, with 0 gaps of more than 15m.
-
-        """,
-    }
-  })
+test "each example in the README prints the report that's shown" with scenarios {
+  command = each(
+    "run examples/farm.rules examples/readings.csv",
+    "run examples/clearing.rules examples/clearing.csv",
+    "run examples/peers.rules examples/peers.csv",
+    "run examples/dead.rules examples/dead.csv",
+  )
+  with_examples(() => { expect run_command(command) == printed(shown_after(command)) })
 }
 
-const clearing_rules: [u8] = embed "../examples/clearing.rules"
-const clearing_readings: [u8] = embed "../examples/clearing.csv"
-
-test "the example of a clearing time in the README" with scenarios {
-  with_rules("", () => {
-    write_file("rules", clearing_rules)
-    write_file("readings", clearing_readings)
-    expect run_command("run rules readings") == CommandResult {
-      stdout: """
-        INVERTER  ALARM        FIRED                 CLEARED
-        INV-01    overheating  2027-06-01T12:05:00Z  2027-06-01T12:30:00Z
-        INV-02    overheating  2027-06-01T12:20:00Z  still active
-
-        overheating is clearing on INV-02, with 5m of 10m counted.
-        11 readings from 2 inverters, with 0 gaps of more than 5m.
-
-        """,
-    }
-  })
-}
-
-const dead_rules: [u8] = embed "../examples/dead.rules"
-const dead_readings: [u8] = embed "../examples/dead.csv"
-
-test "the example of dead inverters and sensors in the README" with scenarios {
-  with_rules("", () => {
-    write_file("rules", dead_rules)
-    write_file("readings", dead_readings)
-    expect run_command("run rules readings") == CommandResult {
-      stdout: """
-        INVERTER  ALARM        FIRED                 CLEARED
-        INV-01    overheating  2027-06-01T08:00:00Z  still active
-
-        overheating is active on INV-01, but undecided since 2027-06-01T08:05:00Z.
-        overheating skipped 3 readings, for an empty cell or a division by zero.
-        overheating never had a value for temperature on INV-02.
-        INV-03 has no readings after 2027-06-01T08:00:00Z.
-        7 readings from 3 inverters, with 0 gaps of more than 5m.
-
-        """,
-    }
+test "the README's first example passes the check" with scenarios {
+  with_examples(() => {
+    expect run_command("check examples/farm.rules") == printed("3 alarms, and no problems.\n")
   })
 }
 
