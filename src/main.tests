@@ -24,13 +24,13 @@ pub const instant_rules: Str =
 pub fn hot_readings(rows: [Text] = hot_rows) -> Text { readings_csv("temperature,voltage", rows) }
 
 // Each row is the minutes and seconds past noon, a space, and then the other cells.
-fn readings_csv(measurements: Str, rows: [Text]) -> Text {
+pub fn readings_csv(measurements: Str, rows: [Text]) -> Text {
   lines = rows.map(row => "2027-06-01T12:{row.replace(" ", "Z,")}\n")
   "time,inverter,{measurements}\n{lines.join("")}"
 }
 
 // Returns rows for `readings_csv`, which start at noon and are this many minutes apart.
-fn spaced_rows(minutes: Int, inverter: Str, values: [Int]) -> List<Text> {
+pub fn spaced_rows(minutes: Int, inverter: Str, values: [Int]) -> List<Text> {
   List.filled_by(values.size, at => "{(at * minutes).zero_pad(2)}:00 {inverter},{values[at]}")
 }
 
@@ -229,15 +229,6 @@ test "two inverters' shuffled and repeated rows give what a model does for each 
   })
 }
 
-test "the first and last times that there are, and the longest lengths" with scenarios {
-  with_rules("measurements t max gap 10000y alarm hot when t > 80 for 9999y", () => {
-    input = "time,inverter,t\n9999-12-31T23:59:59.999999Z,A,81\n0000-01-01T00:00:00Z,A,81\n"
-    expect run_command("run rules - --max-gap 30000y", input: input).stdout
-      .contains("9999-12-31T23:59:59.999999Z  still active")
-    expect run_command("run rules -", input: input).stdout.contains("is pending on A, with 0s of")
-  })
-}
-
 test "text from the readings can't put control characters on the terminal" with scenarios {
   with_rules(hot_rules, () => {
     expect run_command("run rules -", input: hot_readings(["00:00 A\u{1b},81,"])).stdout
@@ -264,28 +255,6 @@ test "a farm's whole report is what a model gives" (farm: Farm) with scenarios {
     ran = run_command("run rules - {farm.options()}", input: farm.csv())
     expect ran.stderr == "" and ran.exit_code == 0
     expect farm_model.normalized(ran.stdout) == farm.report()
-  })
-}
-
-test "a hold time of days is kept to the microsecond" with scenarios {
-  with_rules("measurements t max gap 2d alarm hot when t > 80 for 3d", () => {
-    times = ["01T00:00:00", "03T00:00:00", "03T23:59:59.999999", "04T00:00:00"]
-    input = "time,inverter,t\n{times.map(time => "2027-06-{time}Z,A,81\n").join("")}"
-    expect run_command("run rules -", input: input).stdout.contains("2027-06-04T00:00:00Z  still")
-  })
-}
-
-test "a limit of seconds is kept to the microsecond, from the file or the option" with scenarios {
-  (limit, option) = each(("10s", ""), ("1h", "--max-gap 10s"), ("1s", "--max-gap 10s"))
-  with_rules(hot_rules.replace("5m", limit), () => {
-    input = hot_readings(["00:00 A,81,", "00:10 A,81,", "00:20.000001 A,81,"])
-    expect run_command("run rules - {option}", input: input).stdout == """
-      No alarms fired.
-
-      hot is pending on A, with 10s of 10m counted.
-      3 readings from 1 inverter, with 1 gap of more than 10s.
-
-      """
   })
 }
 
@@ -377,97 +346,6 @@ test "listed inverters with no rows are noted, in the rule file's order" with sc
   expect_run("{instant_rules}\n{groups}", input, printed(expected))
 }
 
-test "an alarm waits for its clearing time, and then needs its whole hold time" with scenarios {
-  rules_text = """
-    measurements t
-    max gap 5m
-    alarm hot
-      when t > 80
-      for 5m
-      clear when t < 75
-      for 10m
-    """
-
-  input = readings_csv("t", spaced_rows(5, "A", [85, 85, 70, 70, 70, 85, 85, 70, 70, 70]))
-  expected = """
-    INVERTER  ALARM  FIRED                 CLEARED
-    A         hot    2027-06-01T12:05:00Z  2027-06-01T12:20:00Z
-    A         hot    2027-06-01T12:30:00Z  2027-06-01T12:45:00Z
-
-    10 readings from 1 inverter, with 0 gaps of more than 5m.
-
-    """
-
-  expect_run(rules_text, input, printed(expected))
-}
-
-test "the clearing count is reset, even between the two thresholds" with scenarios {
-  rules_text = """
-    measurements t
-    max gap 5m
-    alarm hot when t > 80 clear when t < 75 for 10m
-    """
-
-  input = readings_csv("t", spaced_rows(5, "A", [85, 70, 70, 75, 70, 70, 85, 70, 70, 70]))
-  expected = """
-    INVERTER  ALARM  FIRED                 CLEARED
-    A         hot    2027-06-01T12:00:00Z  2027-06-01T12:45:00Z
-
-    10 readings from 1 inverter, with 0 gaps of more than 5m.
-
-    """
-
-  expect_run(rules_text, input, printed(expected))
-}
-
-test "each alarm has its own clearing time, and 0s clears at once" with scenarios {
-  rules_text = """
-    measurements t
-    max gap 5m
-    alarm hot when t > 80 clear when t < 75 for 0s
-    alarm warm when t > 76 clear when t < 75 for 7m30s
-    """
-
-  input = readings_csv("t", spaced_rows(5, "A", [78, 85, 70, 70, 70]))
-  expected = """
-    INVERTER  ALARM  FIRED                 CLEARED
-    A         warm   2027-06-01T12:00:00Z  2027-06-01T12:20:00Z
-    A         hot    2027-06-01T12:05:00Z  2027-06-01T12:10:00Z
-
-    5 readings from 1 inverter, with 0 gaps of more than 5m.
-
-    """
-
-  expect_run(rules_text, input, printed(expected))
-}
-
-test "the edge of a cloud doesn't clear a weak inverter" with scenarios {
-  rules_text = """
-    measurements p
-    max gap 5m
-    min peers 2
-    alarm weak
-      when peers(p) > 4000 and p < 0.8 * peers(p)
-      for 5m
-      clear when p > 0.9 * peers(p)
-      for 10m
-    """
-
-  rows = spaced_rows(5, "A", [6000, 6000, 9500, 6000, 6000, 9500, 9500, 9500])
-    + spaced_rows(5, "B", [10000, 10000, 10000, 10000, 10000, 10000, 10000, 10000])
-    + spaced_rows(5, "C", [10200, 10200, 10200, 10200, 10200, 10200, 10200, 10200])
-  input = readings_csv("p", rows)
-  expected = """
-    INVERTER  ALARM  FIRED                 CLEARED
-    A         weak   2027-06-01T12:05:00Z  2027-06-01T12:35:00Z
-
-    24 readings from 3 inverters, with 0 gaps of more than 5m.
-
-    """
-
-  expect_run(rules_text, input, printed(expected))
-}
-
 test "a bad or repeated clearing time is rejected, and a good one excuses no contradiction"
     with scenarios {
   start = "measurements t\nmax gap 5m\nalarm hot\n  when t > 80\n"
@@ -507,32 +385,6 @@ test "an alarm that's partway to clearing is still active, and is noted among th
     """
 
   expect_run(rules_text, input, printed(expected))
-}
-
-test "an empty cell pauses the clearing count, unless the reading still rules out clearing"
-    with scenarios {
-  (clear, cells, counted) = each(
-    ("t < 75 and v < 5", ",", "5m"),
-    ("t < 75 and v < 5", "70,", "5m"),
-    ("t < 75 and v < 5", ",9", "0s"),  // Only `when` is undecided.
-    ("t + abs(v) < 75", "85,", "0s"),  // `clear when` is undecided, but `when` is true.
-  )
-
-  var input = "time,inverter,t,v\n"
-  for at, row in ["85,1", "70,1", "70,1", cells, "70,1"] {
-    input.add("{clock_text(5 * at)},A,{row}\n")
-  }
-
-  with_rules(
-    "measurements t, v max gap 5m alarm hot when t > 80 clear when {clear} for 10m",
-    () => {
-      stdout = run_command("run rules -", input: input).stdout
-      expect stdout.contains(
-        "still active\n\nhot is clearing on A, with {counted} of 10m counted.\n"
-      )
-      expect stdout.contains("hot skipped 1 reading") == cells.starts_with(",")
-    },
-  )
 }
 
 test "an inverter that has gone silent is named, whatever cells its last reading has"
