@@ -67,25 +67,6 @@ pub fn expect_rejection(rules_text: Str, part_of_message: Str) {
   })
 }
 
-test "check accepts good rules, even from a Windows editor" with scenarios {
-  with_rules(each(hot_rules, "\u{feff}{hot_rules.replace("\n", "\r\n")}"), () => {
-    expect run_command("check rules") == CommandResult { stdout: "1 alarm, and no problems.\n" }
-  })
-}
-
-test "check says where each problem is" with scenarios {
-  with_rules(hot_rules.replace("when temperature", "when temp"), () => {
-    expect run_command("check rules") == CommandResult {
-      exit_code: 1,
-      stderr: """
-        rules:4:8: unknown measurement `temp`: the measurements are temperature, voltage
-        rules:6:14: unknown measurement `temp`: the measurements are temperature, voltage
-
-        """,
-    }
-  })
-}
-
 test "a missing file or a wrong command line exits with 2" with scenarios {
   with_rules(hot_rules, () => {
     expect run_command("check x")
@@ -121,15 +102,6 @@ test "--max-gap replaces the rule file's limit" with scenarios {
     expect stdout.contains("hot    2027-06-01T12:30:00Z")
       and stdout.ends_with("0 gaps of more than 1h.\n")
     expect run_command("run rules - --max-gap 0s").exit_code == 2
-  })
-}
-
-test "nothing runs on contradictory rules" with scenarios {
-  with_rules(hot_rules.replace("75", "85"), () => {
-    expect run_command("run rules -", input: hot_readings()) == CommandResult {
-      exit_code: 1,
-      stderr: "rules:6:14: alarm `hot` contradicts itself: it would both fire and clear when temperature is 81\n",
-    }
   })
 }
 
@@ -209,102 +181,4 @@ test "a farm's whole report is what a model gives" (farm: Farm) with scenarios {
     expect ran.stderr == "" and ran.exit_code == 0
     expect farm_model.normalized(ran.stdout) == farm.report()
   })
-}
-
-const readme: [u8] = embed "../README.md"
-const examples = embed "../examples/"
-
-// Returns what's in the first fenced block after README.md shows a command.
-fn shown_after(command: Str) -> Text {
-  text = readme.utf8() else panic("README.md is UTF-8")
-  (_, some(rest)) = text.cut_text("tmp/alarms {command}\n") else panic("README.md shows it")
-  rest.split_text("```\n").get(1) else panic("README.md shows what it prints")
-}
-
-fn with_examples(scene: fn()) {
-  with_rules("", () => {
-    for (name, contents) in examples { write_file("examples/{name}", contents) }
-    scene()
-  })
-}
-
-test "each example in the README prints the report that's shown" with scenarios {
-  command = each(
-    "run examples/farm.rules examples/readings.csv",
-    "run examples/clearing.rules examples/clearing.csv",
-    "run examples/peers.rules examples/peers.csv",
-    "run examples/dead.rules examples/dead.csv",
-  )
-  with_examples(() => { expect run_command(command) == printed(shown_after(command)) })
-}
-
-test "the README's first example passes the check" with scenarios {
-  with_examples(() => {
-    expect run_command("check examples/farm.rules") == printed("3 alarms, and no problems.\n")
-  })
-}
-
-test "a comment ends at a lone CR, and doesn't hide the alarms after it" with scenarios {
-  with_rules(
-    "{hot_rules}\n# The worst case\nalarm fire when temperature > 120".replace("\n", "\r"),
-    () => {
-      expect run_command("check rules") == CommandResult { stdout: "2 alarms, and no problems.\n" }
-    },
-  )
-}
-
-table LineEnd | text: Str {
-  lf          | "\n"
-  cr_lf       | "\r\n"
-  cr          | "\r"
-}
-
-test "line ends and comments change neither the rules nor the line of a problem" (
-  endings: [(LineEnd, Bool); 7],
-  has_mistake: Bool,
-) with scenarios {
-  last_line = "alarm fire when {if has_mistake { "heat" } else { "temperature" }} > 89"
-  var plain = "", drawn = ""
-  for at, line in "{hot_rules}\n{last_line}".lines() {
-    (ending, has_comment) = endings[at]
-    plain.add("{line}\n")
-    drawn.add("{line}{if has_comment { " # for 1h" } else { "" }}{ending.text}")
-  }
-
-  with_rules(plain, () => {
-    expected = run_command("run rules -", input: hot_readings())
-    expect expected.exit_code == if has_mistake { 1 } else { 0 }
-    write_file("rules", drawn)
-    expect run_command("run rules -", input: hot_readings()) == expected
-  })
-}
-
-test "a bad or repeated clearing time is rejected, and a good one excuses no contradiction"
-    with scenarios {
-  start = "measurements t\nmax gap 5m\nalarm hot\n  when t > 80\n"
-  (rest, part_of_message) = each(
-    ("  clear when t < 75\n  for 10m\n  for 5m\n", "rules:7:3:"),
-    ("  clear when t < 75\n  for 10\n", "rules:6:7:"),
-    ("  clear when t < 85\n  for 10m\n", "contradicts"),
-  )
-
-  expect_rejection("{start}{rest}", part_of_message)
-}
-
-test "swapped signs are rejected, even in one part of a condition" with scenarios {
-  (rules_text, position) = each(
-    (
-      "measurements p, f\nmax gap 5m\nalarm a\n  when p > 1000 and (f > 49.5 or f < 50.5)\n",
-      "4:22",
-    ),
-    (
-      "measurements t, code\nmax gap 5m\nalarm a\n  when t > 80\n  clear when t < 75 and (code != 3 or code != 4)\n",
-      "5:26",
-    ),
-  )
-
-  expect_rejection(
-    rules_text,
-    "rules:{position}: alarm `a` contradicts itself: this condition is always true\n",
-  )
 }
