@@ -1,6 +1,6 @@
-// These tests run the real main on a simulated machine.
+// These tests run the real main on a simulated machine. This file has the helpers that they share,
+// and the tests of the command line. The rest are in end_to_end/, with a file for each subject.
 import server/scenarios { CommandResult, run_command, write_file }
-import ./farm_model { Farm }
 
 pub const hot_rules: Str = """
   measurements temperature, voltage
@@ -102,83 +102,5 @@ test "--max-gap replaces the rule file's limit" with scenarios {
     expect stdout.contains("hot    2027-06-01T12:30:00Z")
       and stdout.ends_with("0 gaps of more than 1h.\n")
     expect run_command("run rules - --max-gap 0s").exit_code == 2
-  })
-}
-
-// The model works in minutes and whole degrees. Its alarm is met above 2, and clears below 2, or
-// with no band, at 2 or less.
-type Minutes = Int where 1 <= it <= 4
-type Degrees = Int where 1 <= it <= 6
-type Row { is_b: Bool, wait: Minutes, degrees: Degrees?, place_in_file: u8, is_repeated: Bool }
-type Rows = List<Row> where it.size <= 200
-type Hold = Int where 0 <= it <= 6
-
-// Returns the report's rows for one inverter. It has no timer: at each reading, it walks back to
-// add up how long the condition has lasted.
-fn model(
-  name: Str,
-  known: [(Int, Degrees)],
-  hold: Hold,
-  max_gap: Minutes,
-  has_band: Bool,
-) -> List<Text> {
-  var lines = List<Text>(), fired: Int? = none
-  for at, (now, degrees) in known {
-    var lasted = 0, back = at
-    while back > 0 and known[back - 1].1 > 2 {
-      apart = known[back].0 - known[back - 1].0
-      if apart <= max_gap { lasted += apart }
-      back -= 1
-    }
-
-    if fired is some(since) {
-      if degrees < 2 or (degrees == 2 and not has_band) {
-        lines.push("{name} hot {clock_text(since)} {clock_text(now)}")
-        fired = none
-      }
-    } else if degrees > 2 and lasted >= hold {
-      fired = now
-    }
-  }
-
-  if fired is some(since) { lines.push("{name} hot {clock_text(since)} still active") }
-  lines
-}
-
-test "two inverters' shuffled and repeated rows give what a model does for each alone" (
-  rows: Rows,
-  hold: Hold,
-  max_gap: Minutes,
-  has_band: Bool,
-) with scenarios {
-  var lines = List<(u8, Text)>(), expected = List<Text>()
-  for name in ["A", "B"] {
-    var now = 0, known = List<(Int, Degrees)>()
-    for row in rows.filter(each => each.is_b == (name == "B")) {
-      now += row.wait
-      line = "{clock_text(now)},{name},{row.degrees.map(degrees => "{degrees}") else ""}\n"
-      lines.push((row.place_in_file, line))
-      if row.is_repeated { lines.push((255 - row.place_in_file, line)) }
-      if row.degrees is some(degrees) { known.push((now, degrees)) }
-    }
-
-    expected.append(model(name, known, hold, max_gap, has_band))
-  }
-
-  input = "time,inverter,t\n{lines.sorted_by(line => line.0).map(line => line.1).join("")}"
-  band = if has_band { "clear when t < 2" } else { "" }
-  with_rules("measurements t max gap {max_gap}m alarm hot when t > 2 for {hold}m {band}", () => {
-    ran = run_command("run rules -", input: input)
-    (firings, _) = ran.stdout.cut_text("\n\n")
-    listed = firings.lines().filter(line => line.starts_with("A ") or line.starts_with("B "))
-    expect ran.exit_code == 0 and listed.map(line => line.words().list().join(" ")) == expected
-  })
-}
-
-test "a farm's whole report is what a model gives" (farm: Farm) with scenarios {
-  with_rules(farm.rules(), () => {
-    ran = run_command("run rules - {farm.options()}", input: farm.csv())
-    expect ran.stderr == "" and ran.exit_code == 0
-    expect farm_model.normalized(ran.stdout) == farm.report()
   })
 }
