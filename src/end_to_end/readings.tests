@@ -54,6 +54,50 @@ test "nothing is reported from readings that have a mistake" with scenarios {
   })
 }
 
+test "rows with the same inverter and time are one reading, with exact values" with scenarios {
+  rules_text = """
+    measurements a, b
+    max gap 5m
+    alarm skew when a - b > 0.2
+    """
+
+  input = """
+    time,inverter,a,b
+    2027-06-01T12:00:00Z,A,230.3,
+    2027-06-01T12:00:00Z,A,,230.1
+    2027-06-01T12:05:00Z,A,230.31,230.1
+    2027-06-01T12:05:00Z,A,230.310,
+    2027-06-01T12:10:00Z,A,230.3,230.1
+
+    """
+
+  expected = """
+    INVERTER  ALARM  FIRED                 CLEARED
+    A         skew   2027-06-01T12:05:00Z  2027-06-01T12:10:00Z
+
+    3 readings from 1 inverter, with 0 gaps of more than 5m.
+
+    """
+
+  expect_run(rules_text, input, printed(expected))
+}
+
+test "rows for the same instant can't disagree, even in different zones" with scenarios {
+  input = """
+    time,inverter,t
+    2027-06-01T12:00:00Z,A,85
+    2027-06-01T12:05:00Z,A,85
+    2027-06-01 14:00:00+02:00,A,58
+
+    """
+
+  expect_run(
+    "measurements t\nmax gap 5m\nalarm hot when t > 80\n",
+    input,
+    refusal(4, "t is 58, but an earlier row for the same inverter and time says 85"),
+  )
+}
+
 test "a leap second is a bad row, and so is a time with no seconds" with scenarios {
   advice = "a time needs seconds from 00 to 59, as in 2027-06-01T12:00:00Z"
   leap = """

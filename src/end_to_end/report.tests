@@ -264,3 +264,37 @@ test "an inverter that has gone silent is named, whatever cells its last reading
 
   expect_run(rules_text, input, printed(expected), "--max-gap 5m")
 }
+
+test "a row from the future makes the others silent, and a sensor that died isn't named"
+    with scenarios {
+  rules_text = """
+    measurements t
+    max gap 5m
+    alarm hot when t > 80
+    """
+
+  input = """
+    time,inverter,t
+    2027-06-01T12:00:00Z,A,60
+    2027-06-01T12:00:00Z,B,60
+    2027-06-01T12:00:00Z,C,60
+    2027-06-01T12:05:00Z,A,60
+    2027-06-01T12:05:00Z,B,
+    2027-06-01T12:10:00Z,A,60
+    2027-06-01T12:10:00Z,B,
+    2072-06-01T12:05:00Z,C,60
+
+    """
+
+  expected = """
+    No alarms fired.
+
+    hot skipped 2 readings, for an empty cell or a division by zero.
+    A has no readings after 2027-06-01T12:10:00Z.
+    B has no readings after 2027-06-01T12:10:00Z.
+    8 readings from 3 inverters, with 1 gap of more than 5m.
+
+    """
+
+  expect_run(rules_text, input, printed(expected))
+}

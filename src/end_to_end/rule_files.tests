@@ -1,6 +1,6 @@
 // How the command reads a rule file, and what it says of one that it rejects.
 import server/scenarios { CommandResult, run_command, write_file }
-import ../main { expect_rejection, hot_readings, hot_rules, with_rules }
+import ../main { expect_rejection, expect_run, hot_readings, hot_rules, printed, with_rules }
 
 table LineEnd | text: Str {
   lf          | "\n"
@@ -11,6 +11,19 @@ table LineEnd | text: Str {
 test "check accepts good rules, even from a Windows editor" with scenarios {
   with_rules(each(hot_rules, "\u{feff}{hot_rules.replace("\n", "\r\n")}"), () => {
     expect run_command("check rules") == CommandResult { stdout: "1 alarm, and no problems.\n" }
+  })
+}
+
+test "check accepts 0 with no unit, and a range with one end that always holds" with scenarios {
+  rules_text = """
+    measurements f, v
+    max gap 5m
+    alarm grid when f > 51 or f < 49 for 0
+    alarm flat when 0 <= abs(v) < 5
+    """
+
+  with_rules(rules_text, () => {
+    expect run_command("check rules") == printed("2 alarms, and no problems.\n")
   })
 }
 
@@ -63,6 +76,20 @@ test "nothing runs on contradictory rules" with scenarios {
       stderr: "rules:6:14: alarm `hot` contradicts itself: it would both fire and clear when temperature is 81\n",
     }
   })
+}
+
+test "an unknown measurement is reported before the readings are looked at" with scenarios {
+  expect_run("measurements t\nmax gap 5m\nalarm hot when temp > 80\n", "oops\n", CommandResult {
+    exit_code: 1,
+    stderr: "rules:3:16: unknown measurement `temp`: the measurements are t\n",
+  })
+}
+
+test "a range that can never be true is rejected, even as one side of an `or`" with scenarios {
+  expect_rejection(
+    "measurements t, v\nmax gap 5m\nalarm odd when v > 900 or 80 < t < 70\n",
+    "rules:3:27: alarm `odd` contradicts itself: this condition can never be true\n",
+  )
 }
 
 test "swapped signs are rejected, even in one part of a condition" with scenarios {

@@ -151,3 +151,64 @@ test "an empty cell pauses the clearing count, unless the reading still rules ou
     },
   )
 }
+
+test "a night pauses the hold time and the clearing time, whatever the order of the rows"
+    with scenarios {
+  rules_text = """
+    measurements t
+    max gap 5m
+    alarm hot when t > 80 for 10m clear when t < 75 for 10m
+    """
+
+  input = """
+    time,inverter,t
+    2027-06-03T06:05:00Z,A,70
+    2027-06-02 08:05:00+02:00,A,85
+    2027-06-01T17:55:00Z,A,85
+    2027-06-02T18:00:00Z,A,70
+    2027-06-01T18:00:00Z,A,85
+    2027-06-03T06:00:00Z,A,70
+    2027-06-02T06:00:00Z,A,85
+    2027-06-02T17:55:00Z,A,70
+
+    """
+
+  expected = """
+    INVERTER  ALARM  FIRED                 CLEARED
+    A         hot    2027-06-02T06:05:00Z  2027-06-03T06:05:00Z
+
+    8 readings from 1 inverter, with 3 gaps of more than 5m.
+
+    """
+
+  expect_run(rules_text, input, printed(expected))
+}
+
+test "a measurement that comes less often than max gap never moves the timer" with scenarios {
+  rules_text = """
+    measurements t
+    max gap 5m
+    alarm hot when t > 80 for 10m
+    """
+
+  input = """
+    time,inverter,t
+    2027-06-01T12:00:00Z,A,95
+    2027-06-01T12:05:00Z,A,
+    2027-06-01T12:10:00Z,A,95
+    2027-06-01T12:15:00Z,A,
+    2027-06-01T12:20:00Z,A,95
+
+    """
+
+  expected = """
+    No alarms fired.
+
+    hot is pending on A, with 0s of 10m counted.
+    hot skipped 2 readings, for an empty cell or a division by zero.
+    5 readings from 1 inverter, with 0 gaps of more than 5m.
+
+    """
+
+  expect_run(rules_text, input, printed(expected))
+}
