@@ -77,6 +77,15 @@ fn Alarm.clearing_units(self) -> Few? {
   if @kind.clear == "" { none } else { @clearing_time }
 }
 
+fn Farm.hold(self, alarm: Alarm) -> Duration { @unit.length * alarm.hold }
+
+fn Farm.clearing_time(self, alarm: Alarm) -> Duration {
+  @unit.length * (alarm.clearing_units() else 0)
+}
+
+// How far apart readings may be in this run.
+fn Farm.limit(self) -> Duration { @unit.length * (@max_gap_option else @max_gap) }
+
 // The names go against the order of the file.
 fn Farm.alarms(self) -> List<(Text, Alarm)> {
   alarms = [@first_alarm] + @other_alarms
@@ -138,10 +147,10 @@ fn cell(value: Few?) -> Text { value.map(n => "{n}") else "" }
 fn show_time(moment: Moment) -> Text { "{time.Timestamp.of(moment)}" }
 
 // Returns twice `peers(t)`. There are at most two peers, so there's nothing to sort.
-fn Farm.twice_median(self, own: Inverter, now: Moment, max_gap: Duration) -> Int? {
+fn Farm.twice_median(self, own: Inverter, now: Moment) -> Int? {
   peers = Inverter.all.filter(other => other != own and @loner != other and @loner != own)
   values = peers.filter_map(peer => {
-    recent = @series(peer).filter(each => now - max_gap <= each.0 <= now)
+    recent = @series(peer).filter(each => now - @limit() <= each.0 <= now)
     recent.filter_map(each => each.1.t).last()
   })
 
@@ -203,14 +212,117 @@ fn lasted(heard: [Heard], max_gap: Duration) -> Duration {
   total
 }
 
-// Returns the values that this kind of alarm uses and the inverter never had, in order of bytes.
-fn Farm.never_had(self, kind: Kind, inverter: Inverter, max_gap: Duration) -> List<Text> {
+// One time that an alarm was on. `cleared` is none if it still is.
+type Spell { fired: Moment, cleared: Moment? }
+
+// All that one alarm made of one inverter's readings.
+type Trace {
+  inverter: Inverter,
+  spells: List<Spell> = [],
+  heard: List<Heard> = [],       // What's been heard of `when`, on the readings not skipped.
+  recovery: List<Heard> = [],    // What's been heard of the clearing condition since it fired.
+  undecided: List<Moment> = [],  // The readings since the last one that wasn't undecided.
+  skipped: Int = 0,
+}
+
+fn Trace.is_on(self) -> Bool { @spells.last() is some(spell) and spell.cleared is none }
+
+fn Farm.trace(self, alarm: Alarm, inverter: Inverter) -> Trace {
+  var trace = Trace { inverter }
+  for (now, reading) in @series(inverter) {
+    (when, clear) = verdict(alarm.kind, reading.t, reading.v, @twice_median(inverter, now))
+    is_undecided = clear is none and when != true
+    if is_undecided { trace.undecided.push(now) } else { trace.undecided.clear() }
+    if when is none and clear != true {
+      trace.skipped += 1
+    } else {
+      trace.heard.push(Heard { time: now, is_met: when == true })
+    }
+
+    if trace.is_on() {
+      if is_undecided { continue }
+      trace.recovery.push(Heard { time: now, is_met: clear == true })
+      if clear != true or lasted(trace.recovery, @limit()) < @clearing_time(alarm) { continue }
+      trace.spells[trace.spells.size - 1].cleared = now
+      trace.recovery.clear()
+    } else if when == true and lasted(trace.heard, @limit()) >= @hold(alarm) {
+      trace.spells.push(Spell { fired: now, cleared: none })
+    }
+  }
+
+  trace
+}
+
+// Returns the report's lines, in the form that `normalized` gives.
+pub fn Farm.report(self) -> List<Text> {
+  var rows = List<(Int, Moment, Text)>(), notes = List<Text>()
+  for (name, alarm) in @alarms() {
+    traces = Inverter.all.map(inverter => @trace(alarm, inverter))
+    rows.append(traces.flat_map(trace => table_rows(name, trace)))
+    notes.append(traces.flat_map(trace => @status_notes(name, alarm, trace)))
+    notes.append(skipped_notes(name, alarm.kind, traces))
+    notes.append(Inverter.all.flat_map(inverter => @never_had_notes(name, alarm.kind, inverter)))
+  }
+
+  heading = if rows.is_empty() { "No alarms fired" } else { "INVERTER ALARM FIRED CLEARED" }
+  listed = rows.sorted_by(each => (each.0, each.1)).map(each => each.2)
+  [heading] + listed + [""] + notes + @inverter_notes() + [@summary()]
+}
+
+// Each row comes after what it's sorted by.
+fn table_rows(name: Str, trace: Trace) -> List<(Int, Moment, Text)> {
+  trace.spells.map(spell => {
+    cleared = spell.cleared.map(show_time) else "still active"
+    row = "{trace.inverter.label} {name} {show_time(spell.fired)} {cleared}"
+    (Int(trace.inverter), spell.fired, row)
+  })
+}
+
+fn Farm.status_notes(self, name: Str, alarm: Alarm, trace: Trace) -> List<Text> {
+  label = trace.inverter.label
+  var notes = List<Text>()
+  if trace.is_on() {
+    if @progress(trace.recovery, @clearing_time(alarm)) is some(counted) {
+      notes.push("{name} is clearing on {label}, with {counted} counted")
+    }
+
+    if trace.undecided.first() is some(first) {
+      notes.push("{name} is active on {label}, but undecided since {show_time(first)}")
+    }
+  } else if @progress(trace.heard, @hold(alarm)) is some(counted) {
+    notes.push("{name} is pending on {label}, with {counted} counted")
+  }
+
+  notes
+}
+
+// Returns none unless the condition was met when it was last heard of.
+fn Farm.progress(self, heard: [Heard], needed: Duration) -> Text? {
+  if not (try heard.last()).is_met { return none }
+  "{lasted(heard, @limit()).micros()}us of {needed.micros()}us"
+}
+
+fn skipped_notes(name: Str, kind: Kind, traces: [Trace]) -> List<Text> {
+  skipped = traces.sum(trace => trace.skipped)
+  if skipped == 0 { return [] }
+
+  count = skipped.with_noun("reading", "readings")
+  if kind is not :weak | :lagging {
+    return ["{name} skipped {count}, for an empty cell or a division by zero"]
+  }
+
+  unheard = traces.filter(trace => trace.skipped > 0 and trace.heard.is_empty())
+  ["{name} skipped {count}, for an empty cell, a division by zero or too few peers"]
+    + unheard.map(trace => "{name} skipped every reading of {trace.inverter.label}")
+}
+
+// Names the values that this kind of alarm uses and the inverter never had, in order of bytes.
+fn Farm.never_had_notes(self, name: Str, kind: Kind, inverter: Inverter) -> List<Text> {
   series = @series(inverter)
   if series.is_empty() { return [] }
 
   var spellings = List<Text>()
-  if kind is :weak | :lagging
-      and series.all(each => @twice_median(inverter, each.0, max_gap) is none) {
+  if kind is :weak | :lagging and series.all(each => @twice_median(inverter, each.0) is none) {
     spellings.push("peers(t)")
   }
 
@@ -219,114 +331,40 @@ fn Farm.never_had(self, kind: Kind, inverter: Inverter, max_gap: Duration) -> Li
     spellings.push("v")
   }
 
-  spellings
+  spellings.map(spelling => "{name} never had a value for {spelling} on {inverter.label}")
 }
 
-// Returns the report's lines, in the form that `normalized` gives.
-pub fn Farm.report(self) -> List<Text> {
-  max_gap = @unit.length * (@max_gap_option else @max_gap)
-  var rows = List<(Int, Moment, Text)>(), notes = List<Text>()
-  for (name, alarm) in @alarms() {
-    hold = @unit.length * alarm.hold
-    clearing_time = @unit.length * (alarm.clearing_units() else 0)
-    var skipped = 0, unheard = List<Text>()
-    for inverter in Inverter.all {
-      var heard = List<Heard>(), fired: Moment? = none
-      var recovery = List<Heard>()    // What's been heard of the clearing condition since it fired.
-      var undecided = List<Moment>()  // The readings since the last one that wasn't undecided.
-      for (now, reading) in @series(inverter) {
-        (when, clear) =
-          verdict(alarm.kind, reading.t, reading.v, @twice_median(inverter, now, max_gap))
-        if clear is none and when != true { undecided.push(now) } else { undecided.clear() }
-        if when is none and clear != true {
-          skipped += 1
-        } else {
-          heard.push(Heard { time: now, is_met: when == true })
-        }
-
-        if fired is some(since) {
-          if clear is none and when != true { continue }
-          recovery.push(Heard { time: now, is_met: clear == true })
-          if clear != true or lasted(recovery, max_gap) < clearing_time { continue }
-          rows.push((Int(inverter), since, row(inverter, name, since, show_time(now))))
-          fired = none
-          recovery.clear()
-        } else if when == true and lasted(heard, max_gap) >= hold {
-          fired = now
-        }
-      }
-
-      if heard.is_empty() and not @series(inverter).is_empty() {
-        unheard.push("{name} skipped every reading of {inverter.label}")
-      }
-
-      if fired is some(since) {
-        rows.push((Int(inverter), since, row(inverter, name, since, "still active")))
-        if recovery.last() is some(last) and last.is_met {
-          counted = "{lasted(recovery, max_gap).micros()}us of {clearing_time.micros()}us"
-          notes.push("{name} is clearing on {inverter.label}, with {counted} counted")
-        }
-
-        if undecided.first() is some(first) {
-          notes.push("{name} is active on {inverter.label}, but undecided since {show_time(first)}")
-        }
-      } else if heard.last() is some(last) and last.is_met {
-        counted = "{lasted(heard, max_gap).micros()}us of {hold.micros()}us"
-        notes.push("{name} is pending on {inverter.label}, with {counted} counted")
-      }
-    }
-
-    if skipped > 0 {
-      count = skipped.with_noun("reading", "readings")
-      if alarm.kind is :weak | :lagging {
-        notes.push("{name} skipped {count}, for an empty cell, a division by zero or too few peers")
-        notes.append(unheard)
-      } else {
-        notes.push("{name} skipped {count}, for an empty cell or a division by zero")
-      }
-    }
-
-    for inverter in Inverter.all {
-      for spelling in @never_had(alarm.kind, inverter, max_gap) {
-        notes.push("{name} never had a value for {spelling} on {inverter.label}")
-      }
-    }
-  }
-
+// These notes belong to no alarm.
+fn Farm.inverter_notes(self) -> List<Text> {
+  var notes = List<Text>()
   if @loner is some(listed) and @series(listed).is_empty() {
     notes.push("Group apart lists {listed.label}, which has no readings")
   }
 
   for inverter in Inverter.all {
     (last, _) = @series(inverter).last() else continue
-    if Inverter.all.any(other => @series(other).any(each => each.0 > last + max_gap)) {
+    if Inverter.all.any(other => @series(other).any(each => each.0 > last + @limit())) {
       notes.push("{inverter.label} has no readings after {show_time(last)}")
     }
   }
 
-  heading = if rows.is_empty() { "No alarms fired" } else { "INVERTER ALARM FIRED CLEARED" }
-  listed = rows.sorted_by(each => (each.0, each.1)).map(each => each.2)
-  [heading] + listed + [""] + notes + [@summary(max_gap)]
+  notes
 }
 
-fn row(inverter: Inverter, alarm: Str, fired: Moment, cleared: Str) -> Text {
-  "{inverter.label} {alarm} {show_time(fired)} {cleared}"
-}
-
-fn Farm.summary(self, max_gap: Duration) -> Text {
+fn Farm.summary(self) -> Text {
   var inverter_count = 0, gap_count = 0
   for inverter in Inverter.all {
     times = @series(inverter).map(each => each.0)
     if not times.is_empty() { inverter_count += 1 }
     for at in 1..times.size {
-      if times[at] > times[at - 1] + max_gap { gap_count += 1 }
+      if times[at] > times[at - 1] + @limit() { gap_count += 1 }
     }
   }
 
   readings = @readings.size.with_noun("reading", "readings")
   inverters = inverter_count.with_noun("inverter", "inverters")
   gaps = gap_count.with_noun("gap", "gaps")
-  "{readings} from {inverters}, with {gaps} of more than {max_gap.micros()}us"
+  "{readings} from {inverters}, with {gaps} of more than {@limit().micros()}us"
 }
 
 // Takes the padding and the periods out of a report, and puts its lengths of time in microseconds.

@@ -1,7 +1,7 @@
 // Whole runs on drawn inputs, compared with two plain models.
 //
-// The farm, in ../farm_model.tests, is the broad one. It has every kind of alarm and note, and is
-// compared with the whole report.
+// The farm, in ../farm_model.tests, is the broad one. It has many kinds of alarm, with peers and
+// clearing times, and is compared with the whole report.
 //
 // The model of two inverters is narrow, and is only compared with the report's table. It's kept
 // because it goes deeper into the hold timer. Its hold times go up to 6 steps, where the farm's
