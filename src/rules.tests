@@ -1,4 +1,5 @@
 import ./condition { Relation }
+import ./panel_strings { for_each_string, string_count }
 
 // Returns each problem as "LINE:COLUMN: MESSAGE".
 fn problems_in(source: Str) -> List<Text> {
@@ -301,27 +302,22 @@ test "an alarm is rejected for just the parts that no reading could change" (
   expect problems_in_alarm("{before}{part.text()}{after}") == part.problems(before.size + 1)
 }
 
-// Writes a pattern out for each of 24 strings of panels, with the string's number in place of #.
-fn for_each_string(pattern: Str, separator: Str) -> Text {
-  List.filled_by(24, n => pattern.replace("#", "{n}")).join(separator)
-}
-
 fn problems_with_strings(when: Str, clear: Str) -> List<Text> {
-  measurements = "t, v, {for_each_string("i#", ", ")}"
+  measurements = "t, v, {for_each_string("i#").join(", ")}"
   problems_in("measurements {measurements} max gap 5m\nalarm a when {when} clear when {clear}")
 }
 
 test "an alarm for every string being out of range, which clears when one is back, is accepted" {
   expect problems_with_strings(
-    for_each_string("(i# < 7 or i# > 9)", " and "),
-    for_each_string("abs(i# - 8) < 0.5", " or "),
+    for_each_string("(i# < 7 or i# > 9)").join(" and "),
+    for_each_string("abs(i# - 8) < 0.5").join(" or "),
   ) == []
 }
 
 test "an alarm on the strings' total deviation, which clears when all are in range, is accepted" {
   expect problems_with_strings(
-    "{for_each_string("abs(i# - 8)", " + ")} > 24",
-    for_each_string("7.5 < i# < 8.5", " and "),
+    "{for_each_string("abs(i# - 8)").join(" + ")} > {string_count}",
+    for_each_string("7.5 < i# < 8.5").join(" and "),
   ) == []
 }
 
@@ -341,13 +337,13 @@ test "a list of 3,000 codes is accepted as one part of a condition" {
 }
 
 test "an alarm for any two strings reading nearly the same is accepted" {
-  strings = List.filled_by(24, n => n)
-  pairs = strings.flat_map(a => strings[..a].map(b => "abs(i{a} - i{b}) < 0.1"))
+  strings = List.filled_by(string_count, n => n)
+  pairs = strings.flat_map(n => for_each_string("abs(i{n} - i#) < 0.1", count: n))
   expect problems_with_strings("t > 1 and ({pairs.join(" or ")})", "t < 0") == []
 }
 
 test "an alarm that also asks for each string to be in one of three modes is accepted" {
-  modes = for_each_string("(i# == 1 or i# == 2 or i# == 5)", " and ")
+  modes = for_each_string("(i# == 1 or i# == 2 or i# == 5)").join(" and ")
   expect problems_with_strings(
     "{modes} and (v > 1 and t < 5 or abs(t) == 1) and (abs(t - v) == 4 or abs(v) < 2)"
       + " and abs(t - 1) == 4 and (t > 2 or abs(t - v) > 3)",

@@ -1,4 +1,5 @@
 import ./condition { Relation }
+import ./panel_strings { for_each_string, string_count }
 import ./parser { Parser }
 
 fn answer_for(source: Str) -> Answer {
@@ -44,22 +45,21 @@ test "a product of measurements is never ruled out by guesswork" {
 }
 
 test "rules about many strings of panels are quick" {
-  strings = List.filled_by(24, n => n)
-  average = "({strings.map(n => "i{n}").join(" + ")}) / 24"
+  average = "({for_each_string("i#").join(" + ")}) / {string_count}"
   (failing, healthy) = each(
     ("i# < 0.5 and v# > 100", "(i# > 1 or v# < 50)"),
     ("i# < 0.8 * {average}", "i# > 0.9 * {average}"),
     ("abs(i# - {average}) > 2", "abs(i# - {average}) < 1"),
   )
-  any_fails = strings.map(n => failing.replace("#", "{n}")).join(" or ")
-  all_healthy = strings.map(n => healthy.replace("#", "{n}")).join(" and ")
+  any_fails = for_each_string(failing).join(" or ")
+  all_healthy = for_each_string(healthy).join(" and ")
 
   expect answer_for(any_fails) is :example(_) and answer_for(all_healthy) is :example(_)
   expect answer_for("({any_fails}) and {all_healthy}") == :impossible
 }
 
 test "choices that have nothing to do with a contradiction don't slow the search" {
-  unrelated = List.filled_by(40, n => "i{n} != 0").join(" and ")
+  unrelated = for_each_string("i# != 0", count: 40).join(" and ")
   contradiction = each(
     "(t > 80 or v > 1000) and (t < 75 and v < 900 or t < 60 and v < 950)",
     "(a > 1 or b > 1) and (a < 0 or b > 1) and (a > 1 or b < 0) and (a < 0 or b < 0)",
@@ -182,25 +182,23 @@ type Shape = any_fails | all_fail | neighbors_fail | total_deviation | total_of_
 // Whatever the shape, the two conditions overlap just when a string can be failing and healthy at
 // once. The work on them mustn't double with each string, or this would take days.
 test "a rule about 24 strings is settled as it would be for a few, however it's written" {
-  strings = List.filled_by(24, n => n)
   width = each("0.5", "1.5")
-  written = each(healthy_spellings).replace("WIDTH", width)
-  healthy = strings.map(n => written.replace("#", "{n}"))
-  spelling = each(failing_spellings)
-  failing = strings.map(n => spelling.replace("#", "{n}"))
+  healthy = for_each_string(each(healthy_spellings).replace("WIDTH", width))
+  failing = for_each_string(each(failing_spellings))
+  neighbors = List.filled_by(string_count - 1, n => (n, n + 1))
 
   (when, clear) = match each(Shape.all) {
     :any_fails => (failing.join(" or "), healthy.join(" and "))
     :all_fail => (failing.join(" and "), healthy.join(" or "))
     :neighbors_fail => (
-      strings[1..].map(n => "{failing[n - 1]} and {failing[n]}").join(" or "),
-      strings[1..].map(n => "({healthy[n - 1]} or {healthy[n]})").join(" and "),
+      neighbors.map(((a, b)) => "{failing[a]} and {failing[b]}").join(" or "),
+      neighbors.map(((a, b)) => "({healthy[a]} or {healthy[b]})").join(" and "),
     )
     :total_deviation =>
-      ("{strings.map(n => "abs(i{n} - 8)").join(" + ")} > 24", healthy.join(" and "))
+      ("{for_each_string("abs(i# - 8)").join(" + ")} > {string_count}", healthy.join(" and "))
     :total_of_two_levels => (
-      "{strings.map(n => "i{n}").join(" + ")} > 24 * 9",
-      strings.map(n => "(i{n} == 0 or i{n} == 8 + {width})").join(" and "),
+      "{for_each_string("i#").join(" + ")} > {string_count} * 9",
+      for_each_string("(i# == 0 or i# == 8 + {width})").join(" and "),
     )
   }
 
@@ -222,8 +220,7 @@ test "choices about 24 other strings neither stall a case split nor change its a
     "({options.join(" or ")})"
   })
 
-  other = each("i# != 0", "(i# == 1 or i# == 2 or i# == 5)")
-  others = List.filled_by(24, n => other.replace("#", "{n}"))
+  others = for_each_string(each("i# != 0", "(i# == 1 or i# == 2 or i# == 5)"))
   expect answer_for((others + clauses).join(" and ")) == :impossible
   expect answer_for((others + clauses[1..]).join(" and ")) is :example(_)
 }
