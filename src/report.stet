@@ -12,15 +12,24 @@ import ./timer { History }
 // One time that an alarm was on. `cleared` is none if it still is.
 data Firing { inverter: Text, alarm: Text, fired: Moment, cleared: Moment? }
 
+// An inverter's name can be any text, so a note only ever shows it with no control characters.
+data InverterName { raw: Text }
+
+InverterName is Shown {
+  fn text(self) -> Text { printf.replace_control_chars(@raw) }
+}
+
+fn InverterName.new(raw: Str) -> InverterName { InverterName { raw } }
+
 type Note =
-  | pending(inverter: Text, alarm: Text, counted: Duration, hold: Duration)
-  | clearing(inverter: Text, alarm: Text, counted: Duration, clearing_time: Duration)
-  | undecided(inverter: Text, alarm: Text, since: Moment)
+  | pending(alarm: Text, inverter: InverterName, counted: Duration, hold: Duration)
+  | clearing(alarm: Text, inverter: InverterName, counted: Duration, clearing_time: Duration)
+  | undecided(alarm: Text, inverter: InverterName, since: Moment)
   | skipped(alarm: Text, readings: Int, uses_peers: Bool)
-  | never_judged(alarm: Text, inverter: Text)
-  | never_had(alarm: Text, inverter: Text, spelling: Text)
-  | absent(group: Text, inverter: Text)
-  | silent(inverter: Text, last_heard: Moment)
+  | never_judged(alarm: Text, inverter: InverterName)
+  | never_had(alarm: Text, inverter: InverterName, spelling: Text)
+  | absent(group: Text, inverter: InverterName)
+  | silent(inverter: InverterName, last_heard: Moment)
 
 data Findings { firings: List<Firing>, notes: List<Note> }
 
@@ -64,18 +73,20 @@ fn findings(checked: Rules, inverters: [Inverter], max_gap: Duration) -> Finding
       skipped += outcome.skipped
       firings.append(firings_in(outcome.history, inverter.name, alarm.name.text))
       if outcome.history.state is :pending(counted, _) {
-        notes.push(:pending(inverter.name, alarm.name.text, counted, alarm.hold))
+        notes.push(:pending(alarm.name.text, InverterName(inverter.name), counted, alarm.hold))
       } else if outcome.history.state is :clearing(_, counted, _) {
-        notes.push(:clearing(inverter.name, alarm.name.text, counted, alarm.clearing_time))
+        notes.push(
+          :clearing(alarm.name.text, InverterName(inverter.name), counted, alarm.clearing_time)
+        )
       }
 
       if outcome.history.state.fired() is not none
           and evaluate.start_of_undecided_run(alarm, inverter.readings) is some(since) {
-        notes.push(:undecided(inverter.name, alarm.name.text, since))
+        notes.push(:undecided(alarm.name.text, InverterName(inverter.name), since))
       }
 
       if uses_peers and outcome.skipped == inverter.readings.size {
-        never_judged.push(:never_judged(alarm.name.text, inverter.name))
+        never_judged.push(:never_judged(alarm.name.text, InverterName(inverter.name)))
       }
     }
 
@@ -108,7 +119,9 @@ fn missing_values(alarm: Alarm, inverters: [Inverter], measurements: [Measuremen
     )
     spellings = missing.map(index => measurements[index].text()).sorted()
     notes.append(
-      spellings.map(spelling => Note.never_had(alarm.name.text, inverter.name, spelling))
+      spellings.map(
+        spelling => Note.never_had(alarm.name.text, InverterName(inverter.name), spelling)
+      )
     )
   }
 
@@ -131,7 +144,7 @@ fn absent_inverters(groups: [Group], inverters: [Inverter]) -> List<Note> {
     prove absent == group.inverters.filter(
       listed => not inverters.any(inverter => inverter.name == listed.text)
     )
-    notes.append(absent.map(listed => Note.absent(group.name.text, listed.text)))
+    notes.append(absent.map(listed => Note.absent(group.name.text, InverterName(listed.text))))
   }
 
   notes
@@ -144,7 +157,7 @@ fn silent_inverters(inverters: [Inverter], max_gap: Duration) -> List<Note> {
   var notes = List<Note>()
   for inverter in inverters {
     if inverter.readings.last() is some(last) and timer.is_gap(last.time, latest, max_gap) {
-      notes.push(:silent(inverter.name, last.time))
+      notes.push(:silent(InverterName(inverter.name), last.time))
     }
   }
 
@@ -190,14 +203,12 @@ fn firings_table(firings: [Firing]) -> Text {
 
 fn show_note(note: Note) -> Text {
   match note {
-    :pending(inverter, alarm, counted, hold) =>
-      "{alarm} is pending {show_wait(inverter, counted, hold)}."
-    :clearing(inverter, alarm, counted, clearing_time) =>
-      "{alarm} is clearing {show_wait(inverter, counted, clearing_time)}."
-    :undecided(inverter, alarm, since) => {
-      name = printf.replace_control_chars(inverter)
-      "{alarm} is active on {name}, but undecided since {show_time(since)}."
-    }
+    :pending(alarm, inverter, counted, hold) =>
+      "{alarm} is pending on {inverter}, with {show_count(counted, hold)}."
+    :clearing(alarm, inverter, counted, clearing_time) =>
+      "{alarm} is clearing on {inverter}, with {show_count(counted, clearing_time)}."
+    :undecided(alarm, inverter, since) =>
+      "{alarm} is active on {inverter}, but undecided since {show_time(since)}."
     :skipped(alarm, count, uses_peers) => {
       skipped = count.with_noun("reading", "readings")
       if uses_peers {
@@ -206,20 +217,16 @@ fn show_note(note: Note) -> Text {
         "{alarm} skipped {skipped}, for an empty cell or a division by zero."
       }
     }
-    :never_judged(alarm, inverter) =>
-      "{alarm} skipped every reading of {printf.replace_control_chars(inverter)}."
+    :never_judged(alarm, inverter) => "{alarm} skipped every reading of {inverter}."
     :never_had(alarm, inverter, spelling) =>
-      "{alarm} never had a value for {spelling} on {printf.replace_control_chars(inverter)}."
-    :absent(group, inverter) =>
-      "Group {group} lists {printf.replace_control_chars(inverter)}, which has no readings."
-    :silent(inverter, last_heard) =>
-      "{printf.replace_control_chars(inverter)} has no readings after {show_time(last_heard)}."
+      "{alarm} never had a value for {spelling} on {inverter}."
+    :absent(group, inverter) => "Group {group} lists {inverter}, which has no readings."
+    :silent(inverter, last_heard) => "{inverter} has no readings after {show_time(last_heard)}."
   }
 }
 
-fn show_wait(inverter: Str, counted: Duration, needed: Duration) -> Text {
-  name = printf.replace_control_chars(inverter)
-  "on {name}, with {show_duration(counted)} of {show_duration(needed)} counted"
+fn show_count(counted: Duration, needed: Duration) -> Text {
+  "{show_duration(counted)} of {show_duration(needed)} counted"
 }
 
 // The count of gaps shows whether the limit is so short that the timers hardly ever run.
@@ -297,12 +304,12 @@ spec fn never_had_on(alarm: Alarm, inverter: Inverter, measurements: [Measuremen
     .filter(index => inverter.readings.all(reading => reading.values.get(index) is some(none)))
     .map(index => measurements[index].text())
     .sorted()
-    .map(spelling => Note.never_had(alarm.name.text, inverter.name, spelling))
+    .map(spelling => Note.never_had(alarm.name.text, InverterName(inverter.name), spelling))
 }
 
 spec fn never_judged_on(alarm: Alarm, inverter: Inverter) -> [Note] {
   if evaluate.skipped_in(alarm, inverter.readings) != inverter.readings.size { return [] }
-  [Note.never_judged(alarm.name.text, inverter.name)]
+  [Note.never_judged(alarm.name.text, InverterName(inverter.name))]
 }
 
 spec fn status_of(alarm: Alarm, inverter: Inverter, max_gap: Duration) -> [Note] {
@@ -313,24 +320,26 @@ spec fn undecided_on(alarm: Alarm, inverter: Inverter, max_gap: Duration) -> [No
   samples = evaluate.samples_in(alarm, inverter.readings)
   if timer.on_since(samples, evaluate.timing_of(alarm, max_gap)) is none { return [] }
   since = evaluate.undecided_since(alarm, inverter.readings) else return []
-  [Note.undecided(inverter.name, alarm.name.text, since)]
+  [Note.undecided(alarm.name.text, InverterName(inverter.name), since)]
 }
 
 spec fn waits_on(alarm: Alarm, inverter: Inverter, max_gap: Duration) -> [Note] {
   samples = evaluate.samples_in(alarm, inverter.readings)
   timing = evaluate.timing_of(alarm, max_gap)
   if timer.clearing_for(samples, timing) is some(counted) {
-    return [Note.clearing(inverter.name, alarm.name.text, counted, alarm.clearing_time)]
+    return [
+      Note.clearing(alarm.name.text, InverterName(inverter.name), counted, alarm.clearing_time),
+    ]
   }
 
   counted = timer.pending_for(samples, timing) else return []
-  [Note.pending(inverter.name, alarm.name.text, counted, alarm.hold)]
+  [Note.pending(alarm.name.text, InverterName(inverter.name), counted, alarm.hold)]
 }
 
 spec fn absent_from(group: Group, inverters: [Inverter]) -> [Note] {
   group.inverters
     .filter(listed => not inverters.any(inverter => inverter.name == listed.text))
-    .map(listed => Note.absent(group.name.text, listed.text))
+    .map(listed => Note.absent(group.name.text, InverterName(listed.text)))
 }
 
 // An inverter has gone silent if any other was heard from more than `max_gap` after it last was.
@@ -340,5 +349,5 @@ spec fn silence_of(inverter: Inverter, inverters: [Inverter], max_gap: Duration)
     other.readings.last() is some(later) and later.time - last.time > max_gap
   }
 
-  if is_outlasted { [Note.silent(inverter.name, last.time)] } else { [] }
+  if is_outlasted { [Note.silent(InverterName(inverter.name), last.time)] } else { [] }
 }
