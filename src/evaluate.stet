@@ -8,11 +8,7 @@ import ./timer { History, Sample, Signal, Timing }
 pub data Outcome { history: History, skipped: Size }
 
 pub fn outcome(alarm: Alarm, series: [Reading], max_gap: Duration) -> Outcome {
-  // The timer goes by this alarm's own conditions and times, and by the limit that's given.
-  spec timing = timing_of(alarm, max_gap)
-  claim result.history.episodes == timer.episodes_in(samples_in(alarm, series), timing)
-  claim timer.is_state_after(result.history.state, samples_in(alarm, series), timing)
-  claim result.skipped == skipped_in(alarm, series)
+  claim is_outcome_of(result, alarm, series, max_gap)
 
   samples =
     series.map(reading => Sample { time: reading.time, signal: signal_from(alarm, reading) })
@@ -71,6 +67,19 @@ table signal(when: Truth, clear: Truth) -> Signal {
 }
 
 // The rest of this file says what the functions above have to return.
+
+// The timer goes by this alarm's own conditions and times, and by the limit that's given.
+pub spec fn is_outcome_of(
+  found: Outcome,
+  alarm: Alarm,
+  series: [Reading],
+  max_gap: Duration,
+) -> Bool {
+  (samples, timing) = (samples_in(alarm, series), timing_of(alarm, max_gap))
+  found.history.episodes == timer.episodes_in(samples, timing)
+    and timer.is_state_after(found.history.state, samples, timing)
+    and found.skipped == skipped_in(alarm, series)
+}
 
 pub spec fn timing_of(alarm: Alarm, max_gap: Duration) -> Timing {
   Timing { hold: alarm.hold, clearing_time: alarm.clearing_time, max_gap }

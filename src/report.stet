@@ -3,11 +3,11 @@ import printf
 import time
 import unicode
 import ./condition { Measurement }
-import ./evaluate
+import ./evaluate { Outcome }
 import ./readings { Inverter, Readings }
 import ./rule_file { Alarm, Group }
 import ./rules { Rules }
-import ./timer { History }
+import ./timer
 
 // One time that an alarm was on. `cleared` is none if it still is.
 data Firing { inverter: Text, alarm: Text, fired: Moment, cleared: Moment? }
@@ -30,6 +30,7 @@ type Note =
   | never_had(alarm: Text, inverter: InverterName, spelling: Text)
   | absent(group: Text, inverter: InverterName)
   | silent(inverter: InverterName, last_heard: Moment)
+  | unended_row(line: Int)
 
 data Findings { firings: List<Firing>, notes: List<Note> }
 
@@ -37,72 +38,121 @@ pub fn write(checked: Rules, input: Readings, max_gap: Duration) -> Text {
   // What's laid out is what the timers found, with these alarms and this limit.
   claim any lay_out(found, counted, limit) returned text {
     result == text
-      and are_findings_of(found, checked, input.inverters, max_gap)
+      and are_findings_of(found, checked, input, max_gap)
       and counted == input
       and limit == max_gap
   }
 
-  lay_out(findings(checked, input.inverters, max_gap), input, max_gap)
+  lay_out(findings(checked, input, max_gap), input, max_gap)
 }
 
-fn findings(checked: Rules, inverters: [Inverter], max_gap: Duration) -> Findings {
-  claim are_findings_of(result, checked, inverters, max_gap)
+// The notes are in the report's order: each alarm's in turn, and then those on the readings.
+fn findings(checked: Rules, input: Readings, max_gap: Duration) -> Findings {
+  claim are_findings_of(result, checked, input, max_gap)
 
-  alarms = checked.alarms
+  (alarms, inverters) = (checked.alarms, input.inverters)
   var firings = List<Firing>(), notes = List<Note>()
   for done, alarm in alarms {
     invariant firings == alarms[..done].flat_map(each => all_firings_of(each, inverters, max_gap))
     invariant notes == alarms[..done].flat_map(each => notes_on(each, checked, inverters, max_gap))
 
-    spec (earlier_firings, earlier_notes) = (firings, notes)
-    uses_peers = alarm.uses_peers(checked.measurements)
-    var skipped = 0, never_judged = List<Note>()
-    for at, inverter in inverters {
-      invariant firings == earlier_firings + all_firings_of(alarm, inverters[..at], max_gap)
-      invariant notes
-        == earlier_notes + inverters[..at].flat_map(each => status_of(alarm, each, max_gap))
-      invariant skipped == inverters[..at].sum(each => evaluate.skipped_in(alarm, each.readings))
-      invariant never_judged
-        == if uses_peers {
-          inverters[..at].flat_map(each => never_judged_on(alarm, each))
-        } else {
-          []
-        }
-
-      outcome = evaluate.outcome(alarm, inverter.readings, max_gap)
-      skipped += outcome.skipped
-      firings.append(firings_in(outcome.history, inverter.name, alarm.name.text))
-      if outcome.history.state is :pending(counted, _) {
-        notes.push(:pending(alarm.name.text, InverterName(inverter.name), counted, alarm.hold))
-      } else if outcome.history.state is :clearing(_, counted, _) {
-        notes.push(
-          :clearing(alarm.name.text, InverterName(inverter.name), counted, alarm.clearing_time)
-        )
-      }
-
-      if outcome.history.state.fired() is not none
-          and evaluate.start_of_undecided_run(alarm, inverter.readings) is some(since) {
-        notes.push(:undecided(alarm.name.text, InverterName(inverter.name), since))
-      }
-
-      if uses_peers and outcome.skipped == inverter.readings.size {
-        never_judged.push(:never_judged(alarm.name.text, InverterName(inverter.name)))
-      }
-    }
-
-    if skipped > 0 { notes.push(:skipped(alarm.name.text, skipped, uses_peers)) }
-    notes.append(never_judged)
-    notes.append(missing_values(alarm, inverters, checked.measurements))
+    found = alarm_findings(alarm, checked, inverters, max_gap)
+    firings.append(found.firings)
+    notes.append(found.notes)
   }
 
-  notes.append(absent_inverters(checked.groups, inverters))
-  notes.append(silent_inverters(inverters, max_gap))
+  notes.append(absent_notes(checked.groups, inverters))
+  notes.append(silent_notes(inverters, max_gap))
+  if input.unended_row is some(line) { notes.push(:unended_row(line)) }
+
   firings.sort_by(firing => (firing.inverter[..], firing.fired))
   Findings { firings, notes }
 }
 
+// One alarm's notes are also in the report's order. Each kind goes by inverter.
+fn alarm_findings(
+  alarm: Alarm,
+  checked: Rules,
+  inverters: [Inverter],
+  max_gap: Duration,
+) -> Findings {
+  claim result.firings == all_firings_of(alarm, inverters, max_gap)
+  claim result.notes == notes_on(alarm, checked, inverters, max_gap)
+
+  runs = inverters.map(inverter => Run(alarm, inverter, max_gap))
+  proof runs_match(runs, alarm, inverters, max_gap)
+
+  uses_peers = alarm.uses_peers(checked.measurements)
+  var notes = runs.flat_map(run => run.status_notes())
+  notes.append(skipped_notes(alarm, runs, uses_peers))
+  if uses_peers { notes.append(runs.flat_map(run => run.never_judged_notes())) }
+  notes.append(never_had_notes(alarm, inverters, checked.measurements))
+  Findings { firings: runs.flat_map(run => run.firings()), notes }
+}
+
+// What came of one alarm on one inverter.
+type Run { alarm: read Alarm, inverter: read Inverter, max_gap: Duration, outcome: Outcome }
+  claim evaluate.is_outcome_of(@outcome, @alarm, @inverter.readings, @max_gap)
+
+fn Run.new(alarm: Alarm, inverter: Inverter, max_gap: Duration) -> Run {
+  claim identical(result.alarm, alarm) and identical(result.inverter, inverter)
+  claim result.max_gap == max_gap
+
+  Run { alarm, inverter, max_gap, outcome: evaluate.outcome(alarm, inverter.readings, max_gap) }
+}
+
+fn Run.firings(self) -> List<Firing> {
+  claim result == firings_of(@alarm, @inverter, @max_gap)
+
+  (alarm, inverter) = (@alarm.name.text, @inverter.name)
+  var firings = @outcome.history.episodes.map(episode => Firing {
+    inverter,
+    alarm,
+    fired: episode.fired,
+    cleared: episode.cleared,
+  })
+
+  if @outcome.history.state.fired() is some(fired) {
+    firings.push(Firing { inverter, alarm, fired, cleared: none })
+  }
+
+  firings
+}
+
+// Notes what the alarm was still waiting for when the inverter's readings ended.
+fn Run.status_notes(self) -> List<Note> {
+  claim result == status_of(@alarm, @inverter, @max_gap)
+
+  (alarm, inverter) = (@alarm.name.text, InverterName(@inverter.name))
+  state = @outcome.history.state
+  var notes: List<Note> = match state {
+    :idle | :active(_) => []
+    :pending(counted, _) => [:pending(alarm, inverter, counted, @alarm.hold)]
+    :clearing(_, counted, _) => [:clearing(alarm, inverter, counted, @alarm.clearing_time)]
+  }
+
+  if state.fired() is not none
+      and evaluate.start_of_undecided_run(@alarm, @inverter.readings) is some(since) {
+    notes.push(:undecided(alarm, inverter, since))
+  }
+
+  notes
+}
+
+fn Run.never_judged_notes(self) -> List<Note> {
+  claim result == never_judged_on(@alarm, @inverter)
+
+  if @outcome.skipped != @inverter.readings.size { return [] }
+  [:never_judged(@alarm.name.text, InverterName(@inverter.name))]
+}
+
+fn skipped_notes(alarm: Alarm, runs: [Run], uses_peers: Bool) -> List<Note> {
+  skipped = runs.sum(run => run.outcome.skipped)
+  if skipped > 0 { [:skipped(alarm.name.text, skipped, uses_peers)] } else { [] }
+}
+
 // Notes each value that an alarm uses, and that's missing at every one of an inverter's readings.
-fn missing_values(alarm: Alarm, inverters: [Inverter], measurements: [Measurement]) -> List<Note> {
+fn never_had_notes(alarm: Alarm, inverters: [Inverter], measurements: [Measurement]) -> List<Note> {
   claim result == inverters.flat_map(inverter => never_had_on(alarm, inverter, measurements))
 
   indexes = List.filled_by(measurements.size, index => index)
@@ -128,7 +178,7 @@ fn missing_values(alarm: Alarm, inverters: [Inverter], measurements: [Measuremen
   notes
 }
 
-fn absent_inverters(groups: [Group], inverters: [Inverter]) -> List<Note> {
+fn absent_notes(groups: [Group], inverters: [Inverter]) -> List<Note> {
   claim result == groups.flat_map(group => absent_from(group, inverters))
 
   present = Set.of(inverters.map(inverter => inverter.name))
@@ -150,7 +200,7 @@ fn absent_inverters(groups: [Group], inverters: [Inverter]) -> List<Note> {
   notes
 }
 
-fn silent_inverters(inverters: [Inverter], max_gap: Duration) -> List<Note> {
+fn silent_notes(inverters: [Inverter], max_gap: Duration) -> List<Note> {
   claim result == inverters.flat_map(inverter => silence_of(inverter, inverters, max_gap))
 
   latest = inverters.filter_map(inverter => inverter.readings.last()?.time).max() else return []
@@ -164,27 +214,8 @@ fn silent_inverters(inverters: [Inverter], max_gap: Duration) -> List<Note> {
   notes
 }
 
-fn firings_in(history: History, inverter: Str, alarm: Str) -> List<Firing> {
-  var firings = history.episodes.map(episode => Firing {
-    inverter,
-    alarm,
-    fired: episode.fired,
-    cleared: episode.cleared,
-  })
-
-  if history.state.fired() is some(fired) {
-    firings.push(Firing { inverter, alarm, fired, cleared: none })
-  }
-
-  firings
-}
-
 fn lay_out(found: Findings, input: Readings, max_gap: Duration) -> Text {
   var lines = found.notes.map(show_note)
-  if input.unended_row is some(line) {
-    lines.push("The last row, on line {line}, has no line ending, so it may have been cut short.")
-  }
-
   lines.push(summary(input.inverters, max_gap))
   "{firings_table(found.firings)}\n{lines.join("\n")}"
 }
@@ -222,6 +253,8 @@ fn show_note(note: Note) -> Text {
       "{alarm} never had a value for {spelling} on {inverter}."
     :absent(group, inverter) => "Group {group} lists {inverter}, which has no readings."
     :silent(inverter, last_heard) => "{inverter} has no readings after {show_time(last_heard)}."
+    :unended_row(line) =>
+      "The last row, on line {line}, has no line ending, so it may have been cut short."
   }
 }
 
@@ -252,16 +285,17 @@ fn show_duration(duration: Duration) -> Text {
 spec fn are_findings_of(
   found: Findings,
   checked: Rules,
-  inverters: [Inverter],
+  input: Readings,
   max_gap: Duration,
 ) -> Bool {
-  alarms = checked.alarms
+  (alarms, inverters) = (checked.alarms, input.inverters)
   is_permutation(found.firings, alarms.flat_map(alarm => all_firings_of(alarm, inverters, max_gap)))
     and every i in 1..found.firings.size { is_in_order(found.firings[i - 1], found.firings[i]) }
     and found.notes
       == alarms.flat_map(alarm => notes_on(alarm, checked, inverters, max_gap))
         + checked.groups.flat_map(group => absent_from(group, inverters))
         + inverters.flat_map(inverter => silence_of(inverter, inverters, max_gap))
+        + (if input.unended_row is some(line) { [Note.unended_row(line)] } else { [] })
 }
 
 spec fn is_in_order(a: Firing, b: Firing) -> Bool {
@@ -288,11 +322,11 @@ spec fn firings_of(alarm: Alarm, inverter: Inverter, max_gap: Duration) -> [Firi
 }
 
 spec fn notes_on(alarm: Alarm, checked: Rules, inverters: [Inverter], max_gap: Duration) -> [Note] {
-  waits = inverters.flat_map(inverter => status_of(alarm, inverter, max_gap))
+  statuses = inverters.flat_map(inverter => status_of(alarm, inverter, max_gap))
   skipped = Int.of(inverters.sum(inverter => evaluate.skipped_in(alarm, inverter.readings)))
-    else return waits
+    else return statuses
   uses_peers = alarm.refers_to_peers(checked.measurements)
-  waits
+  statuses
     + (if skipped > 0 { [Note.skipped(alarm.name.text, skipped, uses_peers)] } else { [] })
     + (if uses_peers { inverters.flat_map(each => never_judged_on(alarm, each)) } else { [] })
     + inverters.flat_map(inverter => never_had_on(alarm, inverter, checked.measurements))
@@ -350,4 +384,23 @@ spec fn silence_of(inverter: Inverter, inverters: [Inverter], max_gap: Duration)
   }
 
   if is_outlasted { [Note.silent(InverterName(inverter.name), last.time)] } else { [] }
+}
+
+// Going through an alarm's runs comes to the same as going through the inverters.
+proof fn runs_match(runs: [Run], alarm: Alarm, inverters: [Inverter], max_gap: Duration) {
+  require runs.size == inverters.size,
+    every at, run in runs {
+      identical(run.alarm, alarm)
+        and identical(run.inverter, inverters[at])
+        and run.max_gap == max_gap
+    }
+
+  claim runs.flat_map(run => firings_of(run.alarm, run.inverter, run.max_gap))
+    == all_firings_of(alarm, inverters, max_gap)
+  claim runs.flat_map(run => status_of(run.alarm, run.inverter, run.max_gap))
+    == inverters.flat_map(each => status_of(alarm, each, max_gap))
+  claim runs.flat_map(run => never_judged_on(run.alarm, run.inverter))
+    == inverters.flat_map(each => never_judged_on(alarm, each))
+  claim runs.sum(run => run.outcome.skipped)
+    == inverters.sum(each => evaluate.skipped_in(alarm, each.readings))
 }
