@@ -1,10 +1,8 @@
 // Searches for a reading that meets some conditions, or shows that there can't be one.
-part proofs/search
-
-import ./condition { Condition, Operator, Quantity }
-import ./linear { Budget, Inequality, Linear, Point }
+import ./condition { Condition }
+import ./linear { Budget, Inequality, Point }
 import ./number { Number, whole }
-import ./rational { Rational, integer }
+import ./translation { Formula }
 
 // The answer can only be :unsure if a measurement is multiplied or divided by another. It's
 // :too_hard if the search gave up.
@@ -32,24 +30,19 @@ pub fn reading_that_meets(
     conditions.all(each => each.is_surely(true, values.map(value => some(value))))
   }
 
-  var translator = Translator { measurement_count }, goal = Goal { step }
-  for each in conditions {
-    invariant translator.leads_to(goal, conditions)
-
-    goal.add(translator.formula(each, is_negated: false))
-  }
-
-  for definition in translator.definitions { goal.add(definition) }
-
-  prove every reading: List<Number?> {
-    if conditions.all(each => each.is_surely(true, reading)) {
-      goal.is_true_at(translator.point_for(reading))
+  translated = translation.translate(conditions, measurement_count)
+  var goal = Goal { step }
+  for formula in translated.formulas {
+    invariant every point: Point {
+      if translated.is_solved_by(point) { goal.is_true_at(point) }
     }
+
+    goal.add(formula)
   }
 
   var culprits = List<List<Formula>>(), budget = Budget { left: work_limit }
   found = goal.solution(
-    measurement_count + translator.terms.size,
+    translated.variable_count,
     [],
     edit culprits,
     edit budget,
@@ -89,244 +82,6 @@ pub fn reading_that_breaks(written: Condition, measurement_count: Size) -> Answe
     measurement_count,
     step: step,
   )
-}
-
-type Formula = inequality(Inequality) | all(List<Formula>) | any(List<Formula>)
-
-fn Formula.holds(self, point: [Number]) -> Bool {
-  match self {
-    :inequality(inequality) => inequality.holds(point)
-    :all(parts) => parts.all(part => part.holds(point))
-    :any(parts) => parts.any(part => part.holds(point))
-  }
-}
-
-fn last_variable_in(formulas: [Formula]) -> Size? {
-  formulas
-    .filter_map(formula => match formula {
-      :inequality(inequality) => inequality.expression.last_variable()
-      :all(parts) | :any(parts) => last_variable_in(parts)
-    })
-    .max()
-}
-
-fn above_zero(expression: Linear) -> Formula {
-  :inequality(Inequality { expression, is_strict: true })
-}
-
-fn at_least_zero(expression: Linear) -> Formula {
-  :inequality(Inequality { expression, is_strict: false })
-}
-
-fn is_zero(expression: Linear) -> Formula {
-  :all([at_least_zero(expression), at_least_zero(expression.scaled(whole(-1)))])
-}
-
-// A part of a quantity that isn't linear. Each has a variable, which comes after the measurements'.
-type Term = product(Linear, Linear) | quotient(Linear, Linear) | abs(Linear)
-
-// Turns conditions into formulas, which are true of every reading that meets them.
-type Translator { measurement_count: Size, terms: List<Term> = [], definitions: List<Formula> = [] }
-  // A term only uses the variables before its own, so they can all be worked out from a reading.
-  claim every at, term in @terms { term.width() <= @measurement_count + at }
-  claim every point: Point {
-    if @fits(point) {
-      every definition in @definitions { definition.is_true_at(point) }
-    }
-  }
-  claim every method { @extends(old self) }
-
-fn Translator.formula(edit self, written: Condition, is_negated: Bool) -> Formula {
-  claim every reading: List<Number?> {
-    every point: Point {
-      if @describes(point, reading) and written.is_surely(not is_negated, reading) {
-        result.is_true_at(point)
-      }
-    }
-  }
-
-  match written.form {
-    :negation(inner) => @formula(inner, not is_negated)
-    :all(parts) | :any(parts) => {
-      var formulas = List<Formula>()
-      for at, part in parts {
-        invariant @extends(old self) and formulas.size == at
-        invariant every reading: List<Number?> {
-          every point: Point {
-            every i in 0..at {
-              if @describes(point, reading) and parts[i].is_surely(not is_negated, reading) {
-                formulas[i].is_true_at(point)
-              }
-            }
-          }
-        }
-
-        formulas.push(@formula(part, is_negated))
-      }
-
-      if (written.form is :all(_)) != is_negated { :all(formulas) } else { :any(formulas) }
-    }
-    :comparison(left, relation, right) => {
-      // A comparison that always divides by zero is never true, and nor is its negation.
-      a = @expression(left) else return :any([])
-      b = @expression(right) else return :any([])
-      prove every point: Point {
-        b.at(point).minus(a.at(point)).sign() == -a.at(point).minus(b.at(point)).sign()
-      } by {
-        rational.sign_of_difference(a.at(point), b.at(point))
-        rational.sign_of_difference(b.at(point), a.at(point))
-      }
-
-      (excess, shortfall) = (a.plus(b, whole(-1)), b.plus(a, whole(-1)))
-      allows_equal = relation.if_equal != is_negated
-      match (relation.if_less != is_negated, relation.if_greater != is_negated) {
-        (true, true) => :any([above_zero(excess), above_zero(shortfall)])
-        (false, false) => is_zero(excess)
-        (true, false) => if allows_equal { at_least_zero(shortfall) } else { above_zero(shortfall) }
-        (false, true) => if allows_equal { at_least_zero(excess) } else { above_zero(excess) }
-      }
-    }
-  }
-}
-
-// Returns none if the quantity always divides by zero.
-fn Translator.expression(edit self, quantity: Quantity) -> Linear? {
-  claim if result is some(line) { @covers(line) }
-  claim every reading: List<Number?> {
-    every point: Point {
-      if @describes(point, reading) and quantity.meaning(reading) is some(value) {
-        result?.at(point) == value
-      }
-    }
-  }
-
-  match quantity {
-    :constant(value) => linear.constant(value)
-    :measurement(index) => {
-      if index >= @measurement_count { panic("the parser lists each measurement that's used") }
-      linear.variable(index)
-    }
-    :abs(inner) => @absolute(try @expression(inner))
-    :chain(first, rest) => {
-      var total = try @expression(first)
-      for at, (operator, operand) in rest {
-        invariant every reading: List<Number?> {
-          every point: Point {
-            if @describes(point, reading) and quantity.meaning(reading) is some(value) {
-              condition.chain_meaning(total.at(point), rest, at, reading) == value
-            }
-          }
-        }
-
-        total = try @combined(total, operator, try @expression(operand))
-      }
-
-      total
-    }
-  }
-}
-
-fn Translator.combined(edit self, left: Linear, operator: Operator, right: Linear) -> Linear? {
-  proved require @covers(left) and @covers(right)
-  claim if result is some(line) { @covers(line) }
-  claim every point: Point {
-    if @fits(point) and operator.meaning(left.at(point), right.at(point)) is some(value) {
-      result?.at(point) == value
-    }
-  }
-
-  match operator {
-    :plus => left.plus(right, whole(1))
-    :minus => left.plus(right, whole(-1))
-    :times => {
-      if left.as_constant() is some(factor) { return right.scaled(factor) }
-      if right.as_constant() is some(factor) { return left.scaled(factor) }
-      ((p, x), (q, y)) = (left.factored(), right.factored())
-      prove every point: Point {
-        left.at(point).times(right.at(point))
-          == x.at(point).times(y.at(point)).times(p.exact().times(q.exact()))
-      } by {
-        rational.swap_products(x.at(point), p.exact(), y.at(point), q.exact())
-      }
-
-      term: Term = if @terms.has(:product(y, x)) { :product(y, x) } else { :product(x, y) }
-      @variable_for(term).scaled(p.times(q))
-    }
-    :divided_by => {
-      if right.as_constant() is some(divisor) {
-        return left.scaled(try whole(1).divided_by(divisor))
-      }
-
-      ((p, x), (q, y)) = (left.factored(), right.factored())
-      prove every point: Point {
-        if right.at(point).sign() != 0 {
-          left.at(point).times(right.at(point).inverse())
-            == x.at(point).times(y.at(point).inverse()).times(p.exact().times(q.exact().inverse()))
-        }
-      } by {
-        rational.swap_quotients(x.at(point), p.exact(), y.at(point), q.exact())
-      }
-
-      @variable_for(:quotient(x, y)).scaled(try p.divided_by(q))
-    }
-  }
-}
-
-fn Translator.absolute(edit self, inner: Linear) -> Linear {
-  proved require @covers(inner)
-  claim @covers(result)
-  claim every point: Point {
-    if @fits(point) { result.at(point) == inner.at(point).abs() }
-  }
-
-  if inner.as_constant() is some(value) { return linear.constant(value.abs()) }
-
-  (factor, x) = inner.factored()
-  prove every point: Point {
-    inner.at(point).abs() == x.at(point).abs().times(factor.exact().abs())
-  } by {
-    rational.size_of_product(x.at(point), factor.exact())
-  }
-
-  is_new = not @terms.has(:abs(x))
-  size = @variable_for(:abs(x))
-  if is_new {
-    // |x| is at least x and at least -x, and is no more than one of them.
-    margins = [size.plus(x, whole(-1)), size.plus(x, whole(1))]
-    prove every point: Point {
-      if @fits(point) {
-        margins[0].at(point).sign() >= 0
-          and margins[1].at(point).sign() >= 0
-          and (margins[0].at(point).sign() == 0 or margins[1].at(point).sign() == 0)
-      }
-    } by {
-      rational.sign_of_difference(x.at(point), x.at(point))
-    }
-
-    @definitions.push(:all(margins.map(at_least_zero)))
-    @definitions.push(:any(margins.map(margin => at_least_zero(margin.scaled(whole(-1))))))
-  }
-
-  size.scaled(factor.abs())
-}
-
-fn Translator.variable_for(edit self, term: Term) -> Linear {
-  proved require term.width() <= @variable_count()
-  claim @covers(result)
-  claim every point: Point {
-    if @fits(point) { result.at(point) == term.at(point) }
-  }
-
-  @terms.push_unique(term)
-  prove every each in @terms {
-    if each == term {
-      every point: Point { each.at(point) == term.at(point) }
-    }
-  } by {
-    equal_terms(each, term)
-  }
-
-  linear.variable(@measurement_count + (@terms.find(term) else panic("it was just added")))
 }
 
 // A solution has to meet all of the inequalities, and one option from each choice.
@@ -465,7 +220,7 @@ fn Goal.next_bound(
   }
 
   for options in broken {
-    index = last_variable_in(options) else continue
+    index = translation.last_variable_in(options) else continue
     if @bounded.has(index) { continue }
     if @bound_on(index, options, point, edit budget) is some(bound) { return (index, bound) }
   }
@@ -537,4 +292,11 @@ fn Goal.ceiling_of(
   }
 
   top
+}
+
+spec fn Goal.is_true_at(self, point: Point) -> Bool {
+  (every inequality in @inequalities { inequality.is_true_at(point) })
+    and every options in @choices {
+      any option in options { option.is_true_at(point) }
+    }
 }

@@ -1,4 +1,4 @@
-import ./condition { Relation }
+import ./condition { Operator, Relation }
 import ./panel_strings { for_each_string, string_count }
 import ./parser { Parser }
 

@@ -1,19 +1,21 @@
-// Terms and lemmas for the claims in search.stet.
-part of search
+// Terms and lemmas for the claims in translation.stet.
+part of translation
 
-spec fn Formula.is_true_at(self, point: Point) -> Bool {
+pub spec fn Translation.is_solved_by(self, point: Point) -> Bool {
+  point.values.size == @variable_count and every formula in @formulas { formula.is_true_at(point) }
+}
+
+proof fn has_solution(translated: Translation, solution: Point) {
+  require translated.is_solved_by(solution)
+  claim any point: Point { translated.is_solved_by(point) }
+}
+
+pub spec fn Formula.is_true_at(self, point: Point) -> Bool {
   match self {
     :inequality(inequality) => inequality.is_true_at(point)
     :all(parts) => every part in parts { part.is_true_at(point) }
     :any(parts) => any part in parts { part.is_true_at(point) }
   }
-}
-
-spec fn Goal.is_true_at(self, point: Point) -> Bool {
-  (every inequality in @inequalities { inequality.is_true_at(point) })
-    and every options in @choices {
-      any option in options { option.is_true_at(point) }
-    }
 }
 
 // No comparison that divides by zero is met, so it doesn't matter what such a quotient comes to.
@@ -59,11 +61,11 @@ spec fn Translator.describes(self, point: Point, reading: [Number?]) -> Bool {
   }
 }
 
-spec fn Translator.leads_to(self, goal: Goal, conditions: [Condition]) -> Bool {
+spec fn Translator.leads_to(self, formulas: [Formula], conditions: [Condition]) -> Bool {
   every reading: List<Number?> {
     every point: Point {
       if @describes(point, reading) and conditions.all(each => each.is_surely(true, reading)) {
-        goal.is_true_at(point)
+        every formula in formulas { formula.is_true_at(point) }
       }
     }
   }
