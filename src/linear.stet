@@ -175,8 +175,8 @@ pub fn Budget.spend(edit self, work: Int) {
 pub fn solve(
   inequalities: [Inequality],
   variable_count: Size,
+  step: Number,
   edit budget: Budget,
-  step: Number = whole(1),
 ) -> List<Number>? {
   claim if succeeds and result is some(values) { values.size == variable_count }
 
@@ -200,6 +200,18 @@ pub fn solve(
   }
 
   point
+}
+
+pub fn has_solution(inequalities: [Inequality], variable_count: Size, edit budget: Budget) -> Bool {
+  claim every point: Point {
+    if succeeds
+        and point.values.size == variable_count
+        and inequalities.all(each => each.is_true_at(point)) {
+      result
+    }
+  }
+
+  solved_rows(inequalities, variable_count, edit budget) is not none
 }
 
 pub type Ceiling = no_solution | unlimited | at(Number)

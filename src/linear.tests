@@ -16,7 +16,7 @@ fn not_negative(terms: [Int; 4]) -> Inequality { as_inequality(Plain { terms, is
 
 fn solution(inequalities: [Inequality], variable_count: Size) -> List<Number>? {
   var budget = Budget { left: Int.max_value() }
-  solve(inequalities, variable_count, edit budget)
+  solve(inequalities, variable_count, whole(1), edit budget)
 }
 
 test "bounds that touch leave room only if neither is strict" {
@@ -71,6 +71,8 @@ test "the solver agrees with elimination, and its solutions are real" (system: S
   inequalities = plains.map(as_inequality)
   found = solution(inequalities, 3)
   expect (found is not none) == is_solvable(plains)
+  var budget = Budget { left: Int.max_value() }
+  expect has_solution(inequalities, 3, edit budget) == is_solvable(plains)
   if found is some(point) {
     expect inequalities.all(inequality => inequality.holds(point))
   }

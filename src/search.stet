@@ -14,11 +14,21 @@ const max_work = 400_000_000
 // A goal is copied for each option that's tried, and that memory is held while it's searched.
 const choice_cost = 100
 
+// A search goes one step past a strict threshold, where there's room. Whole steps give examples
+// that are easy to read, such as 81 for `t > 80`.
+const readable_step = whole(1)
+
+// To get clear of a list of codes, whole steps would land on each code in turn. A seventh past
+// a code is never another one, whether they're whole numbers or decimals.
+const odd_step = whole(1).divided_by(whole(7)) else panic("7 isn't zero")
+
+// A rule that asks whether two measurements are close hardly ever allows this much between them.
+const wide_spacing = whole(1000)
+
 pub fn reading_that_meets(
   conditions: [Condition],
   measurement_count: Size,
   work_limit: Int = max_work,
-  step: Number = whole(1),  // How far past a threshold an example goes, where there's room.
 ) -> Answer {
   // It never rules out a reading that exists, even one with missing values.
   claim every reading: List<Number?> {
@@ -30,8 +40,48 @@ pub fn reading_that_meets(
     conditions.all(each => each.is_surely(true, values.map(value => some(value))))
   }
 
+  Search(readable_step, work_limit).answer(conditions, measurement_count)
+}
+
+// Searches for a reading on which a condition is false. Nobody is shown the example, so it can be
+// an odd one, which is much quicker to find for an `or` of many parts.
+pub fn reading_that_breaks(written: Condition, measurement_count: Size) -> Answer {
+  // A condition that some reading makes false is never called always true.
+  claim every reading: List<Number?> {
+    if written.is_surely(false, reading) { result is not :impossible }
+  }
+
+  claim if result is :example(values) { written.is_surely(false, values.map(value => some(value))) }
+
+  // A condition such as `abs(a - b) < 1 or abs(a - c) < 1 or …` is false only if all its values are
+  // apart. A search starts with them all at 0, and would take too long to separate them a
+  // pair at a time. So first try a reading on which they already are.
+  far_apart = List.filled_by(measurement_count, index => whole(i32(index)).times(wide_spacing))
+  if written.truth(far_apart.map(value => some(value))) is :no { return :example(far_apart) }
+
+  negation = Condition { offset: written.offset, form: :negation(written) }
+  Search(odd_step, max_work).answer([negation], measurement_count)
+}
+
+// What all the branches of one search share. Its `culprits` are the choices that have led to dead
+// ends, with the newest last.
+type Search { step: Number, budget: Budget, culprits: List<List<Formula>> }
+
+fn Search.new(step: Number, work_limit: Int) -> Search {
+  Search { step, budget: Budget { left: work_limit }, culprits: [] }
+}
+
+fn Search.answer(take self, conditions: [Condition], measurement_count: Size) -> Answer {
+  claim every reading: List<Number?> {
+    if conditions.all(each => each.is_surely(true, reading)) { result is not :impossible }
+  }
+
+  claim if result is :example(values) {
+    conditions.all(each => each.is_surely(true, values.map(value => some(value))))
+  }
+
   translated = translation.translate(conditions, measurement_count)
-  var goal = Goal { step }
+  var goal = Goal {}
   for formula in translated.formulas {
     invariant every point: Point {
       if translated.is_solved_by(point) { goal.is_true_at(point) }
@@ -40,13 +90,7 @@ pub fn reading_that_meets(
     goal.add(formula)
   }
 
-  var culprits = List<List<Formula>>(), budget = Budget { left: work_limit }
-  found = goal.solution(
-    translated.variable_count,
-    [],
-    edit culprits,
-    edit budget,
-  ) catch linear.OverBudget(_) {
+  found = goal.solution(translated.variable_count, [], edit self) catch linear.OverBudget(_) {
     return :too_hard
   }
 
@@ -61,27 +105,9 @@ pub fn reading_that_meets(
   }
 }
 
-// Searches for a reading on which a condition is false. Nobody is shown the example, so it can be
-// an odd one, which is much quicker to find for an `or` of many parts.
-pub fn reading_that_breaks(written: Condition, measurement_count: Size) -> Answer {
-  // A condition that some reading makes false is never called always true.
-  claim every reading: List<Number?> {
-    if written.is_surely(false, reading) { result is not :impossible }
-  }
-
-  claim if result is :example(values) { written.is_surely(false, values.map(value => some(value))) }
-
-  // The search starts with every value at 0, and would take too long to part each pair of 24.
-  far_apart = List.filled_by(measurement_count, index => whole(i32(index)).times(whole(1000)))
-  if written.truth(far_apart.map(value => some(value))) is :no { return :example(far_apart) }
-
-  // In whole steps it would land on each of a list's codes in turn, and this one goes between them.
-  step = whole(1).divided_by(whole(7)) else panic("7 isn't zero")
-  reading_that_meets(
-    [Condition { offset: written.offset, form: :negation(written) }],
-    measurement_count,
-    step: step,
-  )
+fn Search.blame(edit self, choice: [Formula]) {
+  @culprits.retain(each => each != choice)
+  @culprits.push(choice)
 }
 
 // A solution has to meet all of the inequalities, and one option from each choice.
@@ -89,7 +115,6 @@ type Goal {
   inequalities: List<Inequality> = [],
   choices: List<List<Formula>> = [],
   bounded: Set<Size> = Set(),  // Each variable gets just one bound, or they could tighten forever.
-  step: Number = whole(1),
 }
 
 fn Goal.add(edit self, formula: Formula) {
@@ -115,8 +140,7 @@ fn Goal.solution(
   take self,
   variable_count: Size,
   latest: [Formula],
-  edit culprits: List<List<Formula>>,
-  edit budget: Budget,
+  edit search: Search,
 ) -> List<Number>? {
   // None of those shortcuts loses a solution.
   claim every any_point: Point {
@@ -125,8 +149,8 @@ fn Goal.solution(
     }
   }
 
-  point = linear.solve(@inequalities, variable_count, edit budget, @step) else {
-    blame(edit culprits, latest)
+  point = linear.solve(@inequalities, variable_count, search.step, edit search.budget) else {
+    search.blame(latest)
     return none
   }
 
@@ -134,22 +158,22 @@ fn Goal.solution(
   if broken.is_empty() { return point }
 
   for options in broken {
-    if @has_room_for(options, variable_count, edit budget) { continue }
-    blame(edit culprits, latest)
-    blame(edit culprits, options)
+    if @has_room_for(options, variable_count, edit search.budget) { continue }
+    search.blame(latest)
+    search.blame(options)
     return none
   }
 
   // A sum over the strings can only be ruled out once each of its terms has a bound.
-  if @next_bound(broken, point, edit budget) is some((index, bound)) {
+  if @next_bound(broken, point, edit search.budget) is some((index, bound)) {
     @bounded.add(index)
     @add(:inequality(bound))
-    return @solution(variable_count, latest, edit culprits, edit budget)
+    return @solution(variable_count, latest, edit search)
   }
 
   chosen = @choices.max_by(options => {
     is_broken = not options.any(option => option.holds(point))
-    (culprits.find(options) else -1, options.size, is_broken)
+    (search.culprits.find(options) else -1, options.size, is_broken)
   }) else panic("one of them is broken")
 
   @choices.retain(options => options != chosen)
@@ -160,20 +184,13 @@ fn Goal.solution(
       }
     }
 
-    budget.spend(choice_cost * @choices.size)
+    search.budget.spend(choice_cost * @choices.size)
     var narrower = copy self
     narrower.add(option)
-    if narrower.solution(variable_count, chosen, edit culprits, edit budget) is some(found) {
-      return found
-    }
+    if narrower.solution(variable_count, chosen, edit search) is some(found) { return found }
   }
 
   none
-}
-
-fn blame(edit culprits: List<List<Formula>>, choice: [Formula]) {
-  culprits.retain(each => each != choice)
-  culprits.push(choice)
 }
 
 // Returns false if the inequalities rule out all of these options.
@@ -185,9 +202,7 @@ fn Goal.has_room_for(self, options: [Formula], variable_count: Size, edit budget
   }
 
   for option in options {
-    if linear.solve(@inequalities_with(option), variable_count, edit budget) is not none {
-      return true
-    }
+    if linear.has_solution(@inequalities_with(option), variable_count, edit budget) { return true }
   }
 
   false

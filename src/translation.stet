@@ -31,7 +31,7 @@ pub fn translate(conditions: [Condition], measurement_count: Size) -> Translatio
       any point: Point { translated.is_solved_by(point) }
     }
   } by {
-    has_solution(translated, translator.point_for(reading))
+    shows_a_solution(translated, translator.point_for(reading))
   }
 
   translated

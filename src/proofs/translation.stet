@@ -5,7 +5,7 @@ pub spec fn Translation.is_solved_by(self, point: Point) -> Bool {
   point.values.size == @variable_count and every formula in @formulas { formula.is_true_at(point) }
 }
 
-proof fn has_solution(translated: Translation, solution: Point) {
+proof fn shows_a_solution(translated: Translation, solution: Point) {
   require translated.is_solved_by(solution)
   claim any point: Point { translated.is_solved_by(point) }
 }
