@@ -4,7 +4,7 @@ import ./readings { Reading }
 import ./rule_file { Alarm }
 import ./timer { History, Sample, Signal, Timing }
 
-// `skipped` counts the readings that were silence to this alarm's hold timer.
+// `skipped` counts the readings that this alarm's hold timer ignored.
 pub data Outcome { history: History, skipped: Size }
 
 pub fn outcome(alarm: Alarm, series: [Reading], max_gap: Duration) -> Outcome {
@@ -19,7 +19,7 @@ pub fn outcome(alarm: Alarm, series: [Reading], max_gap: Duration) -> Outcome {
       clearing_time: alarm.clearing_time,
       max_gap,
     }),
-    skipped: samples.count(sample => sample.signal is :unknown | :not_clearing),
+    skipped: samples.count(sample => sample.signal.is_skipped),
   }
 }
 
@@ -31,7 +31,7 @@ pub fn start_of_undecided_run(alarm: Alarm, series: [Reading]) -> Moment? {
   for at, reading in reverse series {
     invariant undecided_since(alarm, series) == (undecided_since(alarm, series[..at]) else since)
 
-    if signal_from(alarm, reading) is not :unknown | :not_met { break }
+    if not signal_from(alarm, reading).leaves_clearing_undecided { break }
     since = reading.time
   }
 
@@ -58,12 +58,12 @@ fn signal_from(alarm: Alarm, reading: Reading) -> Signal {
 
 // Rules in which both could be :yes have been rejected.
 table signal(when: Truth, clear: Truth) -> Signal {
-  _        | :yes     => :clearing
-  :yes     | _        => :met
-  :no      | :no      => :neither
-  :no      | :unknown => :not_met
-  :unknown | :no      => :not_clearing
-  :unknown | :unknown => :unknown
+  _        | :yes     => :clear_true
+  :yes     | _        => :when_true
+  :no      | :no      => :both_false
+  :no      | :unknown => :only_clear_undecided
+  :unknown | :no      => :only_when_undecided
+  :unknown | :unknown => :both_undecided
 }
 
 // The rest of this file says what the functions above have to return.
@@ -87,14 +87,14 @@ pub spec fn timing_of(alarm: Alarm, max_gap: Duration) -> Timing {
 
 // Only the clearing condition clears an alarm, and only its own condition counts toward firing.
 spec fn signal_in(alarm: Alarm, reading: Reading) -> Signal {
-  if alarm.is_cleared_by(reading.values) { return :clearing }
-  if alarm.is_met_by(reading.values) { return :met }
+  if alarm.is_cleared_by(reading.values) { return :clear_true }
+  if alarm.is_met_by(reading.values) { return :when_true }
 
   is_clear_false = alarm.clear is some(clear) and clear.is_surely(false, reading.values)
   if alarm.when.is_surely(false, reading.values) {
-    if is_clear_false { :neither } else { :not_met }
+    if is_clear_false { :both_false } else { :only_clear_undecided }
   } else {
-    if is_clear_false { :not_clearing } else { :unknown }
+    if is_clear_false { :only_when_undecided } else { :both_undecided }
   }
 }
 
@@ -103,7 +103,12 @@ pub spec fn samples_in(alarm: Alarm, series: [Reading]) -> [Sample] {
 }
 
 pub spec fn skipped_in(alarm: Alarm, series: [Reading]) -> Int {
-  samples_in(alarm, series).count(sample => sample.signal is :unknown | :not_clearing)
+  samples_in(alarm, series).count(sample => counts_as_skipped(sample.signal))
+}
+
+// A reading is skipped if `when` is undecided, and the clearing condition isn't true.
+spec fn counts_as_skipped(signal: Signal) -> Bool {
+  signal is :only_when_undecided | :both_undecided
 }
 
 // When the final unbroken run of undecided readings began, if the last reading is undecided.

@@ -149,7 +149,7 @@ fn listing_problems(inverters: [Name]) -> List<Problem> {
   problems
 }
 
-// There's no default, since a wrong guess would quietly stop every timer, or count every silence.
+// There's no default, since a wrong guess would quietly stop every timer, or count every gap.
 fn max_gap_problems(max_gaps: [MaxGap]) -> List<Problem> {
   match max_gaps {
     [] => [

@@ -1,14 +1,18 @@
 // Decides when one alarm fires and clears on one inverter, from what each reading says about it.
 
-// What one reading says about an alarm. Either condition's being true rules out the other.
-// Otherwise, one that's undecided makes the reading silence to that condition's timer.
-pub type Signal =
-  | met           // Its condition is true.
-  | clearing      // Its clearing condition is true.
-  | neither       // Both are false, as in a hysteresis band.
-  | not_met       // Its condition is false, and its clearing condition is undecided.
-  | not_clearing  // Its clearing condition is false, and its condition is undecided.
-  | unknown       // Both are undecided.
+// What one reading says about an alarm's two conditions, `when` and `clear when`. If either is
+// true, the other can't be, so it doesn't matter whether that one is false or undecided.
+//
+// The hold timer ignores a reading that `is_skipped`, and the clearing count ignores one that
+// `leaves_clearing_undecided`. The report has a note on each kind.
+pub table Signal       | is_skipped: Bool | leaves_clearing_undecided: Bool {
+  when_true            | false            | false
+  clear_true           | false            | false
+  both_false           | false            | false
+  only_when_undecided  | true             | false
+  only_clear_undecided | false            | true
+  both_undecided       | true             | true
+}
 
 pub data Sample { time: Moment, signal: Signal }
 
@@ -33,48 +37,49 @@ pub fn State.fired(self) -> Moment? {
 pub fn step(state: State, sample: Sample, timing: Timing) -> State {
   // A gap pauses the timer: what was counted is kept, nothing is added, and nothing fires.
   claim if state is :pending(counted, last_met) and counted < timing.hold {
-    if sample.signal is :met and sample.time - last_met > timing.max_gap {
+    if sample.signal is :when_true and sample.time - last_met > timing.max_gap {
       result == :pending(counted, sample.time)
     }
   }
 
   // It pauses the count toward clearing in the same way, so nothing clears either.
   claim if state is :clearing(fired, counted, last_met) and counted < timing.clearing_time {
-    if sample.signal is :clearing and sample.time - last_met > timing.max_gap {
+    if sample.signal is :clear_true and sample.time - last_met > timing.max_gap {
       result == :clearing(fired, counted, sample.time)
     }
   }
 
   // An alarm that's on keeps its firing time, and only its clearing condition can turn it off.
   claim if state.fired() is some(fired) {
-    result.fired() == fired or (sample.signal is :clearing and result is :idle)
+    result.fired() == fired or (sample.signal is :clear_true and result is :idle)
   }
 
   // With no clearing time, the first reading that meets that condition does.
   claim if state is :active(_) and timing.clearing_time == 0s {
-    result == if sample.signal is :clearing { :idle } else { state }
+    result == if sample.signal is :clear_true { :idle } else { state }
   }
 
   // Only a reading that meets the condition fires an alarm.
   claim if state.fired() is none and result.fired() is some(fired) {
-    sample.signal is :met and fired == sample.time
+    sample.signal is :when_true and fired == sample.time
   }
 
-  claim if sample.signal is :unknown { result == state }
+  claim if sample.signal is :both_undecided { result == state }
 
   now = sample.time
   match (state, sample.signal) {
-    (_, :unknown)
-      | (:idle | :pending(..), :not_clearing)
-      | (:active(_) | :clearing(..), :not_met) => state
-    (:idle, :met) => toward_firing(0s, now, timing)
-    (:pending(counted, last_met), :met) =>
+    (_, :both_undecided)
+      | (:idle | :pending(..), :only_when_undecided)
+      | (:active(_) | :clearing(..), :only_clear_undecided) => state
+    (:idle, :when_true) => toward_firing(0s, now, timing)
+    (:pending(counted, last_met), :when_true) =>
       toward_firing(counted + time_to_add(last_met, now, timing.max_gap), now, timing)
-    (:idle | :pending(..), :clearing | :neither | :not_met) => :idle
-    (:active(fired), :clearing) => toward_clearing(fired, 0s, now, timing)
-    (:clearing(fired, counted, last_met), :clearing) =>
+    (:idle | :pending(..), :clear_true | :both_false | :only_clear_undecided) => :idle
+    (:active(fired), :clear_true) => toward_clearing(fired, 0s, now, timing)
+    (:clearing(fired, counted, last_met), :clear_true) =>
       toward_clearing(fired, counted + time_to_add(last_met, now, timing.max_gap), now, timing)
-    (:active(fired) | :clearing(fired, _, _), :met | :neither | :not_clearing) => :active(fired)
+    (:active(fired) | :clearing(fired, _, _), :when_true | :both_false | :only_when_undecided) =>
+      :active(fired)
   }
 }
 
@@ -157,16 +162,17 @@ pub fn follow(samples: [Sample], timing: Timing) -> History {
 // The rest of this file says what `follow` has to return. It looks back over the readings, and
 // shares no code with the timer.
 
-// Here and below, `wanted` is :met for the alarm's condition, or :clearing for its clearing
+// Here and below, `wanted` is :when_true for the alarm's condition, or :clear_true for its clearing
 // condition.
-spec fn is_silent_on(wanted: Signal, signal: Signal) -> Bool {
-  signal is :unknown or (wanted, signal) is (:met, :not_clearing) | (:clearing, :not_met)
+spec fn says_nothing_of(wanted: Signal, signal: Signal) -> Bool {
+  signal is :both_undecided
+    or (wanted, signal) is (:when_true, :only_when_undecided) | (:clear_true, :only_clear_undecided)
 }
 
 // The latest reading that said anything about a condition.
 spec fn last_known(samples: [Sample], wanted: Signal) -> Sample? {
   last = try samples.last()
-  if is_silent_on(wanted, last.signal) {
+  if says_nothing_of(wanted, last.signal) {
     last_known(samples[..samples.size - 1], wanted)
   } else {
     last
@@ -177,7 +183,7 @@ spec fn last_known(samples: [Sample], wanted: Signal) -> Sample? {
 spec fn lasted(samples: [Sample], wanted: Signal, max_gap: Duration) -> Int {
   last = samples.last() else return 0
   earlier = samples[..samples.size - 1]
-  if is_silent_on(wanted, last.signal) { return lasted(earlier, wanted, max_gap) }
+  if says_nothing_of(wanted, last.signal) { return lasted(earlier, wanted, max_gap) }
   previous = last_known(earlier, wanted) else return 0
   if last.signal != wanted or previous.signal != wanted { return 0 }
 
@@ -188,8 +194,8 @@ spec fn lasted(samples: [Sample], wanted: Signal, max_gap: Duration) -> Int {
 // Whether the last of these readings clears an alarm that's on.
 spec fn clears(samples: [Sample], timing: Timing) -> Bool {
   samples.last() is some(last)
-    and last.signal is :clearing
-    and lasted(samples, :clearing, timing.max_gap) >= timing.clearing_time.micros()
+    and last.signal is :clear_true
+    and lasted(samples, :clear_true, timing.max_gap) >= timing.clearing_time.micros()
 }
 
 // When the alarm fired, if it's on after these readings.
@@ -198,7 +204,8 @@ pub spec fn on_since(samples: [Sample], timing: Timing) -> Moment? {
   if clears(samples, timing) { return none }
   if on_since(samples[..samples.size - 1], timing) is some(fired) { return fired }
 
-  if last.signal is :met and lasted(samples, :met, timing.max_gap) >= timing.hold.micros() {
+  if last.signal is :when_true
+      and lasted(samples, :when_true, timing.max_gap) >= timing.hold.micros() {
     last.time
   } else {
     none
@@ -207,21 +214,22 @@ pub spec fn on_since(samples: [Sample], timing: Timing) -> Moment? {
 
 // How much of the hold time has been counted, if the alarm is waiting for the rest.
 pub spec fn pending_for(samples: [Sample], timing: Timing) -> Duration? {
-  if on_since(samples, timing) is not none or (try last_known(samples, :met)).signal is not :met {
+  if on_since(samples, timing) is not none
+      or (try last_known(samples, :when_true)).signal is not :when_true {
     return none
   }
 
-  Duration.checked_from_micros(try Int.of(lasted(samples, :met, timing.max_gap)))
+  Duration.checked_from_micros(try Int.of(lasted(samples, :when_true, timing.max_gap)))
 }
 
 // How much of the clearing time has been counted, if the alarm is on and waiting for the rest.
 pub spec fn clearing_for(samples: [Sample], timing: Timing) -> Duration? {
   if on_since(samples, timing) is none
-      or (try last_known(samples, :clearing)).signal is not :clearing {
+      or (try last_known(samples, :clear_true)).signal is not :clear_true {
     return none
   }
 
-  Duration.checked_from_micros(try Int.of(lasted(samples, :clearing, timing.max_gap)))
+  Duration.checked_from_micros(try Int.of(lasted(samples, :clear_true, timing.max_gap)))
 }
 
 pub spec fn episodes_in(samples: [Sample], timing: Timing) -> [Episode] {
@@ -242,21 +250,21 @@ pub spec fn is_state_after(state: State, samples: [Sample], timing: Timing) -> B
 }
 
 spec fn is_off_after(state: State, samples: [Sample], timing: Timing) -> Bool {
-  known = last_known(samples, :met) else return state is :idle
-  if known.signal is not :met { return state is :idle }
+  known = last_known(samples, :when_true) else return state is :idle
+  if known.signal is not :when_true { return state is :idle }
 
   state is :pending(counted, last_met)
-    and counted.micros() == lasted(samples, :met, timing.max_gap)
+    and counted.micros() == lasted(samples, :when_true, timing.max_gap)
     and 0s <= counted < timing.hold
     and last_met == known.time
 }
 
 spec fn is_on_after(state: State, samples: [Sample], timing: Timing) -> Bool {
-  known = last_known(samples, :clearing) else return state is :active(_)
-  if known.signal is not :clearing { return state is :active(_) }
+  known = last_known(samples, :clear_true) else return state is :active(_)
+  if known.signal is not :clear_true { return state is :active(_) }
 
   state is :clearing(_, counted, last_met)
-    and counted.micros() == lasted(samples, :clearing, timing.max_gap)
+    and counted.micros() == lasted(samples, :clear_true, timing.max_gap)
     and 0s <= counted < timing.clearing_time
     and last_met == known.time
 }
@@ -272,7 +280,7 @@ pub proof fn never_clears_early(samples: [Sample], timing: Timing) {
   require on_since(samples[..samples.size - 1], timing) is not none,
     on_since(samples, timing) is none
   claim every sample in samples {
-    if sample.signal is :met | :neither | :not_clearing {
+    if sample.signal is :when_true | :both_false | :only_when_undecided {
       samples[samples.size - 1].time - sample.time > timing.clearing_time
     }
   }
@@ -282,12 +290,12 @@ pub proof fn never_clears_early(samples: [Sample], timing: Timing) {
 
 proof fn count_fits_the_clock(samples: [Sample], max_gap: Duration) {
   require every i in 1..samples.size { samples[i - 1].time < samples[i].time }
-  claim lasted(samples, :clearing, max_gap) >= 0
+  claim lasted(samples, :clear_true, max_gap) >= 0
   claim every sample in samples { sample.time <= samples[samples.size - 1].time }
-  claim if last_known(samples, :clearing) is some(known) and known.signal is :clearing {
+  claim if last_known(samples, :clear_true) is some(known) and known.signal is :clear_true {
     known.time <= samples[samples.size - 1].time and every sample in samples {
-      if sample.signal is :met | :neither | :not_clearing {
-        lasted(samples, :clearing, max_gap) < known.time.micros() - sample.time.micros()
+      if sample.signal is :when_true | :both_false | :only_when_undecided {
+        lasted(samples, :clear_true, max_gap) < known.time.micros() - sample.time.micros()
       }
     }
   }
@@ -299,9 +307,9 @@ proof fn count_fits_the_clock(samples: [Sample], max_gap: Duration) {
 pub proof fn clears_at_once_by_default(samples: [Sample], timing: Timing) {
   require every i in 1..samples.size { samples[i - 1].time < samples[i].time }
   require timing.clearing_time == 0s
-  claim clears(samples, timing) == (samples.last()?.signal == :clearing)
+  claim clears(samples, timing) == (samples.last()?.signal == :clear_true)
   claim if on_since(samples, timing) is not none {
-    last_known(samples, :clearing)?.signal != :clearing
+    last_known(samples, :clear_true)?.signal != :clear_true
   }
 
   claim clearing_for(samples, timing) is none

@@ -11,45 +11,69 @@ fn follow_minutes(
 }
 
 test "an alarm with no hold time fires at once" {
-  expect follow_minutes(0s, [(0, :neither), (1, :met)]).state == :active(minute(1))
+  expect follow_minutes(0s, [(0, :both_false), (1, :when_true)]).state == :active(minute(1))
 }
 
 test "an alarm fires when its hold time is reached, and not before" {
-  expect follow_minutes(10m, [(0, :met), (5, :met), (9, :met)]).state == :pending(9m, minute(9))
-  expect follow_minutes(10m, [(0, :met), (5, :met), (10, :met)]).state == :active(minute(10))
+  expect follow_minutes(10m, [(0, :when_true), (5, :when_true), (9, :when_true)]).state
+    == :pending(9m, minute(9))
+  expect follow_minutes(10m, [(0, :when_true), (5, :when_true), (10, :when_true)]).state
+    == :active(minute(10))
 }
 
 test "a reading that doesn't meet the condition starts the timer again" {
-  history =
-    follow_minutes(10m, [(0, :met), (5, :met), (6, each(:neither, :clearing, :not_met)), (7, :met)])
+  history = follow_minutes(10m, [
+    (0, :when_true),
+    (5, :when_true),
+    (6, each(:both_false, :clear_true, :only_clear_undecided)),
+    (7, :when_true),
+  ])
   expect history.state == :pending(0s, minute(7))
 }
 
 test "a gap keeps the time that was counted, and adds none" {
-  expect follow_minutes(10m, [(0, :met), (5, :met), (11, :met)]).state == :pending(5m, minute(11))
-  expect follow_minutes(10m, [(0, :met), (5, :met), (600, :met), (605, :met)]).state
-    == :active(minute(605))
+  expect follow_minutes(10m, [(0, :when_true), (5, :when_true), (11, :when_true)]).state
+    == :pending(5m, minute(11))
+  expect follow_minutes(10m, [
+    (0, :when_true),
+    (5, :when_true),
+    (600, :when_true),
+    (605, :when_true),
+  ]).state == :active(minute(605))
 }
 
 test "the reading after a gap counts like any other" {
-  expect follow_minutes(10m, [(0, :met), (5, :met), (600, :neither)]).state == :idle
-  expect follow_minutes(0s, [(0, :neither), (600, :met), (1200, :clearing)]).episodes
+  expect follow_minutes(10m, [(0, :when_true), (5, :when_true), (600, :both_false)]).state == :idle
+  expect follow_minutes(0s, [(0, :both_false), (600, :when_true), (1200, :clear_true)]).episodes
     == [Episode { fired: minute(600), cleared: minute(1200) }]
 }
 
-test "unknown readings don't bridge a gap" {
-  silent = each(Signal.unknown, Signal.not_clearing)
-  expect follow_minutes(10m, [(0, :met), (4, silent), (8, :met)]).state == :pending(0s, minute(8))
-  expect follow_minutes(10m, [(0, :met), (2, silent), (4, :met)]).state == :pending(4m, minute(4))
+test "skipped readings don't bridge a gap" {
+  undecided = each(Signal.both_undecided, Signal.only_when_undecided)
+  expect follow_minutes(10m, [(0, :when_true), (4, undecided), (8, :when_true)]).state
+    == :pending(0s, minute(8))
+  expect follow_minutes(10m, [(0, :when_true), (2, undecided), (4, :when_true)]).state
+    == :pending(4m, minute(4))
 }
 
 test "an active alarm stays on through gaps and its hysteresis band" {
-  history = follow_minutes(0s, [(0, :met), (1, :neither), (600, :unknown), (1200, :met)])
+  history = follow_minutes(0s, [
+    (0, :when_true),
+    (1, :both_false),
+    (600, :both_undecided),
+    (1200, :when_true),
+  ])
   expect history == History { episodes: [], state: :active(minute(0)) }
 }
 
 test "an alarm that has cleared needs its whole hold time again" {
-  history = follow_minutes(5m, [(0, :met), (5, :met), (6, :clearing), (7, :met), (11, :met)])
+  history = follow_minutes(5m, [
+    (0, :when_true),
+    (5, :when_true),
+    (6, :clear_true),
+    (7, :when_true),
+    (11, :when_true),
+  ])
   expect history.episodes == [Episode { fired: minute(5), cleared: minute(6) }]
   expect history.state == :pending(4m, minute(11))
 }
@@ -60,7 +84,7 @@ test "with no readings, nothing happens" {
 
 // Follows an alarm that fired at minute 0, and has a clearing time of 10 minutes.
 fn after_firing(readings: [(Int, Signal)]) -> History {
-  follow_minutes(0s, [(0, Signal.met)] + readings, clearing_time: 10m)
+  follow_minutes(0s, [(0, Signal.when_true)] + readings, clearing_time: 10m)
 }
 
 fn still_clearing(counted: Duration, last_met: Int) -> History {
@@ -72,35 +96,41 @@ fn cleared_at(at: Int) -> History {
 }
 
 test "an alarm clears when its clearing time is reached, and not before" {
-  expect after_firing([(1, :clearing), (6, :clearing), (10, :clearing)]) == still_clearing(9m, 10)
-  expect after_firing([(1, :clearing), (6, :clearing), (11, :clearing)]) == cleared_at(11)
+  expect after_firing([(1, :clear_true), (6, :clear_true), (10, :clear_true)])
+    == still_clearing(9m, 10)
+  expect after_firing([(1, :clear_true), (6, :clear_true), (11, :clear_true)]) == cleared_at(11)
 }
 
 test "a reading on which the clearing condition is false starts its count again" {
   expect after_firing([
-    (1, :clearing),
-    (6, :clearing),
-    (7, each(:met, :neither, :not_clearing)),
-    (11, :clearing),
+    (1, :clear_true),
+    (6, :clear_true),
+    (7, each(:when_true, :both_false, :only_when_undecided)),
+    (11, :clear_true),
   ]) == still_clearing(0s, 11)
 }
 
 test "a gap keeps the clearing time that was counted, and adds none" {
-  expect after_firing([(1, :clearing), (6, :clearing), (12, :clearing)]) == still_clearing(5m, 12)
-  expect after_firing([(1, :clearing), (6, :clearing), (600, :clearing), (605, :clearing)])
+  expect after_firing([(1, :clear_true), (6, :clear_true), (12, :clear_true)])
+    == still_clearing(5m, 12)
+  expect after_firing([(1, :clear_true), (6, :clear_true), (600, :clear_true), (605, :clear_true)])
     == cleared_at(605)
 }
 
 test "a clearing time doesn't keep a pending alarm's timer from being reset" {
-  expect follow_minutes(10m, [(0, :met), (5, :met), (6, :clearing)], clearing_time: 10m)
-    == History { episodes: [], state: :idle }
+  expect follow_minutes(
+    10m,
+    [(0, :when_true), (5, :when_true), (6, :clear_true)],
+    clearing_time: 10m,
+  ) == History { episodes: [], state: :idle }
 }
 
-test "an undecided clearing condition is silence to its count" {
-  silent = each(Signal.unknown, Signal.not_met)
-  expect after_firing([(1, :clearing), (6, :clearing), (11, silent)]) == still_clearing(5m, 6)
-  expect after_firing([(1, :clearing), (6, :clearing), (9, silent), (11, :clearing)])
+test "the clearing count ignores a reading on which its condition is undecided" {
+  undecided = each(Signal.both_undecided, Signal.only_clear_undecided)
+  expect after_firing([(1, :clear_true), (6, :clear_true), (11, undecided)])
+    == still_clearing(5m, 6)
+  expect after_firing([(1, :clear_true), (6, :clear_true), (9, undecided), (11, :clear_true)])
     == cleared_at(11)
-  expect after_firing([(1, :clearing), (6, :clearing), (9, silent), (12, :clearing)])
+  expect after_firing([(1, :clear_true), (6, :clear_true), (9, undecided), (12, :clear_true)])
     == still_clearing(5m, 12)
 }
