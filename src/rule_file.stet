@@ -7,15 +7,14 @@ pub data RuleFile {
   declared: List<Name>,
   used: List<Measurement>,  // The conditions' measurements are indexes into this list.
   mentions: List<Name>,     // Every place where a condition uses a measurement.
-  max_gaps: List<MaxGap>,
-  min_peers: List<MinPeers>,
+  max_gaps: List<Given<Duration>>,
+  min_peers: List<Given<Count>>,
   groups: List<Group>,
   alarms: List<Alarm>,
 }
 
-pub data MaxGap { length: Duration, offset: Size }
-
-pub data MinPeers { count: Count, offset: Size }
+// The value of a statement such as `max gap`, and where that value is in the file.
+pub data Given<T> { value: T, offset: Size }
 
 pub data Group { name: Name, inverters: List<Name> }
 
@@ -71,8 +70,8 @@ pub fn parse(source: Str) -> RuleFile {
   }
 
   var input = Parser(source)
-  var declared = List<Name>(), max_gaps = List<MaxGap>(), alarms = List<Alarm>()
-  var min_peers = List<MinPeers>(), groups = List<Group>()
+  var declared = List<Name>(), max_gaps = List<Given<Duration>>(), alarms = List<Alarm>()
+  var min_peers = List<Given<Count>>(), groups = List<Group>()
   while input.offset() < source.size {
     if input.eat_keyword("measurements") {
       loop {
@@ -82,11 +81,11 @@ pub fn parse(source: Str) -> RuleFile {
     } else if input.eat_keyword("max") {
       input.expect_keyword("gap")
       offset = input.offset()
-      max_gaps.push(MaxGap { length: input.duration(), offset })
+      max_gaps.push(Given { value: input.duration(), offset })
     } else if input.eat_keyword("min") {
       input.expect_keyword("peers")
       offset = input.offset()
-      min_peers.push(MinPeers { count: input.count(), offset })
+      min_peers.push(Given { value: input.count(), offset })
     } else if input.eat_keyword("group") {
       groups.push(parse_group(edit input))
     } else if input.eat_keyword("alarm") {

@@ -20,7 +20,7 @@ test "a file with every kind of statement" {
 
   expect file.declared.map(name => name.text) == ["temperature", "voltage", "fan"]
   expect file.used == [:column("temperature"), :column("fan")] and file.mentions.size == 3
-  expect file.max_gaps.map(gap => gap.length) == [90s]
+  expect file.max_gaps.map(gap => gap.value) == [90s]
   expect file.alarms.map(alarm => (alarm.name.text, alarm.hold, alarm.clear is not none))
     == [("hot", 90m, true), ("still", 0s, false)]
 }

@@ -4,7 +4,7 @@ import scan
 import ./condition { Condition, Measurement }
 import ./number { Number }
 import ./parser { Count, Name }
-import ./rule_file { Alarm, Group, MaxGap, RuleFile }
+import ./rule_file { Alarm, Given, Group, RuleFile }
 import ./search
 
 const default_min_peers = 3
@@ -64,15 +64,12 @@ fn checked(take file: RuleFile) -> Rules {
   }
 
   problems.append(reserved_measurements(file.declared))
-  problems.append(repeated_names(file.declared, "measurement"))
-  problems.append(repeated_names(file.alarms.map(alarm => alarm.name), "alarm"))
+  problems.append(declared_twice(file.declared, "measurement"))
+  problems.append(declared_twice(file.alarms.map(alarm => alarm.name), "alarm"))
   problems.append(max_gap_problems(file.max_gaps))
-  problems.append(repeated_names(file.groups.map(group => group.name), "group"))
+  problems.append(declared_twice(file.groups.map(group => group.name), "group"))
   problems.append(listing_problems(file.groups.flat_map(group => group.inverters)))
-  if file.min_peers.get(1) is some(repeat) {
-    problems.push(Problem { offset: repeat.offset, message: "`min peers` is given twice" })
-  }
-
+  problems.append(given_twice(file.min_peers, "min peers"))
   if file.alarms.is_empty() {
     problems.push(Problem { offset: 0, message: "there are no alarms" })
   }
@@ -83,8 +80,8 @@ fn checked(take file: RuleFile) -> Rules {
 
   Rules {
     measurements: file.used,
-    max_gap: file.max_gaps[0].length,
-    min_peers: file.min_peers.first()?.count else default_min_peers,
+    max_gap: file.max_gaps[0].value,
+    min_peers: file.min_peers.first()?.value else default_min_peers,
     groups: file.groups,
     alarms: file.alarms,
   }
@@ -115,42 +112,43 @@ fn reserved_measurements(declared: [Name]) -> List<Problem> {
   })
 }
 
-fn repeated_names(names: [Name], kind: Str) -> List<Problem> {
-  var seen = Set<Text>(), problems = List<Problem>()
+// Returns each use of a name after its first.
+fn repeats_in(names: [Name]) -> List<Name> {
+  var seen = Set<Text>(), repeats = List<Name>()
   for name in names {
-    if seen.has(name.text) {
-      problems.push(Problem {
-        offset: name.offset,
-        message: "{kind} `{name.text}` is declared twice",
-      })
-    }
-
+    if seen.has(name.text) { repeats.push(name) }
     seen.add(name.text)
   }
 
-  problems
+  repeats
+}
+
+fn declared_twice(names: [Name], kind: Str) -> List<Problem> {
+  repeats_in(names)
+    .map(name => Problem { offset: name.offset, message: "{kind} `{name.text}` is declared twice" })
 }
 
 fn listing_problems(inverters: [Name]) -> List<Problem> {
-  var seen = Set<Text>(), problems = List<Problem>()
-  for name in inverters {
-    if name.text.is_empty() {
-      problems.push(Problem { offset: name.offset, message: "an inverter's name can't be empty" })
-    } else if seen.has(name.text) {
-      problems.push(Problem {
-        offset: name.offset,
-        message: "inverter `{printf.replace_control_chars(name.text)}` is listed twice",
-      })
-    }
+  empty = inverters
+    .filter(name => name.text.is_empty())
+    .map(name => Problem { offset: name.offset, message: "an inverter's name can't be empty" })
 
-    seen.add(name.text)
-  }
+  repeated = repeats_in(inverters).filter(name => not name.text.is_empty()).map(name => Problem {
+    offset: name.offset,
+    message: "inverter `{printf.replace_control_chars(name.text)}` is listed twice",
+  })
 
-  problems
+  empty + repeated
+}
+
+// Only the first repeat is reported.
+fn given_twice<T>(values: [Given<T>], statement: Str) -> List<Problem> {
+  repeat = values.get(1) else return []
+  [Problem { offset: repeat.offset, message: "`{statement}` is given twice" }]
 }
 
 // There's no default, since a wrong guess would quietly stop every timer, or count every gap.
-fn max_gap_problems(max_gaps: [MaxGap]) -> List<Problem> {
+fn max_gap_problems(max_gaps: [Given<Duration>]) -> List<Problem> {
   match max_gaps {
     [] => [
       Problem {
@@ -158,9 +156,10 @@ fn max_gap_problems(max_gaps: [MaxGap]) -> List<Problem> {
         message: "say how far apart readings may be, with a line such as `max gap 5m`",
       },
     ]
-    [only] if only.length > 0s => []
-    [only] => [Problem { offset: only.offset, message: "`max gap` has to be more than 0s" }]
-    else => [Problem { offset: max_gaps[1].offset, message: "`max gap` is given twice" }]
+    [only] if only.value <= 0s => [
+      Problem { offset: only.offset, message: "`max gap` has to be more than 0s" },
+    ]
+    else => given_twice(max_gaps, "max gap")
   }
 }
 
@@ -293,10 +292,10 @@ spec fn Rules.are_those_in(self, file: RuleFile) -> Bool {
     and @measurements == file.used
     and @groups == file.groups
     and (if file.min_peers is [given] {
-      @min_peers == given.count
+      @min_peers == given.value
     } else {
       file.min_peers.is_empty() and @min_peers == 3
     })
     and file.max_gaps is [only]
-    and @max_gap == only.length
+    and @max_gap == only.value
 }
