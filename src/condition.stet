@@ -39,12 +39,14 @@ pub table Relation | symbol: Str | if_less: Bool | if_equal: Bool | if_greater: 
   unequal          | "!="        | true          | false          | true
 }
 
-// `offset` is where the condition starts in the rule file, in bytes. A range, such as `a < b < c`,
-// means `a < b and b < c` and has the same form, but the check takes it as one part.
-pub data Condition { offset: Size, form: Form, is_range: Bool = false }
+// `offset` is where the condition starts in the rule file, in bytes.
+pub data Condition { offset: Size, form: Form }
 
+// A range, such as `a < b < c`, holds its comparisons. It means `a < b and b < c`, but the check
+// takes it as one part.
 pub type Form =
   | comparison(Quantity, Relation, Quantity)
+  | range(List<Condition>)
   | negation(Condition)
   | all(List<Condition>)
   | any(List<Condition>)
@@ -103,7 +105,7 @@ pub fn Condition.truth(self, values: [Number?]) -> Truth {
       if relation.holds(a, b) { :yes } else { :no }
     }
     :negation(inner) => opposite(inner.truth(values))
-    :all(parts) => joined_truth(parts, values, decisive: :no)
+    :range(parts) | :all(parts) => joined_truth(parts, values, decisive: :no)
     :any(parts) => joined_truth(parts, values, decisive: :yes)
   }
 }
@@ -137,7 +139,7 @@ pub fn Condition.uses_measurement(self, index: Size) -> Bool {
   match @form {
     :comparison(left, _, right) => left.uses_measurement(index) or right.uses_measurement(index)
     :negation(inner) => inner.uses_measurement(index)
-    :all(parts) | :any(parts) => parts.any(part => part.uses_measurement(index))
+    :range(parts) | :all(parts) | :any(parts) => parts.any(part => part.uses_measurement(index))
   }
 }
 
@@ -163,7 +165,7 @@ pub spec fn Condition.is_surely(self, answer: Bool, values: [Number?]) -> Bool {
       and right.meaning(values) is some(b)
       and relation.meaning(a, b) == answer
     :negation(inner) => inner.is_surely(not answer, values)
-    :all(parts) => if answer {
+    :range(parts) | :all(parts) => if answer {
       every part in parts { part.is_surely(true, values) }
     } else {
       any part in parts { part.is_surely(false, values) }
@@ -182,7 +184,7 @@ pub proof fn has_one_answer(whole: Condition) {
   }
 
   if whole.form is :negation(inner) { has_one_answer(inner) }
-  if whole.form is :all(parts) | :any(parts) {
+  if whole.form is :range(parts) | :all(parts) | :any(parts) {
     prove every part in parts {
       every values: List<Number?> {
         not (part.is_surely(true, values) and part.is_surely(false, values))
@@ -239,7 +241,7 @@ pub spec fn Condition.refers_to(self, index: Int) -> Bool {
   match @form {
     :comparison(left, _, right) => left.refers_to(index) or right.refers_to(index)
     :negation(inner) => inner.refers_to(index)
-    :all(parts) | :any(parts) => any part in parts { part.refers_to(index) }
+    :range(parts) | :all(parts) | :any(parts) => any part in parts { part.refers_to(index) }
   }
 }
 
@@ -266,7 +268,7 @@ pub proof fn same_answers(whole: Condition, a: [Number?], b: [Number?]) {
       same_meaning(right, a, b)
     }
     :negation(inner) => same_answers(inner, a, b)
-    :all(parts) | :any(parts) => {
+    :range(parts) | :all(parts) | :any(parts) => {
       prove every part in parts {
         every answer: Bool { part.is_surely(answer, a) == part.is_surely(answer, b) }
       } by {

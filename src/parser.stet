@@ -182,7 +182,7 @@ fn Parser.comparison(edit self) -> Term {
   match links {
     [] => left
     [only] => :condition(only)
-    else => :condition(Condition { offset, form: :all(links), is_range: true })
+    else => :condition(Condition { offset, form: :range(links) })
   }
 }
 

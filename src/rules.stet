@@ -211,13 +211,12 @@ fn fixed_parts(alarm: Alarm, whole: Condition, measurement_count: Size) -> List<
   }
 
   inside: List<Problem> = match whole.form {
-    :comparison(..) => []
-    :all(_) if whole.is_range => []
+    :comparison(..) | :range(_) => []
     :negation(inner) => fixed_parts(alarm, inner, measurement_count)
     :all(parts) | :any(parts) => parts.flat_map(part => fixed_parts(alarm, part, measurement_count))
   }
 
-  prove if inside.is_empty() and not whole.is_range and whole.form is :all(parts) | :any(parts) {
+  prove if inside.is_empty() and whole.form is :all(parts) | :any(parts) {
     every part in parts {
       every each in parts_of(part) { may_go_either_way(each, measurement_count) }
     }
@@ -279,9 +278,8 @@ spec fn parts_in(alarm: Alarm) -> [Condition] {
 }
 
 spec fn parts_of(whole: Condition) -> [Condition] {
-  if whole.is_range { return [whole] }
   match whole.form {
-    :comparison(..) => [whole]
+    :comparison(..) | :range(_) => [whole]
     :negation(inner) => [whole] + parts_of(inner)
     :all(parts) | :any(parts) => [whole] + parts.flat_map(part => parts_of(part))
   }

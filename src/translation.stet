@@ -93,7 +93,7 @@ fn Translator.formula(edit self, written: Condition, is_negated: Bool) -> Formul
 
   match written.form {
     :negation(inner) => @formula(inner, not is_negated)
-    :all(parts) | :any(parts) => {
+    :range(parts) | :all(parts) | :any(parts) => {
       var formulas = List<Formula>()
       for at, part in parts {
         invariant @extends(old self) and formulas.size == at
@@ -110,7 +110,7 @@ fn Translator.formula(edit self, written: Condition, is_negated: Bool) -> Formul
         formulas.push(@formula(part, is_negated))
       }
 
-      if (written.form is :all(_)) != is_negated { :all(formulas) } else { :any(formulas) }
+      if (written.form is :any(_)) != is_negated { :any(formulas) } else { :all(formulas) }
     }
     :comparison(left, relation, right) => {
       // A comparison that always divides by zero is never true, and nor is its negation.
