@@ -60,7 +60,7 @@ fn checked(take file: RuleFile) -> Rules {
 
   // A misspelled name would make its thresholds look unrelated to the others.
   if problems.is_empty() {
-    problems = file.alarms.flat_map(alarm => contradictions(alarm, file.used))
+    problems = file.alarms.flat_map(alarm => problems_with(alarm, file.used))
   }
 
   problems.append(reserved_measurements(file.declared))
@@ -163,18 +163,18 @@ fn max_gap_problems(max_gaps: [Given<Duration>]) -> List<Problem> {
   }
 }
 
-fn contradictions(alarm: Alarm, measurements: [Measurement]) -> List<Problem> {
+fn problems_with(alarm: Alarm, measurements: [Measurement]) -> List<Problem> {
   claim if result.is_empty() { never_fires_and_clears(alarm) }
   claim if result.is_empty() {
     every part in parts_in(alarm) { may_go_either_way(part, measurements.size) }
   }
 
-  var problems = fixed_parts(alarm, alarm.when, measurements.size)
+  var flawed = flawed_parts(alarm.when, measurements.size, is_whole: true)
   if alarm.clear is some(clear) {
-    problems.append(fixed_parts(alarm, clear, measurements.size))
+    flawed.append(flawed_parts(clear, measurements.size, is_whole: true))
   }
 
-  if not problems.is_empty() { return problems }
+  if not flawed.is_empty() { return flawed.map(part => part.problem_in(alarm)) }
 
   clear = alarm.clear else {
     proof condition.has_one_answer(alarm.when)
@@ -189,10 +189,10 @@ fn contradictions(alarm: Alarm, measurements: [Measurement]) -> List<Problem> {
     :unsure => "one reading might both fire and clear it. Compare the same product or ratio in both conditions, with thresholds that don't overlap"
   }
 
-  [problem_in(alarm, clear.offset, message)]
+  [contradiction(alarm, clear.offset, message)]
 }
 
-fn problem_in(alarm: Alarm, offset: Size, message: Str) -> Problem {
+fn contradiction(alarm: Alarm, offset: Size, message: Str) -> Problem {
   Problem { offset, message: "alarm `{alarm.name.text}` contradicts itself: {message}" }
 }
 
@@ -203,20 +203,27 @@ fn too_hard(alarm: Alarm, offset: Size) -> Problem {
   }
 }
 
-// Reports the smallest parts that are never true, or always true. One side of an `or` or an `and`
-// counts, since the alarm would quietly miss what that side was meant to catch, or to rule out.
-fn fixed_parts(alarm: Alarm, whole: Condition, measurement_count: Size) -> List<Problem> {
+// Why one part of a condition is rejected on its own.
+type Flaw = never_true | always_true | too_hard
+
+// `is_whole` is true if the part is all of a `when` or a `clear when`.
+data FlawedPart { offset: Size, flaw: Flaw, is_whole: Bool }
+
+// Returns the smallest parts that have a flaw. One side of an `or` or an `and` counts, since the
+// alarm would quietly miss what that side was meant to catch, or to rule out.
+fn flawed_parts(written: Condition, measurement_count: Size, is_whole: Bool) -> List<FlawedPart> {
   claim if result.is_empty() {
-    every part in parts_of(whole) { may_go_either_way(part, measurement_count) }
+    every part in parts_of(written) { may_go_either_way(part, measurement_count) }
   }
 
-  inside: List<Problem> = match whole.form {
+  inside: List<FlawedPart> = match written.form {
     :comparison(..) | :range(_) => []
-    :negation(inner) => fixed_parts(alarm, inner, measurement_count)
-    :all(parts) | :any(parts) => parts.flat_map(part => fixed_parts(alarm, part, measurement_count))
+    :negation(inner) => flawed_parts(inner, measurement_count, is_whole: false)
+    :all(parts) | :any(parts) =>
+      parts.flat_map(part => flawed_parts(part, measurement_count, is_whole: false))
   }
 
-  prove if inside.is_empty() and whole.form is :all(parts) | :any(parts) {
+  prove if inside.is_empty() and written.form is :all(parts) | :any(parts) {
     every part in parts {
       every each in parts_of(part) { may_go_either_way(each, measurement_count) }
     }
@@ -224,24 +231,31 @@ fn fixed_parts(alarm: Alarm, whole: Condition, measurement_count: Size) -> List<
 
   if not inside.is_empty() { return inside }
 
-  match search.reading_that_meets([whole], measurement_count) {
+  flaw = flaw_of(written, measurement_count) else return []
+  [FlawedPart { offset: written.offset, flaw, is_whole }]
+}
+
+fn flaw_of(part: Condition, measurement_count: Size) -> Flaw? {
+  match search.reading_that_meets([part], measurement_count) {
     :example(_) | :unsure => {}
-    :impossible => return [problem_in(alarm, whole.offset, "this condition can never be true")]
-    :too_hard => return [too_hard(alarm, whole.offset)]
+    :impossible => return :never_true
+    :too_hard => return :too_hard
   }
 
-  match search.reading_that_breaks(whole, measurement_count) {
-    :example(_) | :unsure => []
-    :impossible => {
-      harm = if alarm.clear is none and whole == alarm.when {
-        ", so it would never clear"
-      } else {
-        ""
-      }
+  match search.reading_that_breaks(part, measurement_count) {
+    :example(_) | :unsure => none
+    :impossible => :always_true
+    :too_hard => :too_hard
+  }
+}
 
-      [problem_in(alarm, whole.offset, "this condition is always true{harm}")]
-    }
-    :too_hard => [too_hard(alarm, whole.offset)]
+fn FlawedPart.problem_in(self, alarm: Alarm) -> Problem {
+  match @flaw {
+    :never_true => contradiction(alarm, @offset, "this condition can never be true")
+    :always_true if @is_whole and alarm.clear is none =>
+      contradiction(alarm, @offset, "this condition is always true, so it would never clear")
+    :always_true => contradiction(alarm, @offset, "this condition is always true")
+    :too_hard => too_hard(alarm, @offset)
   }
 }
 
