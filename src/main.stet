@@ -111,7 +111,7 @@ fn run(rules_file: cli.File, readings_file: cli.FileOrDash, options: RunOptions)
   checked = load_rules(rules_file)
   max_gap = options.max_gap else checked.max_gap
   var input = load_readings(readings_file, checked.measurements)
-  peers.fill_in(edit input.inverters, checked, max_gap)
+  peers.fill_in_medians(edit input.inverters, checked, max_gap)
   Console.print(report.write(checked, input, max_gap))
 }
 

@@ -11,7 +11,7 @@ import ./rules { Rules }
 type Medians = List<List<Number?>>
 
 // Puts each `peers(…)` in the place that every reading has kept for it.
-pub fn fill_in(edit inverters: List<Inverter>, checked: Rules, max_gap: Duration) {
+pub fn fill_in_medians(edit inverters: List<Inverter>, checked: Rules, max_gap: Duration) {
   claim are_filled_in(inverters, old inverters, checked, max_gap)
 
   limits = Limits { max_gap, min_peers: checked.min_peers }
@@ -165,7 +165,7 @@ fn visits_to(inverters: [Inverter], members: [Size]) -> List<Visit> {
   visits
 }
 
-// The rest of this file says what `fill_in` has to do.
+// The rest of this file says what `fill_in_medians` has to do.
 
 // The readings are those that were loaded, but for each `peers(…)`, which is now the median.
 pub spec fn are_filled_in(

@@ -76,6 +76,6 @@ test "each reading gets the medians that a plain search finds, and keeps its own
     }
   }
 
-  fill_in(edit inverters, rules_for(farm, min_peers), limits.max_gap)
+  fill_in_medians(edit inverters, rules_for(farm, min_peers), limits.max_gap)
   expect inverters == expected
 }

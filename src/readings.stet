@@ -5,7 +5,7 @@ import ./condition { Measurement }
 import ./number { Number }
 
 // `values` has an entry for each measurement that was asked for, which is none for an empty cell.
-// A `peers(…)` has no cell, and is none until `peers.fill_in` has run.
+// A `peers(…)` has no cell, and is none until `peers.fill_in_medians` has run.
 pub data Reading { time: Moment, values: List<Number?>, line: Int }
 
 pub data Inverter { name: Text, readings: List<Reading> }
@@ -177,9 +177,7 @@ fn parse_row(
 
 fn parse_time(written: Str, line: Int) -> Moment {
   // `time.parse` would take a leap second for the second after it, and so reorder the readings.
-  minute = written.first_bytes("2027-06-01T12:00".size)
-  has_seconds = written.bytes[minute.size..] is [':', '0'..='5', '0'..='9', ..]
-  if not has_seconds and time.parse("{minute}:00Z") is not none {
+  if has_bad_seconds(written) {
     fail BadReadings {
       line,
       message: "`{written}` can't be used: a time needs seconds from 00 to 59, as in 2027-06-01T12:00:00Z",
@@ -190,6 +188,19 @@ fn parse_time(written: Str, line: Int) -> Moment {
     line,
     message: "`{written}` isn't a time with a zone, such as 2027-06-01T12:00:00Z or 2027-06-01 14:00:00+02:00",
   }
+}
+
+// Each field of a time has a fixed width, so its seconds always start at the same place.
+const bytes_before_seconds = "YYYY-MM-DDThh:mm".size
+
+// Says whether a time is sound as far as its minute, but doesn't go on with seconds from 00 to 59.
+fn has_bad_seconds(written: Str) -> Bool {
+  minute = written.first_bytes(bytes_before_seconds)
+  if written.bytes[minute.size..] is [':', '0'..='5', '0'..='9', ..] { return false }
+
+  // Text such as `1811851200` has no seconds there either, but that isn't what's wrong with it. The
+  // parser only takes a whole time, so to try the minute alone, give it good seconds and a zone.
+  time.parse("{minute}:00Z") is not none
 }
 
 fn parse_value(cell: Str, measurement: Measurement, line: Int) -> Number? {
@@ -217,7 +228,7 @@ fn in_order(take readings: List<Reading>, measurements: [Measurement]) -> List<R
     invariant at == 0 or merged.last()?.time == sorted[at - 1].time
 
     if edit merged.last() is some(previous) and previous.time == reading.time {
-      fill_in(edit previous.values, reading, measurements)
+      merge_values(edit previous.values, reading, measurements)
     } else {
       merged.push(reading)
     }
@@ -234,7 +245,7 @@ fn in_order(take readings: List<Reading>, measurements: [Measurement]) -> List<R
 }
 
 // If two rows disagree, choosing either would make the answer depend on the order of the rows.
-fn fill_in(edit values: List<Number?>, repeat: Reading, measurements: [Measurement]) {
+fn merge_values(edit values: List<Number?>, repeat: Reading, measurements: [Measurement]) {
   claim fails == disagree(old values, repeat.values)
   claim if succeeds {
     every index: Size {
