@@ -2,7 +2,7 @@
 import ./condition { Truth }
 import ./readings { Reading }
 import ./rule_file { Alarm }
-import ./timer { History, Sample, Signal, Timing }
+import ./timer { History, Observation, Signal, Timing }
 
 // `skipped` counts the readings that this alarm's hold timer ignored.
 pub data Outcome { history: History, skipped: Size }
@@ -10,16 +10,16 @@ pub data Outcome { history: History, skipped: Size }
 pub fn outcome(alarm: Alarm, series: [Reading], max_gap: Duration) -> Outcome {
   claim is_outcome_of(result, alarm, series, max_gap)
 
-  samples =
-    series.map(reading => Sample { time: reading.time, signal: signal_from(alarm, reading) })
-  prove samples == samples_in(alarm, series)
+  observations =
+    series.map(reading => Observation { time: reading.time, signal: signal_from(alarm, reading) })
+  prove observations == observations_in(alarm, series)
   Outcome {
-    history: timer.follow(samples, Timing {
+    history: timer.follow(observations, Timing {
       hold: alarm.hold,
       clearing_time: alarm.clearing_time,
       max_gap,
     }),
-    skipped: samples.count(sample => sample.signal.is_skipped),
+    skipped: observations.count(observation => observation.signal.is_skipped),
   }
 }
 
@@ -75,9 +75,9 @@ pub spec fn is_outcome_of(
   series: [Reading],
   max_gap: Duration,
 ) -> Bool {
-  (samples, timing) = (samples_in(alarm, series), timing_of(alarm, max_gap))
-  found.history.episodes == timer.episodes_in(samples, timing)
-    and timer.is_state_after(found.history.state, samples, timing)
+  (observations, timing) = (observations_in(alarm, series), timing_of(alarm, max_gap))
+  found.history.episodes == timer.episodes_in(observations, timing)
+    and timer.is_state_after(found.history.state, observations, timing)
     and found.skipped == skipped_in(alarm, series)
 }
 
@@ -98,12 +98,12 @@ spec fn signal_in(alarm: Alarm, reading: Reading) -> Signal {
   }
 }
 
-pub spec fn samples_in(alarm: Alarm, series: [Reading]) -> [Sample] {
-  series.map(reading => Sample { time: reading.time, signal: signal_in(alarm, reading) })
+pub spec fn observations_in(alarm: Alarm, series: [Reading]) -> [Observation] {
+  series.map(reading => Observation { time: reading.time, signal: signal_in(alarm, reading) })
 }
 
 pub spec fn skipped_in(alarm: Alarm, series: [Reading]) -> Int {
-  samples_in(alarm, series).count(sample => counts_as_skipped(sample.signal))
+  observations_in(alarm, series).count(observation => counts_as_skipped(observation.signal))
 }
 
 // A reading is skipped if `when` is undecided, and the clearing condition isn't true.

@@ -207,12 +207,12 @@ pub proof fn other_alarms_are_left_alone(
 ) {
   require are_filled_in(filled, loaded, checked, max_gap), own < loaded.size
   require not alarm.refers_to_peers(checked.measurements)
-  claim evaluate.samples_in(alarm, filled[own].readings)
-    == evaluate.samples_in(alarm, loaded[own].readings)
+  claim evaluate.observations_in(alarm, filled[own].readings)
+    == evaluate.observations_in(alarm, loaded[own].readings)
 
   (after, before) = (filled[own].readings, loaded[own].readings)
   prove every at in 0..after.size {
-    evaluate.samples_in(alarm, after)[at] == evaluate.samples_in(alarm, before)[at]
+    evaluate.observations_in(alarm, after)[at] == evaluate.observations_in(alarm, before)[at]
   } by {
     condition.same_answers(alarm.when, after[at].values, before[at].values)
     if alarm.clear is some(clear) {

@@ -308,16 +308,16 @@ spec fn all_firings_of(alarm: Alarm, inverters: [Inverter], max_gap: Duration) -
 
 // These depend on no other alarm, and on other inverters only through the readings' `peers(…)`.
 spec fn firings_of(alarm: Alarm, inverter: Inverter, max_gap: Duration) -> [Firing] {
-  samples = evaluate.samples_in(alarm, inverter.readings)
+  observations = evaluate.observations_in(alarm, inverter.readings)
   timing = evaluate.timing_of(alarm, max_gap)
-  ended = timer.episodes_in(samples, timing).map(episode => Firing {
+  ended = timer.episodes_in(observations, timing).map(episode => Firing {
     inverter: inverter.name,
     alarm: alarm.name.text,
     fired: episode.fired,
     cleared: episode.cleared,
   })
 
-  fired = timer.on_since(samples, timing) else return ended
+  fired = timer.on_since(observations, timing) else return ended
   ended + [Firing { inverter: inverter.name, alarm: alarm.name.text, fired, cleared: none }]
 }
 
@@ -351,22 +351,22 @@ spec fn status_of(alarm: Alarm, inverter: Inverter, max_gap: Duration) -> [Note]
 }
 
 spec fn undecided_on(alarm: Alarm, inverter: Inverter, max_gap: Duration) -> [Note] {
-  samples = evaluate.samples_in(alarm, inverter.readings)
-  if timer.on_since(samples, evaluate.timing_of(alarm, max_gap)) is none { return [] }
+  observations = evaluate.observations_in(alarm, inverter.readings)
+  if timer.on_since(observations, evaluate.timing_of(alarm, max_gap)) is none { return [] }
   since = evaluate.undecided_since(alarm, inverter.readings) else return []
   [Note.undecided(alarm.name.text, InverterName(inverter.name), since)]
 }
 
 spec fn waits_on(alarm: Alarm, inverter: Inverter, max_gap: Duration) -> [Note] {
-  samples = evaluate.samples_in(alarm, inverter.readings)
+  observations = evaluate.observations_in(alarm, inverter.readings)
   timing = evaluate.timing_of(alarm, max_gap)
-  if timer.clearing_for(samples, timing) is some(counted) {
+  if timer.clearing_for(observations, timing) is some(counted) {
     return [
       Note.clearing(alarm.name.text, InverterName(inverter.name), counted, alarm.clearing_time),
     ]
   }
 
-  counted = timer.pending_for(samples, timing) else return []
+  counted = timer.pending_for(observations, timing) else return []
   [Note.pending(alarm.name.text, InverterName(inverter.name), counted, alarm.hold)]
 }
 

@@ -14,7 +14,8 @@ pub table Signal       | is_skipped: Bool | leaves_clearing_undecided: Bool {
   both_undecided       | true             | true
 }
 
-pub data Sample { time: Moment, signal: Signal }
+// What one reading says about an alarm, and when.
+pub data Observation { time: Moment, signal: Signal }
 
 pub data Timing { hold: Duration, clearing_time: Duration, max_gap: Duration }
 
@@ -34,40 +35,40 @@ pub fn State.fired(self) -> Moment? {
 }
 
 // Returns an alarm's state after one more reading.
-pub fn step(state: State, sample: Sample, timing: Timing) -> State {
+pub fn step(state: State, observation: Observation, timing: Timing) -> State {
   // A gap pauses the timer: what was counted is kept, nothing is added, and nothing fires.
   claim if state is :pending(counted, last_met) and counted < timing.hold {
-    if sample.signal is :when_true and sample.time - last_met > timing.max_gap {
-      result == :pending(counted, sample.time)
+    if observation.signal is :when_true and observation.time - last_met > timing.max_gap {
+      result == :pending(counted, observation.time)
     }
   }
 
   // It pauses the count toward clearing in the same way, so nothing clears either.
   claim if state is :clearing(fired, counted, last_met) and counted < timing.clearing_time {
-    if sample.signal is :clear_true and sample.time - last_met > timing.max_gap {
-      result == :clearing(fired, counted, sample.time)
+    if observation.signal is :clear_true and observation.time - last_met > timing.max_gap {
+      result == :clearing(fired, counted, observation.time)
     }
   }
 
   // An alarm that's on keeps its firing time, and only its clearing condition can turn it off.
   claim if state.fired() is some(fired) {
-    result.fired() == fired or (sample.signal is :clear_true and result is :idle)
+    result.fired() == fired or (observation.signal is :clear_true and result is :idle)
   }
 
   // With no clearing time, the first reading that meets that condition does.
   claim if state is :active(_) and timing.clearing_time == 0s {
-    result == if sample.signal is :clear_true { :idle } else { state }
+    result == if observation.signal is :clear_true { :idle } else { state }
   }
 
   // Only a reading that meets the condition fires an alarm.
   claim if state.fired() is none and result.fired() is some(fired) {
-    sample.signal is :when_true and fired == sample.time
+    observation.signal is :when_true and fired == observation.time
   }
 
-  claim if sample.signal is :both_undecided { result == state }
+  claim if observation.signal is :both_undecided { result == state }
 
-  now = sample.time
-  match (state, sample.signal) {
+  now = observation.time
+  match (state, observation.signal) {
     (_, :both_undecided)
       | (:idle | :pending(..), :only_when_undecided)
       | (:active(_) | :clearing(..), :only_clear_undecided) => state
@@ -107,15 +108,15 @@ pub data Episode { fired: Moment, cleared: Moment }
 pub data History { episodes: List<Episode>, state: State }
 
 // Follows an alarm through all of an inverter's readings, which have to be in order of time.
-pub fn follow(samples: [Sample], timing: Timing) -> History {
-  require every i in 1..samples.size { samples[i - 1].time < samples[i].time }
+pub fn follow(observations: [Observation], timing: Timing) -> History {
+  require every i in 1..observations.size { observations[i - 1].time < observations[i].time }
 
-  claim is_state_after(result.state, samples, timing)
-  claim result.episodes == episodes_in(samples, timing)
+  claim is_state_after(result.state, observations, timing)
+  claim result.episodes == episodes_in(observations, timing)
 
   // Whatever the gaps are, no alarm fires before its hold time has passed on the clock.
-  claim if result.state.fired() is some(fired) { is_late_enough(fired, samples, timing) }
-  claim every episode in result.episodes { is_late_enough(episode.fired, samples, timing) }
+  claim if result.state.fired() is some(fired) { is_late_enough(fired, observations, timing) }
+  claim every episode in result.episodes { is_late_enough(episode.fired, observations, timing) }
 
   // An alarm clears after it fired, and is never on twice at once.
   claim every episode in result.episodes { episode.fired < episode.cleared }
@@ -124,33 +125,37 @@ pub fn follow(samples: [Sample], timing: Timing) -> History {
   }
 
   var episodes = List<Episode>(), state = State.idle
-  for at, sample in samples {
+  for at, observation in observations {
     // The state is all that the timer needs to remember of the readings so far.
-    invariant is_state_after(state, samples[..at], timing)
+    invariant is_state_after(state, observations[..at], timing)
 
     invariant if state is :pending(counted, last_met) {
-      at > 0 and last_met <= samples[at - 1].time and counted <= last_met - samples[0].time
+      at > 0
+        and last_met <= observations[at - 1].time
+        and counted <= last_met - observations[0].time
     }
 
-    invariant if state is :clearing(_, _, last_met) { at > 0 and last_met <= samples[at - 1].time }
+    invariant if state is :clearing(_, _, last_met) {
+      at > 0 and last_met <= observations[at - 1].time
+    }
 
     invariant if state.fired() is some(fired) {
-      at > 0 and fired <= samples[at - 1].time and is_late_enough(fired, samples, timing)
+      at > 0 and fired <= observations[at - 1].time and is_late_enough(fired, observations, timing)
     }
 
     invariant every episode in episodes {
       at > 0
-        and episode.fired < episode.cleared <= samples[at - 1].time
-        and is_late_enough(episode.fired, samples, timing)
+        and episode.fired < episode.cleared <= observations[at - 1].time
+        and is_late_enough(episode.fired, observations, timing)
     }
 
     invariant if state.fired() is some(fired) {
       every episode in episodes { episode.cleared < fired }
     }
 
-    next = step(state, sample, timing)
+    next = step(state, observation, timing)
     if state.fired() is some(fired) and next.fired() is none {
-      episodes.push(Episode { fired, cleared: sample.time })
+      episodes.push(Episode { fired, cleared: observation.time })
     }
 
     state = next
@@ -170,19 +175,19 @@ spec fn says_nothing_of(wanted: Signal, signal: Signal) -> Bool {
 }
 
 // The latest reading that said anything about a condition.
-spec fn last_known(samples: [Sample], wanted: Signal) -> Sample? {
-  last = try samples.last()
+spec fn last_known(observations: [Observation], wanted: Signal) -> Observation? {
+  last = try observations.last()
   if says_nothing_of(wanted, last.signal) {
-    last_known(samples[..samples.size - 1], wanted)
+    last_known(observations[..observations.size - 1], wanted)
   } else {
     last
   }
 }
 
 // How many microseconds a condition has lasted for since it was last false, leaving out gaps.
-spec fn lasted(samples: [Sample], wanted: Signal, max_gap: Duration) -> Int {
-  last = samples.last() else return 0
-  earlier = samples[..samples.size - 1]
+spec fn lasted(observations: [Observation], wanted: Signal, max_gap: Duration) -> Int {
+  last = observations.last() else return 0
+  earlier = observations[..observations.size - 1]
   if says_nothing_of(wanted, last.signal) { return lasted(earlier, wanted, max_gap) }
   previous = last_known(earlier, wanted) else return 0
   if last.signal != wanted or previous.signal != wanted { return 0 }
@@ -192,20 +197,20 @@ spec fn lasted(samples: [Sample], wanted: Signal, max_gap: Duration) -> Int {
 }
 
 // Whether the last of these readings clears an alarm that's on.
-spec fn clears(samples: [Sample], timing: Timing) -> Bool {
-  samples.last() is some(last)
+spec fn clears(observations: [Observation], timing: Timing) -> Bool {
+  observations.last() is some(last)
     and last.signal is :clear_true
-    and lasted(samples, :clear_true, timing.max_gap) >= timing.clearing_time.micros()
+    and lasted(observations, :clear_true, timing.max_gap) >= timing.clearing_time.micros()
 }
 
 // When the alarm fired, if it's on after these readings.
-pub spec fn on_since(samples: [Sample], timing: Timing) -> Moment? {
-  last = try samples.last()
-  if clears(samples, timing) { return none }
-  if on_since(samples[..samples.size - 1], timing) is some(fired) { return fired }
+pub spec fn on_since(observations: [Observation], timing: Timing) -> Moment? {
+  last = try observations.last()
+  if clears(observations, timing) { return none }
+  if on_since(observations[..observations.size - 1], timing) is some(fired) { return fired }
 
   if last.signal is :when_true
-      and lasted(samples, :when_true, timing.max_gap) >= timing.hold.micros() {
+      and lasted(observations, :when_true, timing.max_gap) >= timing.hold.micros() {
     last.time
   } else {
     none
@@ -213,109 +218,115 @@ pub spec fn on_since(samples: [Sample], timing: Timing) -> Moment? {
 }
 
 // How much of the hold time has been counted, if the alarm is waiting for the rest.
-pub spec fn pending_for(samples: [Sample], timing: Timing) -> Duration? {
-  if on_since(samples, timing) is not none
-      or (try last_known(samples, :when_true)).signal is not :when_true {
+pub spec fn pending_for(observations: [Observation], timing: Timing) -> Duration? {
+  if on_since(observations, timing) is not none
+      or (try last_known(observations, :when_true)).signal is not :when_true {
     return none
   }
 
-  Duration.checked_from_micros(try Int.of(lasted(samples, :when_true, timing.max_gap)))
+  Duration.checked_from_micros(try Int.of(lasted(observations, :when_true, timing.max_gap)))
 }
 
 // How much of the clearing time has been counted, if the alarm is on and waiting for the rest.
-pub spec fn clearing_for(samples: [Sample], timing: Timing) -> Duration? {
-  if on_since(samples, timing) is none
-      or (try last_known(samples, :clear_true)).signal is not :clear_true {
+pub spec fn clearing_for(observations: [Observation], timing: Timing) -> Duration? {
+  if on_since(observations, timing) is none
+      or (try last_known(observations, :clear_true)).signal is not :clear_true {
     return none
   }
 
-  Duration.checked_from_micros(try Int.of(lasted(samples, :clear_true, timing.max_gap)))
+  Duration.checked_from_micros(try Int.of(lasted(observations, :clear_true, timing.max_gap)))
 }
 
-pub spec fn episodes_in(samples: [Sample], timing: Timing) -> [Episode] {
-  last = samples.last() else return []
-  earlier = samples[..samples.size - 1]
-  if clears(samples, timing) and on_since(earlier, timing) is some(fired) {
+pub spec fn episodes_in(observations: [Observation], timing: Timing) -> [Episode] {
+  last = observations.last() else return []
+  earlier = observations[..observations.size - 1]
+  if clears(observations, timing) and on_since(earlier, timing) is some(fired) {
     episodes_in(earlier, timing) + [Episode { fired, cleared: last.time }]
   } else {
     episodes_in(earlier, timing)
   }
 }
 
-pub spec fn is_state_after(state: State, samples: [Sample], timing: Timing) -> Bool {
-  match on_since(samples, timing) {
-    none => is_off_after(state, samples, timing)
-    some(fired) => state.fired() == fired and is_on_after(state, samples, timing)
+pub spec fn is_state_after(state: State, observations: [Observation], timing: Timing) -> Bool {
+  match on_since(observations, timing) {
+    none => is_off_after(state, observations, timing)
+    some(fired) => state.fired() == fired and is_on_after(state, observations, timing)
   }
 }
 
-spec fn is_off_after(state: State, samples: [Sample], timing: Timing) -> Bool {
-  known = last_known(samples, :when_true) else return state is :idle
+spec fn is_off_after(state: State, observations: [Observation], timing: Timing) -> Bool {
+  known = last_known(observations, :when_true) else return state is :idle
   if known.signal is not :when_true { return state is :idle }
 
   state is :pending(counted, last_met)
-    and counted.micros() == lasted(samples, :when_true, timing.max_gap)
+    and counted.micros() == lasted(observations, :when_true, timing.max_gap)
     and 0s <= counted < timing.hold
     and last_met == known.time
 }
 
-spec fn is_on_after(state: State, samples: [Sample], timing: Timing) -> Bool {
-  known = last_known(samples, :clear_true) else return state is :active(_)
+spec fn is_on_after(state: State, observations: [Observation], timing: Timing) -> Bool {
+  known = last_known(observations, :clear_true) else return state is :active(_)
   if known.signal is not :clear_true { return state is :active(_) }
 
   state is :clearing(_, counted, last_met)
-    and counted.micros() == lasted(samples, :clear_true, timing.max_gap)
+    and counted.micros() == lasted(observations, :clear_true, timing.max_gap)
     and 0s <= counted < timing.clearing_time
     and last_met == known.time
 }
 
-spec fn is_late_enough(fired: Moment, samples: [Sample], timing: Timing) -> Bool {
-  samples.first() is some(first) and fired - first.time >= timing.hold
+spec fn is_late_enough(fired: Moment, observations: [Observation], timing: Timing) -> Bool {
+  observations.first() is some(first) and fired - first.time >= timing.hold
 }
 
 // A short spell of good readings never turns an alarm off. Whatever the gaps are, more than the
 // clearing time has passed on the clock since each reading that ruled out clearing.
-pub proof fn never_clears_early(samples: [Sample], timing: Timing) {
-  require samples.size > 0, every i in 1..samples.size { samples[i - 1].time < samples[i].time }
-  require on_since(samples[..samples.size - 1], timing) is not none,
-    on_since(samples, timing) is none
-  claim every sample in samples {
-    if sample.signal is :when_true | :both_false | :only_when_undecided {
-      samples[samples.size - 1].time - sample.time > timing.clearing_time
+pub proof fn never_clears_early(observations: [Observation], timing: Timing) {
+  require observations.size > 0,
+    every i in 1..observations.size { observations[i - 1].time < observations[i].time }
+  require on_since(observations[..observations.size - 1], timing) is not none,
+    on_since(observations, timing) is none
+  claim every observation in observations {
+    if observation.signal is :when_true | :both_false | :only_when_undecided {
+      observations[observations.size - 1].time - observation.time > timing.clearing_time
     }
   }
 
-  count_fits_the_clock(samples, timing.max_gap)
+  count_fits_the_clock(observations, timing.max_gap)
 }
 
-proof fn count_fits_the_clock(samples: [Sample], max_gap: Duration) {
-  require every i in 1..samples.size { samples[i - 1].time < samples[i].time }
-  claim lasted(samples, :clear_true, max_gap) >= 0
-  claim every sample in samples { sample.time <= samples[samples.size - 1].time }
-  claim if last_known(samples, :clear_true) is some(known) and known.signal is :clear_true {
-    known.time <= samples[samples.size - 1].time and every sample in samples {
-      if sample.signal is :when_true | :both_false | :only_when_undecided {
-        lasted(samples, :clear_true, max_gap) < known.time.micros() - sample.time.micros()
+proof fn count_fits_the_clock(observations: [Observation], max_gap: Duration) {
+  require every i in 1..observations.size { observations[i - 1].time < observations[i].time }
+  claim lasted(observations, :clear_true, max_gap) >= 0
+  claim every observation in observations {
+    observation.time <= observations[observations.size - 1].time
+  }
+
+  claim if last_known(observations, :clear_true) is some(known) and known.signal is :clear_true {
+    known.time <= observations[observations.size - 1].time and every observation in observations {
+      if observation.signal is :when_true | :both_false | :only_when_undecided {
+        lasted(observations, :clear_true, max_gap) < known.time.micros() - observation.time.micros()
       }
     }
   }
 
-  if samples.size > 0 { count_fits_the_clock(samples[..samples.size - 1], max_gap) }
+  if observations.size > 0 {
+    count_fits_the_clock(observations[..observations.size - 1], max_gap)
+  }
 }
 
 // With no clearing time, one reading clears an alarm, and it's never left partway to clearing.
-pub proof fn clears_at_once_by_default(samples: [Sample], timing: Timing) {
-  require every i in 1..samples.size { samples[i - 1].time < samples[i].time }
+pub proof fn clears_at_once_by_default(observations: [Observation], timing: Timing) {
+  require every i in 1..observations.size { observations[i - 1].time < observations[i].time }
   require timing.clearing_time == 0s
-  claim clears(samples, timing) == (samples.last()?.signal == :clear_true)
-  claim if on_since(samples, timing) is not none {
-    last_known(samples, :clear_true)?.signal != :clear_true
+  claim clears(observations, timing) == (observations.last()?.signal == :clear_true)
+  claim if on_since(observations, timing) is not none {
+    last_known(observations, :clear_true)?.signal != :clear_true
   }
 
-  claim clearing_for(samples, timing) is none
+  claim clearing_for(observations, timing) is none
 
-  count_fits_the_clock(samples, timing.max_gap)
-  if samples.size > 0 {
-    clears_at_once_by_default(samples[..samples.size - 1], timing)
+  count_fits_the_clock(observations, timing.max_gap)
+  if observations.size > 0 {
+    clears_at_once_by_default(observations[..observations.size - 1], timing)
   }
 }

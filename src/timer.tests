@@ -6,8 +6,8 @@ fn follow_minutes(
   readings: [(Int, Signal)],
   clearing_time: Duration = 0s,
 ) -> History {
-  samples = readings.map(((at, signal)) => Sample { time: minute(at), signal })
-  follow(samples, Timing { hold, clearing_time, max_gap: 5m })
+  observations = readings.map(((at, signal)) => Observation { time: minute(at), signal })
+  follow(observations, Timing { hold, clearing_time, max_gap: 5m })
 }
 
 test "an alarm with no hold time fires at once" {
