@@ -79,29 +79,37 @@ fn alarm_findings(
   claim result.firings == all_firings_of(alarm, inverters, max_gap)
   claim result.notes == notes_on(alarm, checked, inverters, max_gap)
 
-  runs = inverters.map(inverter => Run(alarm, inverter, max_gap))
-  proof runs_match(runs, alarm, inverters, max_gap)
+  evaluations = inverters.map(inverter => Evaluation(alarm, inverter, max_gap))
+  proof evaluations_match(evaluations, alarm, inverters, max_gap)
 
   uses_peers = alarm.uses_peers(checked.measurements)
-  var notes = runs.flat_map(run => run.status_notes())
-  notes.append(skipped_notes(alarm, runs, uses_peers))
-  if uses_peers { notes.append(runs.flat_map(run => run.never_judged_notes())) }
+  var notes = evaluations.flat_map(each => each.status_notes())
+  notes.append(skipped_notes(alarm, evaluations, uses_peers))
+  if uses_peers {
+    notes.append(evaluations.flat_map(each => each.never_judged_notes()))
+  }
+
   notes.append(never_had_notes(alarm, inverters, checked.measurements))
-  Findings { firings: runs.flat_map(run => run.firings()), notes }
+  Findings { firings: evaluations.flat_map(each => each.firings()), notes }
 }
 
 // What came of one alarm on one inverter.
-type Run { alarm: read Alarm, inverter: read Inverter, max_gap: Duration, outcome: Outcome }
+type Evaluation { alarm: read Alarm, inverter: read Inverter, max_gap: Duration, outcome: Outcome }
   claim evaluate.is_outcome_of(@outcome, @alarm, @inverter.readings, @max_gap)
 
-fn Run.new(alarm: Alarm, inverter: Inverter, max_gap: Duration) -> Run {
+fn Evaluation.new(alarm: Alarm, inverter: Inverter, max_gap: Duration) -> Evaluation {
   claim identical(result.alarm, alarm) and identical(result.inverter, inverter)
   claim result.max_gap == max_gap
 
-  Run { alarm, inverter, max_gap, outcome: evaluate.outcome(alarm, inverter.readings, max_gap) }
+  Evaluation {
+    alarm,
+    inverter,
+    max_gap,
+    outcome: evaluate.outcome(alarm, inverter.readings, max_gap),
+  }
 }
 
-fn Run.firings(self) -> List<Firing> {
+fn Evaluation.firings(self) -> List<Firing> {
   claim result == firings_of(@alarm, @inverter, @max_gap)
 
   (alarm, inverter) = (@alarm.name.text, @inverter.name)
@@ -120,7 +128,7 @@ fn Run.firings(self) -> List<Firing> {
 }
 
 // Notes what the alarm was still waiting for when the inverter's readings ended.
-fn Run.status_notes(self) -> List<Note> {
+fn Evaluation.status_notes(self) -> List<Note> {
   claim result == status_of(@alarm, @inverter, @max_gap)
 
   (alarm, inverter) = (@alarm.name.text, InverterName(@inverter.name))
@@ -139,15 +147,15 @@ fn Run.status_notes(self) -> List<Note> {
   notes
 }
 
-fn Run.never_judged_notes(self) -> List<Note> {
+fn Evaluation.never_judged_notes(self) -> List<Note> {
   claim result == never_judged_on(@alarm, @inverter)
 
   if @outcome.skipped != @inverter.readings.size { return [] }
   [:never_judged(@alarm.name.text, InverterName(@inverter.name))]
 }
 
-fn skipped_notes(alarm: Alarm, runs: [Run], uses_peers: Bool) -> List<Note> {
-  skipped = runs.sum(run => run.outcome.skipped)
+fn skipped_notes(alarm: Alarm, evaluations: [Evaluation], uses_peers: Bool) -> List<Note> {
+  skipped = evaluations.sum(each => each.outcome.skipped)
   if skipped > 0 { [:skipped(alarm.name.text, skipped, uses_peers)] } else { [] }
 }
 
@@ -386,21 +394,26 @@ spec fn silence_of(inverter: Inverter, inverters: [Inverter], max_gap: Duration)
   if is_outlasted { [Note.silent(InverterName(inverter.name), last.time)] } else { [] }
 }
 
-// Going through an alarm's runs comes to the same as going through the inverters.
-proof fn runs_match(runs: [Run], alarm: Alarm, inverters: [Inverter], max_gap: Duration) {
-  require runs.size == inverters.size,
-    every at, run in runs {
-      identical(run.alarm, alarm)
-        and identical(run.inverter, inverters[at])
-        and run.max_gap == max_gap
+// Going through an alarm's evaluations comes to the same as going through the inverters.
+proof fn evaluations_match(
+  evaluations: [Evaluation],
+  alarm: Alarm,
+  inverters: [Inverter],
+  max_gap: Duration,
+) {
+  require evaluations.size == inverters.size,
+    every at, each in evaluations {
+      identical(each.alarm, alarm)
+        and identical(each.inverter, inverters[at])
+        and each.max_gap == max_gap
     }
 
-  claim runs.flat_map(run => firings_of(run.alarm, run.inverter, run.max_gap))
+  claim evaluations.flat_map(each => firings_of(each.alarm, each.inverter, each.max_gap))
     == all_firings_of(alarm, inverters, max_gap)
-  claim runs.flat_map(run => status_of(run.alarm, run.inverter, run.max_gap))
+  claim evaluations.flat_map(each => status_of(each.alarm, each.inverter, each.max_gap))
     == inverters.flat_map(each => status_of(alarm, each, max_gap))
-  claim runs.flat_map(run => never_judged_on(run.alarm, run.inverter))
+  claim evaluations.flat_map(each => never_judged_on(each.alarm, each.inverter))
     == inverters.flat_map(each => never_judged_on(alarm, each))
-  claim runs.sum(run => run.outcome.skipped)
+  claim evaluations.sum(each => each.outcome.skipped)
     == inverters.sum(each => evaluate.skipped_in(alarm, each.readings))
 }
