@@ -19,8 +19,6 @@ InverterName is Shown {
   fn text(self) -> Text { printf.replace_control_chars(@raw) }
 }
 
-fn InverterName.new(raw: Str) -> InverterName { InverterName { raw } }
-
 type Note =
   | pending(alarm: Text, inverter: InverterName, counted: Duration, hold: Duration)
   | clearing(alarm: Text, inverter: InverterName, counted: Duration, clearing_time: Duration)
@@ -131,7 +129,7 @@ fn Evaluation.firings(self) -> List<Firing> {
 fn Evaluation.status_notes(self) -> List<Note> {
   claim result == status_of(@alarm, @inverter, @max_gap)
 
-  (alarm, inverter) = (@alarm.name.text, InverterName(@inverter.name))
+  (alarm, inverter) = (@alarm.name.text, InverterName { raw: @inverter.name })
   state = @outcome.history.state
   var notes: List<Note> = match state {
     :idle | :active(_) => []
@@ -151,7 +149,7 @@ fn Evaluation.never_judged_notes(self) -> List<Note> {
   claim result == never_judged_on(@alarm, @inverter)
 
   if @outcome.skipped != @inverter.readings.size { return [] }
-  [:never_judged(@alarm.name.text, InverterName(@inverter.name))]
+  [:never_judged(@alarm.name.text, InverterName { raw: @inverter.name })]
 }
 
 fn skipped_notes(alarm: Alarm, evaluations: [Evaluation], uses_peers: Bool) -> List<Note> {
@@ -178,7 +176,7 @@ fn never_had_notes(alarm: Alarm, inverters: [Inverter], measurements: [Measureme
     spellings = missing.map(index => measurements[index].text()).sorted()
     notes.append(
       spellings.map(
-        spelling => Note.never_had(alarm.name.text, InverterName(inverter.name), spelling)
+        spelling => Note.never_had(alarm.name.text, InverterName { raw: inverter.name }, spelling)
       )
     )
   }
@@ -202,7 +200,9 @@ fn absent_notes(groups: [Group], inverters: [Inverter]) -> List<Note> {
     prove absent == group.inverters.filter(
       listed => not inverters.any(inverter => inverter.name == listed.text)
     )
-    notes.append(absent.map(listed => Note.absent(group.name.text, InverterName(listed.text))))
+    notes.append(absent.map(listed => Note.absent(group.name.text, InverterName {
+      raw: listed.text,
+    })))
   }
 
   notes
@@ -215,7 +215,7 @@ fn silent_notes(inverters: [Inverter], max_gap: Duration) -> List<Note> {
   var notes = List<Note>()
   for inverter in inverters {
     if inverter.readings.last() is some(last) and timer.is_gap(last.time, latest, max_gap) {
-      notes.push(:silent(InverterName(inverter.name), last.time))
+      notes.push(:silent(InverterName { raw: inverter.name }, last.time))
     }
   }
 
@@ -346,12 +346,12 @@ spec fn never_had_on(alarm: Alarm, inverter: Inverter, measurements: [Measuremen
     .filter(index => inverter.readings.all(reading => reading.values.get(index) is some(none)))
     .map(index => measurements[index].text())
     .sorted()
-    .map(spelling => Note.never_had(alarm.name.text, InverterName(inverter.name), spelling))
+    .map(spelling => Note.never_had(alarm.name.text, InverterName { raw: inverter.name }, spelling))
 }
 
 spec fn never_judged_on(alarm: Alarm, inverter: Inverter) -> [Note] {
   if evaluate.skipped_in(alarm, inverter.readings) != inverter.readings.size { return [] }
-  [Note.never_judged(alarm.name.text, InverterName(inverter.name))]
+  [Note.never_judged(alarm.name.text, InverterName { raw: inverter.name })]
 }
 
 spec fn status_of(alarm: Alarm, inverter: Inverter, max_gap: Duration) -> [Note] {
@@ -362,7 +362,7 @@ spec fn undecided_on(alarm: Alarm, inverter: Inverter, max_gap: Duration) -> [No
   observations = evaluate.observations_in(alarm, inverter.readings)
   if timer.on_since(observations, evaluate.timing_of(alarm, max_gap)) is none { return [] }
   since = evaluate.undecided_since(alarm, inverter.readings) else return []
-  [Note.undecided(alarm.name.text, InverterName(inverter.name), since)]
+  [Note.undecided(alarm.name.text, InverterName { raw: inverter.name }, since)]
 }
 
 spec fn waits_on(alarm: Alarm, inverter: Inverter, max_gap: Duration) -> [Note] {
@@ -370,18 +370,23 @@ spec fn waits_on(alarm: Alarm, inverter: Inverter, max_gap: Duration) -> [Note] 
   timing = evaluate.timing_of(alarm, max_gap)
   if timer.clearing_for(observations, timing) is some(counted) {
     return [
-      Note.clearing(alarm.name.text, InverterName(inverter.name), counted, alarm.clearing_time),
+      Note.clearing(
+        alarm.name.text,
+        InverterName { raw: inverter.name },
+        counted,
+        alarm.clearing_time,
+      ),
     ]
   }
 
   counted = timer.pending_for(observations, timing) else return []
-  [Note.pending(alarm.name.text, InverterName(inverter.name), counted, alarm.hold)]
+  [Note.pending(alarm.name.text, InverterName { raw: inverter.name }, counted, alarm.hold)]
 }
 
 spec fn absent_from(group: Group, inverters: [Inverter]) -> [Note] {
   group.inverters
     .filter(listed => not inverters.any(inverter => inverter.name == listed.text))
-    .map(listed => Note.absent(group.name.text, InverterName(listed.text)))
+    .map(listed => Note.absent(group.name.text, InverterName { raw: listed.text }))
 }
 
 // An inverter has gone silent if any other was heard from more than `max_gap` after it last was.
@@ -391,7 +396,11 @@ spec fn silence_of(inverter: Inverter, inverters: [Inverter], max_gap: Duration)
     other.readings.last() is some(later) and later.time - last.time > max_gap
   }
 
-  if is_outlasted { [Note.silent(InverterName(inverter.name), last.time)] } else { [] }
+  if is_outlasted {
+    [Note.silent(InverterName { raw: inverter.name }, last.time)]
+  } else {
+    []
+  }
 }
 
 // Going through an alarm's evaluations comes to the same as going through the inverters.
