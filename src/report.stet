@@ -49,46 +49,59 @@ fn findings(checked: Rules, input: Readings, max_gap: Duration) -> Findings {
   claim are_findings_of(result, checked, input, max_gap)
 
   (alarms, inverters) = (checked.alarms, input.inverters)
-  var firings = List<Firing>(), notes = List<Note>()
+  var found = Findings { firings: [], notes: [] }
   for done, alarm in alarms {
-    invariant firings == alarms[..done].flat_map(each => all_firings_of(each, inverters, max_gap))
-    invariant notes == alarms[..done].flat_map(each => notes_on(each, checked, inverters, max_gap))
+    invariant found.firings
+      == alarms[..done].flat_map(each => all_firings_of(each, inverters, max_gap))
+    invariant found.notes
+      == alarms[..done].flat_map(each => notes_on(each, checked, inverters, max_gap))
 
-    found = alarm_findings(alarm, checked, inverters, max_gap)
-    firings.append(found.firings)
-    notes.append(found.notes)
+    found.add_alarm(alarm, checked, inverters, max_gap)
   }
 
-  notes.append(absent_notes(checked.groups, inverters))
-  notes.append(silent_notes(inverters, max_gap))
-  if input.unended_row is some(line) { notes.push(:unended_row(line)) }
+  found.notes.append(absent_notes(checked.groups, inverters))
+  found.notes.append(silent_notes(inverters, max_gap))
+  if input.unended_row is some(line) { found.notes.push(:unended_row(line)) }
 
-  firings.sort_by(firing => (firing.inverter[..], firing.fired))
-  Findings { firings, notes }
+  found.firings.sort_by(firing => (firing.inverter[..], firing.fired))
+  found
 }
 
-// One alarm's notes are also in the report's order. Each kind goes by inverter.
-fn alarm_findings(
+// Adds one alarm's firings and its notes, which are in the report's order here too.
+fn Findings.add_alarm(
+  edit self,
   alarm: Alarm,
   checked: Rules,
   inverters: [Inverter],
   max_gap: Duration,
-) -> Findings {
-  claim result.firings == all_firings_of(alarm, inverters, max_gap)
-  claim result.notes == notes_on(alarm, checked, inverters, max_gap)
-
-  evaluations = inverters.map(inverter => Evaluation(alarm, inverter, max_gap))
-  proof evaluations_match(evaluations, alarm, inverters, max_gap)
+) {
+  claim @firings == old @firings + all_firings_of(alarm, inverters, max_gap)
+  claim @notes == old @notes + notes_on(alarm, checked, inverters, max_gap)
 
   uses_peers = alarm.uses_peers(checked.measurements)
-  var notes = evaluations.flat_map(each => each.status_notes())
-  notes.append(skipped_notes(alarm, evaluations, uses_peers))
-  if uses_peers {
-    notes.append(evaluations.flat_map(each => each.never_judged_notes()))
+  var skipped = 0, never_judged = List<Note>()
+  for at, inverter in inverters {
+    invariant @firings == old @firings + all_firings_of(alarm, inverters[..at], max_gap)
+    invariant @notes
+      == old @notes + inverters[..at].flat_map(each => status_of(alarm, each, max_gap))
+    invariant skipped == inverters[..at].sum(each => evaluate.skipped_in(alarm, each.readings))
+    invariant never_judged
+      == if uses_peers {
+        inverters[..at].flat_map(each => never_judged_on(alarm, each))
+      } else {
+        []
+      }
+
+    evaluation = Evaluation(alarm, inverter, max_gap)
+    @firings.append(evaluation.firings())
+    @notes.append(evaluation.status_notes())
+    skipped += evaluation.outcome.skipped
+    if uses_peers { never_judged.append(evaluation.never_judged_notes()) }
   }
 
-  notes.append(never_had_notes(alarm, inverters, checked.measurements))
-  Findings { firings: evaluations.flat_map(each => each.firings()), notes }
+  @notes.append(skipped_notes(alarm, skipped, uses_peers))
+  @notes.append(never_judged)
+  @notes.append(never_had_notes(alarm, inverters, checked.measurements))
 }
 
 // What came of one alarm on one inverter.
@@ -96,9 +109,6 @@ type Evaluation { alarm: read Alarm, inverter: read Inverter, max_gap: Duration,
   claim evaluate.is_outcome_of(@outcome, @alarm, @inverter.readings, @max_gap)
 
 fn Evaluation.new(alarm: Alarm, inverter: Inverter, max_gap: Duration) -> Evaluation {
-  claim identical(result.alarm, alarm) and identical(result.inverter, inverter)
-  claim result.max_gap == max_gap
-
   Evaluation {
     alarm,
     inverter,
@@ -106,6 +116,8 @@ fn Evaluation.new(alarm: Alarm, inverter: Inverter, max_gap: Duration) -> Evalua
     outcome: evaluate.outcome(alarm, inverter.readings, max_gap),
   }
 }
+
+fn Evaluation.inverter_name(self) -> InverterName { InverterName { raw: @inverter.name } }
 
 fn Evaluation.firings(self) -> List<Firing> {
   claim result == firings_of(@alarm, @inverter, @max_gap)
@@ -129,17 +141,16 @@ fn Evaluation.firings(self) -> List<Firing> {
 fn Evaluation.status_notes(self) -> List<Note> {
   claim result == status_of(@alarm, @inverter, @max_gap)
 
-  (alarm, inverter) = (@alarm.name.text, InverterName { raw: @inverter.name })
-  state = @outcome.history.state
+  (alarm, state) = (@alarm.name.text, @outcome.history.state)
   var notes: List<Note> = match state {
     :idle | :active(_) => []
-    :pending(counted, _) => [:pending(alarm, inverter, counted, @alarm.hold)]
-    :clearing(_, counted, _) => [:clearing(alarm, inverter, counted, @alarm.clearing_time)]
+    :pending(counted, _) => [:pending(alarm, @inverter_name(), counted, @alarm.hold)]
+    :clearing(_, counted, _) => [:clearing(alarm, @inverter_name(), counted, @alarm.clearing_time)]
   }
 
   if state.fired() is not none
       and evaluate.start_of_undecided_run(@alarm, @inverter.readings) is some(since) {
-    notes.push(:undecided(alarm, inverter, since))
+    notes.push(:undecided(alarm, @inverter_name(), since))
   }
 
   notes
@@ -149,11 +160,10 @@ fn Evaluation.never_judged_notes(self) -> List<Note> {
   claim result == never_judged_on(@alarm, @inverter)
 
   if @outcome.skipped != @inverter.readings.size { return [] }
-  [:never_judged(@alarm.name.text, InverterName { raw: @inverter.name })]
+  [:never_judged(@alarm.name.text, @inverter_name())]
 }
 
-fn skipped_notes(alarm: Alarm, evaluations: [Evaluation], uses_peers: Bool) -> List<Note> {
-  skipped = evaluations.sum(each => each.outcome.skipped)
+fn skipped_notes(alarm: Alarm, skipped: Int, uses_peers: Bool) -> List<Note> {
   if skipped > 0 { [:skipped(alarm.name.text, skipped, uses_peers)] } else { [] }
 }
 
@@ -401,28 +411,4 @@ spec fn silence_of(inverter: Inverter, inverters: [Inverter], max_gap: Duration)
   } else {
     []
   }
-}
-
-// Going through an alarm's evaluations comes to the same as going through the inverters.
-proof fn evaluations_match(
-  evaluations: [Evaluation],
-  alarm: Alarm,
-  inverters: [Inverter],
-  max_gap: Duration,
-) {
-  require evaluations.size == inverters.size,
-    every at, each in evaluations {
-      identical(each.alarm, alarm)
-        and identical(each.inverter, inverters[at])
-        and each.max_gap == max_gap
-    }
-
-  claim evaluations.flat_map(each => firings_of(each.alarm, each.inverter, each.max_gap))
-    == all_firings_of(alarm, inverters, max_gap)
-  claim evaluations.flat_map(each => status_of(each.alarm, each.inverter, each.max_gap))
-    == inverters.flat_map(each => status_of(alarm, each, max_gap))
-  claim evaluations.flat_map(each => never_judged_on(each.alarm, each.inverter))
-    == inverters.flat_map(each => never_judged_on(alarm, each))
-  claim evaluations.sum(each => each.outcome.skipped)
-    == inverters.sum(each => evaluate.skipped_in(alarm, each.readings))
 }
