@@ -1,10 +1,57 @@
 # alarms
 
-A small language for solar inverter alarms. The command checks a rule file, runs it over timestamped readings, and reports when each alarm fired and cleared on each inverter.
+`alarms` is a terminal command for the technicians at a solar farm. They write their own alarms for inverters, the boxes that turn panel output into grid power, in a small language. The command checks those rules, runs them over a log of readings, and reports when each alarm fired and cleared on each inverter.
+
+This page starts with an example. It then explains [rules](#rules), [readings](#readings), [timers](#timers-and-gaps), [peers](#peers) and [the report](#the-report), and ends with [the limits](#limits) and [what's proved and what's only tested](#whats-proved-and-whats-tested).
+
+## A first run
+
+A run needs a rule file and a CSV file of readings. The rule file examples/farm.rules has three alarms:
+
+```
+measurements temperature, dc_voltage, dc_current, ac_power, frequency
+
+# A longer silence than this pauses the hold timers.
+max gap 5m
+
+alarm overheating
+  when temperature > 80
+  for 10m
+  clear when temperature < 75
+
+alarm low_efficiency
+  when dc_current > 5 and ac_power / (dc_voltage * dc_current) < 0.9
+  for 5m
+  clear when ac_power / (dc_voltage * dc_current) > 0.93
+
+alarm grid_frequency
+  when abs(frequency - 50) > 0.5
+```
+
+The readings in examples/readings.csv cover an hour on two inverters:
+
+```
+time,inverter,temperature,dc_voltage,dc_current,ac_power,frequency
+2027-06-01T12:00:00Z,INV-01,81.0,800,50,38800,50.0
+2027-06-01T12:05:00Z,INV-01,83.5,800,50,38800,50.0
+2027-06-01T12:40:00Z,INV-01,84.0,800,50,38700,50.1
+2027-06-01T12:45:00Z,INV-01,82.0,800,50,38700,50.0
+2027-06-01T12:50:00Z,INV-01,78.0,790,48,36800,49.9
+2027-06-01T12:55:00Z,INV-01,80.5,790,48,36800,50.0
+2027-06-01T13:00:00Z,INV-01,74.0,790,48,36800,50.0
+2027-06-01T12:40:00Z,INV-02,66.0,800,50,38800,50.5
+2027-06-01T12:45:00Z,INV-02,71.0,800,50,34000,50.6
+2027-06-01T12:50:00Z,INV-02,76.0,800,50,33900,50.1
+2027-06-01T12:55:00Z,INV-02,81.0,800,50,36400,
+2027-06-01T13:00:00Z,INV-02,82.0,800,50,36500,50.0
+```
+
+From the top of this project, build the command with the Stet toolchain, and then run the rules over the readings:
 
     stet build -o tmp/alarms
-    tmp/alarms check examples/farm.rules
     tmp/alarms run examples/farm.rules examples/readings.csv
+
+It prints this report:
 
 ```
 INVERTER  ALARM           FIRED                 CLEARED
@@ -17,9 +64,21 @@ grid_frequency skipped 1 reading, for an empty cell or a division by zero.
 12 readings from 2 inverters, with 1 gap of more than 5m.
 ```
 
+The table lists each time that an alarm was on. INV-01 is above 80 from 12:00 to 12:05, and then sends nothing until 12:40. That gap pauses its timer, so it reaches its ten minutes at 12:45, and the alarm stays on until it's below 75. The [notes](#the-report) under the table say that INV-02 has been hot for five minutes so far, and that one reading had no frequency.
+
+To check a rule file without running it, use `check`:
+
+    tmp/alarms check examples/farm.rules
+
+```
+3 alarms, and no problems.
+```
+
 Give `-` as the readings to use standard input, and `--max-gap 15m` to replace the rule file's limit for one run. The exit code is 0 whether or not alarms fired, 1 for rejected rules, 2 for a wrong command line or a file that can't be read, 3 for rejected readings, and 101 if the report couldn't be written.
 
 ## Rules
+
+A rule file declares its measurements, gives one `max gap`, which has no default, and has at least one alarm:
 
 ```
 measurements temperature, dc_voltage, dc_current  # all that the rules may use
@@ -34,7 +93,7 @@ alarm overheating
 
 - **Values** are measurements and numbers, with `+ - * /`, `abs(…)`, [`peers(…)`](#peers) and parentheses. Arithmetic is exact, so `0.1 + 0.2 == 0.3`.
 - **Conditions** compare values with `< <= > >= == !=`, or as in `49.5 <= frequency <= 50.5`. Combine them with `not`, `and` and `or`, which bind in that order.
-- **Lengths of time** have a unit and no spaces, as in `30s`, `10m`, `1h30m` or `2d`.
+- **Lengths of time** have a unit and no spaces, as in `30s`, `10m`, `1h30m` or `2d`. Only `0` may go without one.
 
 A rule file is rejected, with the line and column, if it uses a measurement that it doesn't declare, or if an alarm contradicts itself:
 
@@ -50,9 +109,9 @@ A range counts as one part, so `0 <= abs(v) < 5` is accepted, though `0 <= abs(v
 
 The check doesn't look for a part that can never matter beside the others. So it accepts `t > 80 and (t < 70 or v > 900)`, whose `t < 70` does nothing.
 
-If you multiply or divide one measurement by another, the check treats the result as a value of its own. So it misses that `v > 900 and i > 10 and v * i < 100` is never true, and that `v * v >= 0` is always true. And it rejects an alarm unless it can see that the two conditions are apart. Use the same product or ratio in both.
+If you multiply or divide one measurement by another, the check treats the result as a value of its own. So it misses that `v > 900 and i > 10 and v * i < 100` is never true, and that `v * v >= 0` is always true. And it rejects an alarm unless it can see that the two conditions are apart, even a sound one such as `when v * i > 5000 clear when v * i < 4000 or i == 0`. Use the same product or ratio in both.
 
-A few alarms have too many cases to check, such as one that fires on the total distance of 24 strings from their average, and clears when each is in a range. The check gives up on one after about 20 seconds, and rejects it as too complicated. Compare the same total in both conditions, or split the alarm up.
+A few alarms have too many cases to check, and are rejected as too complicated. See [Limits](#limits).
 
 ## Readings
 
@@ -62,11 +121,7 @@ A row is one line, and so is the header. A quoted cell may hold commas and doubl
 
 Rows may come in any order. Rows with the same inverter and time are one reading, and mustn't disagree. Any bad row stops the run, with its line number.
 
-If you copy a log while it's being written, its last row may be cut short. The program can't tell a cut number from a whole one, so it reads a 90 that was cut after the 9 as 9. Instead, whenever the last row has no line ending, it uses the row and adds this note, just before the report's last line:
-
-    The last row, on line 3, has no line ending, so it may have been cut short.
-
-Line numbers count blank lines. A header with no rows gets no note, and a cut that leaves a bad row stops the run.
+If you copy a log while it's being written, its last row may be cut short. The program can't tell a cut number from a whole one, so it reads a 90 that was cut after the 9 as 9. Instead, whenever the last row has no line ending, it uses the row and [notes that](#the-report). A cut that leaves a bad row stops the run.
 
 ## Timers and gaps
 
@@ -74,7 +129,7 @@ The timer starts at the first reading that meets the condition. It adds the time
 
 Each run starts with every alarm off, and with nothing counted. So if you run each day's file by itself, an alarm that was still active last night is missing from today's report, unless it fires again. To follow it, put both days' rows in one file.
 
-If two readings are more than `max gap` apart, the time between them isn't added, and what was counted is kept. Above, INV-01 is hot from 12:00 to 12:05, is silent until 12:40, and so reaches its ten minutes at 12:45.
+If two readings are more than `max gap` apart, the time between them isn't added, and what was counted is kept.
 
 An empty cell, a division by zero or too few peers can leave a condition undecided, though `a > 1 or b > 1` is still true if a is 2 and b is empty. An undecided `clear when` doesn't clear. If `when` is undecided and the reading doesn't meet the clearing condition, the report counts that reading as skipped, and the hold timer goes on as if it had never arrived.
 
@@ -94,7 +149,7 @@ A clearing time is written like a hold time, and an alarm may have either or bot
 
 The count starts at the first reading that meets the clearing condition, and is reset by one on which that's false, even between the two thresholds. The alarm clears at the reading that brings the count to the clearing time. Until then it stays on, with the same firing time, and afterward it needs its whole hold time again.
 
-In this example INV-01 dips to 73 at 12:10, is back at 78 by 12:15, and stays below 75 from 12:20. The readings end partway through INV-02's count, so it's still active, with a note that goes among the alarm's "is pending" notes:
+In this example INV-01 dips to 73 at 12:10, is back at 78 by 12:15, and stays below 75 from 12:20. The readings end partway through INV-02's count, so it's still active:
 
     tmp/alarms run examples/clearing.rules examples/clearing.csv
 
@@ -151,13 +206,31 @@ Group small lists INV-18, which has no readings.
 
 **The check** treats `peers(VALUE)` like another measurement, which could be any number. Two are the same if they're written alike, apart from spacing and comments, so `peers(v * i)` isn't `peers(i * v)`. Without `peers(p) > 4000`, the alarm above is rejected, because it would both fire and clear when p is -17 and peers(p) is -20.
 
-**The report** names each listed inverter that has no rows, after the alarms' notes. And if an alarm that uses `peers(…)` skipped all of an inverter's readings, perhaps because its group is too small, a line such as this follows the count:
+## The report
 
-    weak skipped every reading of INV-09.
+The report starts with a table of each time that an alarm was on, in order of inverter and then of firing time, or else with "No alarms fired." Notes follow, and the last line counts the readings, the inverters and the gaps. A gap is counted between two of an inverter's rows, whatever cells they have.
 
-## Dead inverters and sensors
+### The notes, in order
 
-An alarm can't fire or clear on readings that it doesn't get, so the report has three notes on what it couldn't see. In this example, INV-01's fan sensor stops while its alarm is on, INV-02's thermometer never works, and INV-03 stops altogether:
+Each alarm's notes come first, one alarm after another in the rule file's order. Within an alarm, each numbered kind goes in order of inverter.
+
+1. These three say how things stood at an inverter's last reading.
+   - **`hot is pending on A, with 5m of 10m counted.`** The alarm is off, and partway through its hold time.
+   - **`hot is clearing on A, with 5m of 10m counted.`** The alarm is still active, and partway through its clearing time.
+   - **`hot is active on A, but undecided since TIME.`** The alarm is still active, but the fault may be over. On the last reading, the clearing condition was undecided and `when` wasn't true, or with no `clear when`, `when` was undecided. The time is that of the first in the final unbroken run of such readings, and a gap doesn't break the run. This comes after any "is clearing" note for the same inverter.
+2. **`hot skipped 2 readings, for an empty cell or a division by zero.`** This counts the readings, on all the inverters, on which `when` was undecided and the clearing condition wasn't met. If either condition uses `peers(…)`, it ends with "for an empty cell, a division by zero or too few peers."
+3. **`weak skipped every reading of A.`** The alarm never judged this inverter, perhaps because its group is too small. Only an alarm that uses `peers(…)` gets this note.
+4. **`hot never had a value for temperature on A.`** Either condition uses this measurement or `peers(…)`, and it's missing at every one of the inverter's readings, even if none was skipped. A measurement that the alarm only uses inside `peers(…)` is left out. One inverter's lines go in order of the value's bytes.
+
+The notes that belong to no alarm come next.
+
+5. **`Group small lists A, which has no readings.`** A group lists an inverter that has no rows. These go in the rule file's order, and appear even if no alarm uses `peers(…)`.
+6. **`A has no readings after TIME.`** The inverter has gone silent: its last reading is more than `max gap` (or `--max-gap`) before the latest reading of any inverter. A reading counts whatever cells it has, and this silence isn't in the count of gaps. These go in order of inverter.
+7. **`The last row, on line 3, has no line ending, so it may have been cut short.`** The row was used as it stands. Line numbers count blank lines, and a header with no rows gets no note.
+
+### Dead inverters and sensors
+
+An alarm can't fire or clear on readings that it doesn't get, so look to the notes for what it couldn't see. In this example, INV-01's fan sensor stops while its alarm is on, INV-02's thermometer never works, and INV-03 stops altogether:
 
     tmp/alarms run examples/dead.rules examples/dead.csv
 
@@ -172,40 +245,51 @@ INV-03 has no readings after 2027-06-01T08:00:00Z.
 7 readings from 3 inverters, with 0 gaps of more than 5m.
 ```
 
-**"Undecided since"** means that an alarm is still active, but the fault may be over. A reading is undecided if the clearing condition is undecided and `when` isn't true, or with no `clear when`, if `when` is undecided. If an inverter's last reading is undecided, the note gives the first of that unbroken run of them, and a gap doesn't break the run. It goes among the alarm's "is pending" notes, in order of inverter, after any "is clearing" note for the same one.
+## Limits
 
-**"Never had a value"** names each measurement or `peers(…)` that either condition uses, and that's missing at every one of an inverter's readings, even if none was skipped. It leaves out a measurement that the alarm only uses inside `peers(…)`, and a sensor that worked even once. These lines end the alarm's notes, in order of inverter and then of the value's bytes.
+The report can mislead you in these cases:
 
-**"Has no readings after"** names each inverter whose last reading is more than `max gap` (or `--max-gap`) before the latest reading of any inverter. A reading counts whatever cells it has. That silence isn't in the count of gaps, which are between an inverter's rows. These lines follow the "Group … lists" lines, in order of inverter.
+- **A measurement that's filled in less often than `max gap` never moves a timer that needs it.** With `max gap 5m`, a row every five minutes and a temperature in every other row, `when temperature > 80 for 10m` never fires. The last line may still say "0 gaps", since it only looks at the rows' times. Look for skipped readings or a count that stays at 0s, and raise `max gap`.
+- **A sensor that dies partway through a log, while its alarm is off, isn't named.** At most, it adds to the alarm's count of skipped readings. "Never had a value" leaves out a sensor that worked even once.
+- **One row that's dated far in the future makes every other inverter look dead.** Each is said to have "no readings after" its last one. Look for the bad date among the rows of the inverter that isn't named.
+
+The check does a limited amount of work, and rejects an alarm as "too complicated" if that runs out, even if the alarm is sound:
+
+- **Giving up on a hard rule can take over a minute.** One such alarm fires on the total distance of 24 strings of panels from their average, and clears when each is in a range. The check gives up on that after about 20 seconds. If each string is also divided by a calibration factor, as in `i1 / 1.002`, it has taken 65 seconds. Compare the same total in both conditions, or split the alarm up.
+- **A list of 2,000 codes fits, but not if `clear when` lists them again.** So `when code == 1 or code == 2 or …` is accepted by itself, and is rejected with `clear when code != 1 and code != 2 and …`. Leave that `clear when` out, since the alarm clears anyway once `when` is false. If you need one for a clearing time, split the list between two alarms.
+
+All the readings are held in memory. A month of five measurements a minute from 100 inverters (4.3 million rows) took 5 seconds and 820 MB. The alarm `weak`, on a month of one measurement from 100 inverters in one group, took 8 seconds and 960 MB. Its time for each reading grows with the group: the same number of rows from one group of 3,000 took 51 seconds.
 
 ## What's proved and what's tested
 
+Stet's prover shows that what's proved holds for every input, while a test only tries some. `stet prove --thorough` checks the proofs, and `stet test --thorough --scripts` runs the tests.
+
 The proofs start once the rule file and the rows have been parsed, and stop before the report is turned into text. They're about calls that return, so they don't rule out a crash or a slow run.
 
-Proved:
+These rules are proved:
 - **Arithmetic is exact.** `+ - * /`, `abs` and comparisons give what they do in mathematics, at any size. A condition is true, false or undecided just as described above.
 - **No reading can both fire and clear an accepted alarm,** even with products, ratios or empty cells, and whatever its peers read.
 - **Accepted rules have been through the rest of the check.** Every measurement that they use is declared, and `max gap` is given once and is more than 0s. The check has also finished looking for a part that's never true, and for one that's always true. That it does find those is only tested, and it can miss one that has a product or a ratio.
 - **No reading is read until the rules have been accepted.**
 - **No row runs over two lines.** A line is accepted only if the CSV reader isn't left in the middle of a row. That each line that isn't blank then becomes a row is only tested.
-- **A row with no line ending is marked as perhaps cut short,** and no other line is. Telling whether a line has an ending, numbering it and printing the note are only tested.
+- **A row with no line ending is marked as perhaps cut short,** and no other line is. The report has the note exactly if a row was marked. Telling whether a line has an ending, numbering it and the note's text are only tested.
 - **An alarm fires at the first reading by which its condition has lasted for its hold time,** and is never on twice at once. Here and in the next rule, gaps and undecided readings count just as described above.
 - **An alarm clears at the first reading by which its clearing condition has lasted for its clearing time.** It never clears within that time after a reading on which `when` was true or `clear when` was false. With no clearing time, the first reading that meets the condition clears it, and it's never left partway to clearing.
 - **A run uses the right numbers:** each alarm's own conditions, hold time and clearing time, the rule file's groups, its `min peers` or else 3, and `--max-gap` if it's given, or else the rule file's limit.
 - **The report's alarms are just what the timers found.** Each time that an alarm was on is listed once, in order of inverter and then of time. The report also has just the right notes on pending and clearing alarms, skipped readings, and listed inverters with no rows. That the notes come in order of inverter is only tested.
-- **The report has each of the three notes on dead inverters and sensors exactly when it should,** as described above, and with the right time. How a `peers(…)` is spelled in one is only tested.
+- **The report says "undecided since", "never had a value" and "has no readings after" exactly when it should,** as described above, and with the right time. How a `peers(…)` is spelled in one is only tested.
 - **`peers(…)` is exactly the median of the peers that count,** and is missing just when too few do. It never uses the inverter's own readings, another group's, a later one or one that's too old.
 - **An alarm without `peers(…)` depends on no other inverter's readings,** even if other alarms use it.
 - **Merging rows loses nothing.** Each row goes to its own inverter. An inverter's rows, in any order, become one reading for each time, in order, with just those rows' values. They're refused exactly when two with the same time give different values for a measurement. That a number is the same value however it's spelled, as in 85 and 85.0, is only tested.
 
-Checked on every call, so that a bug stops the run and doesn't change its answer:
+These are checked on every call, so that a bug stops the run and doesn't change its answer:
 - The timer is given readings in order of time, and medians are worked out in that order too.
 - A condition only refers to measurements that the parser listed.
 - Reducing a large fraction leaves no remainder.
 
 The reading in "it would both fire and clear when …" is tried before it's shown, too.
 
-Only tested:
+The rest is only tested:
 - Parsing rules, numbers, times and CSV, the limits on their size, and passing a file's lines and rows from one step to the next.
 - Which uses of `peers(…)` are the same, and which parts of a condition are ranges.
 - That good rules are accepted, and that repeated, reserved or empty names and a nested `peers(…)` aren't.
@@ -214,5 +298,3 @@ Only tested:
 - The report's text and its last line, the messages and the exit codes.
 
 Most of that is compared with a plain model on generated inputs: expressions, decimals, the search for contradictions, the parts that are never or always true, the medians of up to 16 inverters in three groups, and whole reports. A generated run has up to four alarms on three inverters, with rows that are split, repeated and shuffled, in three time zones. Generated logs also get stray quotes in any column, and are cut at each of their last bytes.
-
-All the readings are held in memory. A month of five measurements a minute from 100 inverters (4.3 million rows) took 5 seconds and 820 MB. The alarm `weak`, on a month of one measurement from 100 inverters in one group, took 8 seconds and 960 MB. Its time for each reading grows with the group: the same number of rows from one group of 3,000 took 51 seconds.

@@ -19,18 +19,19 @@ fn with_examples(scene: fn()) {
   })
 }
 
-test "the README's first example passes the check" with scenarios {
-  with_examples(() => {
-    expect run_command("check examples/farm.rules") == printed("3 alarms, and no problems.\n")
-  })
-}
-
-test "each example in the README prints the report that's shown" with scenarios {
+test "each example in the README prints what's shown" with scenarios {
   command = each(
     "run examples/farm.rules examples/readings.csv",
+    "check examples/farm.rules",
     "run examples/clearing.rules examples/clearing.csv",
     "run examples/peers.rules examples/peers.csv",
     "run examples/dead.rules examples/dead.csv",
   )
   with_examples(() => { expect run_command(command) == printed(shown_after(command)) })
+}
+
+test "the README shows the whole of its first example's files" {
+  wanted = each("farm.rules", "readings.csv")
+  (_, contents) = examples.first_where(file => file.0 == wanted) else panic("that's an example")
+  expect readme.contains(concat(["```\n", contents, "```\n"]))
 }
