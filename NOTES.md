@@ -19,17 +19,14 @@ None.
 
 ## Other rules
 - The check reports only the smallest parts that are never or always true, and then doesn't compare the alarm's two conditions. A part is always true if no reading makes it false, even though an empty cell or a division by zero leaves it undecided.
-- An alarm that the check can't show to be sound is rejected, and is never run with a warning. That refuses some sound ones, such as `when v * i > 5000 clear when v * i < 4000 or i == 0`.
-- Every rule file needs an alarm, and exactly one `max gap`, which is more than 0s. There's no default.
 - Statements may come in any order, and line breaks and indentation mean nothing, except that a comment runs to the end of its line. In a rule file, that's an LF, a CR LF or a lone CR. An alarm's clauses go in the order `when`, `for`, `clear when`, `for`. Any other `for` is a syntax error.
 - A name has ASCII letters, digits, `_` and `.`, starts with a letter or `_`, and is case-sensitive. It can't be a keyword or be declared twice, and a measurement can't be `time` or `inverter`.
 - `peers` is the median only when a `(` comes next. A group may have the name of an alarm or a measurement.
 - `min peers` is written in digits alone, so `2.0`, `+2` and `1e1` are bad. It has no upper limit, and isn't compared with the sizes of the groups.
 - Spaces inside a listed inverter's quotes are part of its name. A cell's are ignored, so `" A"` matches no row, and is reported as having no readings.
-- A listed inverter with no rows is reported even if no alarm uses `peers(…)`. An alarm uses `peers(…)` if either of its conditions does.
 - The check's messages show a `peers(…)` without its spacing, as in `peers(ac/dc)`. They leave out a measurement that the alarm only uses inside one.
 - `check` stops at the first syntax error. It looks for contradictions only once every measurement is known.
-- Each search for a contradiction may do a fixed amount of work, which is the same on every machine. If one runs out, the rules are rejected. A list of 2,000 codes fits.
+- The check's limit on work is for each search, and is the same on every machine.
 - The reading after a gap counts like any other: it can start or reset a timer, clear an alarm that has no clearing time, or fire one that has no hold time.
 - A clearing time only delays an active alarm. One reading that meets the clearing condition resets a pending alarm's timer.
 - A time with no seconds and no zone is blamed on its seconds.
@@ -37,5 +34,5 @@ None.
 - Spaces and tabs around a cell's text are ignored, but one outside its quotes makes a bad row. `NaN` and the like are bad rows, and not missing values.
 - Both files have to be UTF-8, even in comments and in columns that aren't used.
 - Times and lengths of time are kept to the microsecond, and anything finer is dropped.
-- The report is ordered by the bytes of the inverter's name, and then by firing time.
+- The report orders inverters by the bytes of their names.
 - To keep a damaged file from using up the stack or memory, conditions nest at most 100 deep, counting the outermost, an exponent has at most three digits, and a CSV row has at most 1 MiB. A longer line is refused before the rest of it is read.

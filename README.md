@@ -78,7 +78,7 @@ Give `-` as the readings to use standard input, and `--max-gap 15m` to replace t
 
 ## Rules
 
-A rule file declares its measurements, gives one `max gap`, which has no default, and has at least one alarm:
+A rule file declares its measurements, gives one `max gap`, which is more than 0s and has no default, and has at least one alarm:
 
 ```
 measurements temperature, dc_voltage, dc_current  # all that the rules may use
